@@ -1,0 +1,15 @@
+# Notes
+
+## Open questions about the spec
+- **Does a mark stay with the path or go with the file when a startup file is moved?** Here it goes with the file, so a move never leaves the loader without one. Moving an unmarked file onto a marked path replaces the startup file, and the path stays marked. So after "move kernel to kernel.old, move kernel.new to kernel" the loader gets kernel.old, unless the same batch also sets the startup paths.
+- **How short is the list?** The spec gives no number. The loader's limit is chosen when the disk is formatted, from 1 to the 36 runs that fit in a 512-byte sector beside 16 files.
+- **Should the old set stay bootable after an update?** Here it doesn't. Once an update has finished, both copies of the map name the new set, and the old blocks are free.
+
+## Rules that must always hold
+1. Whenever the power is cut, the computer starts with one complete set of startup files: the old one or the new one. Once an update has returned, it's the new one.
+2. No block that a usable list names is ever written over.
+3. The list never has more runs than the loader can follow.
+4. An update that's refused leaves every file, and the startup set, as it was.
+5. The loader gets exactly the files that the file system shows at the marked paths, in the order they were marked.
+6. Joining pieces and defragmenting never change what's in a file, and never lose space.
+7. The loader needs only one sector of buffer, never writes, and reports a damaged disk instead of crashing or accepting it.
