@@ -1,0 +1,152 @@
+// The one-sector map. Numbers are little-endian, and unused bytes are zero.
+//
+//   offset  size
+//        0     4  "BMP1"
+//        4     8  generation, which counts the updates
+//       12     4  blocks in the volume
+//       16     8  the catalog's newest block and its checksum
+//       24     1  the most runs that the loader can follow
+//       25     1  how many files there are
+//       26     1  how many runs there are
+//       28   192  16 files: size in bytes (8), CRC-32C (4)
+//      220   288  36 runs: first block (4), count (4)
+//      508     4  CRC-32C of all the bytes before it
+//
+// The runs give one stream of blocks, which the files use in order. Each file starts on a new
+// block, and a run may go on from one file into the next.
+//
+// The loader has no use for the catalog, but with its link here, one sector write switches the
+// folders and the list together, and they can never disagree.
+
+must not panic
+
+import crc
+import /device { block_size }
+import ./runs { Blocks, Run, blocks_for, max_blocks }
+
+// Blocks 0 and 1 each hold a copy of the map.
+pub const copies = 2
+pub const max_files = 16
+pub const max_runs = 36
+
+const magic: u32 = 0x3150_4d42
+const generation_at = 4
+const block_count_at = 12
+const catalog_at = 16
+const run_limit_at = 24
+const file_count_at = 25
+const run_count_at = 26
+const files_at = 28
+const runs_at = 220
+const checksum_at = 508
+
+pub type Sector = [u8; block_size]
+pub type RunLimit = Int where 1 <= it <= max_runs
+pub type FileSize = Int where 0 <= it <= max_blocks * block_size
+
+pub data StartupFile { size: FileSize, checksum: u32 }
+
+// Names a block of the catalog. Block 0 is never one, so the default names nothing.
+pub data Link { block: Blocks = 0, checksum: u32 = 0 }
+
+pub data BootMap {
+  generation: u64,
+  block_count: Blocks,
+  catalog: Link,
+  run_limit: RunLimit,
+  files: List<StartupFile>,
+  runs: List<Run>,
+} where files.size <= max_files and runs.size <= run_limit
+
+pub fn encode(map: BootMap) -> Sector {
+  var sector = [u8(0); block_size]
+  sector.store_le32(0, magic)
+  sector.store_le64(generation_at, map.generation)
+  sector.store_le32(block_count_at, u32(map.block_count))
+  sector.store_le32(catalog_at, u32(map.catalog.block))
+  sector.store_le32(catalog_at + 4, map.catalog.checksum)
+  sector[run_limit_at] = u8(map.run_limit)
+  sector[file_count_at] = u8(map.files.size)
+  sector[run_count_at] = u8(map.runs.size)
+  for index, file in map.files {
+    sector.store_le64(files_at + 12 * index, u64(file.size))
+    sector.store_le32(files_at + 12 * index + 8, file.checksum)
+  }
+
+  for index, run in map.runs {
+    sector.store_le32(runs_at + 8 * index, u32(run.start))
+    sector.store_le32(runs_at + 8 * index + 4, u32(run.count))
+  }
+
+  sector.store_le32(checksum_at, crc.crc32c(0, sector[..checksum_at]))
+  sector
+}
+
+pub fn decode(sector: Sector) -> BootMap? {
+  // The file system accepts just the sectors that the loader does.
+  claim (result is not none) == is_usable(sector)
+
+  if not is_usable(sector) { return none }
+  var files = List<StartupFile>(), runs = List<Run>()
+  for index in 0..file_count(sector) { files.push(try file_at(sector, index)) }
+  for index in 0..run_count(sector) { runs.push(try run_at(sector, index)) }
+  BootMap {
+    generation: sector.load_le64(generation_at),
+    block_count: sector.load_le32(block_count_at),
+    catalog: Link {
+      block: sector.load_le32(catalog_at),
+      checksum: sector.load_le32(catalog_at + 4),
+    },
+    run_limit: sector[run_limit_at],
+    files,
+    runs,
+  }
+}
+
+// Whether the sector is a whole map, whose runs are inside the volume and just cover its files.
+pub fn is_usable(sector: Sector) -> Bool {
+  claim never allocates
+  claim terminates
+  claim if result { run_count(sector) <= sector[run_limit_at] <= max_runs }
+
+  if sector.load_le32(0) != magic { return false }
+  if checksum(sector) != crc.crc32c(0, sector[..checksum_at]) { return false }
+  limit = Int(sector[run_limit_at])
+  if not (1 <= limit <= max_runs) or run_count(sector) > limit { return false }
+
+  var needed = 0, listed = 0
+  for index in 0..file_count(sector) {
+    file = file_at(sector, index) else return false
+    needed += blocks_for(file.size)
+  }
+
+  for index in 0..run_count(sector) {
+    run = run_at(sector, index) else return false
+    if run.count == 0 or run.start < copies { return false }
+    if run.end() > sector.load_le32(block_count_at) { return false }
+    listed += run.count
+  }
+
+  needed == listed
+}
+
+// The rest read a sector where it lies, as the loader has no room for a decoded map.
+
+pub fn checksum(sector: Sector) -> u32 { sector.load_le32(checksum_at) }
+
+pub fn file_count(sector: Sector) -> Size { sector[file_count_at] }
+
+fn run_count(sector: Sector) -> Size { sector[run_count_at] }
+
+pub fn file_at(sector: Sector, index: Size) -> StartupFile? {
+  if index >= min(file_count(sector), max_files) { return none }
+  size = sector.load_le64(files_at + 12 * index)
+  if size > max_blocks * block_size { return none }
+  StartupFile { size: Int(size), checksum: sector.load_le32(files_at + 12 * index + 8) }
+}
+
+pub fn run_at(sector: Sector, index: Size) -> Run? {
+  if index >= min(run_count(sector), max_runs) { return none }
+  at = runs_at + 8 * index
+  Run { start: sector.load_le32(at), count: sector.load_le32(at + 4) }
+}

@@ -1,0 +1,14 @@
+// Runs of consecutive blocks. A list of runs stands for its blocks, in order.
+
+import /device { block_size }
+
+pub const max_blocks = 0xffff_ffff
+
+// A block's number, or a count of blocks.
+pub type Blocks = Int where 0 <= it <= max_blocks
+
+pub data Run { start: Blocks, count: Blocks }
+
+pub fn Run.end(self) -> Size { @start + @count }
+
+pub fn blocks_for(bytes: Size) -> Size { (bytes + block_size - 1) / block_size }
