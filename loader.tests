@@ -1,0 +1,77 @@
+import random
+import ./layout/boot_map { BootMap, Link, StartupFile }
+import ./layout/runs { Run }
+import ./memory_disk { MemoryDisk }
+
+fn kernel() -> List<u8> {
+  var rng = random.new(1)
+  rng.bytes(1300)
+}
+
+fn write_map(block: Size, files: [List<u8>], runs: [Run]) {
+  map = BootMap {
+    generation: 1,
+    block_count: 20,
+    catalog: Link {},
+    run_limit: 4,
+    files: files.map(file => StartupFile { size: file.size, checksum: crc.crc32c(0, file) }),
+    runs,
+  }
+
+  expect Device.write(block, boot_map.encode(map)) is :done
+}
+
+fn write_padded(block: Size, bytes: [u8]) {
+  var sector = [u8(0); block_size]
+  sector[..bytes.size].copy_from(bytes)
+  expect Device.write(block, sector) is :done
+}
+
+// The first map's second run ends the kernel and goes on into "quiet". The other map is older.
+fn disk_with_two_sets() -> MemoryDisk {
+  var disk = MemoryDisk.new(20)
+  with Device = edit disk {
+    write_padded(15, kernel()[..512])
+    write_padded(4, kernel()[512..1024])
+    write_padded(5, kernel()[1024..])
+    write_padded(6, "quiet")
+    write_padded(9, "older")
+    write_map(
+      0,
+      [kernel(), [], "quiet", []],
+      [Run { start: 15, count: 1 }, Run { start: 4, count: 3 }],
+    )
+    write_map(1, ["older"], [Run { start: 9, count: 1 }])
+  }
+
+  disk
+}
+
+test "the loader follows the runs from file to file" with Device = disk_with_two_sets() {
+  expect load_all() == [kernel(), [], "quiet", []]
+}
+
+test "the second copy is used if the first is damaged, and without either there's no set" {
+  var disk = disk_with_two_sets()
+  disk.damage(100)
+  with Device = edit disk { expect load_all() == ["older"] }
+  disk.damage(block_size + 100)
+  with Device = edit disk { expect load_all() fails :no_map }
+}
+
+test "a damaged file is reported" {
+  var disk = disk_with_two_sets()
+  disk.damage(6 * block_size)
+  with Device = edit disk { expect load_all() fails :damaged_file(2) }
+}
+
+test "an unreadable block is reported" with Device = MemoryDisk.new(10) {
+  write_map(0, ["far"], [Run { start: 15, count: 1 }])
+  expect load_all() fails :unreadable(15)
+}
+
+test "two sets aren't mixed if the first copy is unreadable at first"
+    with Device = disk_with_two_sets() {
+  Device.read.answer_next(:failed)
+  expect load_all() fails :map_changed
+}
