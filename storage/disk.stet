@@ -1,0 +1,109 @@
+// Every write to the device is made here, along with the order of writes that makes a cut safe.
+//
+// Between updates the two copies of the map are the same. An update writes only to free blocks, and
+// then replaces the first copy and the second in turn. The loader prefers the first, so the moment
+// at which that's whole is the moment of the switch. The old blocks are free only once the second
+// copy has stopped naming them.
+
+import /device { Device, block_size }
+import /layout/boot_map { BootMap, Sector }
+import /problem { Problem }
+
+// Returns the map that the loader would use.
+pub fn current_map() -> Sector { choose(read_copy(0), read_copy(1)) }
+
+// Finishes a switch that was interrupted, or mends a damaged copy, and returns the current map. An
+// update has to start with this, as the other copy may still name blocks that look free.
+pub fn settle() -> Sector {
+  // It never writes over the copy that the loader would use, or before that copy is safe.
+  claim before Device.write(block, data) {
+    Device.flush returned :done and any read_copy(source) returned found {
+      source + block == 1 and found is :usable(sector) and sector[..] == data
+    }
+  }
+
+  claim before Device.write(block, _) {
+    block == 1 or every read_copy(source) returned found { source == 1 or found is not :usable(_) }
+  }
+
+  claim Device.write.calls.size <= 1
+  claim if succeeds { Device.flush returned :done and writes_are_flushed() }
+
+  first = read_copy(0)
+  second = read_copy(1)
+  sector = choose(first, second)
+
+  // What was just read may only be in the device's cache, left there by an update that failed.
+  flush()
+  if first != second {
+    write_copy(if first is :usable(_) { 1 } else { 0 }, sector)
+  }
+
+  sector
+}
+
+// Makes this the current map. If it fails, the map may be the old one or the new one.
+pub fn switch_to(sector: Sector) {
+  // A copy is only touched once all that was written before it is safe, including the other copy.
+  claim before Device.write(_, _) { Device.flush returned :done and writes_are_flushed() }
+  claim before Device.write(block, data) { block == Device.write.calls.size and data == sector[..] }
+  claim if succeeds { Device.write.calls.size == 2 and writes_are_flushed() }
+
+  flush()
+  write_copy(0, sector)
+  write_copy(1, sector)
+}
+
+// Writes a file's blocks or the catalog's. The allocator shouldn't ever offer a block that the
+// current map names, but a computer that won't start is too costly to leave to that alone.
+pub fn write(current: BootMap, block: Size, data: [u8]) {
+  claim before Device.write(start, bytes) {
+    start >= 2 and every run in current.runs {
+      every named in run.start..run.start + run.count {
+        named < start or named * 512 >= start * 512 + bytes.size
+      }
+    }
+  }
+
+  require data.size % block_size == 0
+
+  end = block + data.size / block_size
+  if block < boot_map.copies or current.runs.any(run => block < run.end() and run.start < end) {
+    panic("a block that the loader needs was about to be overwritten")
+  }
+
+  if Device.write(block, data) is not :done { fail Problem.device_failed }
+}
+
+pub fn read(block: Size, edit into: [u8]) {
+  if Device.read(block, edit into) is not :done { fail Problem.device_failed }
+}
+
+// Whether each write so far has succeeded, and been followed by a flush that did.
+spec fn writes_are_flushed() -> Bool {
+  after Device.write(_, _) returned answer { answer is :done and Device.flush returned :done }
+}
+
+type Found = usable(Sector) | unusable | unreadable
+
+fn read_copy(block: Size) -> Found {
+  var sector = [u8(0); block_size]
+  if Device.read(block, edit sector) is not :done { return :unreadable }
+  if boot_map.is_usable(sector) { :usable(sector) } else { :unusable }
+}
+
+fn choose(first: Found, second: Found) -> Sector {
+  if first is :usable(sector) { return sector }
+  if second is :usable(sector) { return sector }
+  if first is :unreadable or second is :unreadable { fail Problem.device_failed }
+  fail Problem.no_volume
+}
+
+fn write_copy(block: Size, sector: Sector) {
+  if Device.write(block, sector) is not :done { fail Problem.device_failed }
+  flush()
+}
+
+fn flush() {
+  if Device.flush() is not :done { fail Problem.device_failed }
+}
