@@ -12,3 +12,15 @@ pub data Run { start: Blocks, count: Blocks }
 pub fn Run.end(self) -> Size { @start + @count }
 
 pub fn blocks_for(bytes: Size) -> Size { (bytes + block_size - 1) / block_size }
+
+pub fn total(runs: [Run]) -> Size { runs.sum(run => run.count) }
+
+// Adds a run to the end of a list, as part of the last one if it follows on from it.
+pub fn extend(edit runs: List<Run>, run: Run) {
+  if run.count == 0 { return }
+  if edit runs.last() is some(last) and last.end() == run.start {
+    last.count += run.count
+  } else {
+    runs.push(run)
+  }
+}
