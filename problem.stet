@@ -1,10 +1,26 @@
 // Why a call on a volume failed. A case that holds text holds the path that it's about.
 
-pub type Problem = device_failed | no_volume
+pub type Problem =
+  | invalid_path(Text)
+  | not_found(Text)
+  | already_exists(Text)
+  | not_a_file(Text)
+  | not_a_folder(Text)
+  | not_empty(Text)
+  | moved_into_itself(Text)
+  | device_failed
+  | no_volume
 
 Problem is Shown {
   fn text(self) -> Text {
     match self {
+      :invalid_path(path) => "{path} isn't a path like /boot/kernel"
+      :not_found(path) => "{path} doesn't exist"
+      :already_exists(path) => "{path} already exists"
+      :not_a_file(path) => "{path} isn't a file"
+      :not_a_folder(path) => "{path} isn't a folder"
+      :not_empty(path) => "{path} isn't empty"
+      :moved_into_itself(path) => "{path} can't be moved into itself"
       :device_failed => "the device failed"
       :no_volume => "neither copy of the map is usable, so there's no volume here"
     }

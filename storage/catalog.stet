@@ -1,0 +1,138 @@
+// The folders and files of a volume, in memory. Changes are made in place, and can be rolled back
+// until they're committed.
+
+import sorted { SortedMap }
+import /layout/boot_map { FileSize }
+import /layout/runs { Run }
+import /problem { Problem }
+
+const root = 0
+
+// An entry is found by its folder's number, so moving a folder doesn't touch what's inside it.
+pub data Key { folder: Size, name: Text }
+
+Key is Ordered
+
+pub data File { size: FileSize, checksum: u32, runs: List<Run> }
+pub type Node = folder(Size) | file(File)
+
+pub type Catalog {
+  pub readonly entries: SortedMap<Key, Node> = SortedMap(),
+  last_folder: Size = root,
+
+  // What each key that has changed held at the last commit.
+  pub readonly changed: Map<Key, Node?> = Map(),
+}
+
+pub fn Catalog.new() -> Catalog { Catalog {} }
+
+// Returns the key for a path, which needn't exist as long as its folder does. Each file has just
+// one spelling, so paths can be compared as text.
+pub fn Catalog.key_of(self, path: Str) -> Key {
+  if not is_valid_path(path) { fail Problem.invalid_path(path) }
+  var folder: Size = root, start = 1
+  while path[start..].find('/') is some(length) {
+    end = start + length
+    node =
+      @entries.get(Key { folder, name: path[start..end] }) else fail Problem.not_found(path[..end])
+    :folder(inner) = node else fail Problem.not_a_folder(path[..end])
+    (folder, start) = (inner, end + 1)
+  }
+
+  Key { folder, name: path[start..] }
+}
+
+fn is_valid_path(path: Str) -> Bool {
+  names = path.strip_prefix("/") else return false
+  names.split('/').all(name => name != "" and name != "." and name != "..")
+}
+
+pub fn Catalog.node(self, path: Str) -> read Node {
+  from self
+
+  @entries.get(@key_of(path)) else fail Problem.not_found(path)
+}
+
+pub fn Catalog.file(self, path: Str) -> read File {
+  from self
+
+  :file(file) = @node(path) else fail Problem.not_a_file(path)
+  file
+}
+
+// Returns what's directly inside a folder, in order of name.
+pub fn Catalog.children(self, path: Str) -> sorted.Iter<Key, Node> {
+  from self
+
+  if path == "/" { return @inside(root) }
+  :folder(folder) = @node(path) else fail Problem.not_a_folder(path)
+  @inside(folder)
+}
+
+fn Catalog.inside(self, folder: Size) -> sorted.Iter<Key, Node> {
+  @entries.iter().at_least(Key { folder, name: "" }).less_than(Key { folder: folder + 1, name: "" })
+}
+
+pub fn Catalog.make_folder(edit self, path: Str) {
+  key = @key_of(path)
+  if @entries.has(key) { fail Problem.already_exists(path) }
+  @last_folder += 1
+  _ = @set(key, :folder(@last_folder))
+}
+
+// Creates or replaces a file. Like the next two, it returns the runs that are no longer needed.
+pub fn Catalog.put_file(edit self, path: Str, take file: File) -> List<Run> {
+  key = @key_of(path)
+  if @entries.get(key) is some(:folder(_)) { fail Problem.not_a_file(path) }
+  runs_of(@set(key, :file(file)))
+}
+
+pub fn Catalog.remove(edit self, path: Str) -> List<Run> {
+  if @node(path) is :folder(folder) and @inside(folder).any((_, _) => true) {
+    fail Problem.not_empty(path)
+  }
+
+  runs_of(@set(@key_of(path), none))
+}
+
+// A file may replace another file, but nothing else can be moved onto something that exists.
+pub fn Catalog.move(edit self, source: Str, target: Str) -> List<Run> {
+  is_folder = @node(source) is :folder(_)
+  key = @key_of(target)
+  if source == target { return [] }
+  if is_inside(target, source) { fail Problem.moved_into_itself(source) }
+  if @entries.get(key) is some(existing) and (is_folder or existing is :folder(_)) {
+    fail Problem.already_exists(target)
+  }
+
+  node = @set(@key_of(source), none)
+  runs_of(@set(key, node))
+}
+
+fn is_inside(path: Str, folder: Str) -> Bool {
+  path.strip_prefix(folder) is some(rest) and rest.starts_with("/")
+}
+
+fn runs_of(take node: Node?) -> List<Run> {
+  if node is some(:file(file)) { file.runs } else { [] }
+}
+
+// Sets or removes an entry, and returns what was there.
+fn Catalog.set(edit self, key: Key, take node: Node?) -> Node? {
+  previous = store(edit @entries, key, node)
+  if not @changed.has(key) { @changed[key] = previous }
+  previous
+}
+
+fn store(edit entries: SortedMap<Key, Node>, key: Key, take node: Node?) -> Node? {
+  match take node {
+    some(value) => entries.put(key, value)
+    none => entries.remove(key)
+  }
+}
+
+pub fn Catalog.commit(edit self) { @changed = Map() }
+
+pub fn Catalog.roll_back(edit self) {
+  for key, node in replace(edit @changed, Map()) { _ = store(edit @entries, key, node) }
+}
