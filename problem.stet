@@ -8,6 +8,7 @@ pub type Problem =
   | not_a_folder(Text)
   | not_empty(Text)
   | moved_into_itself(Text)
+  | no_space
   | device_failed
   | no_volume
 
@@ -21,6 +22,7 @@ Problem is Shown {
       :not_a_folder(path) => "{path} isn't a folder"
       :not_empty(path) => "{path} isn't empty"
       :moved_into_itself(path) => "{path} can't be moved into itself"
+      :no_space => "there aren't enough free blocks"
       :device_failed => "the device failed"
       :no_volume => "neither copy of the map is usable, so there's no volume here"
     }
