@@ -11,6 +11,7 @@ pub type Problem =
   | no_space
   | device_failed
   | no_volume
+  | damaged_catalog
 
 Problem is Shown {
   fn text(self) -> Text {
@@ -25,6 +26,7 @@ Problem is Shown {
       :no_space => "there aren't enough free blocks"
       :device_failed => "the device failed"
       :no_volume => "neither copy of the map is usable, so there's no volume here"
+      :damaged_catalog => "the catalog of folders and files is damaged"
     }
   }
 }

@@ -44,7 +44,11 @@ pub fn Catalog.key_of(self, path: Str) -> Key {
 
 fn is_valid_path(path: Str) -> Bool {
   names = path.strip_prefix("/") else return false
-  names.split('/').all(name => name != "" and name != "." and name != "..")
+  names.split('/').all(is_valid_name)
+}
+
+fn is_valid_name(name: Str) -> Bool {
+  name != "" and name != "." and name != ".." and not name.has('/')
 }
 
 pub fn Catalog.node(self, path: Str) -> read Node {
@@ -135,4 +139,20 @@ pub fn Catalog.commit(edit self) { @changed = Map() }
 
 pub fn Catalog.roll_back(edit self) {
   for key, node in replace(edit @changed, Map()) { _ = store(edit @entries, key, node) }
+}
+
+// Puts back an entry that was read from the disk, as already committed.
+pub fn Catalog.restore(edit self, key: Key, take node: Node?) {
+  if node is some(:folder(number)) { @last_folder = max(@last_folder, number) }
+  _ = store(edit @entries, key, node)
+}
+
+// Whether each folder has its own number, and each entry has a valid name in a folder that exists.
+pub fn Catalog.is_sound(self) -> Bool {
+  var folders = Set<Size>.of([root])
+  for entry in @entries.iter() {
+    if entry.value is :folder(number) and not folders.add(number) { return false }
+  }
+
+  @entries.iter().all((key, _) => folders.has(key.folder) and is_valid_name(key.name))
 }
