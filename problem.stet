@@ -12,6 +12,9 @@ pub type Problem =
   | device_failed
   | no_volume
   | damaged_catalog
+  | damaged_file(Text)
+  | stale
+  | unsupported_device_size
 
 Problem is Shown {
   fn text(self) -> Text {
@@ -27,6 +30,10 @@ Problem is Shown {
       :device_failed => "the device failed"
       :no_volume => "neither copy of the map is usable, so there's no volume here"
       :damaged_catalog => "the catalog of folders and files is damaged"
+      :damaged_file(path) => "{path} doesn't match its checksum"
+      :stale => "the disk has changed since it was mounted, so mount it again"
+      :unsupported_device_size =>
+        "the device is too small for the volume, or has 2^32 blocks or more"
     }
   }
 }

@@ -24,3 +24,20 @@ pub fn extend(edit runs: List<Run>, run: Run) {
     runs.push(run)
   }
 }
+
+// Returns `count` of a list's blocks, starting `skip` blocks in, or as many of those as it has.
+pub fn slice(runs: [Run], skip: Size, count: Size) -> List<Run> {
+  var parts = List<Run>(), position = 0
+  for run in runs {
+    if position >= skip + count { break }
+    first = max(skip - position, 0)
+    end = min(skip + count - position, run.count)
+    if first < end {
+      parts.push(Run { start: run.start + first, count: end - first })
+    }
+
+    position += run.count
+  }
+
+  parts
+}

@@ -64,6 +64,13 @@ pub fn Catalog.file(self, path: Str) -> read File {
   file
 }
 
+pub fn Catalog.file_at(self, key: Key) -> read File {
+  from self
+
+  some(:file(file)) = @entries.get(key) else panic("the key was taken from a file")
+  file
+}
+
 // Returns what's directly inside a folder, in order of name.
 pub fn Catalog.children(self, path: Str) -> sorted.Iter<Key, Node> {
   from self
@@ -82,6 +89,11 @@ pub fn Catalog.make_folder(edit self, path: Str) {
   if @entries.has(key) { fail Problem.already_exists(path) }
   @last_folder += 1
   _ = @set(key, :folder(@last_folder))
+}
+
+pub fn Catalog.set_runs(edit self, key: Key, take runs: List<Run>) {
+  file = @file_at(key)
+  _ = @set(key, :file(File { size: file.size, checksum: file.checksum, runs }))
 }
 
 // Creates or replaces a file. Like the next two, it returns the runs that are no longer needed.

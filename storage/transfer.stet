@@ -1,0 +1,48 @@
+// Moves bytes between memory and lists of runs. Whole blocks go straight to or from the caller's
+// memory, in one device call for each run.
+
+import /device { block_size }
+import /layout/boot_map { BootMap }
+import /layout/runs { Run, blocks_for }
+import ./disk
+
+// Fills `into` from the bytes of these runs, starting at `offset`.
+pub fn read(source: [Run], offset: Size, edit into: [u8]) {
+  var buffer = [u8(0); block_size], done = 0, skip = offset % block_size
+  if into.is_empty() { return }
+  for run in runs.slice(source, offset / block_size, blocks_for(skip + into.size)) {
+    var block = run.start
+    while block < run.end() {
+      whole = min(run.end() - block, (into.size - done) / block_size)
+      if skip == 0 and whole > 0 {
+        disk.read(block, edit into[done..done + whole * block_size])
+        done += whole * block_size
+        block += whole
+      } else {
+        size = min(block_size - skip, into.size - done)
+        disk.read(block, edit buffer)
+        into[done..done + size].copy_from(buffer[skip..skip + size])
+        done += size
+        block += 1
+        skip = 0
+      }
+    }
+  }
+}
+
+// Writes bytes to runs that just hold them, and pads the last block with zeros.
+pub fn write(current: BootMap, target: [Run], bytes: [u8]) {
+  require runs.total(target) == blocks_for(bytes.size)
+
+  var rest = bytes
+  for run in target {
+    whole = min(run.count, rest.size / block_size)
+    if whole > 0 { disk.write(current, run.start, rest[..whole * block_size]) }
+    rest = rest[whole * block_size..]
+    if whole < run.count {
+      var last = [u8(0); block_size]
+      last[..rest.size].copy_from(rest)
+      disk.write(current, run.start + whole, last)
+    }
+  }
+}

@@ -1,0 +1,84 @@
+// An update is first worked out in memory, where it can still be refused. Only then is anything
+// written, to free blocks, and the switch of the map makes all of it take effect at once.
+
+part of bootmap
+
+// The writing that an update has put off.
+type Draft {
+  // The bytes at the end of each file that have yet to be written.
+  unwritten: Map<Key, [u8]> = Map(),
+}
+
+// Runs work that stages and commits, and forgets what it had staged if it fails.
+fn Volume.update(edit self, work: fn(edit Volume) fails Problem) fails Problem {
+  // With any other map on the disk, the blocks that this volume takes for free may not be.
+  if disk.settle() != boot_map.encode(@map) { fail Problem.stale }
+  work(edit self) catch failure {
+    @roll_back()
+    fail failure
+  }
+}
+
+fn Volume.roll_back(edit self) {
+  @catalog.roll_back()
+  @space.roll_back()
+}
+
+fn Volume.stage(edit self, changes: [Change]) -> Draft {
+  from changes
+
+  var draft = Draft {}
+  for change in changes {
+    match change {
+      :write(path, bytes) => {
+        size = boot_map.FileSize.of(bytes.size) else fail Problem.no_space
+        file = File { size, checksum: crc.crc32c(0, bytes), runs: [] }
+        @space.release(@catalog.put_file(path, file))
+        draft.unwritten[@catalog.key_of(path)] = bytes
+      }
+      :make_folder(path) => @catalog.make_folder(path)
+      :remove(path) => {
+        @space.release(@catalog.remove(path))
+        _ = draft.unwritten.swap_remove(@catalog.key_of(path))
+      }
+      :move(source, target) => {
+        source_key = @catalog.key_of(source)
+        @space.release(@catalog.move(source, target))
+        target_key = @catalog.key_of(target)
+        match draft.unwritten.swap_remove(source_key) {
+          some(bytes) => draft.unwritten[target_key] = bytes
+          none => _ = draft.unwritten.swap_remove(target_key)
+        }
+      }
+    }
+  }
+
+  draft
+}
+
+fn Volume.commit(edit self, draft: Draft) {
+  for key, _ in draft.unwritten {
+    file = @catalog.file_at(key)
+    var file_runs = copy file.runs
+    @space.allocate(edit file_runs, blocks_for(file.size) - runs.total(file_runs))
+    @catalog.set_runs(key, file_runs)
+  }
+
+  addition = @journal.prepare(@catalog, edit @space)
+  next = BootMap { ..@map, generation: @map.generation +% 1, catalog: addition.head }
+
+  // From here on, only the device can fail.
+  for key, bytes in draft.unwritten {
+    file = @catalog.file_at(key)
+    count = blocks_for(bytes.size)
+    transfer.write(@map, runs.slice(file.runs, blocks_for(file.size) - count, count), bytes)
+  }
+
+  transfer.write(@map, addition.runs, addition.bytes)
+  disk.switch_to(boot_map.encode(next))
+
+  @map = next
+  @journal.commit(addition)
+  @catalog.commit()
+  @space.commit()
+}
