@@ -6,7 +6,7 @@ pub module
 part updating
 
 import crc
-import ./device { Device }
+import ./device { Device, block_size }
 import ./layout/boot_map { BootMap, Link }
 import ./layout/runs { Blocks, blocks_for }
 import ./problem
@@ -27,7 +27,12 @@ pub type RunLimit = boot_map.RunLimit
 // A mounted file system. Every call on it has to be given the same Device.
 pub unique type Volume { map: BootMap, catalog: Catalog, journal: Journal, space: Space }
 
-pub type Change = write(Str, [u8]) | make_folder(Str) | remove(Str) | move(Str, Str)
+pub type Change =
+  | write(Str, [u8])
+  | append(Str, [u8])
+  | make_folder(Str)
+  | remove(Str)
+  | move(Str, Str)
 
 pub type Entry = folder(Text) | file(Text, Size)
 
@@ -74,6 +79,17 @@ pub fn Volume.read(self, path: Str) -> List<u8> fails Problem uses Device {
   bytes
 }
 
+// Reads part of a file, and returns how many bytes that was, which is fewer than `into` holds only
+// at the file's end. A checksum covers a whole file, so this can't notice damage.
+pub fn Volume.read_unchecked(self, path: Str, offset: Size, edit into: [u8]) -> Size fails Problem
+    uses Device {
+  file = @catalog.file(path)
+  if offset >= file.size { return 0 }
+  size = min(into.size, file.size - offset)
+  transfer.read(file.runs, offset, edit into[..size])
+  size
+}
+
 // Returns what's in a folder, in order of name. The top one is "/".
 pub fn Volume.list(self, path: Str) -> List<Entry> fails Problem {
   @catalog.children(path).map((key, node) => match node {
@@ -92,6 +108,11 @@ pub fn Volume.apply(edit self, changes: [Change]) fails Problem uses Device {
 // Creates or replaces a file.
 pub fn Volume.write(edit self, path: Str, bytes: [u8]) fails Problem uses Device {
   @apply([:write(path, bytes)])
+}
+
+// Adds to the end of a file that exists.
+pub fn Volume.append(edit self, path: Str, bytes: [u8]) fails Problem uses Device {
+  @apply([:append(path, bytes)])
 }
 
 pub fn Volume.make_folder(edit self, path: Str) fails Problem uses Device {

@@ -83,3 +83,26 @@ test "a device has to be formatted, and large enough" {
   with Device = MemoryDisk.new(40) { expect mount() fails :no_volume }
   with Device = MemoryDisk.new(1) { expect format(4) fails :unsupported_device_size }
 }
+
+test "a file can be written and read a part at a time" with Device = MemoryDisk.new(40) {
+  var volume = format(4)
+  bytes = noise(1, 4000)
+  part_size = each(100, 512, 700, 1536)
+  volume.write("/log", [])
+  for chunk in bytes.chunks(part_size) { volume.append("/log", chunk) }
+  expect mount().read("/log") == bytes and mount().free_blocks() == volume.free_blocks()
+
+  var buffer = List.filled(part_size, u8(0))
+  for offset in [0, 1, 511, 512, 3000, 3999, 4000, 9000] {
+    size = volume.read_unchecked("/log", offset, edit buffer)
+    expect buffer[..size] == bytes[min(offset, 4000)..min(offset + part_size, 4000)]
+  }
+}
+
+test "appends in one batch add up" with Device = MemoryDisk.new(40) {
+  var volume = format(4)
+  volume.write("/a", "1")
+  volume.apply([:append("/a", "2"), :append("/a", "3"), :write("/b", "4"), :append("/b", "5")])
+  expect volume.read("/a") == "123".bytes and volume.read("/b") == "45".bytes
+  expect volume.append("/c", []) fails :not_found("/c")
+}

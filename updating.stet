@@ -6,7 +6,17 @@ part of bootmap
 // The writing that an update has put off.
 type Draft {
   // The bytes at the end of each file that have yet to be written.
-  unwritten: Map<Key, [u8]> = Map(),
+  unwritten: Map<Key, Tail> = Map(),
+}
+
+// A whole file is written straight from the caller's memory. An append has to gather its bytes.
+type Tail = borrowed([u8]) | gathered(List<u8>)
+
+fn Tail.bytes(self) -> [u8] {
+  match self {
+    :borrowed(bytes) => bytes
+    :gathered(bytes) => bytes
+  }
 }
 
 // Runs work that stages and commits, and forgets what it had staged if it fails.
@@ -34,8 +44,9 @@ fn Volume.stage(edit self, changes: [Change]) -> Draft {
         size = boot_map.FileSize.of(bytes.size) else fail Problem.no_space
         file = File { size, checksum: crc.crc32c(0, bytes), runs: [] }
         @space.release(@catalog.put_file(path, file))
-        draft.unwritten[@catalog.key_of(path)] = bytes
+        draft.unwritten[@catalog.key_of(path)] = :borrowed(bytes)
       }
+      :append(path, bytes) => @stage_append(edit draft, path, bytes)
       :make_folder(path) => @catalog.make_folder(path)
       :remove(path) => {
         @space.release(@catalog.remove(path))
@@ -46,7 +57,7 @@ fn Volume.stage(edit self, changes: [Change]) -> Draft {
         @space.release(@catalog.move(source, target))
         target_key = @catalog.key_of(target)
         match draft.unwritten.swap_remove(source_key) {
-          some(bytes) => draft.unwritten[target_key] = bytes
+          some(tail) => draft.unwritten[target_key] = tail
           none => _ = draft.unwritten.swap_remove(target_key)
         }
       }
@@ -54,6 +65,31 @@ fn Volume.stage(edit self, changes: [Change]) -> Draft {
   }
 
   draft
+}
+
+fn Volume.stage_append(edit self, edit draft: Draft, path: Str, bytes: [u8]) {
+  var file = copy @catalog.file(path)
+  if bytes.is_empty() { return }
+  key = @catalog.key_of(path)
+  var tail: List<u8> = match take draft.unwritten.swap_remove(key) {
+    some(:borrowed(earlier)) => copy earlier
+    some(:gathered(earlier)) => earlier
+    none => {
+      // A partly filled block is rewritten elsewhere, since a cut could tear it where it is.
+      whole = file.size / block_size
+      var partial = List.filled(file.size % block_size, u8(0))
+      transfer.read(file.runs, whole * block_size, edit partial)
+      @space.release(runs.slice(file.runs, whole, 1))
+      file.runs = runs.slice(file.runs, 0, whole)
+      partial
+    }
+  }
+
+  tail.extend(bytes)
+  draft.unwritten[key] = :gathered(tail)
+  file.size = boot_map.FileSize.of(file.size + bytes.size) else fail Problem.no_space
+  file.checksum = crc.crc32c(file.checksum, bytes)
+  _ = @catalog.put_file(path, file)  // The file is still using the runs that this returns.
 }
 
 fn Volume.commit(edit self, draft: Draft) {
@@ -68,8 +104,9 @@ fn Volume.commit(edit self, draft: Draft) {
   next = BootMap { ..@map, generation: @map.generation +% 1, catalog: addition.head }
 
   // From here on, only the device can fail.
-  for key, bytes in draft.unwritten {
+  for key, tail in draft.unwritten {
     file = @catalog.file_at(key)
+    bytes = tail.bytes()
     count = blocks_for(bytes.size)
     transfer.write(@map, runs.slice(file.runs, blocks_for(file.size) - count, count), bytes)
   }
