@@ -3,12 +3,12 @@
 
 pub module
 
-part updating
+part updating, startup
 
 import crc
 import ./device { Device, block_size }
-import ./layout/boot_map { BootMap, Link }
-import ./layout/runs { Blocks, blocks_for }
+import ./layout/boot_map { BootMap, Link, StartupFile }
+import ./layout/runs { Blocks, Run, blocks_for }
 import ./problem
 import ./storage/catalog { Catalog, File, Key }
 import ./storage/disk
@@ -33,6 +33,7 @@ pub type Change =
   | make_folder(Str)
   | remove(Str)
   | move(Str, Str)
+  | set_startup([Str])
 
 pub type Entry = folder(Text) | file(Text, Size)
 
@@ -67,6 +68,10 @@ pub fn mount() -> Volume fails Problem uses Device {
 
   var free_space = Space.new(map.block_count)
   (saved, entries) = journal.load(map.catalog, edit free_space)
+  if startup_files(entries) != map.files or startup_runs(entries) != map.runs {
+    fail Problem.damaged_catalog
+  }
+
   Volume { map, catalog: entries, journal: saved, space: free_space }
 }
 
@@ -100,6 +105,12 @@ pub fn Volume.list(self, path: Str) -> List<Entry> fails Problem {
 
 pub fn Volume.free_blocks(self) -> Size { @space.free.size }
 
+// Returns the marked paths, in the order that the loader reads them.
+pub fn Volume.startup_paths(self) -> List<Text> { @catalog.startup }
+
+// Returns how many runs are on the loader's list.
+pub fn Volume.startup_run_count(self) -> Size { @map.runs.size }
+
 // Makes all of the changes, in order, or none of them. After `:device_failed` it may be either.
 pub fn Volume.apply(edit self, changes: [Change]) fails Problem uses Device {
   @update((edit volume) => volume.commit(volume.stage(changes)))
@@ -119,10 +130,16 @@ pub fn Volume.make_folder(edit self, path: Str) fails Problem uses Device {
   @apply([:make_folder(path)])
 }
 
-// Removes a file or an empty folder.
+// Removes an empty folder, or a file that isn't marked for startup.
 pub fn Volume.remove(edit self, path: Str) fails Problem uses Device { @apply([:remove(path)]) }
 
-// Moves a file or a folder. A file replaces any file that's already at the target.
+// Moves a file or a folder. A file replaces any file that's already at the target. A mark goes
+// with the file that's moved, and stays on a path whose file is replaced.
 pub fn Volume.move(edit self, source: Str, target: Str) fails Problem uses Device {
   @apply([:move(source, target)])
+}
+
+// Marks just these files for startup. The loader reads them in this order.
+pub fn Volume.set_startup(edit self, paths: [Str]) fails Problem uses Device {
+  @apply([:set_startup(paths)])
 }

@@ -8,6 +8,9 @@ pub type Problem =
   | not_a_folder(Text)
   | not_empty(Text)
   | moved_into_itself(Text)
+  | marked_for_startup(Text)
+  | too_many_startup_files
+  | list_overflow
   | no_space
   | device_failed
   | no_volume
@@ -26,6 +29,9 @@ Problem is Shown {
       :not_a_folder(path) => "{path} isn't a folder"
       :not_empty(path) => "{path} isn't empty"
       :moved_into_itself(path) => "{path} can't be moved into itself"
+      :marked_for_startup(path) => "{path} is already marked for startup"
+      :too_many_startup_files => "the map holds at most 16 startup files"
+      :list_overflow => "the startup files can't be put in few enough runs for the loader's list"
       :no_space => "there aren't enough free blocks"
       :device_failed => "the device failed"
       :no_volume => "neither copy of the map is usable, so there's no volume here"

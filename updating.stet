@@ -47,6 +47,7 @@ fn Volume.stage(edit self, changes: [Change]) -> Draft {
         draft.unwritten[@catalog.key_of(path)] = :borrowed(bytes)
       }
       :append(path, bytes) => @stage_append(edit draft, path, bytes)
+      :set_startup(paths) => @catalog.set_startup(paths)
       :make_folder(path) => @catalog.make_folder(path)
       :remove(path) => {
         @space.release(@catalog.remove(path))
@@ -101,7 +102,15 @@ fn Volume.commit(edit self, draft: Draft) {
   }
 
   addition = @journal.prepare(@catalog, edit @space)
-  next = BootMap { ..@map, generation: @map.generation +% 1, catalog: addition.head }
+  list = startup_runs(@catalog)
+  if list.size > @map.run_limit { fail Problem.list_overflow }
+  next = BootMap {
+    ..@map,
+    generation: @map.generation +% 1,
+    catalog: addition.head,
+    files: startup_files(@catalog),
+    runs: list,
+  }
 
   // From here on, only the device can fail.
   for key, tail in draft.unwritten {

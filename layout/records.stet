@@ -4,6 +4,7 @@
 //   0  key                                          the entry was removed
 //   1  key, number                                  a folder
 //   2  key, size, CRC-32C (4 bytes), count, runs    a file, and each run's first block and count
+//   3  count, paths                                 all the paths that are marked for startup
 
 import cursor { Cursor }
 import leb128
@@ -15,11 +16,12 @@ import ./runs { Blocks, Run, blocks_for }
 const removed_tag = 0
 const folder_tag = 1
 const file_tag = 2
+const startup_tag = 3
 
 // No volume lives long enough to make this many folders, so a larger number is damage.
 const max_folder = 1 << 55
 
-pub type Record = entry(Key, Node?)
+pub type Record = entry(Key, Node?) | startup(List<Text>)
 
 pub fn put_entry(edit out: List<u8>, key: Key, node: read Node?) {
   out.push(match node {
@@ -45,6 +47,12 @@ pub fn put_entry(edit out: List<u8>, key: Key, node: read Node?) {
   }
 }
 
+pub fn put_startup(edit out: List<u8>, paths: [Text]) {
+  out.push(startup_tag)
+  leb128.put(edit out, u64(paths.size))
+  for path in paths { cursor.put_length_prefixed(edit out, path) }
+}
+
 pub fn read(edit input: Cursor) -> Record fails Problem {
   read_record(edit input) catch cursor.Error(_) { fail Problem.damaged_catalog }
 }
@@ -54,6 +62,11 @@ fn read_record(edit input: Cursor) -> Record {
     records.removed_tag => :entry(read_key(edit input), none)
     records.folder_tag => :entry(read_key(edit input), :folder(read_folder(edit input)))
     records.file_tag => :entry(read_key(edit input), :file(read_file(edit input)))
+    records.startup_tag => {
+      var paths = List<Text>()
+      for _ in 0..input.varint_size() { paths.push(read_text(edit input)) }
+      :startup(paths)
+    }
     else => fail Problem.damaged_catalog
   }
 }

@@ -2,7 +2,7 @@
 // until they're committed.
 
 import sorted { SortedMap }
-import /layout/boot_map { FileSize }
+import /layout/boot_map { FileSize, max_files }
 import /layout/runs { Run }
 import /problem { Problem }
 
@@ -18,10 +18,12 @@ pub type Node = folder(Size) | file(File)
 
 pub type Catalog {
   pub readonly entries: SortedMap<Key, Node> = SortedMap(),
+  pub readonly startup: List<Text> = [],  // The marked paths, in the order that they're loaded.
   last_folder: Size = root,
 
   // What each key that has changed held at the last commit.
   pub readonly changed: Map<Key, Node?> = Map(),
+  pub readonly committed_startup: List<Text> = [],
 }
 
 pub fn Catalog.new() -> Catalog { Catalog {} }
@@ -104,6 +106,7 @@ pub fn Catalog.put_file(edit self, path: Str, take file: File) -> List<Run> {
 }
 
 pub fn Catalog.remove(edit self, path: Str) -> List<Run> {
+  if @is_marked(path) { fail Problem.marked_for_startup(path) }
   if @node(path) is :folder(folder) and @inside(folder).any((_, _) => true) {
     fail Problem.not_empty(path)
   }
@@ -111,7 +114,8 @@ pub fn Catalog.remove(edit self, path: Str) -> List<Run> {
   runs_of(@set(@key_of(path), none))
 }
 
-// A file may replace another file, but nothing else can be moved onto something that exists.
+// A file may replace another file, but nothing else can be moved onto something that exists. A mark
+// goes with the file that's moved, and stays on a path whose file is replaced.
 pub fn Catalog.move(edit self, source: Str, target: Str) -> List<Run> {
   is_folder = @node(source) is :folder(_)
   key = @key_of(target)
@@ -121,8 +125,30 @@ pub fn Catalog.move(edit self, source: Str, target: Str) -> List<Run> {
     fail Problem.already_exists(target)
   }
 
+  // The loader would be left with one file where it had two.
+  if @is_marked(source) and @is_marked(target) { fail Problem.marked_for_startup(target) }
+  for edit path in @startup {
+    if path == source or is_inside(path, source) { path = "{target}{path[source.size..]}" }
+  }
+
   node = @set(@key_of(source), none)
   runs_of(@set(key, node))
+}
+
+pub fn Catalog.set_startup(edit self, paths: [Str]) {
+  if paths.size > max_files { fail Problem.too_many_startup_files }
+  for position, path in paths {
+    _ = @file(path)
+    if paths[..position].has(path) { fail Problem.marked_for_startup(path) }
+  }
+
+  @startup = paths.map(path => copy path)
+}
+
+fn Catalog.is_marked(self, path: Str) -> Bool { @startup.any(marked => marked == path) }
+
+pub fn Catalog.startup_keys(self) -> List<Key> {
+  @startup.map(path => @key_of(path) catch _ { panic("a marked path always has a file") })
 }
 
 fn is_inside(path: Str, folder: Str) -> Bool {
@@ -147,9 +173,13 @@ fn store(edit entries: SortedMap<Key, Node>, key: Key, take node: Node?) -> Node
   }
 }
 
-pub fn Catalog.commit(edit self) { @changed = Map() }
+pub fn Catalog.commit(edit self) {
+  @changed = Map()
+  @committed_startup = @startup
+}
 
 pub fn Catalog.roll_back(edit self) {
+  @startup = @committed_startup
   for key, node in replace(edit @changed, Map()) { _ = store(edit @entries, key, node) }
 }
 

@@ -59,6 +59,15 @@ pub fn Journal.prepare(
     if previous is not none { records.put_entry(edit replaced, key, previous) }
   }
 
+  if catalog.startup != catalog.committed_startup {
+    start = bytes.size
+    records.put_startup(edit bytes, catalog.startup)
+    if not catalog.startup.is_empty() { snapshot_size += bytes.size - start }
+    if not catalog.committed_startup.is_empty() {
+      records.put_startup(edit replaced, catalog.committed_startup)
+    }
+  }
+
   snapshot_size -= replaced.size
   reserve = blocks_to_hold(snapshot_size)
   added = blocks_to_hold(bytes.size)
@@ -91,6 +100,7 @@ pub fn Journal.commit(edit self, addition: Addition) {
 fn snapshot(catalog: Catalog) -> List<u8> {
   var bytes = List<u8>()
   for entry in catalog.entries.iter() { records.put_entry(edit bytes, entry.key, entry.value) }
+  if not catalog.startup.is_empty() { records.put_startup(edit bytes, catalog.startup) }
   bytes
 }
 
@@ -148,13 +158,16 @@ pub fn load(head: Link, edit space: Space) -> (Journal, Catalog) {
 }
 
 fn replay(bytes: [u8]) -> Catalog {
-  var catalog = Catalog.new(), input = cursor.new(bytes)
+  var catalog = Catalog.new(), input = cursor.new(bytes), startup = List<Text>()
   while not input.is_at_end() {
     match take records.read(edit input) {
       :entry(key, node) => catalog.restore(key, node)
+      :startup(paths) => startup = paths
     }
   }
 
   if not catalog.is_sound() { fail Problem.damaged_catalog }
+  catalog.set_startup(startup.map(path => path[..])) catch _ { fail Problem.damaged_catalog }
+  catalog.commit()
   catalog
 }

@@ -1,10 +1,7 @@
-import random
-import ./memory_disk { MemoryDisk }
-
-fn noise(seed: Int, size: Size) -> List<u8> {
-  var rng = random.new(seed)
-  rng.bytes(size)
-}
+import /bootmap { format, mount }
+import /device { Device }
+import /memory_disk { MemoryDisk }
+import ./helpers { noise }
 
 test "files and folders are there after mounting again" with Device = MemoryDisk.new(40) {
   var volume = format(4)
