@@ -1,0 +1,91 @@
+// Pieces of these sizes, each 100 blocks after the last. A negative size is an unplaced piece.
+fn pieces_of(sizes: [Int]) -> List<Piece> {
+  List.filled_by(sizes.size, index => if sizes[index] < 0 {
+    Piece.unplaced(-sizes[index])
+  } else {
+    Piece.placed(Run { start: 100 * (index + 1), count: sizes[index] })
+  })
+}
+
+fn holes_of(sizes: [Int]) -> BlockSet {
+  BlockSet.of(List.filled_by(sizes.size, index => Run {
+    start: 10_000 * (index + 1),
+    count: sizes[index],
+  }))
+}
+
+fn sizes_after(sizes: [Int], limit: RunLimit, hole_sizes: [Int]) -> List<Int>? {
+  var holes = holes_of(hole_sizes)
+  (try fit(pieces_of(sizes), limit, edit holes)).runs.map(run => Int(run.count))
+}
+
+test sizes_after {
+  [], 1, []                   => []
+  [5, 1, 7], 3, []            => [5, 1, 7]       // Nothing is joined unless it has to be.
+  [50, 1, 2, 60, 3], 4, [99]  => [50, 3, 60, 3]  // The cheapest neighbors are joined.
+  [1, 2, 50, 3, 4], 3, [99]   => [3, 50, 7]      // It's done in two places, to spare the large one.
+  [9, 8, -70, 1], 3, [99]     => [9, 8, 71]      // A piece joins one that has to be written anyway.
+  [9, 8, -70, 1], 3, [40, 40] => [9, 40, 39]     // Small holes take more of the list.
+  [9, 8, -70, 1], 2, [40, 40] => none
+  [5, 5], 1, [9]              => none
+}
+
+test "a file can grow into the hole that follows it" {
+  var holes = BlockSet.of([Run { start: 150, count: 3 }])
+  expect fit(pieces_of([50, -3]), 1, edit holes)?.runs == [Run { start: 100, count: 53 }]
+}
+
+type PieceSize = Int where -9 <= it <= 30
+type Sizes = List<PieceSize> where it.size <= 9
+type Limit = Int where 1 <= it <= 6
+
+fn without_zeros(sizes: [PieceSize]) -> List<Int> {
+  sizes.map(size => if size == 0 { 1 } else { Int(size) })
+}
+
+// Tries every choice of the pieces that stay.
+fn fewest_blocks_written(sizes: [Int], limit: Int) -> Int {
+  var best = Int.max_value()
+  for choice in 0..1 << sizes.size {
+    var written = 0, list_size = 0, is_in_gap = false
+    for index, size in sizes {
+      stays = size > 0 and ((choice >> index) & 1) == 1
+      if stays or not is_in_gap { list_size += 1 }
+      if not stays { written += size.abs() }
+      is_in_gap = not stays
+    }
+
+    if list_size <= limit { best = min(best, written) }
+  }
+
+  best
+}
+
+test "given one large hole, no other choice copies less" (drawn: Sizes, limit: Limit) {
+  sizes = without_zeros(drawn)
+  var holes = holes_of([1000])
+  plan = try fit(pieces_of(sizes), limit, edit holes)
+  expect runs.total(plan.fresh) == fewest_blocks_written(sizes, limit)
+}
+
+test "each block of a plan stays put or gets a free block of its own" (
+  drawn: Sizes,
+  hole_sizes: Sizes,
+  limit: Limit,
+) {
+  sizes = without_zeros(drawn)
+  original = holes_of(hole_sizes.map(size => size.abs() * 3))
+  var holes = copy original
+  found = fit(pieces_of(sizes), limit, edit holes)
+  expect holes.runs() == original.runs()
+  plan = found else return
+  expect runs.total(plan.runs) == sizes.sum(size => size.abs())
+
+  var position = 0
+  for index, piece in pieces_of(sizes) {
+    target = runs.slice(plan.runs, position, sizes[index].abs())
+    position += sizes[index].abs()
+    if piece is :placed(run) and target == [run] { continue }
+    for run in target { expect holes.remove(run) == run.count }
+  }
+}
