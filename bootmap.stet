@@ -8,10 +8,11 @@ part updating, startup
 import crc
 import ./device { Device, block_size }
 import ./layout/boot_map { BootMap, Link, StartupFile }
-import ./layout/runs { Blocks, Run, blocks_for }
+import ./layout/runs { Blocks, Move, Run, blocks_for }
 import ./problem
 import ./storage/catalog { Catalog, File, Key }
 import ./storage/disk
+import ./storage/joining { Piece }
 import ./storage/journal { Journal }
 import ./storage/space { Space }
 import ./storage/transfer
@@ -113,7 +114,7 @@ pub fn Volume.startup_run_count(self) -> Size { @map.runs.size }
 
 // Makes all of the changes, in order, or none of them. After `:device_failed` it may be either.
 pub fn Volume.apply(edit self, changes: [Change]) fails Problem uses Device {
-  @update((edit volume) => volume.commit(volume.stage(changes)))
+  @update((edit volume) => volume.apply_and_fit(changes))
 }
 
 // Creates or replaces a file.

@@ -7,6 +7,11 @@ part of bootmap
 type Draft {
   // The bytes at the end of each file that have yet to be written.
   unwritten: Map<Key, Tail> = Map(),
+  moves: List<Move> = [],
+}
+
+fn Draft.unwritten_blocks(self) -> Int {
+  @unwritten.map((_, tail) => blocks_for(tail.bytes().size)).sum()
 }
 
 // A whole file is written straight from the caller's memory. An append has to gather its bytes.
@@ -93,6 +98,28 @@ fn Volume.stage_append(edit self, edit draft: Draft, path: Str, bytes: [u8]) {
   _ = @catalog.put_file(path, file)  // The file is still using the runs that this returns.
 }
 
+// Puts the first blocks of a file in these runs. Each has to be there already, or be going to a
+// free block.
+fn Volume.relocate(edit self, edit draft: Draft, key: Key, wanted: [Run]) {
+  current = @catalog.file_at(key).runs
+  moves = runs.moves(current, wanted)
+  if moves.is_empty() { return }
+  for move in moves {
+    if not @space.take_exactly(move.target) { panic("a file was to be moved onto blocks in use") }
+    if move.source is some(start) { @space.release([Run { start, count: move.target.count }]) }
+  }
+
+  var file_runs = List<Run>()
+  for run in wanted { runs.extend(edit file_runs, run) }
+  for run in runs.slice(current, runs.total(wanted), runs.max_blocks) {
+    runs.extend(edit file_runs, run)
+  }
+
+  @catalog.set_runs(key, file_runs)
+  draft.moves.append(moves)
+}
+
+// The startup files have to fit the list by now. Any other file that needs blocks gets them here.
 fn Volume.commit(edit self, draft: Draft) {
   for key, _ in draft.unwritten {
     file = @catalog.file_at(key)
@@ -102,17 +129,16 @@ fn Volume.commit(edit self, draft: Draft) {
   }
 
   addition = @journal.prepare(@catalog, edit @space)
-  list = startup_runs(@catalog)
-  if list.size > @map.run_limit { fail Problem.list_overflow }
   next = BootMap {
     ..@map,
     generation: @map.generation +% 1,
     catalog: addition.head,
     files: startup_files(@catalog),
-    runs: list,
+    runs: startup_runs(@catalog),
   }
 
   // From here on, only the device can fail.
+  transfer.copy_blocks(@map, draft.moves)
   for key, tail in draft.unwritten {
     file = @catalog.file_at(key)
     bytes = tail.bytes()

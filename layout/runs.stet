@@ -41,3 +41,29 @@ pub fn slice(runs: [Run], skip: Size, count: Size) -> List<Run> {
 
   parts
 }
+
+// Blocks that have to get to `target`. They have no source if they aren't on the disk yet.
+pub data Move { source: Blocks?, target: Run }
+
+// Returns the moves that put the first blocks of one list where another has them.
+pub fn moves(current: [Run], wanted: [Run]) -> List<Move> {
+  var found = List<Move>(), index = 0, used = 0
+  for run in wanted {
+    var start = run.start
+    while start < run.end() {
+      if index == current.size {
+        found.push(Move { source: none, target: Run { start, count: run.end() - start } })
+        break
+      }
+
+      source = current[index].start + used
+      count = min(current[index].count - used, run.end() - start)
+      if source != start { found.push(Move { source, target: Run { start, count } }) }
+      start += count
+      used += count
+      if used == current[index].count { (index, used) = (index + 1, 0) }
+    }
+  }
+
+  found
+}

@@ -1,10 +1,11 @@
 // The free blocks of a volume. A block that an update gives up stays out of reach until that update
 // is committed, as the maps and the catalog on the disk go on naming it until then.
 
-import /layout/boot_map
+import /layout/boot_map { RunLimit }
 import /layout/runs { Blocks, Run }
 import /problem { Problem }
 import ./block_set { BlockSet }
+import ./joining { Piece, Plan }
 
 pub type Space {
   pub readonly free: BlockSet,
@@ -49,6 +50,11 @@ pub fn Space.allocate_from_end(edit self, count: Size) -> List<Run> {
 
   @taken.extend(found)
   found
+}
+
+// Plans a list that uses only free blocks, and takes none of them yet.
+pub fn Space.plan_joins(edit self, pieces: [Piece], limit: RunLimit) -> Plan? {
+  joining.fit(pieces, limit, edit @free)
 }
 
 // Takes this very run, and returns false if any of it isn't free.

@@ -3,8 +3,11 @@
 
 import /device { block_size }
 import /layout/boot_map { BootMap }
-import /layout/runs { Run, blocks_for }
+import /layout/runs { Move, Run, blocks_for }
 import ./disk
+
+// A copy goes through a buffer of up to 128 KiB.
+const blocks_per_copy = 256
 
 // Fills `into` from the bytes of these runs, starting at `offset`.
 pub fn read(source: [Run], offset: Size, edit into: [u8]) {
@@ -43,6 +46,20 @@ pub fn write(current: BootMap, target: [Run], bytes: [u8]) {
       var last = [u8(0); block_size]
       last[..rest.size].copy_from(rest)
       disk.write(current, run.start + whole, last)
+    }
+  }
+}
+
+// Copies blocks within the disk, for those of the moves that have a source.
+pub fn copy_blocks(current: BootMap, moves: [Move]) {
+  var buffer = List<u8>()
+  for move in moves {
+    source = move.source else continue
+    for done in 0..move.target.count by blocks_per_copy {
+      size = min(move.target.count - done, blocks_per_copy) * block_size
+      buffer.grow_to(size, 0)
+      disk.read(source + done, edit buffer[..size])
+      disk.write(current, move.target.start + done, buffer[..size])
     }
   }
 }
