@@ -1,0 +1,99 @@
+// What a volume should hold, with no blocks or maps, written from the README's words.
+
+import /bootmap { Change, Volume }
+import /loader
+
+pub data Model {
+  files: Map<Text, List<u8>> = Map(),
+  folders: Set<Text> = Set(),
+  startup: List<Text> = [],
+}
+
+// Reads everything on a volume, and expects the loader to get the files at its marked paths.
+pub fn observe(volume: Volume) -> Model {
+  var seen = Model { startup: volume.startup_paths() }, to_visit: List<Text> = [""]
+  while to_visit.pop() is some(folder) {
+    for entry in volume.list(if folder == "" { "/" } else { folder }) {
+      match entry {
+        :file(name, _) => seen.files["{folder}/{name}"] = volume.read("{folder}/{name}")
+        :folder(name) => {
+          seen.folders.add("{folder}/{name}")
+          to_visit.push("{folder}/{name}")
+        }
+      }
+    }
+  }
+
+  expect loader.load_all() == seen.startup.map(path => seen.file(path))
+  seen
+}
+
+pub fn Model.file(self, path: Str) -> List<u8> {
+  @files.get(path) else panic("{path} is marked but missing")
+}
+
+// Returns the result of a batch, or none if it should be refused however much room there is.
+pub fn Model.after(self, changes: [Change]) -> Model? {
+  var next = copy self
+  for change in changes {
+    if not next.make(change) { return none }
+  }
+
+  next
+}
+
+fn Model.make(edit self, change: Change) -> Bool {
+  match change {
+    :write(path, bytes) => {
+      if not @has_folder_for(path) or @folders.has(path) { return false }
+      @files[path] = bytes
+    }
+    :append(path, bytes) => {
+      edit file = @files.get(path) else return false
+      file.extend(bytes)
+    }
+    :make_folder(path) => {
+      if not @has_folder_for(path) or @has(path) { return false }
+      @folders.add(path)
+    }
+    :remove(path) => {
+      is_parent = (@files.keys() + @folders.keys()).any(other => other.starts_with("{path}/"))
+      if not @has(path) or @startup.has(path) or is_parent { return false }
+      _ = @files.swap_remove(path)
+      _ = @folders.swap_remove(path)
+    }
+    :move(source, target) => return @move(source, target)
+    :set_startup(paths) => {
+      @startup = paths.map(path => copy path)
+      return @startup.all(path => @files.has(path)) and Set.of(@startup).size == paths.size
+    }
+  }
+
+  true
+}
+
+fn Model.move(edit self, source: Str, target: Str) -> Bool {
+  if source == target { return @has(source) }
+  if not @has(source) or not @has_folder_for(target) or target.starts_with("{source}/") {
+    return false
+  }
+
+  if @has(target) and not (@files.has(source) and @files.has(target)) { return false }
+  if @startup.has(source) and @startup.has(target) { return false }
+  _ = @files.swap_remove(target)
+  @files = Map.of_pairs(@files.map((path, bytes) => (moved(path, source, target), bytes)))
+  @folders = Set.of(@folders.map(path => moved(path, source, target)))
+  @startup = @startup.map(path => moved(path, source, target))
+  true
+}
+
+fn moved(path: Str, source: Str, target: Str) -> Text {
+  if "{path}/".starts_with("{source}/") { "{target}{path[source.size..]}" } else { path }
+}
+
+fn Model.has(self, path: Str) -> Bool { @files.has(path) or @folders.has(path) }
+
+fn Model.has_folder_for(self, path: Str) -> Bool {
+  (folder, _) = path.cut_last('/')
+  folder == "" or @folders.has(folder)
+}

@@ -1,0 +1,117 @@
+// Cuts the power at every write and flush of each kind of update.
+
+import /bootmap { Change, Volume, format, mount }
+import /device { Device }
+import /memory_disk { Fate }
+import ./helpers { blocks, noise }
+import ./model { observe }
+import ./watchdog { WatchedDisk }
+
+type Work = apply([Change]) | format
+
+fn Work.run(self, edit volume: Volume) {
+  match self {
+    :apply(changes) => volume.apply(changes)
+    :format => volume = format(3)
+  }
+}
+
+// The maps and the other blocks meet each pair of fates, and then neighbors meet different ones.
+fn fate_of(block: Size, pattern: Size) -> Fate {
+  Fate.all[if pattern == 9 { block % 3 } else if block < 2 { pattern % 3 } else { pattern / 3 }]
+}
+
+fn expect_old_or_new(start: WatchedDisk, work: Work) {
+  var whole = copy start
+  (before, after) = with Device = edit whole {
+    var volume = mount()
+    first = observe(volume)
+    work.run(edit volume)
+    (first, observe(mount()))
+  }
+
+  var calls = 0, has_finished = false
+  while not has_finished {
+    var cut = copy start
+    cut.disk.fail_after(calls)
+    has_finished = with Device = edit cut {
+      var volume = mount()
+      {
+        work.run(edit volume)
+        true
+      } catch :device_failed {
+        false
+      }
+    }
+
+    for pattern in 0..10 {
+      var restarted = copy cut
+      restarted.restart(block => fate_of(block, pattern))
+      with Device = edit restarted {
+        var volume = mount()
+        found = observe(volume)
+        expect found == after or (found == before and not has_finished)
+
+        // Writing to nearly every free block shows up any that's still in use.
+        volume.write("/filler", blocks(calls, volume.free_blocks() - 2))
+        volume.remove("/filler")
+        expect observe(mount()) == found
+      }
+    }
+
+    calls += 1
+  }
+}
+
+fn installed() -> WatchedDisk {
+  var device = WatchedDisk.new(48)
+  with Device = edit device {
+    var volume = format(2)
+    volume.apply([
+      :make_folder("/boot"),
+      :write("/boot/kernel", noise(1, 3000)),
+      :write("/new", noise(2, 1000)),
+      :write("/boot/initrd", noise(3, 1500)),
+      :write("/notes", noise(4, 100)),
+      :set_startup(["/boot/kernel", "/boot/initrd"]),
+    ])
+
+    volume.append("/new", noise(5, 1000))
+  }
+
+  device
+}
+
+test "a cut while two startup files are replaced together" {
+  expect_old_or_new(
+    installed(),
+    :apply([:write("/boot/kernel", noise(6, 4000)), :write("/boot/initrd", noise(7, 600))]),
+  )
+}
+
+test "a cut while an append makes pieces be joined" {
+  expect_old_or_new(installed(), :apply([:append("/boot/kernel", noise(6, 700))]))
+}
+
+test "a cut while a scattered file is moved onto a marked path" {
+  expect_old_or_new(installed(), :apply([:move("/new", "/boot/kernel")]))
+}
+
+test "a cut while the startup folder is moved" {
+  expect_old_or_new(installed(), :apply([:move("/boot", "/system")]))
+}
+
+test "a cut while other files are marked and the old ones removed" {
+  expect_old_or_new(
+    installed(),
+    :apply([:set_startup(["/notes", "/new"]), :remove("/boot/kernel"), :remove("/boot/initrd")]),
+  )
+}
+
+test "a cut while the disk is formatted again" { expect_old_or_new(installed(), :format) }
+
+test "a cut while one copy of the map is damaged" {
+  var device = installed()
+  device.disk.damage(each(30, 512 + 30))
+  expect_old_or_new(device, :apply([:write("/boot/kernel", noise(6, 4000))]))
+}
