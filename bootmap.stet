@@ -3,16 +3,17 @@
 
 pub module
 
-part updating, startup
+part updating, startup, clearing
 
 import crc
 import ./device { Device, block_size }
 import ./layout/boot_map { BootMap, Link, StartupFile }
 import ./layout/runs { Blocks, Move, Run, blocks_for }
 import ./problem
+import ./storage/block_set { BlockSet }
 import ./storage/catalog { Catalog, File, Key }
 import ./storage/disk
-import ./storage/joining { Piece }
+import ./storage/joining { Piece, Plan }
 import ./storage/journal { Journal }
 import ./storage/space { Space }
 import ./storage/transfer

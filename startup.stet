@@ -22,9 +22,40 @@ fn startup_runs(entries: Catalog) -> List<Run> {
 fn Volume.apply_and_fit(edit self, changes: [Change]) {
   var draft = @stage(changes)
   if draft.unwritten_blocks() > @space.free.size { fail Problem.no_space }
-  plan = @space.plan_joins(@startup_pieces(), @map.run_limit) else fail Problem.list_overflow
-  @place_startup(edit draft, plan.runs)
+  pieces = @startup_pieces()
+  plan = @space.plan_joins(pieces, @map.run_limit) else {
+    for_other_files = draft.unwritten_blocks() - unplaced_blocks(pieces)
+    @roll_back()
+    cleared = @make_room(pieces, @spare_blocks() - for_other_files)
+    draft = @stage(changes)
+    cleared
+  }
+
+  @place_startup(edit draft, plan)
   @commit(draft)
+}
+
+// For when the holes are too small. It plans as if only the current startup files were on the disk,
+// and then moves whatever is in the way. The plan may write up to `spare` blocks.
+fn Volume.make_room(edit self, pieces: [Piece], spare: Int) -> Plan {
+  var unlisted = @unlisted_blocks()
+  plan = joining.fit(pieces, @map.run_limit, edit unlisted) else fail Problem.list_overflow
+  if runs.total(plan.fresh) > spare { fail Problem.list_overflow }
+  @clear(plan.fresh)
+  plan
+}
+
+fn Volume.spare_blocks(self) -> Int { @space.free.size - @journal.reserve() }
+
+// Returns the blocks that can hold files, and that the loader's list doesn't name.
+fn Volume.unlisted_blocks(self) -> BlockSet {
+  var unlisted = BlockSet.of([space.file_area(@map.block_count)])
+  for run in @map.runs { unlisted.remove(run) }
+  unlisted
+}
+
+fn unplaced_blocks(pieces: [Piece]) -> Int {
+  pieces.sum(piece => if piece is :unplaced(count) { count } else { 0 })
 }
 
 // Returns the pieces of the startup set as it's been staged.
@@ -48,11 +79,12 @@ fn Volume.startup_pieces(self) -> List<Piece> {
 }
 
 // Shares out a new list among the startup files.
-fn Volume.place_startup(edit self, edit draft: Draft, list: [Run]) {
+fn Volume.place_startup(edit self, edit draft: Draft, plan: Plan) {
+  @take_all(plan.fresh)
   var position = 0
   for key in @catalog.startup_keys() {
     count = blocks_for(@catalog.file_at(key).size)
-    @relocate(edit draft, key, runs.slice(list, position, count))
+    @relocate(edit draft, key, runs.slice(plan.runs, position, count))
     position += count
   }
 }

@@ -98,14 +98,19 @@ fn Volume.stage_append(edit self, edit draft: Draft, path: Str, bytes: [u8]) {
   _ = @catalog.put_file(path, file)  // The file is still using the runs that this returns.
 }
 
-// Puts the first blocks of a file in these runs. Each has to be there already, or be going to a
-// free block.
+// Takes the blocks that a plan has counted on.
+fn Volume.take_all(edit self, targets: [Run]) {
+  for run in targets {
+    if not @space.take_exactly(run) { panic("a file was to be moved onto blocks in use") }
+  }
+}
+
+// Puts the first blocks of a file in these runs. Those that are new to it have to have been taken.
 fn Volume.relocate(edit self, edit draft: Draft, key: Key, wanted: [Run]) {
   current = @catalog.file_at(key).runs
   moves = runs.moves(current, wanted)
   if moves.is_empty() { return }
   for move in moves {
-    if not @space.take_exactly(move.target) { panic("a file was to be moved onto blocks in use") }
     if move.source is some(start) { @space.release([Run { start, count: move.target.count }]) }
   }
 
@@ -120,7 +125,7 @@ fn Volume.relocate(edit self, edit draft: Draft, key: Key, wanted: [Run]) {
 }
 
 // The startup files have to fit the list by now. Any other file that needs blocks gets them here.
-fn Volume.commit(edit self, draft: Draft) {
+fn Volume.commit(edit self, draft: Draft, force_snapshot: Bool = false) {
   for key, _ in draft.unwritten {
     file = @catalog.file_at(key)
     var file_runs = copy file.runs
@@ -128,7 +133,7 @@ fn Volume.commit(edit self, draft: Draft) {
     @catalog.set_runs(key, file_runs)
   }
 
-  addition = @journal.prepare(@catalog, edit @space)
+  addition = @journal.prepare(@catalog, edit @space, force_snapshot)
   next = BootMap {
     ..@map,
     generation: @map.generation +% 1,

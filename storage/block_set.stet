@@ -34,6 +34,10 @@ pub fn BlockSet.within(self, run: Run) -> List<Run> {
   parts
 }
 
+pub fn BlockSet.overlaps(self, others: [Run]) -> Bool {
+  others.any(run => @last_starting_before(run.end()) is some(member) and member.end() > run.start)
+}
+
 // None of the run's blocks may be in the set already.
 pub fn BlockSet.add(edit self, run: Run) {
   if run.count == 0 { return }

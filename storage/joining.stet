@@ -95,9 +95,17 @@ fn has_bit(bits: u64, position: Int) -> Bool { ((bits >> position) & 1) == 1 }
 fn find_room(pieces: [Piece], stays: [Bool], limit: RunLimit, edit holes: BlockSet) -> Plan? {
   claim if result is some(plan) { plan.runs.size <= limit }
 
-  var plan = Plan {}
+  // The holes may include blocks that could be cleared, but a piece that stays isn't one of those.
+  var withheld = List<Run>(), plan = Plan {}
+  for index, piece in pieces {
+    if stays[index] and piece is :placed(run) {
+      withheld.append(holes.within(run))
+      holes.remove(run)
+    }
+  }
+
   fits = lay_out(edit plan, pieces, stays, limit, edit holes)
-  for run in plan.fresh { holes.add(run) }
+  for run in plan.fresh + withheld { holes.add(run) }
   if fits and plan.runs.size <= limit { plan } else { none }
 }
 

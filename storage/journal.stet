@@ -42,6 +42,9 @@ pub fn Journal.new() -> Journal { Journal {} }
 
 fn blocks_to_hold(size: Size) -> Size { (size + payload_size - 1) / payload_size }
 
+// Returns how many blocks are kept free for a snapshot.
+pub fn Journal.reserve(self) -> Size { blocks_to_hold(@snapshot_size) }
+
 // Finds room for the catalog's changes, and lays them out. It refuses an update that wouldn't leave
 // room for a snapshot, so that however full the volume gets, files can still be removed.
 pub fn Journal.prepare(

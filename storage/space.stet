@@ -15,9 +15,12 @@ pub type Space {
 }
 
 pub fn Space.new(block_count: Blocks) -> Space {
-  Space {
-    free: BlockSet.of([Run { start: boot_map.copies, count: block_count - boot_map.copies }]),
-  }
+  Space { free: BlockSet.of([file_area(block_count)]) }
+}
+
+// Returns all of a volume's blocks but the maps'.
+pub fn file_area(block_count: Blocks) -> Run {
+  Run { start: boot_map.copies, count: block_count - boot_map.copies }
 }
 
 pub fn Space.free_after_commit(self) -> Size { @free.size + @released_count }
@@ -63,6 +66,14 @@ pub fn Space.take_exactly(edit self, run: Run) -> Bool {
   @free.remove(run)
   @taken.push(run)
   true
+}
+
+// Keeps this update from using whichever of a run's blocks are free.
+pub fn Space.set_aside(edit self, run: Run) {
+  holes = @free.within(run)
+  @free.remove(run)
+  @taken.extend(holes)
+  @release(holes)
 }
 
 pub fn Space.release(edit self, unused: [Run]) {

@@ -3,6 +3,7 @@ import /device { Device }
 import /loader
 import /memory_disk { MemoryDisk }
 import ./helpers { blocks, noise, riddled }
+import ./model { observe }
 
 test "a startup file that keeps growing stays within the list" with Device = MemoryDisk.new(200) {
   limit = each(1, 2, 5)
@@ -85,4 +86,20 @@ test "an update that can't fit the list is refused, and writes nothing"
   expect volume.write("/config", blocks(2, 50)) fails :no_space
   expect Device.write.calls.size == writes
   expect loader.load_all() == [blocks(1, 60), "old"] and volume.read("/config") == "old".bytes
+}
+
+test "other files are moved aside when no hole is large enough" with Device = MemoryDisk.new(200) {
+  var volume = riddled(each(1, 3), 2)
+  var expected = observe(volume)
+  expected.files["/kernel"] = blocks(999, 80)
+  expected.startup = ["/kernel"]
+  volume.apply([:write("/kernel", blocks(999, 80)), :set_startup(["/kernel"])])
+  expect observe(mount()) == expected and mount().free_blocks() == volume.free_blocks()
+}
+
+test "a file that's spread over every hole can still be marked" with Device = MemoryDisk.new(200) {
+  var volume = riddled(each(1, 3), 2)
+  volume.write("/kernel", blocks(999, 40))
+  volume.set_startup(["/kernel"])
+  expect observe(mount()).file("/kernel") == blocks(999, 40)
 }

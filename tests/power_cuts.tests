@@ -3,7 +3,7 @@
 import /bootmap { Change, Volume, format, mount }
 import /device { Device }
 import /memory_disk { Fate }
-import ./helpers { blocks, noise }
+import ./helpers { blocks, noise, riddled }
 import ./model { observe }
 import ./watchdog { WatchedDisk }
 
@@ -106,6 +106,16 @@ test "a cut while other files are marked and the old ones removed" {
     installed(),
     :apply([:set_startup(["/notes", "/new"]), :remove("/boot/kernel"), :remove("/boot/initrd")]),
   )
+}
+
+test "a cut while other files are moved out of the way" {
+  var device = WatchedDisk.new(48)
+  with Device = edit device {
+    var volume = riddled(1, 2)
+    volume.set_startup(["/4"])
+  }
+
+  expect_old_or_new(device, :apply([:write("/4", blocks(99, 15))]))
 }
 
 test "a cut while the disk is formatted again" { expect_old_or_new(installed(), :format) }

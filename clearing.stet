@@ -1,0 +1,37 @@
+// Frees chosen blocks by moving what's in them. That's an update of its own, since the blocks can't
+// be used again until it has been committed.
+
+part of bootmap
+
+// None of the targets may be on the loader's list.
+fn Volume.clear(edit self, targets: [Run]) {
+  zone = BlockSet.of(targets)
+  in_the_way = @catalog.entries.iter().filter_map((key, node) => {
+    if node is :file(file) and zone.overlaps(file.runs) { some(copy key) } else { none }
+  })
+
+  holds_catalog = zone.overlaps(@journal.runs)
+  if in_the_way.is_empty() and not holds_catalog { return }
+
+  var draft = Draft {}
+  for run in targets { @space.set_aside(run) }
+  for key in in_the_way { @relocate(edit draft, key, @runs_outside(key, zone)) }
+  @commit(draft, force_snapshot: holds_catalog)
+}
+
+// Returns a file's runs, with newly taken blocks in place of those that are in the zone.
+fn Volume.runs_outside(edit self, key: Key, zone: BlockSet) -> List<Run> {
+  var wanted = List<Run>()
+  for run in @catalog.file_at(key).runs {
+    var start: Int = run.start
+    for inside in zone.within(run) {
+      runs.extend(edit wanted, Run { start, count: inside.start - start })
+      @space.allocate(edit wanted, inside.count)
+      start = inside.end()
+    }
+
+    runs.extend(edit wanted, Run { start, count: run.end() - start })
+  }
+
+  wanted
+}
