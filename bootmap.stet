@@ -3,7 +3,7 @@
 
 pub module
 
-part updating, startup, clearing
+part updating, startup, clearing, defragmenting
 
 import crc
 import ./device { Device, block_size }
@@ -105,6 +105,9 @@ pub fn Volume.list(self, path: Str) -> List<Entry> fails Problem {
   })
 }
 
+// Returns how many runs of blocks a file is in.
+pub fn Volume.piece_count(self, path: Str) -> Size fails Problem { @catalog.file(path).runs.size }
+
 pub fn Volume.free_blocks(self) -> Size { @space.free.size }
 
 // Returns the marked paths, in the order that the loader reads them.
@@ -144,4 +147,10 @@ pub fn Volume.move(edit self, source: Str, target: Str) fails Problem uses Devic
 // Marks just these files for startup. The loader reads them in this order.
 pub fn Volume.set_startup(edit self, paths: [Str]) fails Problem uses Device {
   @apply([:set_startup(paths)])
+}
+
+// Puts each file in one piece, with the startup set first and the free space last. If there isn't
+// room to finish, it does what it can and fails with `:no_space`. No file's contents change.
+pub fn Volume.defragment(edit self) fails Problem uses Device {
+  @update((edit volume) => volume.tidy())
 }

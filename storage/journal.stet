@@ -74,7 +74,10 @@ pub fn Journal.prepare(
   snapshot_size -= replaced.size
   reserve = blocks_to_hold(snapshot_size)
   added = blocks_to_hold(bytes.size)
-  is_too_long = @length + added > 2 * reserve + spare_chain_blocks
+
+  // As the volume fills, the chain gives up its slack, so that it isn't why an update is refused.
+  slack = min(reserve + spare_chain_blocks, space.free_after_commit() / 16)
+  is_too_long = @length + added > reserve + slack
   is_snapshot = force_snapshot
     or (is_too_long and reserve <= space.free.size)
     or added > space.free.size

@@ -54,11 +54,15 @@ fn Trial.step(edit self) {
   var changes = List<Change>()
   for bytes in contents { changes.push(random_change(edit @rng, bytes, marks)) }
 
-  expected = @model.after(changes)
-  if @rng.chance(0.25) { @device.disk.fail_after(@rng.below(20)) }
+  defragments = @rng.chance(0.1)
+  expected = @model.after(if defragments { [] } else { changes })
+  if @rng.chance(0.25) {
+    @device.disk.fail_after(@rng.below(if defragments { 80 } else { 20 }))
+  }
+
   problem: Problem? = with Device = edit @device {
     {
-      @volume.apply(changes)
+      if defragments { @volume.defragment() } else { @volume.apply(changes) }
       none
     } catch failure {
       some(failure)
@@ -78,6 +82,11 @@ fn Trial.step(edit self) {
     again = mount()
     expect observe(@volume) == @model and observe(again) == @model
     expect again.free_blocks() == @volume.free_blocks()
+  }
+
+  if defragments and problem is none {
+    expect @volume.startup_run_count() <= 1
+    for path, _ in @model.files { expect @volume.piece_count(path) <= 1 }
   }
 }
 

@@ -7,11 +7,12 @@ import ./helpers { blocks, noise, riddled }
 import ./model { observe }
 import ./watchdog { WatchedDisk }
 
-type Work = apply([Change]) | format
+type Work = apply([Change]) | defragment | format
 
 fn Work.run(self, edit volume: Volume) {
   match self {
     :apply(changes) => volume.apply(changes)
+    :defragment => volume.defragment()
     :format => volume = format(3)
   }
 }
@@ -116,6 +117,16 @@ test "a cut while other files are moved out of the way" {
   }
 
   expect_old_or_new(device, :apply([:write("/4", blocks(99, 15))]))
+}
+
+test "a cut while the disk is defragmented" {
+  var device = installed()
+  with Device = edit device {
+    var volume = mount()
+    volume.set_startup(["/boot/initrd", "/boot/kernel"])
+  }
+
+  expect_old_or_new(device, :defragment)
 }
 
 test "a cut while the disk is formatted again" { expect_old_or_new(installed(), :format) }

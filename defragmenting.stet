@@ -1,0 +1,120 @@
+// Puts the startup set at the front of the disk in one run, and packs the other files in behind it.
+// Each step is an ordinary update, so a cut loses at most the step that it interrupts.
+
+part of bootmap
+
+fn Volume.tidy(edit self) {
+  is_gathered = @gather_startup()
+  @pack_other_files()
+
+  // This takes the catalog's blocks out of the middle of the free space.
+  @commit(Draft {}, force_snapshot: true)
+  if not is_gathered { fail Problem.no_space }
+}
+
+// Returns false if there's no room to move the set. The list can't describe a set that's half
+// moved, so that needs as many free blocks as there are blocks to move.
+fn Volume.gather_startup(edit self) -> Bool {
+  front = Run { start: boot_map.copies, count: runs.total(@map.runs) }
+
+  // A piece that's in the front, but not in its own place there, has to move out first.
+  var pieces = List<Piece>(), place: Int = front.start
+  for run in @map.runs {
+    is_in_the_way = run.start != place and run.start < front.end()
+    pieces.push(if is_in_the_way { :unplaced(run.count) } else { :placed(run) })
+    place += run.count
+  }
+
+  if unplaced_blocks(pieces) > 0 {
+    var elsewhere = @unlisted_blocks()
+    elsewhere.remove(front)
+    plan = joining.fit(pieces, @map.run_limit, edit elsewhere) else return false
+    if not @move_startup(plan) { return false }
+  }
+
+  fresh = runs.moves(@map.runs, [front]).map(move => move.target)
+  fresh.is_empty() or @move_startup(Plan { runs: [front], fresh })
+}
+
+fn Volume.move_startup(edit self, plan: Plan) -> Bool {
+  @if_there_is_room((edit volume) => {
+    var draft = Draft {}
+    volume.clear(plan.fresh)
+    volume.place_startup(edit draft, plan)
+    volume.commit(draft)
+  })
+}
+
+// Where a file belongs, counted in the blocks that the startup set leaves for the others.
+type Slot { key: Key, start: Size, end: Size }
+
+fn Volume.pack_other_files(edit self) {
+  slots = @slots()
+  area = @unlisted_blocks().runs()
+  size = slots.last()?.end else 0
+  var packed = 0
+  while packed < size {
+    // The other half is for the catalog, which grows while files are being moved aside.
+    var step = max(@spare_blocks() / 2, 1)
+    while not @if_there_is_room((edit volume) => volume.pack(slots, area, packed, packed + step)) {
+      if step == 1 { fail Problem.no_space }
+      step /= 2
+    }
+
+    packed += step
+  }
+}
+
+// Files keep their order on the disk, so that those which are already packed stay where they are.
+fn Volume.slots(self) -> List<Slot> {
+  marked = @catalog.startup_keys()
+  var keys = @catalog.entries.iter().filter_map((key, node) => {
+    if node is :file(file) and file.size > 0 and not marked.has(key) {
+      some((file.runs[0].start, copy key))
+    } else {
+      none
+    }
+  })
+
+  keys.sort_by_int(((first_block, _)) => first_block)
+  var slots = List<Slot>(), start: Size = 0
+  for (_, key) in take keys {
+    end = start + blocks_for(@catalog.file_at(key).size)
+    slots.push(Slot { key, start, end })
+    start = end
+  }
+
+  slots
+}
+
+// Fills one stretch of the area with the blocks that belong there. All before it is already done.
+fn Volume.pack(edit self, slots: [Slot], area: [Run], start: Size, end: Size) {
+  due = slots[
+    slots.partition_point(slot => slot.end <= start)..slots.partition_point(
+      slot => slot.start < end
+    )
+  ]
+  places = due.map(slot => runs.slice(area, slot.start, min(slot.end, end) - slot.start))
+  var targets = List<Run>()
+  for index, slot in due {
+    for move in runs.moves(@catalog.file_at(slot.key).runs, places[index]) {
+      runs.extend(edit targets, move.target)
+    }
+  }
+
+  if targets.is_empty() { return }
+  @clear(targets)
+  @take_all(targets)
+  var draft = Draft {}
+  for index, slot in due { @relocate(edit draft, slot.key, places[index]) }
+  @commit(draft)
+}
+
+fn Volume.if_there_is_room(edit self, work: fn(edit Volume) fails Problem) -> Bool fails Problem {
+  work(edit self) catch :no_space {
+    @roll_back()
+    return false
+  }
+
+  true
+}

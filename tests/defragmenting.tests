@@ -1,0 +1,45 @@
+import /bootmap { format, mount }
+import /device { Device }
+import /memory_disk { MemoryDisk }
+import ./helpers { blocks, riddled }
+import ./model { observe }
+
+test "defragmenting leaves each file, and the free space, in one piece"
+    with Device = MemoryDisk.new(300) {
+  var volume = riddled(3, 5)
+  volume.write("/large", blocks(999, each(30, 130)))
+  volume.set_startup(["/40", "/2", "/20"])
+  before = observe(volume)
+  expect volume.piece_count("/large") > 3 and volume.startup_run_count() == 3
+
+  volume.defragment()
+  expect observe(mount()) == before and volume.startup_run_count() == 1
+  for path, _ in before.files { expect volume.piece_count(path) == 1 }
+  volume.write("/rest", blocks(1000, volume.free_blocks() - 12))
+  expect volume.piece_count("/rest") == 1
+}
+
+test "defragmenting again moves no file" with Device = MemoryDisk.new(300) {
+  var volume = riddled(3, 5)
+  volume.set_startup(["/40", "/2"])
+  volume.defragment()
+  writes = Device.write.calls.size
+  volume.defragment()
+  expect Device.write.calls.size == writes + 3  // The catalog and the two maps.
+}
+
+test "a startup set with no room to move is left, and the rest is still packed"
+    with Device = MemoryDisk.new(100) {
+  var volume = format(2)
+  volume.apply([
+    :write("/a", blocks(1, 5)),
+    :write("/kernel", blocks(2, 60)),
+    :write("/b", blocks(3, 3)),
+  ])
+  volume.apply([:set_startup(["/kernel"]), :remove("/a"), :write("/c", "c")])
+  volume.append("/b", blocks(4, 1))
+  before = observe(volume)
+  expect volume.piece_count("/b") == 2
+  expect volume.defragment() fails :no_space
+  expect observe(mount()) == before and volume.piece_count("/b") == 1
+}
