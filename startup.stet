@@ -39,10 +39,21 @@ fn Volume.apply_and_fit(edit self, changes: [Change]) {
 // and then moves whatever is in the way. The plan may write up to `spare` blocks.
 fn Volume.make_room(edit self, pieces: [Piece], spare: Int) -> Plan {
   var unlisted = @unlisted_blocks()
-  plan = joining.fit(pieces, @map.run_limit, edit unlisted) else fail Problem.list_overflow
-  if runs.total(plan.fresh) > spare { fail Problem.list_overflow }
+  plan = match joining.fit(pieces, @map.run_limit, edit unlisted) {
+    some(found) if runs.total(found.fresh) <= spare => found
+    else => @plan_behind_old_set(pieces.sum(piece => piece.count()), spare)
+  }
+
   @clear(plan.fresh)
   plan
+}
+
+// The last resort, for when the old set itself cuts up the disk. It's moved to the front, which
+// leaves the rest in one stretch for the new one.
+fn Volume.plan_behind_old_set(edit self, count: Size, spare: Int) -> Plan {
+  if count > spare or not @gather_startup() { fail Problem.list_overflow }
+  run = Run { start: boot_map.copies + runs.total(@map.runs), count }
+  Plan { runs: [run], fresh: [run] }
 }
 
 fn Volume.spare_blocks(self) -> Int { @space.free.size - @journal.reserve() }

@@ -12,6 +12,13 @@ import ./block_set { BlockSet }
 // An unplaced piece has to be written anyway, such as the new part of a file.
 pub type Piece = placed(Run) | unplaced(Size)
 
+pub fn Piece.count(self) -> Size {
+  match self {
+    :placed(run) => run.count
+    :unplaced(count) => count
+  }
+}
+
 pub data Plan {
   runs: List<Run> = [],   // The new list.
   fresh: List<Run> = [],  // The parts of it that come out of the holes.
@@ -118,14 +125,12 @@ fn lay_out(
 ) -> Bool {
   var gap: Size = 0
   for index, piece in pieces {
-    match piece {
-      :placed(run) if stays[index] => {
-        if not fill_gap(edit plan, gap, limit, edit holes) { return false }
-        gap = 0
-        runs.extend(edit plan.runs, run)
-      }
-      :placed(run) => gap += run.count
-      :unplaced(count) => gap += count
+    if stays[index] and piece is :placed(run) {
+      if not fill_gap(edit plan, gap, limit, edit holes) { return false }
+      gap = 0
+      runs.extend(edit plan.runs, run)
+    } else {
+      gap += piece.count()
     }
   }
 

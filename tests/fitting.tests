@@ -103,3 +103,12 @@ test "a file that's spread over every hole can still be marked" with Device = Me
   volume.set_startup(["/kernel"])
   expect observe(mount()).file("/kernel") == blocks(999, 40)
 }
+
+test "the old set is moved if it stands in the way of the new one"
+    with Device = MemoryDisk.new(200) {
+  var volume = riddled(1, 2)
+  volume.set_startup(["/48"])
+  volume.apply(List.filled_by(10, number => "/{number * 2}").map(path => :remove(path)))
+  volume.write("/48", blocks(999, 110))
+  expect observe(mount()).file("/48") == blocks(999, 110) and volume.startup_run_count() == 1
+}

@@ -33,6 +33,13 @@ fn random_change(edit rng: Rng, bytes: [u8], marks: [Str]) -> Change {
   }
 }
 
+fn startup_blocks(model: Model) -> Int {
+  model.startup.sum(path => model.file(path).size.ceil_div(512))
+}
+
+// Room for the catalog to be written while files are moved aside, and then again.
+const catalog_margin = 3
+
 type Trial {
   rng: Rng,
   device: WatchedDisk,
@@ -72,7 +79,12 @@ fn Trial.step(edit self) {
   @device.disk.reconnect()
   match problem {
     some(:device_failed) => return @recover(expected else @model)
-    some(:no_space | :list_overflow) => expect expected is not none
+    some(:no_space | :list_overflow) => {
+      wanted = expected else panic("a wrong batch was refused for lack of room")
+      written = contents.sum(bytes => bytes.size / 512 + 2)
+      needed = max(3 * startup_blocks(@model), startup_blocks(wanted) + written)
+      expect @volume.free_blocks() < needed + catalog_margin
+    }
     some(_) => expect expected is none
     none => @model = expected else panic("a batch that should be refused was accepted")
   }

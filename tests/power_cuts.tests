@@ -119,6 +119,17 @@ test "a cut while other files are moved out of the way" {
   expect_old_or_new(device, :apply([:write("/4", blocks(99, 15))]))
 }
 
+test "a cut while the old set is moved out of the way" {
+  var device = WatchedDisk.new(48)
+  with Device = edit device {
+    var volume = format(1)
+    volume.apply([:write("/gone", blocks(1, 20)), :write("/kernel", blocks(2, 4))])
+    volume.apply([:set_startup(["/kernel"]), :remove("/gone")])
+  }
+
+  expect_old_or_new(device, :apply([:write("/kernel", blocks(3, 30))]))
+}
+
 test "a cut while the disk is defragmented" {
   var device = installed()
   with Device = edit device {
