@@ -76,7 +76,7 @@ pub fn Journal.prepare(
   added = blocks_to_hold(bytes.size)
 
   // As the volume fills, the chain gives up its slack, so that it isn't why an update is refused.
-  slack = min(reserve + spare_chain_blocks, space.free_after_commit() / 16)
+  slack = min(reserve + spare_chain_blocks, (space.free_after_commit() - reserve) / 16)
   is_too_long = @length + added > reserve + slack
   is_snapshot = force_snapshot
     or (is_too_long and reserve <= space.free.size)

@@ -43,3 +43,16 @@ test "a startup set with no room to move is left, and the rest is still packed"
   expect volume.defragment() fails :no_space
   expect observe(mount()) == before and volume.piece_count("/b") == 1
 }
+
+test "a few spare blocks are enough, however large the catalog" with Device = MemoryDisk.new(800) {
+  var volume = format(2)
+  folders = List.filled_by(100, number => "/{number}{"x".repeat(1000)}")
+  volume.apply(folders.map(path => :make_folder(path)))
+  catalog_size = 798 - volume.free_blocks()
+  volume.write("/first", "x")
+  contents = blocks(1, volume.free_blocks() - catalog_size - 10)
+  volume.write("/large", contents)
+  volume.remove("/first")
+  volume.defragment()
+  expect volume.piece_count("/large") == 1 and volume.read("/large") == contents
+}
