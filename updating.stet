@@ -27,7 +27,7 @@ fn Tail.bytes(self) -> [u8] {
 // Runs work that stages and commits, and forgets what it had staged if it fails.
 fn Volume.update(edit self, work: fn(edit Volume) fails Problem) fails Problem {
   // With any other map on the disk, the blocks that this volume takes for free may not be.
-  if disk.settle() != boot_map.encode(@map) { fail Problem.stale }
+  if boot_map.decode(disk.settle()) != @map { fail Problem.stale }
   work(edit self) catch failure {
     @roll_back()
     fail failure

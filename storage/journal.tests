@@ -78,3 +78,9 @@ test "an entry that no path could name is damage" {
   records.put_entry(edit bytes, Key { folder, name }, Node.folder(number))
   expect replay(bytes) fails :damaged_catalog
 }
+
+test "an update has to leave room for a snapshot" with Device = MemoryDisk.new(64) {
+  var saved = Saved.new()
+  saved.catalog.make_folder("/{"x".repeat(31 * payload_size)}")
+  expect saved.save() fails :no_space
+}

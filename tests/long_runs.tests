@@ -48,6 +48,7 @@ type Trial {
 
   // After a failure that leaves the power on, a later cut may still bring these back.
   not_yet_replaced: List<Model> = [],
+  may_be_stale: Bool = false,
 }
 
 fn Trial.step(edit self) {
@@ -79,6 +80,10 @@ fn Trial.step(edit self) {
   @device.disk.reconnect()
   match problem {
     some(:device_failed) => return @recover(expected else @model)
+    some(:stale) => {
+      expect @may_be_stale
+      @volume = with Device = edit @device { mount() }
+    }
     some(:no_space | :list_overflow) => {
       wanted = expected else panic("a wrong batch was refused for lack of room")
       written = contents.sum(bytes => bytes.size / 512 + 2)
@@ -90,6 +95,7 @@ fn Trial.step(edit self) {
   }
 
   @not_yet_replaced.clear()
+  @may_be_stale = false
   with Device = edit @device {
     again = mount()
     expect observe(@volume) == @model and observe(again) == @model
@@ -110,7 +116,12 @@ fn Trial.recover(edit self, attempted: Model) {
     found = observe(mount())
     expect found == attempted or @not_yet_replaced.has(found)
     @model = found
-    @volume = mount()
+  }
+
+  // A careless caller goes on with the volume that it had.
+  @may_be_stale = @rng.chance(0.5)
+  if not @may_be_stale {
+    @volume = with Device = edit @device { mount() }
   }
 
   if is_cut { @not_yet_replaced.clear() }

@@ -1,0 +1,88 @@
+// Disks whose checksums are right but whose contents aren't, and disks that can't be read.
+
+import crc
+import /bootmap { format, mount }
+import /device { Device }
+import /loader
+import /memory_disk { MemoryDisk }
+import ./helpers { noise }
+
+const catalog_block = 39
+
+fn install() {
+  var volume = format(2)
+  volume.apply([
+    :make_folder("/boot"),
+    :write("/boot/kernel", noise(1, 2000)),
+    :write("/notes", noise(2, 600)),
+    :write("/config", "quiet"),
+    :set_startup(["/config", "/boot/kernel"]),
+  ])
+}
+
+fn read_block(block: Size) -> List<u8> {
+  var bytes = List.filled(512, u8(0))
+  expect Device.read(block, edit bytes) is :done
+  bytes
+}
+
+// Changes a byte of the map or the catalog, and then makes the checksums match.
+fn forge(in_map: Bool, offset: Size, value: u8) {
+  var map = read_block(0), catalog = read_block(catalog_block)
+  expect map.le32(16) == catalog_block
+  if not in_map { catalog[offset] = value }
+  map.store_le32(20, crc.crc32c(0, catalog))
+  if in_map { map[offset] = value }
+  map.store_le32(508, crc.crc32c(0, map[..508]))
+  expect Device.write(catalog_block, catalog) is :done and Device.write(0, map + map) is :done
+}
+
+test "a forged disk is refused, or else can be updated safely" {
+  for in_map in [true, false] {
+    for offset in 0..240 {
+      for value in [u8(0), 1, 2, 3, 7, 39, '/', 0x80, 0xff] {
+        with Device = MemoryDisk.new(40) {
+          install()
+          forge(in_map, offset, value)
+          expect_refused_or_usable()
+        }
+      }
+    }
+  }
+}
+
+fn expect_refused_or_usable() {
+  loaded: List<List<u8>>? = loader.load_all() catch _ { none }
+  var volume = mount() catch :no_volume | :damaged_catalog | :unsupported_device_size { return }
+  volume.write("/added", noise(3, 3000))
+  volume.defragment()
+  expect mount().read("/added") == noise(3, 3000) and loader.load_all() == loaded
+}
+
+test "a read that fails partway through an update changes nothing"
+    with Device = MemoryDisk.new(40) {
+  install()
+  var volume = mount()
+  free = volume.free_blocks()
+  with Device = UnreadableFiles {} {
+    expect volume.append("/config", " splash") fails :device_failed
+  }
+
+  with Device = UnreadableFiles {} {
+    expect volume.set_startup(["/config", "/notes", "/boot/kernel"]) fails :device_failed
+  }
+
+  expect volume.free_blocks() == free and loader.load_all() == ["quiet", noise(1, 2000)]
+  volume.append("/config", " splash")
+  expect loader.load_all() == ["quiet splash", noise(1, 2000)]
+}
+
+type UnreadableFiles {}
+
+UnreadableFiles is Device {
+  forward block_count, write, flush
+
+  fn read(self, block: Size, edit into: [u8]) -> Device.read {
+    if block < 2 { Device.read(block, edit into) } else { :failed }
+  }
+}
