@@ -8,7 +8,7 @@ part updating, startup, clearing, defragmenting
 import crc
 import ./device { Device, block_size }
 import ./layout/boot_map { BootMap, Link, StartupFile }
-import ./layout/runs { Blocks, Move, Run, blocks_for }
+import ./layout/runs { Blocks, Run, blocks_for }
 import ./problem
 import ./storage/block_set { BlockSet }
 import ./storage/catalog { Catalog, File, Key }

@@ -3,6 +3,8 @@
 
 part of bootmap
 
+import ./storage/run_lists
+
 // None of the targets may be on the loader's list.
 fn Volume.clear(edit self, targets: [Run]) {
   zone = BlockSet.of(targets)
@@ -25,12 +27,12 @@ fn Volume.runs_outside(edit self, key: Key, zone: BlockSet) -> List<Run> {
   for run in @catalog.file_at(key).runs {
     var start: Int = run.start
     for inside in zone.within(run) {
-      runs.extend(edit wanted, Run { start, count: inside.start - start })
+      run_lists.extend(edit wanted, Run { start, count: inside.start - start })
       @space.allocate(edit wanted, inside.count)
       start = inside.end()
     }
 
-    runs.extend(edit wanted, Run { start, count: run.end() - start })
+    run_lists.extend(edit wanted, Run { start, count: run.end() - start })
   }
 
   wanted

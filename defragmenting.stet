@@ -3,6 +3,8 @@
 
 part of bootmap
 
+import ./storage/run_lists
+
 fn Volume.tidy(edit self) {
   is_gathered = @gather_startup()
   @pack_other_files()
@@ -15,7 +17,7 @@ fn Volume.tidy(edit self) {
 // Returns false if there's no room to move the set. The list can't describe a set that's half
 // moved, so that needs as many free blocks as there are blocks to move.
 fn Volume.gather_startup(edit self) -> Bool {
-  front = Run { start: boot_map.copies, count: runs.total(@map.runs) }
+  front = Run { start: boot_map.copies, count: run_lists.total(@map.runs) }
 
   // A piece that's in the front, but not in its own place there, has to move out first.
   var pieces = List<Piece>(), place: Int = front.start
@@ -32,7 +34,7 @@ fn Volume.gather_startup(edit self) -> Bool {
     if not @move_startup(plan) { return false }
   }
 
-  fresh = runs.moves(@map.runs, [front]).map(move => move.target)
+  fresh = run_lists.moves(@map.runs, [front]).map(move => move.target)
   fresh.is_empty() or @move_startup(Plan { runs: [front], fresh })
 }
 
@@ -94,11 +96,11 @@ fn Volume.pack(edit self, slots: [Slot], area: [Run], start: Size, end: Size) {
       slot => slot.start < end
     )
   ]
-  places = due.map(slot => runs.slice(area, slot.start, min(slot.end, end) - slot.start))
+  places = due.map(slot => run_lists.slice(area, slot.start, min(slot.end, end) - slot.start))
   var targets = List<Run>()
   for index, slot in due {
-    for move in runs.moves(@catalog.file_at(slot.key).runs, places[index]) {
-      runs.extend(edit targets, move.target)
+    for move in run_lists.moves(@catalog.file_at(slot.key).runs, places[index]) {
+      run_lists.extend(edit targets, move.target)
     }
   }
 

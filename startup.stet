@@ -2,6 +2,8 @@
 
 part of bootmap
 
+import ./storage/run_lists
+
 fn startup_files(entries: Catalog) -> List<StartupFile> {
   entries.startup_keys().map(key => {
     file = entries.file_at(key)
@@ -12,7 +14,7 @@ fn startup_files(entries: Catalog) -> List<StartupFile> {
 fn startup_runs(entries: Catalog) -> List<Run> {
   var list = List<Run>()
   for key in entries.startup_keys() {
-    for run in entries.file_at(key).runs { runs.extend(edit list, run) }
+    for run in entries.file_at(key).runs { run_lists.extend(edit list, run) }
   }
 
   list
@@ -40,7 +42,7 @@ fn Volume.apply_and_fit(edit self, changes: [Change]) {
 fn Volume.make_room(edit self, pieces: [Piece], spare: Int) -> Plan {
   var unlisted = @unlisted_blocks()
   plan = match joining.fit(pieces, @map.run_limit, edit unlisted) {
-    some(found) if runs.total(found.fresh) <= spare => found
+    some(found) if run_lists.total(found.fresh) <= spare => found
     else => @plan_behind_old_set(pieces.sum(piece => piece.count()), spare)
   }
 
@@ -52,7 +54,7 @@ fn Volume.make_room(edit self, pieces: [Piece], spare: Int) -> Plan {
 // leaves the rest in one stretch for the new one.
 fn Volume.plan_behind_old_set(edit self, count: Size, spare: Int) -> Plan {
   if count > spare or not @gather_startup() { fail Problem.list_overflow }
-  run = Run { start: boot_map.copies + runs.total(@map.runs), count }
+  run = Run { start: boot_map.copies + run_lists.total(@map.runs), count }
   Plan { runs: [run], fresh: [run] }
 }
 
@@ -82,7 +84,7 @@ fn Volume.startup_pieces(self) -> List<Piece> {
       }
     }
 
-    unplaced = blocks_for(file.size) - runs.total(file.runs)
+    unplaced = blocks_for(file.size) - run_lists.total(file.runs)
     if unplaced > 0 { pieces.push(:unplaced(unplaced)) }
   }
 
@@ -95,7 +97,7 @@ fn Volume.place_startup(edit self, edit draft: Draft, plan: Plan) {
   var position = 0
   for key in @catalog.startup_keys() {
     count = blocks_for(@catalog.file_at(key).size)
-    @relocate(edit draft, key, runs.slice(plan.runs, position, count))
+    @relocate(edit draft, key, run_lists.slice(plan.runs, position, count))
     position += count
   }
 }

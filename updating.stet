@@ -3,11 +3,13 @@
 
 part of bootmap
 
+import ./storage/run_lists
+
 // The writing that an update has put off.
 type Draft {
   // The bytes at the end of each file that have yet to be written.
   unwritten: Map<Key, Tail> = Map(),
-  moves: List<Move> = [],
+  moves: List<run_lists.Move> = [],
 }
 
 fn Draft.unwritten_blocks(self) -> Int {
@@ -85,8 +87,8 @@ fn Volume.stage_append(edit self, edit draft: Draft, path: Str, bytes: [u8]) {
       whole = file.size / block_size
       var partial = List.filled(file.size % block_size, u8(0))
       transfer.read(file.runs, whole * block_size, edit partial)
-      @space.release(runs.slice(file.runs, whole, 1))
-      file.runs = runs.slice(file.runs, 0, whole)
+      @space.release(run_lists.slice(file.runs, whole, 1))
+      file.runs = run_lists.slice(file.runs, 0, whole)
       partial
     }
   }
@@ -108,16 +110,16 @@ fn Volume.take_all(edit self, targets: [Run]) {
 // Puts the first blocks of a file in these runs. Those that are new to it have to have been taken.
 fn Volume.relocate(edit self, edit draft: Draft, key: Key, wanted: [Run]) {
   current = @catalog.file_at(key).runs
-  moves = runs.moves(current, wanted)
+  moves = run_lists.moves(current, wanted)
   if moves.is_empty() { return }
   for move in moves {
     if move.source is some(start) { @space.release([Run { start, count: move.target.count }]) }
   }
 
   var file_runs = List<Run>()
-  for run in wanted { runs.extend(edit file_runs, run) }
-  for run in runs.slice(current, runs.total(wanted), runs.max_blocks) {
-    runs.extend(edit file_runs, run)
+  for run in wanted { run_lists.extend(edit file_runs, run) }
+  for run in run_lists.slice(current, run_lists.total(wanted), runs.max_blocks) {
+    run_lists.extend(edit file_runs, run)
   }
 
   @catalog.set_runs(key, file_runs)
@@ -129,7 +131,7 @@ fn Volume.commit(edit self, draft: Draft, force_snapshot: Bool = false) {
   for key, _ in draft.unwritten {
     file = @catalog.file_at(key)
     var file_runs = copy file.runs
-    @space.allocate(edit file_runs, blocks_for(file.size) - runs.total(file_runs))
+    @space.allocate(edit file_runs, blocks_for(file.size) - run_lists.total(file_runs))
     @catalog.set_runs(key, file_runs)
   }
 
@@ -148,7 +150,7 @@ fn Volume.commit(edit self, draft: Draft, force_snapshot: Bool = false) {
     file = @catalog.file_at(key)
     bytes = tail.bytes()
     count = blocks_for(bytes.size)
-    transfer.write(@map, runs.slice(file.runs, blocks_for(file.size) - count, count), bytes)
+    transfer.write(@map, run_lists.slice(file.runs, blocks_for(file.size) - count, count), bytes)
   }
 
   transfer.write(@map, addition.runs, addition.bytes)

@@ -1,3 +1,5 @@
+import ../storage/run_lists
+
 fn decoded(bytes: [u8]) -> Record {
   var input = cursor.new(bytes)
   record = read(edit input)
@@ -7,7 +9,7 @@ fn decoded(bytes: [u8]) -> Record {
 
 test "an entry reads back" (folder: u32, name: Text, checksum: u32, pieces: List<(u32, u8)>) {
   file_runs = pieces.map(((start, fewer)) => Run { start, count: Int(fewer) + 1 })
-  file = File { size: runs.total(file_runs) * 512, checksum, runs: file_runs }
+  file = File { size: run_lists.total(file_runs) * 512, checksum, runs: file_runs }
   key = Key { folder, name }
   nodes: List<Node?> = [none, :folder(checksum), :file(file)]
   for node in nodes {

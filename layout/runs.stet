@@ -1,4 +1,4 @@
-// Runs of consecutive blocks. A list of runs stands for its blocks, in order.
+// Block numbers, and runs of consecutive blocks.
 
 import /device { block_size }
 
@@ -12,58 +12,3 @@ pub data Run { start: Blocks, count: Blocks }
 pub fn Run.end(self) -> Size { @start + @count }
 
 pub fn blocks_for(bytes: Size) -> Size { (bytes + block_size - 1) / block_size }
-
-pub fn total(runs: [Run]) -> Size { runs.sum(run => run.count) }
-
-// Adds a run to the end of a list, as part of the last one if it follows on from it.
-pub fn extend(edit runs: List<Run>, run: Run) {
-  if run.count == 0 { return }
-  if edit runs.last() is some(last) and last.end() == run.start {
-    last.count += run.count
-  } else {
-    runs.push(run)
-  }
-}
-
-// Returns `count` of a list's blocks, starting `skip` blocks in, or as many of those as it has.
-pub fn slice(runs: [Run], skip: Size, count: Size) -> List<Run> {
-  var parts = List<Run>(), position = 0
-  for run in runs {
-    if position >= skip + count { break }
-    first = max(skip - position, 0)
-    end = min(skip + count - position, run.count)
-    if first < end {
-      parts.push(Run { start: run.start + first, count: end - first })
-    }
-
-    position += run.count
-  }
-
-  parts
-}
-
-// Blocks that have to get to `target`. They have no source if they aren't on the disk yet.
-pub data Move { source: Blocks?, target: Run }
-
-// Returns the moves that put the first blocks of one list where another has them.
-pub fn moves(current: [Run], wanted: [Run]) -> List<Move> {
-  var found = List<Move>(), index = 0, used = 0
-  for run in wanted {
-    var start = run.start
-    while start < run.end() {
-      if index == current.size {
-        found.push(Move { source: none, target: Run { start, count: run.end() - start } })
-        break
-      }
-
-      source = current[index].start + used
-      count = min(current[index].count - used, run.end() - start)
-      if source != start { found.push(Move { source, target: Run { start, count } }) }
-      start += count
-      used += count
-      if used == current[index].count { (index, used) = (index + 1, 0) }
-    }
-  }
-
-  found
-}

@@ -1,10 +1,12 @@
+import ./run_lists
+
 type Small = Int where 0 <= it <= 20
 type Step = add(Small, Small) | remove(Small, Small) | take_run(Small)
 
 fn runs_of(flags: [Bool], from: Size, to: Size) -> List<Run> {
   var found = List<Run>()
   for block in from..to {
-    if flags[block] { runs.extend(edit found, Run { start: block, count: 1 }) }
+    if flags[block] { run_lists.extend(edit found, Run { start: block, count: 1 }) }
   }
 
   found

@@ -8,6 +8,7 @@
 import /layout/boot_map { RunLimit, max_runs }
 import /layout/runs { Run }
 import ./block_set { BlockSet }
+import ./run_lists
 
 // An unplaced piece has to be written anyway, such as the new part of a file.
 pub type Piece = placed(Run) | unplaced(Size)
@@ -128,7 +129,7 @@ fn lay_out(
     if stays[index] and piece is :placed(run) {
       if not fill_gap(edit plan, gap, limit, edit holes) { return false }
       gap = 0
-      runs.extend(edit plan.runs, run)
+      run_lists.extend(edit plan.runs, run)
     } else {
       gap += piece.count()
     }
@@ -142,7 +143,7 @@ fn fill_gap(edit plan: Plan, count: Size, limit: RunLimit, edit holes: BlockSet)
   var left = count
   while left > 0 and plan.runs.size <= limit {
     run = holes.take_run(left, plan.runs.last()) else return false
-    runs.extend(edit plan.runs, run)
+    run_lists.extend(edit plan.runs, run)
     plan.fresh.push(run)
     left -= run.count
   }

@@ -1,3 +1,5 @@
+import ./run_lists
+
 // Pieces of these sizes, each 100 blocks after the last. A negative size is an unplaced piece.
 fn pieces_of(sizes: [Int]) -> List<Piece> {
   List.filled_by(sizes.size, index => if sizes[index] < 0 {
@@ -65,7 +67,7 @@ test "given one large hole, no other choice copies less" (drawn: Sizes, limit: L
   sizes = without_zeros(drawn)
   var holes = holes_of([1000])
   plan = try fit(pieces_of(sizes), limit, edit holes)
-  expect runs.total(plan.fresh) == fewest_blocks_written(sizes, limit)
+  expect run_lists.total(plan.fresh) == fewest_blocks_written(sizes, limit)
 }
 
 test "each block of a plan stays put or gets a free block of its own" (
@@ -79,11 +81,11 @@ test "each block of a plan stays put or gets a free block of its own" (
   found = fit(pieces_of(sizes), limit, edit holes)
   expect holes.runs() == original.runs()
   plan = found else return
-  expect runs.total(plan.runs) == sizes.sum(size => size.abs())
+  expect run_lists.total(plan.runs) == sizes.sum(size => size.abs())
 
   var position = 0
   for index, piece in pieces_of(sizes) {
-    target = runs.slice(plan.runs, position, sizes[index].abs())
+    target = run_lists.slice(plan.runs, position, sizes[index].abs())
     position += sizes[index].abs()
     if piece is :placed(run) and target == [run] { continue }
     for run in target { expect holes.remove(run) == run.count }

@@ -15,6 +15,7 @@ import /problem { Problem }
 import ./catalog { Catalog }
 import ./disk
 import ./space { Space }
+import ./run_lists
 
 const header_size = 10
 const payload_size = block_size - header_size
@@ -99,7 +100,7 @@ pub fn Journal.commit(edit self, addition: Addition) {
   if addition.is_snapshot { self = Journal {} }
   @head = addition.head
   @runs.extend(addition.runs)
-  @length += runs.total(addition.runs)
+  @length += run_lists.total(addition.runs)
   @snapshot_size = addition.snapshot_size
 }
 

@@ -6,6 +6,7 @@ import /layout/runs { Blocks, Run }
 import /problem { Problem }
 import ./block_set { BlockSet }
 import ./joining { Piece, Plan }
+import ./run_lists
 
 pub type Space {
   pub readonly free: BlockSet,
@@ -32,7 +33,7 @@ pub fn Space.allocate(edit self, edit file_runs: List<Run>, count: Size) {
   while left > 0 {
     run = @free.take_run(left, file_runs.last()) else panic("the free blocks were miscounted")
     @taken.push(run)
-    runs.extend(edit file_runs, run)
+    run_lists.extend(edit file_runs, run)
     left -= run.count
   }
 }
@@ -78,7 +79,7 @@ pub fn Space.set_aside(edit self, run: Run) {
 
 pub fn Space.release(edit self, unused: [Run]) {
   @released.extend(unused)
-  @released_count += runs.total(unused)
+  @released_count += run_lists.total(unused)
 }
 
 pub fn Space.commit(edit self) {

@@ -3,8 +3,9 @@
 
 import /device { block_size }
 import /layout/boot_map { BootMap }
-import /layout/runs { Move, Run, blocks_for }
+import /layout/runs { Run, blocks_for }
 import ./disk
+import ./run_lists
 
 // A copy goes through a buffer of up to 128 KiB.
 const blocks_per_copy = 256
@@ -13,7 +14,7 @@ const blocks_per_copy = 256
 pub fn read(source: [Run], offset: Size, edit into: [u8]) {
   var buffer = [u8(0); block_size], done = 0, skip = offset % block_size
   if into.is_empty() { return }
-  for run in runs.slice(source, offset / block_size, blocks_for(skip + into.size)) {
+  for run in run_lists.slice(source, offset / block_size, blocks_for(skip + into.size)) {
     var block = run.start
     while block < run.end() {
       whole = min(run.end() - block, (into.size - done) / block_size)
@@ -35,7 +36,7 @@ pub fn read(source: [Run], offset: Size, edit into: [u8]) {
 
 // Writes bytes to runs that just hold them, and pads the last block with zeros.
 pub fn write(current: BootMap, target: [Run], bytes: [u8]) {
-  require runs.total(target) == blocks_for(bytes.size)
+  require run_lists.total(target) == blocks_for(bytes.size)
 
   var rest = bytes
   for run in target {
@@ -51,7 +52,7 @@ pub fn write(current: BootMap, target: [Run], bytes: [u8]) {
 }
 
 // Copies blocks within the disk, for those of the moves that have a source.
-pub fn copy_blocks(current: BootMap, moves: [Move]) {
+pub fn copy_blocks(current: BootMap, moves: [run_lists.Move]) {
   var buffer = List<u8>()
   for move in moves {
     source = move.source else continue
