@@ -59,6 +59,11 @@ pub data BootMap {
 } where files.size <= max_files and runs.size <= run_limit
 
 pub fn encode(map: BootMap) -> Sector {
+  // The loader finds the files and the runs that were put in.
+  claim file_count(result) == map.files.size and run_count(result) == map.runs.size
+  claim every index in 0..map.files.size { file_at(result, index) == map.files[index] }
+  claim every index in 0..map.runs.size { run_at(result, index) == map.runs[index] }
+
   var sector = [u8(0); block_size]
   sector.store_le32(0, magic)
   sector.store_le64(generation_at, map.generation)
@@ -69,17 +74,37 @@ pub fn encode(map: BootMap) -> Sector {
   sector[file_count_at] = u8(map.files.size)
   sector[run_count_at] = u8(map.runs.size)
   for index, file in map.files {
+    invariant sector[file_count_at] == map.files.size and sector[run_count_at] == map.runs.size
+    invariant holds_files(sector, map.files, index)
+
     sector.store_le64(files_at + 12 * index, u64(file.size))
     sector.store_le32(files_at + 12 * index + 8, file.checksum)
   }
 
   for index, run in map.runs {
+    invariant sector[file_count_at] == map.files.size and sector[run_count_at] == map.runs.size
+    invariant holds_files(sector, map.files, map.files.size) and holds_runs(sector, map.runs, index)
+
     sector.store_le32(runs_at + 8 * index, u32(run.start))
     sector.store_le32(runs_at + 8 * index + 4, u32(run.count))
   }
 
   sector.store_le32(checksum_at, crc.crc32c(0, sector[..checksum_at]))
   sector
+}
+
+spec fn holds_files(sector: Sector, files: [StartupFile], count: Int) -> Bool {
+  every index in 0..count {
+    sector.load_le64(files_at + 12 * index) == files[index].size
+      and sector.load_le32(files_at + 12 * index + 8) == files[index].checksum
+  }
+}
+
+spec fn holds_runs(sector: Sector, runs: [Run], count: Int) -> Bool {
+  every index in 0..count {
+    sector.load_le32(runs_at + 8 * index) == runs[index].start
+      and sector.load_le32(runs_at + 8 * index + 4) == runs[index].count
+  }
 }
 
 pub fn decode(sector: Sector) -> BootMap? {
