@@ -8,7 +8,7 @@ part updating, startup, clearing, defragmenting
 import crc
 import ./device { Device, block_size }
 import ./layout/boot_map { BootMap, Link, StartupFile }
-import ./layout/runs { Blocks, Run, blocks_for }
+import ./layout/runs { blocks_for }
 import ./problem
 import ./storage/block_set { BlockSet }
 import ./storage/catalog { Catalog, File, Key }
@@ -18,10 +18,15 @@ import ./storage/journal { Journal }
 import ./storage/space { Space }
 import ./storage/transfer
 
+pub type Blocks = runs.Blocks
+
 // Nothing reaches the device except by the three functions whose claims make a cut safe.
 claim never uses Device.write except [disk.settle, disk.switch_to, disk.write]
 
 pub type Problem = problem.Problem
+
+// Consecutive blocks, as a `start` and a `count`.
+pub type Run = runs.Run
 
 // How many runs the loader can follow, from 1 to 36.
 pub type RunLimit = boot_map.RunLimit
@@ -105,16 +110,17 @@ pub fn Volume.list(self, path: Str) -> List<Entry> fails Problem {
   })
 }
 
-// Returns how many runs of blocks a file is in.
-pub fn Volume.piece_count(self, path: Str) -> Size fails Problem { @catalog.file(path).runs.size }
+// Returns where a file's blocks are.
+pub fn Volume.pieces(self, path: Str) -> List<Run> fails Problem { @catalog.file(path).runs }
 
+// Not all of these can hold data, as an update also has to leave room to rewrite the catalog.
 pub fn Volume.free_blocks(self) -> Size { @space.free.size }
 
 // Returns the marked paths, in the order that the loader reads them.
 pub fn Volume.startup_paths(self) -> List<Text> { @catalog.startup }
 
-// Returns how many runs are on the loader's list.
-pub fn Volume.startup_run_count(self) -> Size { @map.runs.size }
+// Returns the loader's list.
+pub fn Volume.startup_runs(self) -> List<Run> { @map.runs }
 
 // Makes all of the changes, in order, or none of them. After `:device_failed` it may be either.
 pub fn Volume.apply(edit self, changes: [Change]) fails Problem uses Device {

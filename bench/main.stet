@@ -54,7 +54,7 @@ fn main() {
 
     timed("write a 64 MiB file into the small holes", () => volume.write("/initrd", kernel))
     timed("replace the kernel, with only small holes free", () => volume.write("/kernel", kernel))
-    timed("mark the file, which is in {volume.piece_count("/initrd").with_commas()} pieces", () => {
+    timed("mark the file, which is in {volume.pieces("/initrd").size.with_commas()} pieces", () => {
       volume.set_startup(["/kernel", "/initrd"])
     })
 

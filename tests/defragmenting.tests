@@ -10,13 +10,13 @@ test "defragmenting leaves each file, and the free space, in one piece"
   volume.write("/large", blocks(999, each(30, 130)))
   volume.set_startup(["/40", "/2", "/20"])
   before = observe(volume)
-  expect volume.piece_count("/large") > 3 and volume.startup_run_count() == 3
+  expect volume.pieces("/large").size > 3 and volume.startup_runs().size == 3
 
   volume.defragment()
-  expect observe(mount()) == before and volume.startup_run_count() == 1
-  for path, _ in before.files { expect volume.piece_count(path) == 1 }
+  expect observe(mount()) == before and volume.startup_runs().size == 1
+  for path, _ in before.files { expect volume.pieces(path).size == 1 }
   volume.write("/rest", blocks(1000, volume.free_blocks() - 12))
-  expect volume.piece_count("/rest") == 1
+  expect volume.pieces("/rest").size == 1
 }
 
 test "defragmenting again moves no file" with Device = MemoryDisk.new(300) {
@@ -39,9 +39,9 @@ test "a startup set with no room to move is left, and the rest is still packed"
   volume.apply([:set_startup(["/kernel"]), :remove("/a"), :write("/c", "c")])
   volume.append("/b", blocks(4, 1))
   before = observe(volume)
-  expect volume.piece_count("/b") == 2
+  expect volume.pieces("/b").size == 2
   expect volume.defragment() fails :no_space
-  expect observe(mount()) == before and volume.piece_count("/b") == 1
+  expect observe(mount()) == before and volume.pieces("/b").size == 1
 }
 
 test "a few spare blocks are enough, however large the catalog" with Device = MemoryDisk.new(800) {
@@ -54,5 +54,5 @@ test "a few spare blocks are enough, however large the catalog" with Device = Me
   volume.write("/large", contents)
   volume.remove("/first")
   volume.defragment()
-  expect volume.piece_count("/large") == 1 and volume.read("/large") == contents
+  expect volume.pieces("/large").size == 1 and volume.read("/large") == contents
 }

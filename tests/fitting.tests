@@ -16,7 +16,7 @@ test "a startup file that keeps growing stays within the list" with Device = Mem
   for round in 1..=20 {
     volume.append("/log", noise(round, 700))
     log.extend(noise(round, 700))
-    expect volume.startup_run_count() <= limit and loader.load_all() == [log, blocks(0, 9)]
+    expect volume.startup_runs().size <= limit and loader.load_all() == [log, blocks(0, 9)]
   }
 
   expect mount().free_blocks() == volume.free_blocks()
@@ -61,14 +61,14 @@ test "a scattered file is gathered when it's moved onto a marked path"
   volume.write("/in the way", "x")
   volume.append("/new", blocks(2, 10))
   volume.move("/new", "/kernel")
-  expect volume.startup_run_count() == 1 and loader.load_all() == [blocks(1, 300) + blocks(2, 10)]
+  expect volume.startup_runs().size == 1 and loader.load_all() == [blocks(1, 300) + blocks(2, 10)]
 }
 
 test "a new startup file may be spread over as many holes as the list allows"
     with Device = MemoryDisk.new(100) {
   var volume = riddled(4, 10)
   volume.apply([:write("/kernel", blocks(99, 35)), :set_startup(["/kernel"])])
-  expect volume.startup_run_count() == 4 and loader.load_all() == [blocks(99, 35)]
+  expect volume.startup_runs().size == 4 and loader.load_all() == [blocks(99, 35)]
 }
 
 test "an update that can't fit the list is refused, and writes nothing"
@@ -110,5 +110,5 @@ test "the old set is moved if it stands in the way of the new one"
   volume.set_startup(["/48"])
   volume.apply(List.filled_by(10, number => "/{number * 2}").map(path => :remove(path)))
   volume.write("/48", blocks(999, 110))
-  expect observe(mount()).file("/48") == blocks(999, 110) and volume.startup_run_count() == 1
+  expect observe(mount()).file("/48") == blocks(999, 110) and volume.startup_runs().size == 1
 }

@@ -103,8 +103,8 @@ fn Trial.step(edit self) {
   }
 
   if defragments and problem is none {
-    expect @volume.startup_run_count() <= 1
-    for path, _ in @model.files { expect @volume.piece_count(path) <= 1 }
+    expect @volume.startup_runs().size <= 1
+    for path, _ in @model.files { expect @volume.pieces(path).size <= 1 }
   }
 }
 
