@@ -18,12 +18,13 @@ import ./storage/journal { Journal }
 import ./storage/space { Space }
 import ./storage/transfer
 
-pub type Blocks = runs.Blocks
-
 // Nothing reaches the device except by the three functions whose claims make a cut safe.
 claim never uses Device.write except [disk.settle, disk.switch_to, disk.write]
 
 pub type Problem = problem.Problem
+
+// A block's number, or a count of blocks.
+pub type Blocks = runs.Blocks
 
 // Consecutive blocks, as a `start` and a `count`.
 pub type Run = runs.Run

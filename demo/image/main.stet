@@ -1,0 +1,46 @@
+// Provides the Device with a real file. Each run adds a line to a startup file in disk.img, which
+// is made if it's missing, and prints what the loader then gets.
+
+import io
+import ../../bootmap
+import ../../device { Device, block_size }
+import ../../loader
+
+const image_blocks = 2048
+
+type ImageFile { file: io.File, blocks: Size }
+
+ImageFile is Device {
+  fn block_count(self) -> Size { @blocks }
+
+  fn read(self, block: Size, edit into: [u8]) -> Device.read {
+    size = @file.read_at(block * block_size, edit into) catch _ { return :failed }
+    if size == into.size { :done } else { :failed }
+  }
+
+  fn write(self, block: Size, data: [u8]) -> Device.write {
+    @file.write_at(block * block_size, data) catch _ { return :failed }
+    :done
+  }
+
+  fn flush(self) -> Device.flush {
+    @file.sync() catch _ { return :failed }
+    :done
+  }
+}
+
+fn main() {
+  file = io.open_to_write("disk.img")
+  if file.size() == 0 { file.resize(image_blocks * block_size) }
+  blocks = file.size() / block_size
+  with Device = ImageFile { file, blocks } {
+    var volume = bootmap.mount() catch :no_volume { bootmap.format(4) }
+    if volume.startup_paths().is_empty() {
+      volume.apply([:write("/motd", "installed"), :set_startup(["/motd"])])
+    } else {
+      volume.append("/motd", "\nupdated")
+    }
+
+    for contents in loader.load_all() { Console.print(contents.utf8_lossy()) }
+  }
+}
