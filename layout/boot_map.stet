@@ -82,7 +82,6 @@ pub fn encode(map: BootMap) -> Sector {
   }
 
   for index, run in map.runs {
-    invariant sector[file_count_at] == map.files.size and sector[run_count_at] == map.runs.size
     invariant holds_files(sector, map.files, map.files.size) and holds_runs(sector, map.runs, index)
 
     sector.store_le32(runs_at + 8 * index, u32(run.start))
