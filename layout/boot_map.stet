@@ -21,7 +21,7 @@
 must not panic
 
 import crc
-import /device { block_size }
+import ../device { block_size }
 import ./runs { Blocks, Run, blocks_for, max_blocks }
 
 // Blocks 0 and 1 each hold a copy of the map.

@@ -8,8 +8,8 @@
 
 import cursor { Cursor }
 import leb128
-import /problem { Problem }
-import /storage/catalog { File, Key, Node }
+import ../problem { Problem }
+import ../storage/catalog { File, Key, Node }
 import ./boot_map { FileSize }
 import ./runs { Blocks, Run, blocks_for }
 

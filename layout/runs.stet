@@ -1,6 +1,6 @@
 // Block numbers, and runs of consecutive blocks.
 
-import /device { block_size }
+import ../device { block_size }
 
 pub const max_blocks = 0xffff_ffff
 

@@ -2,7 +2,7 @@
 // that finding room takes logarithmic time however scattered the set is.
 
 import sorted { SortedMap, SortedSet }
-import /layout/runs { Blocks, Run }
+import ../layout/runs { Blocks, Run }
 
 pub type BlockSet {
   by_start: SortedMap<Int, Run> = SortedMap(),

@@ -2,9 +2,9 @@
 // until they're committed.
 
 import sorted { SortedMap }
-import /layout/boot_map { FileSize, max_files }
-import /layout/runs { Run }
-import /problem { Problem }
+import ../layout/boot_map { FileSize, max_files }
+import ../layout/runs { Run }
+import ../problem { Problem }
 
 const root = 0
 

@@ -5,9 +5,9 @@
 // at which that's whole is the moment of the switch. The old blocks are free only once the second
 // copy has stopped naming them.
 
-import /device { Device, block_size }
-import /layout/boot_map { BootMap, Sector }
-import /problem { Problem }
+import ../device { Device, block_size }
+import ../layout/boot_map { BootMap, Sector }
+import ../problem { Problem }
 
 // Returns the map that the loader would use.
 pub fn current_map() -> Sector { choose(read_copy(0), read_copy(1)) }

@@ -1,6 +1,6 @@
-import /layout/boot_map { Link, StartupFile }
-import /layout/runs { Run }
-import /memory_disk { Fate, MemoryDisk }
+import ../layout/boot_map { Link, StartupFile }
+import ../layout/runs { Run }
+import ../memory_disk { Fate, MemoryDisk }
 
 fn map_of(generation: u64) -> BootMap {
   BootMap {

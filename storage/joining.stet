@@ -5,8 +5,8 @@
 // one run if there's a hole that's large enough. So joining is a choice of the pieces that stay,
 // and the best choice is the one that leaves the least to copy.
 
-import /layout/boot_map { RunLimit, max_runs }
-import /layout/runs { Run }
+import ../layout/boot_map { RunLimit, max_runs }
+import ../layout/runs { Run }
 import ./block_set { BlockSet }
 import ./run_lists
 

@@ -7,11 +7,11 @@
 
 import crc
 import cursor
-import /device { block_size }
-import /layout/boot_map { Link }
-import /layout/records
-import /layout/runs { Run }
-import /problem { Problem }
+import ../device { block_size }
+import ../layout/boot_map { Link }
+import ../layout/records
+import ../layout/runs { Run }
+import ../problem { Problem }
 import ./catalog { Catalog }
 import ./disk
 import ./space { Space }

@@ -1,5 +1,5 @@
-import /device { Device }
-import /memory_disk { MemoryDisk }
+import ../device { Device }
+import ../memory_disk { MemoryDisk }
 import ./catalog { File, Key, Node }
 
 type Saved { journal: Journal, catalog: Catalog, space: Space }

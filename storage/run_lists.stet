@@ -1,6 +1,6 @@
 // Works on lists of runs. A list stands for its blocks, in order.
 
-import /layout/runs { Blocks, Run }
+import ../layout/runs { Blocks, Run }
 
 pub fn total(runs: [Run]) -> Size { runs.sum(run => run.count) }
 

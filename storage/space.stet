@@ -1,9 +1,9 @@
 // The free blocks of a volume. A block that an update gives up stays out of reach until that update
 // is committed, as the maps and the catalog on the disk go on naming it until then.
 
-import /layout/boot_map { RunLimit }
-import /layout/runs { Blocks, Run }
-import /problem { Problem }
+import ../layout/boot_map { RunLimit }
+import ../layout/runs { Blocks, Run }
+import ../problem { Problem }
 import ./block_set { BlockSet }
 import ./joining { Piece, Plan }
 import ./run_lists

@@ -1,9 +1,9 @@
 // Moves bytes between memory and lists of runs. Whole blocks go straight to or from the caller's
 // memory, in one device call for each run.
 
-import /device { block_size }
-import /layout/boot_map { BootMap }
-import /layout/runs { Run, blocks_for }
+import ../device { block_size }
+import ../layout/boot_map { BootMap }
+import ../layout/runs { Run, blocks_for }
 import ./disk
 import ./run_lists
 

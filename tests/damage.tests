@@ -1,10 +1,10 @@
 // Disks whose checksums are right but whose contents aren't, and disks that can't be read.
 
 import crc
-import /bootmap { format, mount }
-import /device { Device }
-import /loader
-import /memory_disk { MemoryDisk }
+import ../bootmap { format, mount }
+import ../device { Device }
+import ../loader
+import ../memory_disk { MemoryDisk }
 import ./helpers { noise }
 
 const catalog_block = 39

@@ -1,6 +1,6 @@
-import /bootmap { format, mount }
-import /device { Device }
-import /memory_disk { MemoryDisk }
+import ../bootmap { format, mount }
+import ../device { Device }
+import ../memory_disk { MemoryDisk }
 import ./helpers { blocks, riddled }
 import ./model { observe }
 

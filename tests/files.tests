@@ -1,6 +1,6 @@
-import /bootmap { format, mount }
-import /device { Device }
-import /memory_disk { MemoryDisk }
+import ../bootmap { format, mount }
+import ../device { Device }
+import ../memory_disk { MemoryDisk }
 import ./helpers { noise }
 
 test "files and folders are there after mounting again" with Device = MemoryDisk.new(40) {

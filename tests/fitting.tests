@@ -1,7 +1,7 @@
-import /bootmap { format, mount }
-import /device { Device }
-import /loader
-import /memory_disk { MemoryDisk }
+import ../bootmap { format, mount }
+import ../device { Device }
+import ../loader
+import ../memory_disk { MemoryDisk }
 import ./helpers { blocks, noise, riddled }
 import ./model { observe }
 

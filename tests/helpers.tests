@@ -1,5 +1,5 @@
 import random
-import /bootmap { Change, RunLimit, Volume, format }
+import ../bootmap { Change, RunLimit, Volume, format }
 
 // Bytes that no other seed gives, so that a block from the wrong file can't pass for the right one.
 pub fn noise(seed: Int, size: Size) -> List<u8> {

@@ -1,8 +1,8 @@
 // The largest volume and the fullest map that the format allows.
 
-import /bootmap { format, mount }
-import /device { Device }
-import /loader
+import ../bootmap { format, mount }
+import ../device { Device }
+import ../loader
 import ./helpers { noise }
 
 // Stores only the blocks that have been written.

@@ -1,9 +1,9 @@
 // Random updates on small, crowded disks that keep failing, compared with the model at each step.
 
 import random { Rng }
-import /bootmap { Change, Problem, Volume, format, mount }
-import /device { Device }
-import /memory_disk { Fate }
+import ../bootmap { Change, Problem, Volume, format, mount }
+import ../device { Device }
+import ../memory_disk { Fate }
 import ./model { Model, observe }
 import ./watchdog { WatchedDisk }
 

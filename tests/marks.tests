@@ -1,7 +1,7 @@
-import /bootmap { Volume, format, mount }
-import /device { Device }
-import /loader
-import /memory_disk { MemoryDisk }
+import ../bootmap { Volume, format, mount }
+import ../device { Device }
+import ../loader
+import ../memory_disk { MemoryDisk }
 import ./helpers { noise }
 
 fn installed() -> Volume {

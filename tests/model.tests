@@ -1,7 +1,7 @@
 // What a volume should hold, with no blocks or maps, written from the README's words.
 
-import /bootmap { Change, Volume }
-import /loader
+import ../bootmap { Change, Volume }
+import ../loader
 
 pub data Model {
   files: Map<Text, List<u8>> = Map(),

@@ -1,8 +1,8 @@
 // Cuts the power at every write and flush of each kind of update.
 
-import /bootmap { Change, Volume, format, mount }
-import /device { Device }
-import /memory_disk { Fate }
+import ../bootmap { Change, Volume, format, mount }
+import ../device { Device }
+import ../memory_disk { Fate }
 import ./helpers { blocks, noise, riddled }
 import ./model { observe }
 import ./watchdog { WatchedDisk }

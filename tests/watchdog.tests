@@ -2,8 +2,8 @@
 // itself, from the documented layout, and counts every list that a cut could leave in either copy.
 
 import crc
-import /device { Device }
-import /memory_disk { Fate, MemoryDisk }
+import ../device { Device }
+import ../memory_disk { Fate, MemoryDisk }
 
 type Named { start: Int, end: Int }
 
