@@ -14,7 +14,8 @@ ImageFile is Device {
   fn block_count(self) -> Size { @blocks }
 
   fn read(self, block: Size, edit into: [u8]) -> Device.read {
-    size = @file.read_at(block * block_size, edit into) catch _ { return :failed }
+    offset = block.checked_mul(block_size) else return :failed
+    size = @file.read_at(offset, edit into) catch _ { return :failed }
     if size == into.size { :done } else { :failed }
   }
 
