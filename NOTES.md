@@ -13,3 +13,13 @@
 5. The loader gets exactly the files that the file system shows at the marked paths, in the order they were marked.
 6. Joining pieces and defragmenting never change what's in a file, and never lose space.
 7. The loader needs only one sector of buffer, never writes, and reports a damaged disk instead of crashing or accepting it.
+
+## Other rules
+- A path starts with `/`, and has no empty, `.` or `..` part. Names are compared byte for byte.
+- A folder has to be empty to be removed, and only a file can be moved onto something that exists.
+- A marked file can't be moved onto another marked path, and no path can be marked twice.
+- Enough blocks are kept free to rewrite the catalog, so on a full disk an unmarked file can still be removed, and all the marks cleared. Unmarking just some files may split a run, and can be refused like any update.
+- An update that's refused may have moved files to other blocks while it looked for room.
+- `defragment` fails with `:no_space` if it can't finish, and keeps what it has done. Moving the startup set needs room for a second copy of it.
+- A `Volume` whose disk has been changed by another, or by an update of its own that failed, refuses updates with `:stale`. Two volumes mustn't update one device at the same time.
+- A damaged copy of the map is mended at the next update.
