@@ -47,6 +47,9 @@ pub type Entry = folder(Text) | file(Text, Size)
 
 // Makes an empty volume that fills the device, in place of whatever was there.
 pub fn format(run_limit: RunLimit) -> Volume fails Problem uses Device {
+  // It writes nothing until both copies of an earlier map are whole, or there's known to be none.
+  claim before disk.switch_to(_) { disk.settle returned _ or disk.settle failed :no_volume }
+
   block_count = Blocks.of(Device.block_count()) else fail Problem.unsupported_device_size
   if block_count < boot_map.copies { fail Problem.unsupported_device_size }
 

@@ -22,6 +22,17 @@ fn fate_of(block: Size, pattern: Size) -> Fate {
   Fate.all[if pattern == 9 { block % 3 } else if block < 2 { pattern % 3 } else { pattern / 3 }]
 }
 
+// Does the work on a disk that fails after this many writes and flushes.
+fn finishes_within(edit device: WatchedDisk, work: Work, calls: Size) -> Bool {
+  device.disk.fail_after(calls)
+  with Device = edit device {
+    var volume = mount()
+    work.run(edit volume) catch :device_failed { return false }
+  }
+
+  true
+}
+
 fn expect_old_or_new(start: WatchedDisk, work: Work) {
   var whole = copy start
   (before, after) = with Device = edit whole {
@@ -34,17 +45,7 @@ fn expect_old_or_new(start: WatchedDisk, work: Work) {
   var calls = 0, has_finished = false
   while not has_finished {
     var cut = copy start
-    cut.disk.fail_after(calls)
-    has_finished = with Device = edit cut {
-      var volume = mount()
-      {
-        work.run(edit volume)
-        true
-      } catch :device_failed {
-        false
-      }
-    }
-
+    has_finished = finishes_within(edit cut, work, calls)
     for pattern in 0..10 {
       var restarted = copy cut
       restarted.restart(block => fate_of(block, pattern))
@@ -146,4 +147,31 @@ test "a cut while one copy of the map is damaged" {
   var device = installed()
   device.disk.damage(each(30, 512 + 30))
   expect_old_or_new(device, :apply([:write("/boot/kernel", noise(6, 4000))]))
+}
+
+test "a cut while a disk with one damaged copy is formatted or defragmented" {
+  var device = installed()
+  device.disk.damage(each(30, 512 + 30))
+  expect_old_or_new(device, each(Work.format, :defragment))
+}
+
+test "a cut in the work that follows an update that was itself cut" {
+  kernel = noise(6, 600)
+  update = Work.apply([:write("/boot/kernel", kernel)])
+
+  // The last four calls write and flush the maps, so the copies are left torn or different.
+  var device = installed()
+  expect not finishes_within(edit device, update, calls_needed(device, update) - each(1..=4))
+  fate = each(Fate.all)
+  device.restart(_ => fate)
+  expect_old_or_new(device, each(Work.format, :apply([:write("/boot/initrd", noise(7, 600))])))
+}
+
+fn calls_needed(start: WatchedDisk, work: Work) -> Size {
+  var calls = 0
+  loop {
+    var device = copy start
+    if finishes_within(edit device, work, calls) { return calls }
+    calls += 1
+  }
 }
