@@ -20,6 +20,8 @@
 
 must not panic
 
+part boot_map_spec
+
 import crc
 import ../device { block_size }
 import ./runs { Blocks, Run, blocks_for, max_blocks }
@@ -59,7 +61,10 @@ pub data BootMap {
 } where files.size <= max_files and runs.size <= run_limit
 
 pub fn encode(map: BootMap) -> Sector {
-  // The loader finds the files and the runs that were put in.
+  claim spells(result, map)
+
+  // The loader accepts every sound map, and finds the files and the runs that were put in.
+  claim is_usable(result) == map.is_sound()
   claim file_count(result) == map.files.size and run_count(result) == map.runs.size
   claim every index in 0..map.files.size { file_at(result, index) == map.files[index] }
   claim every index in 0..map.runs.size { run_at(result, index) == map.runs[index] }
@@ -74,7 +79,7 @@ pub fn encode(map: BootMap) -> Sector {
   sector[file_count_at] = u8(map.files.size)
   sector[run_count_at] = u8(map.runs.size)
   for index, file in map.files {
-    invariant sector[file_count_at] == map.files.size and sector[run_count_at] == map.runs.size
+    invariant sector.load_le32(0) == magic and holds_header(sector, map)
     invariant holds_files(sector, map.files, index)
 
     sector.store_le64(files_at + 12 * index, u64(file.size))
@@ -82,38 +87,44 @@ pub fn encode(map: BootMap) -> Sector {
   }
 
   for index, run in map.runs {
+    invariant sector.load_le32(0) == magic and holds_header(sector, map)
     invariant holds_files(sector, map.files, map.files.size) and holds_runs(sector, map.runs, index)
 
     sector.store_le32(runs_at + 8 * index, u32(run.start))
     sector.store_le32(runs_at + 8 * index + 4, u32(run.count))
   }
 
+  spec body = sector[..checksum_at]
   sector.store_le32(checksum_at, crc.crc32c(0, sector[..checksum_at]))
+  prove sector[..checksum_at] == body
+  prove is_sealed(sector)
+  prove holds_header(sector, map)
+  prove holds_files(sector, map.files, map.files.size)
+  prove holds_runs(sector, map.runs, map.runs.size)
+  proof sound_maps_are_usable(sector, map)
   sector
-}
-
-spec fn holds_files(sector: Sector, files: [StartupFile], count: Int) -> Bool {
-  every index in 0..count {
-    sector.load_le64(files_at + 12 * index) == files[index].size
-      and sector.load_le32(files_at + 12 * index + 8) == files[index].checksum
-  }
-}
-
-spec fn holds_runs(sector: Sector, runs: [Run], count: Int) -> Bool {
-  every index in 0..count {
-    sector.load_le32(runs_at + 8 * index) == runs[index].start
-      and sector.load_le32(runs_at + 8 * index + 4) == runs[index].count
-  }
 }
 
 pub fn decode(sector: Sector) -> BootMap? {
   // The file system accepts just the sectors that the loader does.
   claim (result is not none) == is_usable(sector)
+  claim if result is some(map) { spells(sector, map) }
 
   if not is_usable(sector) { return none }
+  proof unfold is_map(sector)
   var files = List<StartupFile>(), runs = List<Run>()
-  for index in 0..file_count(sector) { files.push(try file_at(sector, index)) }
-  for index in 0..run_count(sector) { runs.push(try run_at(sector, index)) }
+  for index in 0..file_count(sector) {
+    invariant files.size == index and holds_files(sector, files, index)
+
+    files.push(try file_at(sector, index))
+  }
+
+  for index in 0..run_count(sector) {
+    invariant runs.size == index and holds_runs(sector, runs, index)
+
+    runs.push(try run_at(sector, index))
+  }
+
   BootMap {
     generation: sector.load_le64(generation_at),
     block_count: sector.load_le32(block_count_at),
@@ -131,8 +142,10 @@ pub fn decode(sector: Sector) -> BootMap? {
 pub fn is_usable(sector: Sector) -> Bool {
   claim never allocates
   claim terminates
+  claim result == is_map(sector)
   claim if result { run_count(sector) <= sector[run_limit_at] <= max_runs }
 
+  proof unfold is_map(sector)
   if sector.load_le32(0) != magic { return false }
   if checksum(sector) != crc.crc32c(0, sector[..checksum_at]) { return false }
   limit = Int(sector[run_limit_at])
@@ -140,11 +153,19 @@ pub fn is_usable(sector: Sector) -> Bool {
 
   var needed = 0, listed = 0
   for index in 0..file_count(sector) {
+    invariant index <= 16 and needed == blocks_needed(sector, index)
+    invariant every earlier in 0..index { size_in(sector, earlier) <= 0xffff_ffff * 512 }
+
     file = file_at(sector, index) else return false
     needed += blocks_for(file.size)
   }
 
   for index in 0..run_count(sector) {
+    invariant listed == blocks_listed(sector, index)
+    invariant every earlier in 0..index {
+      is_inside(start_in(sector, earlier), count_in(sector, earlier), sector.load_le32(12))
+    }
+
     run = run_at(sector, index) else return false
     if run.count == 0 or run.start < copies { return false }
     if run.end() > sector.load_le32(block_count_at) { return false }
