@@ -8,6 +8,7 @@ must not panic
 import crc
 import ./device { Device, block_size }
 import ./layout/boot_map
+import ./layout/copies
 
 pub type Buffer = [u8; block_size]
 
@@ -75,6 +76,15 @@ pub fn load_all() -> List<List<u8>> fails LoadError uses Device {
 
 // The first copy is always written first, so if it's usable, it's the newer one.
 fn read_map(edit buffer: Buffer) {
+  // It gives up only when neither copy is any use.
+  claim if succeeds {
+    copies.is_chosen(buffer)
+  } else {
+    copies.was_no_use(0) and copies.was_no_use(1)
+  }
+
+  claim before Device.read(block, _) { block == Device.read.calls.size }
+
   for block in 0..boot_map.copies {
     if Device.read(block, edit buffer) is :done and boot_map.is_usable(buffer) { return }
   }

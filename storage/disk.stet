@@ -7,10 +7,24 @@
 
 import ../device { Device, block_size }
 import ../layout/boot_map { BootMap, Sector }
+import ../layout/copies
 import ../problem { Problem }
 
 // Returns the map that the loader would use.
-pub fn current_map() -> Sector { choose(read_copy(0), read_copy(1)) }
+pub fn current_map() -> Sector {
+  // It gives up only when neither copy is any use, and never takes an unreadable disk for a blank
+  // one.
+  claim if succeeds {
+    copies.is_chosen(result)
+  } else {
+    copies.was_no_use(0) and copies.was_no_use(1)
+  }
+
+  claim if fails :no_volume { copies.was_damaged(0) and copies.was_damaged(1) }
+  claim before Device.read(block, _) { block == Device.read.calls.size }
+
+  choose(read_copy(0), read_copy(1))
+}
 
 // Finishes a switch that was interrupted, or mends a damaged copy, and returns the current map. An
 // update has to start with this, as the other copy may still name blocks that look free.
@@ -28,6 +42,18 @@ pub fn settle() -> Sector {
 
   claim Device.write.calls.size <= 1
   claim if succeeds { Device.flush returned :done and writes_are_flushed() }
+
+  // It chooses as `current_map` does, and when it succeeds, both copies are that map.
+  claim if succeeds {
+    copies.is_chosen(result) and holds(0, result) and holds(1, result)
+  }
+
+  claim if fails {
+    (copies.was_no_use(0) and copies.was_no_use(1)) or has_write_trouble()
+  }
+
+  claim if fails :no_volume { copies.was_damaged(0) and copies.was_damaged(1) }
+  claim before Device.read(block, _) { block == Device.read.calls.size }
 
   first = read_copy(0)
   second = read_copy(1)
@@ -82,6 +108,18 @@ pub fn read(block: Size, edit into: [u8]) {
 // Whether each write so far has succeeded, and been followed by a flush that did.
 spec fn writes_are_flushed() -> Bool {
   after Device.write(_, _) returned answer { answer is :done and Device.flush returned :done }
+}
+
+spec fn has_write_trouble() -> Bool {
+  (any Device.write(_, _) returned answer { answer is not :done })
+    or (any Device.flush() returned answer { answer is not :done })
+}
+
+spec fn holds(copy_number: Int, sector: [u8]) -> Bool {
+  copies.was_read(copy_number, sector)
+    or any Device.write(block, data) returned answer {
+      block == copy_number and data == sector and answer is :done
+    }
 }
 
 type Found = usable(Sector) | unusable | unreadable
