@@ -75,3 +75,23 @@ test "two sets aren't mixed if the first copy is unreadable at first"
   Device.read.answer_next(:failed)
   expect load_all() fails :map_changed
 }
+
+type Stopped {}
+
+test "each block is read into the caller's buffer, and the map is too"
+    with Device = disk_with_two_sets() {
+  (stop_at, block) = each((0, 15), (1, 4), (2, 5), (3, 6))
+  var buffer = [u8(0); block_size], delivered = 0
+  _ = load(edit buffer, (_, _) => {
+    if delivered == stop_at { fail Stopped {} }
+    delivered += 1
+  }) catch Stopped(_) {
+    0
+  }
+
+  expect buffer[..] == Device.bytes[block * block_size..][..block_size]
+
+  // The last file is empty, so the last thing that a whole load reads is the map.
+  _ = load(edit buffer, (_, _) => {})
+  expect buffer[..] == Device.bytes[..block_size]
+}
