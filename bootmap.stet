@@ -34,6 +34,13 @@ pub type RunLimit = boot_map.RunLimit
 
 // A mounted file system. Every call on it has to be given the same Device.
 pub unique type Volume { map: BootMap, catalog: Catalog, journal: Journal, space: Space }
+  // Whatever call is made, each write is checked against the list that both copies hold just then.
+  claim every pub method {
+    before disk.write(current, _, _) { is_on_disk(current) }
+  }
+  claim every pub method {
+    before disk.switch_to(_) { disk.settle returned _ and disk.switch_to never failed }
+  }
 
 pub type Change =
   | write(Str, [u8])

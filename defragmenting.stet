@@ -51,14 +51,22 @@ fn Volume.move_startup(edit self, plan: Plan) -> Bool {
 type Slot { key: Key, start: Size, end: Size }
 
 fn Volume.pack_other_files(edit self) {
+  claim before disk.write(current, _, _) { is_latest(current, old @map) }
+  claim before disk.switch_to(_) { disk.switch_to never failed }
+  claim if succeeds { is_latest(@map, old @map) }
+
   slots = @slots()
   area = @unlisted_blocks().runs()
   size = slots.last()?.end else 0
   var packed = 0
   while packed < size {
+    invariant is_latest(@map, old @map)
+
     // The other half is for the catalog, which grows while files are being moved aside.
     var step = max(@spare_blocks() / 2, 1)
     while not @if_there_is_room((edit volume) => volume.pack(slots, area, packed, packed + step)) {
+      invariant is_latest(@map, old @map)
+
       if step == 1 { fail Problem.no_space }
       step /= 2
     }

@@ -26,6 +26,26 @@ fn Tail.bytes(self) -> [u8] {
   }
 }
 
+// Whether both copies hold this map: the one last switched to, or else the one that was settled on.
+spec fn is_on_disk(map: BootMap) -> Bool {
+  if disk.switch_to called {
+    was_switched_to(map)
+  } else {
+    last disk.settle returned sector and boot_map.spells(sector, map)
+  }
+}
+
+// The same, for a helper that was given a volume whose map was `first`.
+spec fn is_latest(map: BootMap, first: BootMap) -> Bool {
+  if disk.switch_to called { was_switched_to(map) } else { map == first }
+}
+
+spec fn was_switched_to(map: BootMap) -> Bool {
+  disk.switch_to never failed
+    and last disk.switch_to(sector) returned _
+    and boot_map.spells(sector, map)
+}
+
 // Runs work that stages and commits, and forgets what it had staged if it fails.
 fn Volume.update(edit self, work: fn(edit Volume) fails Problem) fails Problem {
   // With any other map on the disk, the blocks that this volume takes for free may not be.
@@ -128,6 +148,12 @@ fn Volume.relocate(edit self, edit draft: Draft, key: Key, wanted: [Run]) {
 
 // The startup files have to fit the list by now. Any other file that needs blocks gets them here.
 fn Volume.commit(edit self, draft: Draft, force_snapshot: Bool = false) {
+  // Everything is written before the one switch, and is checked against the old list.
+  claim before disk.write(current, _, _) { current == old @map and disk.switch_to never called }
+  claim before disk.switch_to(_) { disk.switch_to never called }
+  claim if succeeds { was_switched_to(@map) } else { @map == old @map }
+  claim if fails and not fails :device_failed { disk.switch_to never called }
+
   for key, _ in draft.unwritten {
     file = @catalog.file_at(key)
     var file_runs = copy file.runs
@@ -145,6 +171,19 @@ fn Volume.commit(edit self, draft: Draft, force_snapshot: Bool = false) {
   }
 
   // From here on, only the device can fail.
+  @write_out(draft, addition)
+  disk.switch_to(boot_map.encode(next))
+
+  @map = next
+  @journal.commit(addition)
+  @catalog.commit()
+  @space.commit()
+}
+
+fn Volume.write_out(self, draft: Draft, addition: journal.Addition) {
+  claim before disk.write(current, _, _) { current == @map }
+  claim if fails { fails :device_failed }
+
   transfer.copy_blocks(@map, draft.moves)
   for key, tail in draft.unwritten {
     file = @catalog.file_at(key)
@@ -154,10 +193,4 @@ fn Volume.commit(edit self, draft: Draft, force_snapshot: Bool = false) {
   }
 
   transfer.write(@map, addition.runs, addition.bytes)
-  disk.switch_to(boot_map.encode(next))
-
-  @map = next
-  @journal.commit(addition)
-  @catalog.commit()
-  @space.commit()
 }

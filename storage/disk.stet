@@ -74,6 +74,7 @@ pub fn switch_to(sector: Sector) {
   claim before Device.write(_, _) { Device.flush returned :done and writes_are_flushed() }
   claim before Device.write(block, data) { block == Device.write.calls.size and data == sector[..] }
   claim if succeeds { Device.write.calls.size == 2 and writes_are_flushed() }
+  claim if fails { fails :device_failed and has_write_trouble() }
 
   flush()
   write_copy(0, sector)
