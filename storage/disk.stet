@@ -76,6 +76,13 @@ pub fn switch_to(sector: Sector) {
   claim if succeeds { Device.write.calls.size == 2 and writes_are_flushed() }
   claim if fails { fails :device_failed and has_write_trouble() }
 
+  // Both copies are about to go, so a map that the loader would refuse would leave it with none.
+  claim before Device.write(_, data) { boot_map.is_map(data) }
+
+  if not boot_map.is_usable(sector) {
+    panic("a map that the loader can't use was about to be written")
+  }
+
   flush()
   write_copy(0, sector)
   write_copy(1, sector)
