@@ -42,12 +42,7 @@ pub fn BlockSet.of(members: [Run]) -> BlockSet {
   claim every block: Int { result.has(block) == covers(members, block) }
 
   var set = BlockSet {}
-  for index, run in members {
-    invariant every block: Int { set.has(block) == covers(members[..index], block) }
-
-    set.add(run)
-  }
-
+  set.add_all(members)
   set
 }
 
@@ -113,6 +108,20 @@ pub fn BlockSet.add(edit self, run: Run) {
   }
 
   @record(Run { start, count: end - start })
+}
+
+pub fn BlockSet.add_all(edit self, members: [Run]) {
+  claim every block: Int {
+    @has(block) == ((old self).has(block) or covers(members, block))
+  }
+
+  for index, run in members {
+    invariant every block: Int {
+      @has(block) == ((old self).has(block) or covers(members[..index], block))
+    }
+
+    @add(run)
+  }
 }
 
 // Removes whichever of the run's blocks are in the set, and returns how many that was.

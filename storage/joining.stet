@@ -5,10 +5,12 @@
 // one run if there's a hole that's large enough. So joining is a choice of the pieces that stay,
 // and the best choice is the one that leaves the least to copy.
 
+part joining_spec
+
 import ../layout/boot_map { RunLimit, max_runs }
-import ../layout/runs { Run }
+import ../layout/runs { Run, covers }
 import ./block_set { BlockSet }
-import ./run_lists
+import ./run_lists { block_at, length }
 
 // An unplaced piece has to be written anyway, such as the new part of a file.
 pub type Piece = placed(Run) | unplaced(Size)
@@ -28,6 +30,8 @@ pub data Plan {
 // Returns the plan that copies least, of those that it finds room for. `holes` ends up as it began.
 pub fn fit(pieces: [Piece], limit: RunLimit, edit holes: BlockSet) -> Plan? {
   claim if result is some(plan) { plan.runs.size <= limit }
+  claim if result is some(plan) { plan.holds(pieces) and plan.draws_on(old holes) }
+  claim every block: Int { holes.has(block) == (old holes).has(block) }
 
   // A gap that follows on from the piece before it takes no run, so this may beat any choice below.
   if pieces.count(piece => piece is :placed(_)) <= limit {
@@ -38,6 +42,8 @@ pub fn fit(pieces: [Piece], limit: RunLimit, edit holes: BlockSet) -> Plan? {
   // A smaller budget copies more, but leaves runs over for gaps that no one hole can take.
   choices = Choices.of(pieces, limit)
   for budget in reverse 1..=limit {
+    invariant every block: Int { holes.has(block) == (old holes).has(block) }
+
     if find_room(pieces, choices.best(budget), limit, edit holes) is some(plan) { return plan }
   }
 
@@ -102,10 +108,16 @@ fn has_bit(bits: u64, position: Int) -> Bool { ((bits >> position) & 1) == 1 }
 
 fn find_room(pieces: [Piece], stays: [Bool], limit: RunLimit, edit holes: BlockSet) -> Plan? {
   claim if result is some(plan) { plan.runs.size <= limit }
+  claim if result is some(plan) { plan.holds(pieces) and plan.draws_on(old holes) }
+  claim every block: Int { holes.has(block) == (old holes).has(block) }
 
   // The holes may include blocks that could be cleared, but a piece that stays isn't one of those.
   var withheld = List<Run>(), plan = Plan {}
   for index, piece in pieces {
+    invariant every block: Int {
+      (old holes).has(block) == (holes.has(block) or covers(withheld, block))
+    }
+
     if stays[index] and piece is :placed(run) {
       withheld.append(holes.within(run))
       holes.remove(run)
@@ -113,7 +125,8 @@ fn find_room(pieces: [Piece], stays: [Bool], limit: RunLimit, edit holes: BlockS
   }
 
   fits = lay_out(edit plan, pieces, stays, limit, edit holes)
-  for run in plan.fresh + withheld { holes.add(run) }
+  holes.add_all(plan.fresh)
+  holes.add_all(withheld)
   if fits and plan.runs.size <= limit { plan } else { none }
 }
 
@@ -124,11 +137,20 @@ fn lay_out(
   limit: RunLimit,
   edit holes: BlockSet,
 ) -> Bool {
+  proved require plan.runs.is_empty() and plan.fresh.is_empty()
+  claim plan.has_taken(old holes, holes)
+  claim if result { plan.holds(pieces) }
+
   var gap: Size = 0
   for index, piece in pieces {
+    invariant plan.has_taken(old holes, holes)
+    invariant length(plan.runs) + gap == blocks_in(pieces[..index])
+      and plan.stays_or_is_fresh(pieces)
+
     if stays[index] and piece is :placed(run) {
       if not fill_gap(edit plan, gap, limit, edit holes) { return false }
       gap = 0
+      proof place_in_piece(pieces, index)
       run_lists.extend(edit plan.runs, run)
     } else {
       gap += piece.count()
@@ -140,8 +162,22 @@ fn lay_out(
 
 // Returns false if the holes run out, or the list does.
 fn fill_gap(edit plan: Plan, count: Size, limit: RunLimit, edit holes: BlockSet) -> Bool {
+  claim every was: BlockSet {
+    if (old plan).has_taken(was, old holes) { plan.has_taken(was, holes) }
+  }
+
+  claim if result { length(plan.runs) == length((old plan).runs) + count }
+  claim plan.grew_by_fresh_blocks(old plan)
+
   var left = count
   while left > 0 and plan.runs.size <= limit {
+    invariant every was: BlockSet {
+      if (old plan).has_taken(was, old holes) { plan.has_taken(was, holes) }
+    }
+
+    invariant length(plan.runs) + left == length((old plan).runs) + count
+    invariant plan.grew_by_fresh_blocks(old plan)
+
     run = holes.take_run(left, plan.runs.last()) else return false
     run_lists.extend(edit plan.runs, run)
     plan.fresh.push(run)

@@ -91,3 +91,14 @@ test "each block of a plan stays put or gets a free block of its own" (
     for run in target { expect holes.remove(run) == run.count }
   }
 }
+
+test "a piece that stays isn't given away, even if the holes include it" (
+  drawn: Sizes,
+  limit: Limit,
+) {
+  pieces = pieces_of(without_zeros(drawn))
+  var holes = BlockSet.of([Run { start: 90, count: 1000 }])
+  plan = try fit(pieces, limit, edit holes)
+  expect holes.runs() == [Run { start: 90, count: 1000 }]
+  for run in plan.runs { expect holes.remove(run) == run.count }
+}

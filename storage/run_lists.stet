@@ -2,10 +2,30 @@
 
 import ../layout/runs { Blocks, Run }
 
+pub spec fn length(list: [Run]) -> Int { list.sum(run => run.count) }
+
+// The block at this position in a list, or -1 if the list has no such position.
+pub spec fn block_at(list: [Run], position: Int) -> Int {
+  last = list.last() else return -1
+  earlier = list[..list.size - 1]
+  if position < length(earlier) { return block_at(earlier, position) }
+  if position < length(list) { last.start + position - length(earlier) } else { -1 }
+}
+
 pub fn total(runs: [Run]) -> Size { runs.sum(run => run.count) }
 
 // Adds a run to the end of a list, as part of the last one if it follows on from it.
 pub fn extend(edit runs: List<Run>, run: Run) {
+  claim length(runs) == length(old runs) + run.count
+  claim every position in 0..length(runs) {
+    block_at(runs, position)
+      == if position < length(old runs) {
+        block_at(old runs, position)
+      } else {
+        run.start + position - length(old runs)
+      }
+  }
+
   if run.count == 0 { return }
   if edit runs.last() is some(last) and last.end() == run.start {
     last.count += run.count
