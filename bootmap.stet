@@ -21,6 +21,9 @@ import ./storage/transfer
 // Nothing reaches the device except by the three functions whose claims make a cut safe.
 claim never uses Device.write except [disk.settle, disk.switch_to, disk.write]
 
+// Released blocks become free only in an update's commit, whose claims say when, or in mounting.
+claim never uses Space.commit except [Volume.commit, journal.load]
+
 pub type Problem = problem.Problem
 
 // A block's number, or a count of blocks.

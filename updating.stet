@@ -154,6 +154,10 @@ fn Volume.commit(edit self, draft: Draft, force_snapshot: Bool = false) {
   claim if succeeds { was_switched_to(@map) } else { @map == old @map }
   claim if fails and not fails :device_failed { disk.switch_to never called }
 
+  // What the update gave up stays out of use until both copies have switched.
+  claim before Space.commit(_) { disk.switch_to returned _ }
+  claim if fails { identical(@space.free_at_commit, old @space.free_at_commit) }
+
   for key, _ in draft.unwritten {
     file = @catalog.file_at(key)
     var file_runs = copy file.runs

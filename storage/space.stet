@@ -2,21 +2,35 @@
 // is committed, as the maps and the catalog on the disk go on naming it until then.
 
 import ../layout/boot_map { RunLimit }
-import ../layout/runs { Blocks, Run }
+import ../layout/runs { Blocks, Run, covers }
 import ../problem { Problem }
 import ./block_set { BlockSet }
 import ./joining { Piece, Plan }
-import ./run_lists
+import ./run_lists { block_at, length }
 
 pub type Space {
   pub readonly free: BlockSet,
+  pub readonly free_at_commit: ProofOnly<BlockSet>,
   taken: List<Run> = [],
   released: List<Run> = [],
   released_count: Size = 0,
 }
+  // A block is only free, or taken, if it was free at the last commit. So releasing one isn't
+  // enough.
+  claim every block: Int {
+    @free_at_commit.has(block) == (@free.has(block) or covers(@taken, block))
+  }
+  claim every method except [commit] { identical(@free_at_commit, old @free_at_commit) }
+
+// Whether nothing has been taken or released since the last commit.
+pub spec fn Space.is_at_rest(self) -> Bool { @taken.is_empty() and @released.is_empty() }
 
 pub fn Space.new(block_count: Blocks) -> Space {
-  Space { free: BlockSet.of([file_area(block_count)]) }
+  claim result.is_at_rest()
+  claim every block: Int { result.free.has(block) == (2 <= block < block_count) }
+
+  free = BlockSet.of([file_area(block_count)])
+  Space { free, free_at_commit: proof_only(free) }
 }
 
 // Returns all of a volume's blocks but the maps'.
@@ -28,9 +42,29 @@ pub fn Space.free_after_commit(self) -> Size { @free.size + @released_count }
 
 // Adds blocks to the end of a file's runs, in as few new runs as it can.
 pub fn Space.allocate(edit self, edit file_runs: List<Run>, count: Size) {
+  claim fails == (count > old @free.size)
+  claim if succeeds { length(file_runs) == length(old file_runs) + count }
+  claim every position in length(old file_runs)..length(file_runs) {
+    (old @free).has(block_at(file_runs, position)) and not @free.has(block_at(file_runs, position))
+  }
+
   if count > @free.size { fail Problem.no_space }
   var left = count
   while left > 0 {
+    invariant every block: Int {
+      @free_at_commit.has(block) == (@free.has(block) or covers(@taken, block))
+    }
+
+    invariant every block: Int {
+      if @free.has(block) { (old @free).has(block) }
+    }
+
+    invariant length(file_runs) + left == length(old file_runs) + count
+    invariant every position in length(old file_runs)..length(file_runs) {
+      (old @free).has(block_at(file_runs, position))
+        and not @free.has(block_at(file_runs, position))
+    }
+
     run = @free.take_run(left, file_runs.last()) else panic("the free blocks were miscounted")
     @taken.push(run)
     run_lists.extend(edit file_runs, run)
@@ -41,9 +75,23 @@ pub fn Space.allocate(edit self, edit file_runs: List<Run>, count: Size) {
 // Takes the last free blocks. The catalog goes there, where it's least likely to split a large
 // hole.
 pub fn Space.allocate_from_end(edit self, count: Size) -> List<Run> {
+  claim fails == (count > old @free.size)
+  claim if succeeds {
+    length(result) == count and every block: Int {
+      covers(result, block) == ((old @free).has(block) and not @free.has(block))
+    }
+  }
+
   if count > @free.size { fail Problem.no_space }
   var found = List<Run>(), left = count
   while left > 0 {
+    invariant length(found) + left == count
+    invariant every block: Int {
+      (old @free).has(block) == (@free.has(block) or covers(found, block))
+    }
+
+    invariant every block: Int { not (@free.has(block) and covers(found, block)) }
+
     hole = @free.last() else panic("the free blocks were miscounted")
     size = min(hole.count, left)
     run = Run { start: hole.end() - size, count: size }
@@ -58,11 +106,19 @@ pub fn Space.allocate_from_end(edit self, count: Size) -> List<Run> {
 
 // Plans a list that uses only free blocks, and takes none of them yet.
 pub fn Space.plan_joins(edit self, pieces: [Piece], limit: RunLimit) -> Plan? {
+  claim if result is some(plan) { plan.holds(pieces) and plan.draws_on(old @free) }
+
   joining.fit(pieces, limit, edit @free)
 }
 
 // Takes this very run, and returns false if any of it isn't free.
 pub fn Space.take_exactly(edit self, run: Run) -> Bool {
+  claim if result {
+    every block: Int {
+      if run.has(block) { (old @free).has(block) and not @free.has(block) }
+    }
+  }
+
   if @free.within(run) != [run] { return false }
   @free.remove(run)
   @taken.push(run)
@@ -78,22 +134,33 @@ pub fn Space.set_aside(edit self, run: Run) {
 }
 
 pub fn Space.release(edit self, unused: [Run]) {
+  claim @released == old @released + unused
+
   @released.extend(unused)
   @released_count += run_lists.total(unused)
 }
 
 pub fn Space.commit(edit self) {
-  for run in @released { @free.add(run) }
-  @start_again()
+  claim @is_at_rest()
+  claim every block: Int {
+    @free.has(block) == ((old @free).has(block) or covers(old @released, block))
+  }
+
+  @free.add_all(@released)
+  @free_at_commit = proof_only(@free)
+  @taken.clear()
+  @forget_released()
 }
 
 pub fn Space.roll_back(edit self) {
-  for run in @taken { @free.add(run) }
-  @start_again()
+  claim @is_at_rest()
+
+  @free.add_all(@taken)
+  @taken.clear()
+  @forget_released()
 }
 
-fn Space.start_again(edit self) {
-  @taken.clear()
+fn Space.forget_released(edit self) {
   @released.clear()
   @released_count = 0
 }
