@@ -3,7 +3,7 @@
 
 pub module
 
-part updating, startup, clearing, defragmenting
+part updating, startup, clearing, defragmenting, volume_spec
 
 import crc
 import ./device { Device, block_size }
@@ -45,6 +45,15 @@ pub unique type Volume { map: BootMap, catalog: Catalog, journal: Journal, space
     before disk.switch_to(_) { disk.settle returned _ and disk.switch_to never failed }
   }
 
+  // No call leaves anything staged, and one that doesn't switch the map leaves the catalog and the
+  // free space just as they were.
+  claim every pub method {
+    if (old self).is_at_rest() { @is_at_rest() }
+  }
+  claim every pub method {
+    if (old self).is_at_rest() and disk.switch_to never returned _ { @is_same_as(old self) }
+  }
+
 pub type Change =
   | write(Str, [u8])
   | append(Str, [u8])
@@ -59,6 +68,7 @@ pub type Entry = folder(Text) | file(Text, Size)
 pub fn format(run_limit: RunLimit) -> Volume fails Problem uses Device {
   // It writes nothing until both copies of an earlier map are whole, or there's known to be none.
   claim before disk.switch_to(_) { disk.settle returned _ or disk.settle failed :no_volume }
+  claim if succeeds { result.is_at_rest() }
 
   block_count = Blocks.of(Device.block_count()) else fail Problem.unsupported_device_size
   if block_count < boot_map.copies { fail Problem.unsupported_device_size }
@@ -81,6 +91,7 @@ pub fn format(run_limit: RunLimit) -> Volume fails Problem uses Device {
 // Opens the volume on the device. It writes nothing, even after a power cut.
 pub fn mount() -> Volume fails Problem uses Device {
   claim never uses Device.write
+  claim if succeeds { result.is_at_rest() }
 
   map = boot_map.decode(disk.current_map()) else panic("the current map is a usable one")
   if not (boot_map.copies <= map.block_count <= Device.block_count()) {

@@ -54,6 +54,7 @@ fn Volume.pack_other_files(edit self) {
   claim before disk.write(current, _, _) { is_latest(current, old @map) }
   claim before disk.switch_to(_) { disk.switch_to never failed }
   claim if succeeds { is_latest(@map, old @map) }
+  claim disk.switch_to returned _ or @has_same_commit(old self)
 
   slots = @slots()
   area = @unlisted_blocks().runs()
@@ -61,11 +62,13 @@ fn Volume.pack_other_files(edit self) {
   var packed = 0
   while packed < size {
     invariant is_latest(@map, old @map)
+    invariant disk.switch_to returned _ or @has_same_commit(old self)
 
     // The other half is for the catalog, which grows while files are being moved aside.
     var step = max(@spare_blocks() / 2, 1)
     while not @if_there_is_room((edit volume) => volume.pack(slots, area, packed, packed + step)) {
       invariant is_latest(@map, old @map)
+      invariant disk.switch_to returned _ or @has_same_commit(old self)
 
       if step == 1 { fail Problem.no_space }
       step /= 2

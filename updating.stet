@@ -26,26 +26,6 @@ fn Tail.bytes(self) -> [u8] {
   }
 }
 
-// Whether both copies hold this map: the one last switched to, or else the one that was settled on.
-spec fn is_on_disk(map: BootMap) -> Bool {
-  if disk.switch_to called {
-    was_switched_to(map)
-  } else {
-    last disk.settle returned sector and boot_map.spells(sector, map)
-  }
-}
-
-// The same, for a helper that was given a volume whose map was `first`.
-spec fn is_latest(map: BootMap, first: BootMap) -> Bool {
-  if disk.switch_to called { was_switched_to(map) } else { map == first }
-}
-
-spec fn was_switched_to(map: BootMap) -> Bool {
-  disk.switch_to never failed
-    and last disk.switch_to(sector) returned _
-    and boot_map.spells(sector, map)
-}
-
 // Runs work that stages and commits, and forgets what it had staged if it fails.
 fn Volume.update(edit self, work: fn(edit Volume) fails Problem) fails Problem {
   // With any other map on the disk, the blocks that this volume takes for free may not be.
@@ -156,7 +136,7 @@ fn Volume.commit(edit self, draft: Draft, force_snapshot: Bool = false) {
 
   // What the update gave up stays out of use until both copies have switched.
   claim before Space.commit(_) { disk.switch_to returned _ }
-  claim if fails { identical(@space.free_at_commit, old @space.free_at_commit) }
+  claim if succeeds { @is_at_rest() } else { @has_same_commit(old self) }
 
   for key, _ in draft.unwritten {
     file = @catalog.file_at(key)

@@ -15,18 +15,40 @@ Key is Ordered
 
 pub data File { size: FileSize, checksum: u32, runs: List<Run> }
 pub type Node = folder(Size) | file(File)
+pub type Entries = SortedMap<Key, Node>
 
 pub type Catalog {
-  pub readonly entries: SortedMap<Key, Node> = SortedMap(),
+  pub readonly entries: Entries = SortedMap(),
   pub readonly startup: List<Text> = [],  // The marked paths, in the order that they're loaded.
   last_folder: Size = root,
 
   // What each key that has changed held at the last commit.
   pub readonly changed: Map<Key, Node?> = Map(),
   pub readonly committed_startup: List<Text> = [],
+  pub readonly committed: ProofOnly<Entries> = proof_only(SortedMap()),
+}
+  claim @entries.is_valid()
+
+  // `changed` is all that it takes to get back to the last commit.
+  claim every key: Key {
+    @committed.value_of(key)
+      == if @changed.get(key) is some(node) { node } else { @entries.value_of(key) }
+  }
+
+  claim every method except [commit, restore] {
+    identical(@committed, old @committed) and @committed_startup == old @committed_startup
+  }
+
+// Whether nothing has changed since the last commit.
+pub spec fn Catalog.is_at_rest(self) -> Bool {
+  @changed.is_empty() and @startup == @committed_startup
 }
 
-pub fn Catalog.new() -> Catalog { Catalog {} }
+pub fn Catalog.new() -> Catalog {
+  claim result.is_at_rest()
+
+  Catalog {}
+}
 
 // Returns the key for a path, which needn't exist as long as its folder does. Each file has just
 // one spelling, so paths can be compared as text.
@@ -161,12 +183,22 @@ fn runs_of(take node: Node?) -> List<Run> {
 
 // Sets or removes an entry, and returns what was there.
 fn Catalog.set(edit self, key: Key, take node: Node?) -> Node? {
+  claim every other: Key {
+    @entries.value_of(other) == if other == key { node } else { (old @entries).value_of(other) }
+  }
+
   previous = store(edit @entries, key, node)
   if not @changed.has(key) { @changed[key] = previous }
   previous
 }
 
-fn store(edit entries: SortedMap<Key, Node>, key: Key, take node: Node?) -> Node? {
+fn store(edit entries: Entries, key: Key, take node: Node?) -> Node? {
+  proved require entries.is_valid()
+  claim entries.is_valid() and result == (old entries).value_of(key)
+  claim every other: Key {
+    entries.value_of(other) == if other == key { node } else { (old entries).value_of(other) }
+  }
+
   match take node {
     some(value) => entries.put(key, value)
     none => entries.remove(key)
@@ -174,19 +206,36 @@ fn store(edit entries: SortedMap<Key, Node>, key: Key, take node: Node?) -> Node
 }
 
 pub fn Catalog.commit(edit self) {
+  claim @is_at_rest() and identical(@committed, @entries)
+
   @changed = Map()
+  @committed = proof_only(@entries)
   @committed_startup = @startup
 }
 
 pub fn Catalog.roll_back(edit self) {
+  claim @is_at_rest()
+
   @startup = @committed_startup
-  for key, node in replace(edit @changed, Map()) { _ = store(edit @entries, key, node) }
+  changed = replace(edit @changed, Map())
+  for key, node in changed {
+    invariant @entries.is_valid()
+    invariant every other: Key {
+      @committed.value_of(other)
+        == if _rest.get(other) is some(was) { was } else { @entries.value_of(other) }
+    }
+
+    _ = store(edit @entries, key, node)
+  }
 }
 
 // Puts back an entry that was read from the disk, as already committed.
 pub fn Catalog.restore(edit self, key: Key, take node: Node?) {
+  proved require @changed.is_empty()
+
   if node is some(:folder(number)) { @last_folder = max(@last_folder, number) }
   _ = store(edit @entries, key, node)
+  @committed = proof_only(@entries)
 }
 
 // Whether each folder has its own number, and each entry has a valid name in a folder that exists.

@@ -133,6 +133,8 @@ fn chain(bytes: [u8], block_runs: [Run], edit head: Link) -> List<u8> {
 
 // Reads the chain that ends at `head`, and takes its blocks and those of its files out of `space`.
 pub fn load(head: Link, edit space: Space) -> (Journal, Catalog) {
+  claim if succeeds { result.1.is_at_rest() and space.is_at_rest() }
+
   var journal = Journal { head }, payloads = List<List<u8>>(), link = head
   var block = [u8(0); block_size]
   while link.block != 0 {
@@ -167,6 +169,8 @@ pub fn load(head: Link, edit space: Space) -> (Journal, Catalog) {
 fn replay(bytes: [u8]) -> Catalog {
   var catalog = Catalog.new(), input = cursor.new(bytes), startup = List<Text>()
   while not input.is_at_end() {
+    invariant catalog.changed.is_empty()
+
     match take records.read(edit input) {
       :entry(key, node) => catalog.restore(key, node)
       :startup(paths) => startup = paths

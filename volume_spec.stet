@@ -1,0 +1,46 @@
+// What the claims about a volume mean.
+
+part of bootmap
+
+// Whether both copies hold this map: the one last switched to, or else the one that was settled on.
+spec fn is_on_disk(map: BootMap) -> Bool {
+  if disk.switch_to called {
+    was_switched_to(map)
+  } else {
+    last disk.settle returned sector and boot_map.spells(sector, map)
+  }
+}
+
+// The same, for a helper that was given a volume whose map was `first`.
+spec fn is_latest(map: BootMap, first: BootMap) -> Bool {
+  if disk.switch_to called { was_switched_to(map) } else { map == first }
+}
+
+spec fn was_switched_to(map: BootMap) -> Bool {
+  disk.switch_to never failed
+    and last disk.switch_to(sector) returned _
+    and boot_map.spells(sector, map)
+}
+
+// Whether nothing is staged. That's how `format` and `mount` make a volume, and each call leaves
+// it.
+spec fn Volume.is_at_rest(self) -> Bool { @catalog.is_at_rest() and @space.is_at_rest() }
+
+spec fn Volume.is_same_as(self, was: Volume) -> Bool {
+  (every key: Key {
+    @catalog.entries.value_of(key) == was.catalog.entries.value_of(key)
+  })
+    and @catalog.startup == was.catalog.startup
+    and (every block: Int { @space.free.has(block) == was.space.free.has(block) })
+    and @map == was.map
+    and identical(@journal, was.journal)
+}
+
+// Whether rolling back would give the same volume as it would have given before.
+spec fn Volume.has_same_commit(self, was: Volume) -> Bool {
+  identical(@catalog.committed, was.catalog.committed)
+    and @catalog.committed_startup == was.catalog.committed_startup
+    and identical(@space.free_at_commit, was.space.free_at_commit)
+    and @map == was.map
+    and identical(@journal, was.journal)
+}
