@@ -37,21 +37,42 @@ pub type RunLimit = boot_map.RunLimit
 
 // A mounted file system. Every call on it has to be given the same Device.
 pub unique type Volume { map: BootMap, catalog: Catalog, journal: Journal, space: Space }
-  // Whatever call is made, each write is checked against the list that both copies hold just then.
+  // Nothing is written until both copies hold this volume's map, and each write is checked
+  // against that map, or the one that has since been switched to. After a failed switch nobody
+  // knows which map is on the disk, so nothing more is written.
   claim every pub method {
-    before disk.write(current, _, _) { is_on_disk(current) }
+    before disk.write(_, _, _) { has_settled_on(old @map) }
   }
   claim every pub method {
-    before disk.switch_to(_) { disk.settle returned _ and disk.switch_to never failed }
+    before disk.switch_to(_) { has_settled_on(old @map) }
+  }
+  claim every method except [update, if_there_is_room] {
+    before disk.write(current, _, _) { is_latest(current, old @map) }
   }
 
-  // No call leaves anything staged, and one that doesn't switch the map leaves the catalog and the
-  // free space just as they were.
+  claim every method except [update, if_there_is_room] {
+    before disk.switch_to(_) { disk.switch_to never failed }
+  }
+
+  // Only a switch changes the map, or what a roll back returns to. The two exceptions here and
+  // above just run their callers' work, and are proved as part of those.
+  claim every method except [update, if_there_is_room] {
+    ((fails and disk.switch_to failed _) or is_latest(@map, old @map))
+      and (disk.switch_to returned _ or @has_same_commit(old self))
+  }
+
+  // No call leaves anything staged, and one that doesn't switch the map leaves the catalog
+  // and the free space just as they were.
   claim every pub method {
     if (old self).is_at_rest() { @is_at_rest() }
   }
   claim every pub method {
     if (old self).is_at_rest() and disk.switch_to never returned _ { @is_same_as(old self) }
+  }
+
+  // A call that fails may have moved blocks as it looked for room, but it has changed no file.
+  claim every pub method {
+    if (old self).is_at_rest() and fails { @has_files_of(old self) }
   }
 
 pub type Change =
@@ -183,5 +204,8 @@ pub fn Volume.set_startup(edit self, paths: [Str]) fails Problem uses Device {
 // Puts each file in one piece, with the startup set first and the free space last. If there isn't
 // room to finish, it does what it can and fails with `:no_space`. No file's contents change.
 pub fn Volume.defragment(edit self) fails Problem uses Device {
+  claim if (old self).is_at_rest() { @has_files_of(old self) }
+
+  prove if @is_at_rest() { @catalog.only_moved_since(@catalog) }
   @update((edit volume) => volume.tidy())
 }

@@ -7,6 +7,9 @@ import ./storage/run_lists
 
 // None of the targets may be on the loader's list.
 fn Volume.clear(edit self, targets: [Run]) {
+  claim if fails :no_space { disk.switch_to never failed }
+  claim @catalog.only_moves_from(old @catalog)
+
   zone = BlockSet.of(targets)
   in_the_way = @catalog.entries.iter().filter_map((key, node) => {
     if node is :file(file) and zone.overlaps(file.runs) { some(copy key) } else { none }
@@ -17,7 +20,12 @@ fn Volume.clear(edit self, targets: [Run]) {
 
   var draft = Draft {}
   for run in targets { @space.set_aside(run) }
-  for key in in_the_way { @relocate(edit draft, key, @runs_outside(key, zone)) }
+  for key in in_the_way {
+    invariant @catalog.only_moves_from(old @catalog)
+
+    @relocate(edit draft, key, @runs_outside(key, zone))
+  }
+
   @commit(draft, force_snapshot: holds_catalog)
 }
 

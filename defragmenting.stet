@@ -6,6 +6,9 @@ part of bootmap
 import ./storage/run_lists
 
 fn Volume.tidy(edit self) {
+  claim if succeeds { @is_at_rest() }
+  claim @catalog.only_moves_from(old @catalog)
+
   is_gathered = @gather_startup()
   @pack_other_files()
 
@@ -17,6 +20,8 @@ fn Volume.tidy(edit self) {
 // Returns false if there's no room to move the set. The list can't describe a set that's half
 // moved, so that needs as many free blocks as there are blocks to move.
 fn Volume.gather_startup(edit self) -> Bool {
+  claim @catalog.only_moves_from(old @catalog)
+
   front = Run { start: boot_map.copies, count: run_lists.total(@map.runs) }
 
   // A piece that's in the front, but not in its own place there, has to move out first.
@@ -39,6 +44,8 @@ fn Volume.gather_startup(edit self) -> Bool {
 }
 
 fn Volume.move_startup(edit self, plan: Plan) -> Bool {
+  claim @catalog.only_moves_from(old @catalog)
+
   @if_there_is_room((edit volume) => {
     var draft = Draft {}
     volume.clear(plan.fresh)
@@ -51,10 +58,7 @@ fn Volume.move_startup(edit self, plan: Plan) -> Bool {
 type Slot { key: Key, start: Size, end: Size }
 
 fn Volume.pack_other_files(edit self) {
-  claim before disk.write(current, _, _) { is_latest(current, old @map) }
-  claim before disk.switch_to(_) { disk.switch_to never failed }
-  claim if succeeds { is_latest(@map, old @map) }
-  claim disk.switch_to returned _ or @has_same_commit(old self)
+  claim @catalog.only_moves_from(old @catalog)
 
   slots = @slots()
   area = @unlisted_blocks().runs()
@@ -63,12 +67,14 @@ fn Volume.pack_other_files(edit self) {
   while packed < size {
     invariant is_latest(@map, old @map)
     invariant disk.switch_to returned _ or @has_same_commit(old self)
+    invariant @catalog.only_moves_from(old @catalog)
 
     // The other half is for the catalog, which grows while files are being moved aside.
     var step = max(@spare_blocks() / 2, 1)
     while not @if_there_is_room((edit volume) => volume.pack(slots, area, packed, packed + step)) {
       invariant is_latest(@map, old @map)
       invariant disk.switch_to returned _ or @has_same_commit(old self)
+      invariant @catalog.only_moves_from(old @catalog)
 
       if step == 1 { fail Problem.no_space }
       step /= 2
@@ -102,6 +108,9 @@ fn Volume.slots(self) -> List<Slot> {
 
 // Fills one stretch of the area with the blocks that belong there. All before it is already done.
 fn Volume.pack(edit self, slots: [Slot], area: [Run], start: Size, end: Size) {
+  claim if fails :no_space { disk.switch_to never failed }
+  claim @catalog.only_moves_from(old @catalog)
+
   due = slots[
     slots.partition_point(slot => slot.end <= start)..slots.partition_point(
       slot => slot.start < end
@@ -119,7 +128,12 @@ fn Volume.pack(edit self, slots: [Slot], area: [Run], start: Size, end: Size) {
   @clear(targets)
   @take_all(targets)
   var draft = Draft {}
-  for index, slot in due { @relocate(edit draft, slot.key, places[index]) }
+  for index, slot in due {
+    invariant @catalog.only_moves_from(old @catalog)
+
+    @relocate(edit draft, slot.key, places[index])
+  }
+
   @commit(draft)
 }
 

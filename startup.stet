@@ -22,6 +22,12 @@ fn startup_runs(entries: Catalog) -> List<Run> {
 
 // Stages the changes, joins pieces if the list would overflow, and commits it all at once.
 fn Volume.apply_and_fit(edit self, changes: [Change]) {
+  claim if succeeds { @is_at_rest() }
+  claim if fails {
+    catalog.has_same_files(@catalog.committed, old @catalog.committed)
+      and @catalog.committed_startup == old @catalog.committed_startup
+  }
+
   var draft = @stage(changes)
   if draft.unwritten_blocks() > @space.free.size { fail Problem.no_space }
   pieces = @startup_pieces()
@@ -40,6 +46,8 @@ fn Volume.apply_and_fit(edit self, changes: [Change]) {
 // For when the holes are too small. It plans as if only the current startup files were on the disk,
 // and then moves whatever is in the way. The plan may write up to `spare` blocks.
 fn Volume.make_room(edit self, pieces: [Piece], spare: Int) -> Plan {
+  claim @catalog.only_moves_from(old @catalog)
+
   var unlisted = @unlisted_blocks()
   plan = match joining.fit(pieces, @map.run_limit, edit unlisted) {
     some(found) if run_lists.total(found.fresh) <= spare => found
@@ -53,6 +61,8 @@ fn Volume.make_room(edit self, pieces: [Piece], spare: Int) -> Plan {
 // The last resort, for when the old set itself cuts up the disk. It's moved to the front, which
 // leaves the rest in one stretch for the new one.
 fn Volume.plan_behind_old_set(edit self, count: Size, spare: Int) -> Plan {
+  claim @catalog.only_moves_from(old @catalog)
+
   if count > spare or not @gather_startup() { fail Problem.list_overflow }
   run = Run { start: boot_map.copies + run_lists.total(@map.runs), count }
   Plan { runs: [run], fresh: [run] }
@@ -93,9 +103,13 @@ fn Volume.startup_pieces(self) -> List<Piece> {
 
 // Shares out a new list among the startup files.
 fn Volume.place_startup(edit self, edit draft: Draft, plan: Plan) {
+  claim @catalog.only_moves_from(old @catalog)
+
   @take_all(plan.fresh)
   var position = 0
   for key in @catalog.startup_keys() {
+    invariant @catalog.only_moves_from(old @catalog)
+
     count = blocks_for(@catalog.file_at(key).size)
     @relocate(edit draft, key, run_lists.slice(plan.runs, position, count))
     position += count

@@ -37,6 +37,9 @@ fn Volume.update(edit self, work: fn(edit Volume) fails Problem) fails Problem {
 }
 
 fn Volume.roll_back(edit self) {
+  claim @is_at_rest()
+  claim @catalog.only_moves_from(old @catalog) and @catalog.only_moved_since(old @catalog)
+
   @catalog.roll_back()
   @space.roll_back()
 }
@@ -109,6 +112,8 @@ fn Volume.take_all(edit self, targets: [Run]) {
 
 // Puts the first blocks of a file in these runs. Those that are new to it have to have been taken.
 fn Volume.relocate(edit self, edit draft: Draft, key: Key, wanted: [Run]) {
+  claim @catalog.only_moves_from(old @catalog)
+
   current = @catalog.file_at(key).runs
   moves = run_lists.moves(current, wanted)
   if moves.is_empty() { return }
@@ -137,8 +142,11 @@ fn Volume.commit(edit self, draft: Draft, force_snapshot: Bool = false) {
   // What the update gave up stays out of use until both copies have switched.
   claim before Space.commit(_) { disk.switch_to returned _ }
   claim if succeeds { @is_at_rest() } else { @has_same_commit(old self) }
+  claim @catalog.only_moves_from(old @catalog)
 
   for key, _ in draft.unwritten {
+    invariant @catalog.only_moves_from(old @catalog)
+
     file = @catalog.file_at(key)
     var file_runs = copy file.runs
     @space.allocate(edit file_runs, blocks_for(file.size) - run_lists.total(file_runs))

@@ -2,16 +2,11 @@
 
 part of bootmap
 
-// Whether both copies hold this map: the one last switched to, or else the one that was settled on.
-spec fn is_on_disk(map: BootMap) -> Bool {
-  if disk.switch_to called {
-    was_switched_to(map)
-  } else {
-    last disk.settle returned sector and boot_map.spells(sector, map)
-  }
+spec fn has_settled_on(map: BootMap) -> Bool {
+  last disk.settle returned sector and boot_map.spells(sector, map)
 }
 
-// The same, for a helper that was given a volume whose map was `first`.
+// Whether this is the map that was last switched to, or else `first` if there's been no switch.
 spec fn is_latest(map: BootMap, first: BootMap) -> Bool {
   if disk.switch_to called { was_switched_to(map) } else { map == first }
 }
@@ -34,6 +29,11 @@ spec fn Volume.is_same_as(self, was: Volume) -> Bool {
     and (every block: Int { @space.free.has(block) == was.space.free.has(block) })
     and @map == was.map
     and identical(@journal, was.journal)
+}
+
+spec fn Volume.has_files_of(self, was: Volume) -> Bool {
+  catalog.has_same_files(@catalog.entries, was.catalog.entries)
+    and @catalog.startup == was.catalog.startup
 }
 
 // Whether rolling back would give the same volume as it would have given before.

@@ -44,6 +44,36 @@ pub spec fn Catalog.is_at_rest(self) -> Bool {
   @changed.is_empty() and @startup == @committed_startup
 }
 
+// Whether both have the same folders, and files of the same sizes and checksums, wherever those
+// lie.
+pub spec fn has_same_files(one: Entries, other: Entries) -> Bool {
+  every key: Key { is_alike(one.value_of(key), other.value_of(key)) }
+}
+
+spec fn is_alike(one: Node?, other: Node?) -> Bool {
+  if one is some(:file(file)) and other is some(:file(twin)) {
+    file.size == twin.size and file.checksum == twin.checksum
+  } else {
+    one == other
+  }
+}
+
+// Whether nothing but the moving of blocks has been staged or committed since `was` last committed.
+pub spec fn Catalog.only_moved_since(self, was: Catalog) -> Bool {
+  opaque
+  has_same_files(@entries, was.committed)
+    and has_same_files(@committed, was.committed)
+    and @startup == was.committed_startup
+    and @committed_startup == was.committed_startup
+}
+
+// Whether a step from `earlier` to this did no more than move blocks, commit or roll back.
+pub spec fn Catalog.only_moves_from(self, earlier: Catalog) -> Bool {
+  every was: Catalog {
+    if earlier.only_moved_since(was) { @only_moved_since(was) }
+  }
+}
+
 pub fn Catalog.new() -> Catalog {
   claim result.is_at_rest()
 
@@ -116,6 +146,8 @@ pub fn Catalog.make_folder(edit self, path: Str) {
 }
 
 pub fn Catalog.set_runs(edit self, key: Key, take runs: List<Run>) {
+  claim @only_moves_from(old self)
+
   file = @file_at(key)
   _ = @set(key, :file(File { size: file.size, checksum: file.checksum, runs }))
 }
@@ -207,6 +239,7 @@ fn store(edit entries: Entries, key: Key, take node: Node?) -> Node? {
 
 pub fn Catalog.commit(edit self) {
   claim @is_at_rest() and identical(@committed, @entries)
+  claim @only_moves_from(old self)
 
   @changed = Map()
   @committed = proof_only(@entries)
@@ -215,6 +248,7 @@ pub fn Catalog.commit(edit self) {
 
 pub fn Catalog.roll_back(edit self) {
   claim @is_at_rest()
+  claim @only_moves_from(old self) and @only_moved_since(old self)
 
   @startup = @committed_startup
   changed = replace(edit @changed, Map())
