@@ -84,3 +84,9 @@ test "an update has to leave room for a snapshot" with Device = MemoryDisk.new(6
   saved.catalog.make_folder("/{"x".repeat(31 * payload_size)}")
   expect saved.save() fails :no_space
 }
+
+test "a folder whose number leaves no room for the next is damage" {
+  var bytes = List<u8>()
+  records.put_entry(edit bytes, Key { folder: 0, name: "last" }, Node.folder(1 << 56))
+  expect replay(bytes) fails :damaged_catalog
+}

@@ -6,6 +6,7 @@ import ../device { Device }
 import ../loader
 import ../memory_disk { MemoryDisk }
 import ./helpers { noise }
+import ./model { Model, observe }
 
 const catalog_block = 39
 
@@ -84,5 +85,41 @@ UnreadableFiles is Device {
 
   fn read(self, block: Size, edit into: [u8]) -> Device.read {
     if block < 2 { Device.read(block, edit into) } else { :failed }
+  }
+}
+
+test "a flipped bit in any block is reported, or else changes nothing that's read" {
+  var whole = MemoryDisk.new(40)
+  with Device = edit whole { install() }
+  expected = with Device = edit whole { observe(mount()) }
+  for offset in 0..whole.bytes.size by 97 {
+    var disk = copy whole
+    disk.damage(offset)
+    with Device = edit disk { expect_reported_or_unchanged(expected) }
+  }
+}
+
+fn expect_reported_or_unchanged(expected: Model) {
+  startup = expected.startup.map(path => expected.file(path))
+  expect (loader.load_all() catch :damaged_file(_) { startup }) == startup
+  volume = mount() catch :damaged_catalog { return }
+  expect volume.startup_paths() == expected.startup
+  for path, bytes in expected.files {
+    expect (volume.read(path) catch :damaged_file(_) { bytes }) == bytes
+  }
+}
+
+test "damage to a startup file is still reported after it's been added to or moved" {
+  var disk = MemoryDisk.new(40)
+  with Device = edit disk { install() }
+  block = with Device = edit disk { mount().pieces("/config")[0].start }
+  disk.damage(block * 512)
+  with Device = edit disk {
+    var volume = mount()
+    volume.set_startup(["/notes", "/config"])
+    if each(true, false) { volume.append("/config", " splash") } else { volume.defragment() }
+    expect volume.pieces("/config")[0].start != block
+    expect loader.load_all() fails :damaged_file(1)
+    expect volume.read("/config") fails :damaged_file("/config")
   }
 }
