@@ -1,10 +1,12 @@
-// Disks on which one copy of the map can't be read at all, as opposed to reading back damaged.
+// Disks on which a block can't be read at all, as opposed to reading back damaged.
 
-import ../bootmap { format, mount }
+import ../bootmap { Volume, format, mount }
 import ../device { Device }
 import ../loader
 import ../memory_disk { MemoryDisk }
-import ./helpers { noise }
+import ./helpers { noise, riddled }
+import ./model { observe }
+import ./watchdog { WatchedDisk }
 
 // A block that can't be read until it's written again. A failed read leaves rubbish in the buffer.
 type BadBlock { block: Size, is_mended: Bool = false }
@@ -71,4 +73,76 @@ test "one unreadable copy and one damaged copy aren't taken for a blank disk" {
   }
 
   expect disk.bytes == before
+}
+
+// Fails one read, once this many have been made.
+type OneBadRead { reads_left: Int }
+
+OneBadRead is Device {
+  forward block_count, write, flush
+
+  fn read(edit self, block: Size, edit into: [u8]) -> Device.read {
+    @reads_left -= 1
+    if @reads_left == -1 { :failed } else { Device.read(block, edit into) }
+  }
+}
+
+// Each of these moves other files aside first, so it's several commits.
+type Work = append | defragment
+
+fn Work.run(self, edit volume: Volume) {
+  match self {
+    :append => volume.append("/4", noise(99, 6000))
+    :defragment => volume.defragment()
+  }
+}
+
+fn crowded() -> WatchedDisk {
+  var device = WatchedDisk.new(48)
+  with Device = edit device {
+    var volume = riddled(1, 2)
+    volume.apply([:append("/4", "a part of a block"), :set_startup(["/4"])])
+  }
+
+  device
+}
+
+test "whichever read fails in an update, no file changes, and the same volume can try again" {
+  work = each(Work.all)
+  (before, after) = with Device = crowded() {
+    var volume = mount()
+    first = observe(volume)
+    work.run(edit volume)
+    (first, observe(volume))
+  }
+
+  var reads = 0
+  loop {
+    with Device = crowded() {
+      var volume = mount(), flaky = OneBadRead { reads_left: reads }
+      has_finished = with Device = edit flaky {
+        {
+          work.run(edit volume)
+          true
+        } catch :device_failed {
+          false
+        }
+      }
+
+      if flaky.reads_left >= 0 { break }
+
+      // The first two reads are of the maps, and either is enough.
+      expect has_finished == (reads < 2)
+      if not has_finished {
+        expect observe(volume) == before and observe(mount()) == before
+        work.run(edit volume)
+      }
+
+      expect observe(mount()) == after and mount().free_blocks() == volume.free_blocks()
+    }
+
+    reads += 1
+  }
+
+  expect reads > 5
 }

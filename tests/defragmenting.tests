@@ -56,3 +56,15 @@ test "a few spare blocks are enough, however large the catalog" with Device = Me
   volume.defragment()
   expect volume.pieces("/large").size == 1 and volume.read("/large") == contents
 }
+
+test "however little room there is to move the startup set, no file changes and no block is lost"
+    with Device = MemoryDisk.new(100) {
+  var volume = format(1)
+  volume.apply([:write("/a", blocks(1, 5)), :write("/kernel", blocks(2, 20))])
+  volume.apply([:set_startup(["/kernel"]), :write("/b", blocks(3, each(45..=66)))])
+  volume.remove("/a")
+  before = observe(volume)
+  volume.defragment() catch :no_space { expect volume.free_blocks() < 20 + 3 }
+  expect observe(volume) == before and observe(mount()) == before
+  expect mount().free_blocks() == volume.free_blocks()
+}
