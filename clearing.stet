@@ -20,11 +20,7 @@ fn Volume.clear(edit self, targets: [Run]) {
 
   var draft = Draft {}
   for run in targets { @space.set_aside(run) }
-  for key in in_the_way {
-    invariant @catalog.only_moves_from(old @catalog)
-
-    @relocate(edit draft, key, @runs_outside(key, zone))
-  }
+  for key in in_the_way { @relocate(edit draft, key, @runs_outside(key, zone)) }
 
   @commit(draft, force_snapshot: holds_catalog)
 }

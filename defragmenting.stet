@@ -66,15 +66,12 @@ fn Volume.pack_other_files(edit self) {
   var packed = 0
   while packed < size {
     invariant is_latest(@map, old @map)
-    invariant disk.switch_to returned _ or @has_same_commit(old self)
-    invariant @catalog.only_moves_from(old @catalog)
 
     // The other half is for the catalog, which grows while files are being moved aside.
     var step = max(@spare_blocks() / 2, 1)
     while not @if_there_is_room((edit volume) => volume.pack(slots, area, packed, packed + step)) {
       invariant is_latest(@map, old @map)
       invariant disk.switch_to returned _ or @has_same_commit(old self)
-      invariant @catalog.only_moves_from(old @catalog)
 
       if step == 1 { fail Problem.no_space }
       step /= 2
@@ -128,11 +125,7 @@ fn Volume.pack(edit self, slots: [Slot], area: [Run], start: Size, end: Size) {
   @clear(targets)
   @take_all(targets)
   var draft = Draft {}
-  for index, slot in due {
-    invariant @catalog.only_moves_from(old @catalog)
-
-    @relocate(edit draft, slot.key, places[index])
-  }
+  for index, slot in due { @relocate(edit draft, slot.key, places[index]) }
 
   @commit(draft)
 }

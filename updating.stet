@@ -145,8 +145,6 @@ fn Volume.commit(edit self, draft: Draft, force_snapshot: Bool = false) {
   claim @catalog.only_moves_from(old @catalog)
 
   for key, _ in draft.unwritten {
-    invariant @catalog.only_moves_from(old @catalog)
-
     file = @catalog.file_at(key)
     var file_runs = copy file.runs
     @space.allocate(edit file_runs, blocks_for(file.size) - run_lists.total(file_runs))

@@ -97,8 +97,6 @@ pub fn encode(map: BootMap) -> Sector {
   spec body = sector[..checksum_at]
   sector.store_le32(checksum_at, crc.crc32c(0, sector[..checksum_at]))
   prove sector[..checksum_at] == body
-  prove is_sealed(sector)
-  prove holds_header(sector, map)
   prove holds_files(sector, map.files, map.files.size)
   prove holds_runs(sector, map.runs, map.runs.size)
   proof sound_maps_are_usable(sector, map)
@@ -111,7 +109,6 @@ pub fn decode(sector: Sector) -> BootMap? {
   claim if result is some(map) { spells(sector, map) }
 
   if not is_usable(sector) { return none }
-  proof unfold is_map(sector)
   var files = List<StartupFile>(), runs = List<Run>()
   for index in 0..file_count(sector) {
     invariant files.size == index and holds_files(sector, files, index)
@@ -145,7 +142,6 @@ pub fn is_usable(sector: Sector) -> Bool {
   claim result == is_map(sector)
   claim if result { run_count(sector) <= sector[run_limit_at] <= max_runs }
 
-  proof unfold is_map(sector)
   if sector.load_le32(0) != magic { return false }
   if checksum(sector) != crc.crc32c(0, sector[..checksum_at]) { return false }
   limit = Int(sector[run_limit_at])

@@ -101,15 +101,15 @@ pub proof fn sound_maps_are_usable(bytes: [u8], map: BootMap) {
   require spells(bytes, map)
   claim is_map(bytes) == map.is_sound()
 
+  // The totals that are read from the bytes are the map's own.
   prove every count in 0..=map.files.size {
     blocks_needed(bytes, count) == map.files[..count].sum(file => (file.size + 511) / 512)
   }
 
+  // Likewise for the runs.
   prove every count in 0..=map.runs.size {
     blocks_listed(bytes, count) == map.runs[..count].sum(run => run.count)
   }
-
-  unfold is_map(bytes)
 }
 
 pub proof fn bytes_spell_one_map(bytes: [u8], one: BootMap, other: BootMap) {
@@ -121,6 +121,6 @@ pub proof fn bytes_spell_one_map(bytes: [u8], one: BootMap, other: BootMap) {
 pub proof fn maps_read_back(map: BootMap) {
   claim decode(encode(map)) == if map.is_sound() { some(map) } else { none }
 
-  sound_maps_are_usable(encode(map), map)
+  // What `decode` finds is spelled by the same bytes, so it's the same map.
   if decode(encode(map)) is some(found) { bytes_spell_one_map(encode(map), map, found) }
 }

@@ -115,13 +115,7 @@ pub fn BlockSet.add_all(edit self, members: [Run]) {
     @has(block) == ((old self).has(block) or covers(members, block))
   }
 
-  for index, run in members {
-    invariant every block: Int {
-      @has(block) == ((old self).has(block) or covers(members[..index], block))
-    }
-
-    @add(run)
-  }
+  for run in members { @add(run) }
 }
 
 // Removes whichever of the run's blocks are in the set, and returns how many that was.

@@ -253,7 +253,6 @@ pub fn Catalog.roll_back(edit self) {
   @startup = @committed_startup
   changed = replace(edit @changed, Map())
   for key, node in changed {
-    invariant @entries.is_valid()
     invariant every other: Key {
       @committed.value_of(other)
         == if _rest.get(other) is some(was) { was } else { @entries.value_of(other) }

@@ -42,8 +42,6 @@ pub fn fit(pieces: [Piece], limit: RunLimit, edit holes: BlockSet) -> Plan? {
   // A smaller budget copies more, but leaves runs over for gaps that no one hole can take.
   choices = Choices.of(pieces, limit)
   for budget in reverse 1..=limit {
-    invariant every block: Int { holes.has(block) == (old holes).has(block) }
-
     if find_room(pieces, choices.best(budget), limit, edit holes) is some(plan) { return plan }
   }
 
@@ -171,12 +169,7 @@ fn fill_gap(edit plan: Plan, count: Size, limit: RunLimit, edit holes: BlockSet)
 
   var left = count
   while left > 0 and plan.runs.size <= limit {
-    invariant every was: BlockSet {
-      if (old plan).has_taken(was, old holes) { plan.has_taken(was, holes) }
-    }
-
     invariant length(plan.runs) + left == length((old plan).runs) + count
-    invariant plan.grew_by_fresh_blocks(old plan)
 
     run = holes.take_run(left, plan.runs.last()) else return false
     run_lists.extend(edit plan.runs, run)

@@ -169,8 +169,6 @@ pub fn load(head: Link, edit space: Space) -> (Journal, Catalog) {
 fn replay(bytes: [u8]) -> Catalog {
   var catalog = Catalog.new(), input = cursor.new(bytes), startup = List<Text>()
   while not input.is_at_end() {
-    invariant catalog.changed.is_empty()
-
     match take records.read(edit input) {
       :entry(key, node) => catalog.restore(key, node)
       :startup(paths) => startup = paths

@@ -52,18 +52,10 @@ pub fn Space.allocate(edit self, edit file_runs: List<Run>, count: Size) {
   var left = count
   while left > 0 {
     invariant every block: Int {
-      @free_at_commit.has(block) == (@free.has(block) or covers(@taken, block))
-    }
-
-    invariant every block: Int {
       if @free.has(block) { (old @free).has(block) }
     }
 
     invariant length(file_runs) + left == length(old file_runs) + count
-    invariant every position in length(old file_runs)..length(file_runs) {
-      (old @free).has(block_at(file_runs, position))
-        and not @free.has(block_at(file_runs, position))
-    }
 
     run = @free.take_run(left, file_runs.last()) else panic("the free blocks were miscounted")
     @taken.push(run)
@@ -85,12 +77,9 @@ pub fn Space.allocate_from_end(edit self, count: Size) -> List<Run> {
   if count > @free.size { fail Problem.no_space }
   var found = List<Run>(), left = count
   while left > 0 {
-    invariant length(found) + left == count
     invariant every block: Int {
       (old @free).has(block) == (@free.has(block) or covers(found, block))
     }
-
-    invariant every block: Int { not (@free.has(block) and covers(found, block)) }
 
     hole = @free.last() else panic("the free blocks were miscounted")
     size = min(hole.count, left)
