@@ -21,6 +21,10 @@ import ./storage/transfer
 // Nothing reaches the device except by the three functions whose claims make a cut safe.
 claim never uses Device.write except [disk.settle, disk.switch_to, disk.write]
 
+// The claims on Volume only cover the methods that edit one, so nothing else may write or switch.
+claim never uses disk.write except [Volume.commit]
+claim never uses disk.switch_to except [format, Volume.commit]
+
 // Released blocks become free only in an update's commit, whose claims say when, or in mounting.
 claim never uses Space.commit except [Volume.commit, journal.load]
 
