@@ -22,4 +22,5 @@
 - An update that's refused may have moved files to other blocks while it looked for room.
 - `defragment` fails with `:no_space` if it can't finish, and keeps what it has done. Moving the startup set needs room for a second copy of it.
 - A `Volume` whose disk has been changed by another, or by an update of its own that failed, refuses updates with `:stale`. Two volumes mustn't update one device at the same time.
-- A damaged copy of the map is mended at the next update.
+- Either copy of the map is enough to start and to mount. One that's damaged or can't be read is written again at the next update.
+- If one copy can't be read and the other isn't usable, `mount` and `format` fail with `:device_failed`, as the disk may still hold a volume.

@@ -61,18 +61,37 @@ When the list would overflow, these are tried in turn:
 If none of them works, the update is refused with `:list_overflow`, or with `:no_space` if the blocks run out.
 
 ## What's proved
-- A copy of the map is replaced only once everything that was written before it has been flushed, including the other copy, and a switch that succeeds has written and flushed both. Mending a copy never overwrites the one that the loader would use.
-- The loader finds the files and the runs that were put in a map, and accepts no map with more runs than its limit. No plan for joining pieces has more runs than that.
-- No contents of a disk can make the loader panic. It never writes, and reads one block at a time. Mounting never writes either.
+The proofs take the device's answers as they come. None of them models a disk or a power cut.
 
-**Checked on every call:** apart from the maps themselves, every write goes through one function, which panics rather than touch a map or a block on the list that it's given. That it's given the current list is only tested.
+**The map**
+- A sector is accepted just when it's a whole map by the documented layout, with no more runs than its limit, and with runs that are inside the volume and just cover its files. Every such map reads back as it was written.
+- The loader and the file system choose a copy in the same way: the first if it's usable, or else the second, whether the first is damaged or unreadable. A disk counts as blank only if both copies were read and neither is a map.
+- Formatting and every update first make both copies the same, unless the disk is blank, and mending a copy never overwrites the one that the loader would use.
+- A copy is replaced only once everything that was written before it has been flushed, including the other copy, and a switch that succeeds has written and flushed both.
+
+**Updates**
+- Each write is checked against the list that both copies were last found or made to hold. A call writes nothing more once a switch has failed.
+- The blocks that an update gives up don't become free until both copies have switched, and only free blocks are allocated. That an update writes only to the blocks that it was allocated is tested.
+- A call that completes no switch leaves the `Volume`'s catalog and free space just as they were.
+- A call that fails, even after moving files to look for room, leaves the `Volume` with the same folders, the same marks, and files of the same sizes and checksums. So does `defragment`. That the moved blocks hold the same bytes is only tested.
+- A plan for joining pieces has no more runs than the limit, and has a block for each block of the set, which either stays where it is or is fresh. Its fresh blocks come only out of the holes that it was given, and none is taken twice. Planning leaves the holes as they were. That a plan is found, and is then carried out properly, is only tested.
+
+**The loader**
+- No contents of a disk can make it panic. It never writes, reads one block at a time, and takes no memory from the heap, apart from what your device and your `deliver` take. Mounting never writes either. Nothing checks how much stack the loader uses.
+
+## What's checked on every call
+These panic before they write, and it's proved that no write gets round them.
+- Apart from the maps themselves, no write touches a map or a block on the current list.
+- No map is written that the loader would refuse.
 
 ## What's only tested
-- That a cut leaves the old set or the new one, and the folders to match. Each kind of update is cut at every write and flush, with unflushed blocks kept, lost or torn, on a disk that watches for writes to any block that a usable list names.
-- That files keep their contents and no space is lost, through joining, defragmenting and refusals, and that the loader gets the marked files. Long random runs with failures are compared with a plain model.
+- That a cut leaves the old set or the new one, and the folders to match. Each kind of update is cut at every write and flush, with unflushed blocks kept, lost or torn, on a disk that watches for writes to any block that a usable list names. Some start from a damaged copy of the map, or from an earlier cut.
+- That the map lists the marked files, and that the loader follows the list and reads into the buffer that it's given.
+- That files keep their contents and no space is lost, through joining, defragmenting, refusals and failed reads. Long random runs with failures are compared with a plain model.
+- That the catalog reads back from the disk as it was saved.
 - That joining copies the least it could when one hole is large enough, compared with trying every choice. With smaller holes it's a good guess.
 - That an update isn't refused while the free space holds what it writes, a copy of the new set and the catalog, and is three times the size of the old set. Far less is usually enough.
-- That damage to a map, the catalog or a file is reported.
+- That damage to a map, the catalog or a file is noticed. That rests on CRC-32C checksums.
 
 ## Speed
 bench/main.stet uses a 1 GiB disk in memory, so these times leave out a real device's. An update makes four flushes.
