@@ -77,7 +77,7 @@ The proofs take the device's answers as they come. None of them models a disk or
 - A plan for joining pieces has no more runs than the limit, and has a block for each block of the set, which either stays where it is or is fresh. Its fresh blocks come only out of the holes that it was given, and none is taken twice. Planning leaves the holes as they were. That a plan is found, and is then carried out properly, is only tested.
 
 **The loader**
-- No contents of a disk can make it panic. It never writes, reads one block at a time, and takes no memory from the heap, apart from what your device and your `deliver` take. Mounting never writes either. Nothing checks how much stack the loader uses.
+- No contents of a disk can make it panic. It never writes, and reads one block at a time. The compiler checks that its own code allocates nothing, which leaves out the calls of your device and your `deliver`. Mounting never writes either. Nothing checks how much stack the loader uses.
 
 ## What's checked on every call
 These panic before they write, and it's proved that no write gets round them.

@@ -1,16 +1,16 @@
 // This file is only here for its proofs. It imports every public module, so that bootmap.stet's
 // rule about who may write to the device is checked against all of them.
 
-import cost
 import ./bootmap
 import ./device { Device }
 import ./loader { Buffer, LoadError }
 import ./memory_disk
 
 // The loader takes nothing from the heap. A claim on `load` itself would count what `deliver` takes
-// too, so it's made of a call that delivers to nowhere.
+// too, so it's made of a call that delivers to nowhere. The compiler warns that it can't check
+// `Device.read`, which is the importer's code, but any allocation in the loader is an error.
 pub fn load_and_discard(edit buffer: Buffer) -> Size fails LoadError uses Device {
-  claim cost.memory() <= 0
+  claim never allocates
 
   loader.load(edit buffer, (_, _) => {})
 }
