@@ -146,3 +146,21 @@ test "whichever read fails in an update, no file changes, and the same volume ca
 
   expect reads > 5
 }
+
+test "one failed read of the first copy doesn't undo an update that has taken effect" {
+  // The cut comes between the two copies, so only the first names the new config.
+  var disk = installed()
+  disk.fail_after(6)
+  with Device = edit disk {
+    var volume = mount()
+    expect volume.write("/config", "loud") fails :device_failed
+  }
+
+  disk.restart(_ => :lost)
+  with Device = edit disk {
+    var volume = mount()
+    expect volume.read("/config") == "loud".bytes
+    with Device = OneBadRead { reads_left: 0 } { expect volume.write("/notes", "x") fails :stale }
+    expect loader.load_all() == ["loud", noise(1, 2000)]
+  }
+}
