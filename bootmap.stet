@@ -58,6 +58,12 @@ pub unique type Volume { map: BootMap, catalog: Catalog, journal: Journal, space
     before disk.switch_to(_) { disk.switch_to never failed }
   }
 
+  // Until it has found its own map on the disk, it writes no other, so it can't bring back an older
+  // one.
+  claim every pub method {
+    before Device.write(_, data) { disk.settle returned _ or boot_map.spells(data, old @map) }
+  }
+
   // Only a switch changes the map, or what a roll back returns to. The two exceptions here and
   // above just run their callers' work, and are proved as part of those.
   claim every method except [update, if_there_is_room] {
