@@ -29,7 +29,7 @@ fn Tail.bytes(self) -> [u8] {
 // Runs work that stages and commits, and forgets what it had staged if it fails.
 fn Volume.update(edit self, work: fn(edit Volume) fails Problem) fails Problem {
   // With any other map on the disk, the blocks that this volume takes for free may not be.
-  if boot_map.decode(disk.settle()) != @map { fail Problem.stale }
+  _ = disk.settle(expected: @map)
   work(edit self) catch failure {
     @roll_back()
     fail failure

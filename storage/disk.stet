@@ -28,7 +28,16 @@ pub fn current_map() -> Sector {
 
 // Finishes a switch that was interrupted, or mends a damaged copy, and returns the current map. An
 // update has to start with this, as the other copy may still name blocks that look free.
-pub fn settle() -> Sector {
+//
+// If the current map isn't the expected one, it fails with `:stale` and writes nothing, as that may
+// only mean that one read of the newer copy went wrong.
+pub fn settle(expected: BootMap? = none) -> Sector {
+  claim before Device.write(_, data) {
+    if expected is some(map) { boot_map.spells(data, map) }
+  }
+
+  claim if succeeds and expected is some(map) { boot_map.spells(result, map) }
+
   // It never writes over the copy that the loader would use, or before that copy is safe.
   claim before Device.write(block, data) {
     Device.flush returned :done and any read_copy(source) returned found {
@@ -49,7 +58,9 @@ pub fn settle() -> Sector {
   }
 
   claim if fails {
-    (copies.was_no_use(0) and copies.was_no_use(1)) or has_write_trouble()
+    (copies.was_no_use(0) and copies.was_no_use(1))
+      or has_write_trouble()
+      or (fails :stale and expected is not none)
   }
 
   claim if fails :no_volume { copies.was_damaged(0) and copies.was_damaged(1) }
@@ -61,6 +72,7 @@ pub fn settle() -> Sector {
 
   // What was just read may only be in the device's cache, left there by an update that failed.
   flush()
+  if expected is some(map) and boot_map.decode(sector) != map { fail Problem.stale }
   if first != second {
     write_copy(if first is :usable(_) { 1 } else { 0 }, sector)
   }
