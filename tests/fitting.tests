@@ -112,3 +112,17 @@ test "the old set is moved if it stands in the way of the new one"
   volume.write("/48", blocks(999, 110))
   expect observe(mount()).file("/48") == blocks(999, 110) and volume.startup_runs().size == 1
 }
+
+test "a small file joins a kernel that there's no room to copy" with Device = MemoryDisk.new(100) {
+  var volume = format(1)
+  volume.apply([
+    :write("/config", "quiet"),
+    :write("/gone", blocks(1, 5)),
+    :write("/kernel", blocks(2, 60)),
+  ])
+
+  volume.remove("/gone")
+  kernel = volume.pieces("/kernel")
+  volume.set_startup(each<List<Str>>(["/kernel", "/config"], ["/config", "/kernel"]))
+  expect observe(mount()).file("/config") == "quiet".bytes and volume.pieces("/kernel") == kernel
+}
