@@ -102,3 +102,38 @@ test "a piece that stays isn't given away, even if the holes include it" (
   expect holes.runs() == [Run { start: 90, count: 1000 }]
   for run in plan.runs { expect holes.remove(run) == run.count }
 }
+
+// One run of a known list: a piece that's in place, and the pieces that go before it and after it.
+data Joined { before: Sizes, size: Int where 1 <= it <= 99, after: Sizes }
+type KnownList = List<Joined> where 1 <= it.size <= 6
+
+test "a plan is found that copies no more than one that's known to fit" (
+  known: KnownList,
+  has_large_hole: Bool,
+) {
+  var sizes = List<Int>(), staying = List<Size>()
+  for joined in known {
+    sizes.append(without_zeros(joined.before))
+    staying.push(sizes.size)
+    sizes.push(joined.size)
+    sizes.append(without_zeros(joined.after))
+  }
+
+  // The pieces that stay are far from the others, with just enough free blocks on each side.
+  var pieces = pieces_of(sizes), holes = BlockSet.of([]), written = 0
+  for number, joined in known {
+    run = Run { start: 20_000 + 1000 * number, count: joined.size }
+    before = without_zeros(joined.before).sum(size => size.abs())
+    after = without_zeros(joined.after).sum(size => size.abs())
+    pieces[staying[number]] = :placed(run)
+    holes.add_all([
+      Run { start: run.start - before, count: before },
+      Run { start: run.end(), count: after },
+    ])
+    written += before + after
+  }
+
+  if has_large_hole { holes.add(Run { start: 50_000, count: 10_000 }) }
+  plan = fit(pieces, known.size, edit holes) else panic("no plan was found")
+  expect run_lists.total(plan.fresh) <= written
+}
