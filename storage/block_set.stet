@@ -58,6 +58,12 @@ pub fn BlockSet.last(self) -> Run? {
   @by_start.last()?.value
 }
 
+// Returns the longest run in the set that has this block.
+pub fn BlockSet.run_holding(self, block: Int) -> Run? {
+  run = try @last_starting_before(block + 1)
+  if block < run.end() { run } else { none }
+}
+
 // Returns the parts of a run that are in the set, in order.
 pub fn BlockSet.within(self, run: Run) -> List<Run> {
   claim every block: Int { covers(result, block) == (@has(block) and run.has(block)) }

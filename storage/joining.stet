@@ -2,13 +2,14 @@
 //
 // The set is one stream of blocks. Each piece of it either stays where it is, at the cost of one
 // run, or is written somewhere new. Neighbors that are written anew form a gap, which takes just
-// one run if there's a hole that's large enough. So joining is a choice of the pieces that stay,
-// and the best choice is the one that leaves the least to copy.
+// one run if there's a hole that's large enough, and none if it fits right beside the pieces that
+// stay. So joining is a choice of the pieces that stay, and the best choice is the one that leaves
+// the least to copy.
 
-part joining_spec
+part choices, joining_spec
 
-import ../layout/boot_map { RunLimit, max_runs }
-import ../layout/runs { Run, covers }
+import ../layout/boot_map { RunLimit }
+import ../layout/runs { Blocks, Run, covers }
 import ./block_set { BlockSet }
 import ./run_lists { block_at, length }
 
@@ -33,78 +34,38 @@ pub fn fit(pieces: [Piece], limit: RunLimit, edit holes: BlockSet) -> Plan? {
   claim if result is some(plan) { plan.holds(pieces) and plan.draws_on(old holes) }
   claim every block: Int { holes.has(block) == (old holes).has(block) }
 
-  // A gap that follows on from the piece before it takes no run, so this may beat any choice below.
-  if pieces.count(piece => piece is :placed(_)) <= limit {
-    all_stay = pieces.map(piece => piece is :placed(_))
-    if find_room(pieces, all_stay, limit, edit holes) is some(plan) { return plan }
+  all_stay = pieces.map(piece => if piece is :placed(run) { some(run.start) } else { none })
+  if find_room(pieces, all_stay, limit, edit holes) is some(plan) { return plan }
+
+  var best: Plan? = none
+  for way in Way.all {
+    plan = fit_by(way, pieces, limit, edit holes) else continue
+    if best is some(rival) and rival.written() <= plan.written() { continue }
+    best = plan
   }
 
+  best
+}
+
+fn Plan.written(self) -> Size { run_lists.total(@fresh) }
+
+fn fit_by(way: Way, pieces: [Piece], limit: RunLimit, edit holes: BlockSet) -> Plan? {
+  claim if result is some(plan) { plan.runs.size <= limit }
+  claim if result is some(plan) { plan.holds(pieces) and plan.draws_on(old holes) }
+  claim every block: Int { holes.has(block) == (old holes).has(block) }
+
   // A smaller budget copies more, but leaves runs over for gaps that no one hole can take.
-  choices = Choices.of(pieces, limit)
+  choices = Choices.of(pieces, limit, holes, way)
   for budget in reverse 1..=limit {
-    if find_room(pieces, choices.best(budget), limit, edit holes) is some(plan) { return plan }
+    places = try choices.best(budget)
+    if find_room(pieces, places, limit, edit holes) is some(plan) { return plan }
   }
 
   none
 }
 
-// The result of a dynamic program over the pieces, for every budget of runs at once. Bit n of an
-// item says whether the piece before that one moves, in the best choice so far that takes n runs.
-type Choices { if_it_stays: List<u64> = [], if_it_moves: List<u64> = [] }
-
-const impossible = -1
-
-fn Choices.of(pieces: [Piece], limit: RunLimit) -> Choices {
-  // The most blocks that can stay, by budget, if the latest piece stays and if it moves.
-  var stays = [0; max_runs + 1], moves = [impossible; max_runs + 1], choices = Choices {}
-  for piece in pieces {
-    var stay_bits = u64(0), move_bits = u64(0)
-    for budget in reverse 1..=limit {
-      if moves[budget - 1] > stays[budget - 1] { stay_bits |= u64(1) << budget }
-      if moves[budget] >= stays[budget - 1] { move_bits |= u64(1) << budget }
-      before = max(moves[budget - 1], stays[budget - 1])
-      moves[budget] = max(moves[budget], stays[budget - 1])
-      stays[budget] = if piece is :placed(run) and before != impossible {
-        before + run.count
-      } else {
-        impossible
-      }
-    }
-
-    stays[0] = impossible
-    choices.if_it_stays.push(stay_bits)
-    choices.if_it_moves.push(move_bits)
-  }
-
-  // The end is like one more piece, which stays and takes no run.
-  var end_bits = u64(0)
-  for budget in 1..=limit {
-    if moves[budget] > stays[budget] { end_bits |= u64(1) << budget }
-  }
-
-  choices.if_it_stays.push(end_bits)
-  choices
-}
-
-// Returns whether each piece stays, by following the choices back from the end.
-fn Choices.best(self, budget: RunLimit) -> List<Bool> {
-  count = @if_it_moves.size
-  var stays = List.filled(count, false), left: Int = budget
-  var is_moved = has_bit(@if_it_stays[count], left)
-  for index in reverse 0..count {
-    stays[index] = not is_moved
-    previous_is_moved =
-      has_bit(if is_moved { @if_it_moves[index] } else { @if_it_stays[index] }, left)
-    if not (is_moved and previous_is_moved) { left -= 1 }
-    is_moved = previous_is_moved
-  }
-
-  stays
-}
-
-fn has_bit(bits: u64, position: Int) -> Bool { ((bits >> position) & 1) == 1 }
-
-fn find_room(pieces: [Piece], stays: [Bool], limit: RunLimit, edit holes: BlockSet) -> Plan? {
+// `places` has the block at which each piece is to start, or none if it can go anywhere.
+fn find_room(pieces: [Piece], places: [Blocks?], limit: RunLimit, edit holes: BlockSet) -> Plan? {
   claim if result is some(plan) { plan.runs.size <= limit }
   claim if result is some(plan) { plan.holds(pieces) and plan.draws_on(old holes) }
   claim every block: Int { holes.has(block) == (old holes).has(block) }
@@ -116,13 +77,13 @@ fn find_room(pieces: [Piece], stays: [Bool], limit: RunLimit, edit holes: BlockS
       (old holes).has(block) == (holes.has(block) or covers(withheld, block))
     }
 
-    if stays[index] and piece is :placed(run) {
+    if piece is :placed(run) and places[index] == run.start {
       withheld.append(holes.within(run))
       holes.remove(run)
     }
   }
 
-  fits = lay_out(edit plan, pieces, stays, limit, edit holes)
+  fits = lay_out(edit plan, pieces, places, limit, edit holes)
   holes.add_all(plan.fresh)
   holes.add_all(withheld)
   if fits and plan.runs.size <= limit { plan } else { none }
@@ -131,7 +92,7 @@ fn find_room(pieces: [Piece], stays: [Bool], limit: RunLimit, edit holes: BlockS
 fn lay_out(
   edit plan: Plan,
   pieces: [Piece],
-  stays: [Bool],
+  places: [Blocks?],
   limit: RunLimit,
   edit holes: BlockSet,
 ) -> Bool {
@@ -139,17 +100,31 @@ fn lay_out(
   claim plan.has_taken(old holes, holes)
   claim if result { plan.holds(pieces) }
 
+  // The pieces that have to go in one place get it first, before a gap can.
+  for index, piece in pieces {
+    invariant plan.has_taken(old holes, holes) and plan.runs.is_empty()
+    invariant plan.has_places(pieces, places, index)
+
+    start = places[index] else continue
+    run = Run { start, count: piece.count() }
+    if piece == :placed(run) { continue }
+    if holes.within(run) != [run] { return false }
+    holes.remove(run)
+    plan.fresh.push(run)
+  }
+
   var gap: Size = 0
   for index, piece in pieces {
     invariant plan.has_taken(old holes, holes)
+    invariant plan.has_places(pieces, places, pieces.size)
     invariant length(plan.runs) + gap == blocks_in(pieces[..index])
       and plan.stays_or_is_fresh(pieces)
 
-    if stays[index] and piece is :placed(run) {
+    if places[index] is some(start) {
       if not fill_gap(edit plan, gap, limit, edit holes) { return false }
       gap = 0
       proof place_in_piece(pieces, index)
-      run_lists.extend(edit plan.runs, run)
+      run_lists.extend(edit plan.runs, Run { start, count: piece.count() })
     } else {
       gap += piece.count()
     }

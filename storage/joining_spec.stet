@@ -29,6 +29,17 @@ spec fn Plan.stays_or_is_fresh(self, pieces: [Piece]) -> Bool {
   }
 }
 
+// Whether each of the first pieces that's been given a place is there already, or has fresh blocks
+// there.
+spec fn Plan.has_places(self, pieces: [Piece], places: [Blocks?], count: Int) -> Bool {
+  count <= pieces.size and count <= places.size and every index in 0..count {
+    if places[index] is some(start) {
+      (pieces[index] is :placed(run) and run.start == start)
+        or every block in start..start + pieces[index].count() { covers(@fresh, block) }
+    }
+  }
+}
+
 // Whether each fresh block is one of the holes', and is taken just once.
 pub spec fn Plan.draws_on(self, holes: BlockSet) -> Bool {
   every block: Int {
