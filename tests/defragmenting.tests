@@ -68,3 +68,15 @@ test "however little room there is to move the startup set, no file changes and 
   expect observe(volume) == before and observe(mount()) == before
   expect mount().free_blocks() == volume.free_blocks()
 }
+
+test "a startup set that's partly in the front is moved, if there's room for a copy"
+    with Device = MemoryDisk.new(100) {
+  var volume = format(8)
+  volume.apply([:write("/gone", blocks(1, 30)), :write("/kernel", blocks(2, 40))])
+  volume.set_startup(["/kernel"])
+  volume.remove("/gone")
+  expect volume.pieces("/kernel")[0].start == 32 and volume.free_blocks() > 50
+  volume.defragment()
+  expect volume.pieces("/kernel")[0].start == 2
+    and observe(mount()).file("/kernel") == blocks(2, 40)
+}
