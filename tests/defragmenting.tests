@@ -1,4 +1,4 @@
-import ../bootmap { format, mount }
+import ../bootmap { Change, format, mount }
 import ../device { Device }
 import ../memory_disk { MemoryDisk }
 import ./helpers { blocks, riddled }
@@ -79,4 +79,35 @@ test "a startup set that's partly in the front is moved, if there's room for a c
   volume.defragment()
   expect volume.pieces("/kernel")[0].start == 2
     and observe(mount()).file("/kernel") == blocks(2, 40)
+}
+
+// A stretch of a disk, in the order that they lie.
+data Stretch { size: Int where 1 <= it <= 40, holds: Holding }
+type Holding = startup_file | other_file | nothing
+type Stretches = List<Stretch> where it.size <= 8
+
+test "with runs to spare, room for a second copy is enough, wherever the set lies" (
+  stretches: Stretches,
+  is_reversed: Bool,
+) {
+  set_size = stretches.sum(stretch => if stretch.holds is :startup_file { stretch.size } else { 0 })
+  in_holes = stretches.sum(stretch => if stretch.holds is :nothing { stretch.size } else { 0 })
+  for_maps_and_catalog = 2 + 4
+  size = stretches.sum(stretch => stretch.size) + max(set_size - in_holes, 0) + for_maps_and_catalog
+  with Device = MemoryDisk.new(u32(size)) {
+    var volume = format(36), marks = List<Str>(), removals = List<Change>()
+    paths = List.filled_by(stretches.size, number => "/{number}")
+    for number, stretch in stretches {
+      volume.write(paths[number], blocks(number, stretch.size))
+      if stretch.holds is :startup_file { marks.push(paths[number]) }
+      if stretch.holds is :nothing { removals.push(:remove(paths[number])) }
+    }
+
+    if is_reversed { marks.reverse() }
+    volume.set_startup(marks)
+    volume.apply(removals)
+    before = observe(volume)
+    volume.defragment()
+    expect observe(mount()) == before and volume.startup_runs().all(run => run.start == 2)
+  }
 }
