@@ -17,18 +17,22 @@ fn Volume.tidy(edit self) {
   if not is_gathered { fail Problem.no_space }
 }
 
-// Returns false if there's no room to move the set. The list can't describe a set that's half
-// moved, so that needs as many free blocks as there are blocks to move.
+// Returns false if there's no room to move the set. It goes to the front in one step, so that needs
+// as many free blocks as there are blocks to move.
 fn Volume.gather_startup(edit self) -> Bool {
   claim @catalog.only_moves_from(old @catalog)
 
   front = Run { start: boot_map.copies, count: run_lists.total(@map.runs) }
 
-  // A piece that's in the front, but not in its own place there, has to move out first.
+  // Blocks that are in the front, but not in their own places there, have to move out first.
   var pieces = List<Piece>(), place: Int = front.start
   for run in @map.runs {
-    is_in_the_way = run.start != place and run.start < front.end()
-    pieces.push(if is_in_the_way { :unplaced(run.count) } else { :placed(run) })
+    in_the_way = if run.start == place { 0 } else { (front.end() - run.start).clamp(0, run.count) }
+    if in_the_way > 0 { pieces.push(:unplaced(in_the_way)) }
+    if in_the_way < run.count {
+      pieces.push(:placed(Run { start: run.start + in_the_way, count: run.count - in_the_way }))
+    }
+
     place += run.count
   }
 

@@ -92,7 +92,9 @@ test "with runs to spare, room for a second copy is enough, wherever the set lie
 ) {
   set_size = stretches.sum(stretch => if stretch.holds is :startup_file { stretch.size } else { 0 })
   in_holes = stretches.sum(stretch => if stretch.holds is :nothing { stretch.size } else { 0 })
-  for_maps_and_catalog = 2 + 4
+
+  // A catalog of one block may have a chain of ten, and needs one more to be written again.
+  for_maps_and_catalog = 2 + 10 + 1
   size = stretches.sum(stretch => stretch.size) + max(set_size - in_holes, 0) + for_maps_and_catalog
   with Device = MemoryDisk.new(u32(size)) {
     var volume = format(36), marks = List<Str>(), removals = List<Change>()
