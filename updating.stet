@@ -147,7 +147,7 @@ fn Volume.commit(edit self, draft: Draft, force_snapshot: Bool = false) {
   for key, _ in draft.unwritten {
     file = @catalog.file_at(key)
     var file_runs = copy file.runs
-    @space.allocate(edit file_runs, blocks_for(file.size) - run_lists.total(file_runs))
+    @space.grow(edit file_runs, file.size)
     @catalog.set_runs(key, file_runs)
   }
 

@@ -185,6 +185,10 @@ fn BlockSet.best_fit(self, wanted: Size) -> Run? {
 
   var large_enough = @by_size.iter().at_least((wanted, 0))
   if large_enough.next()?.key is some((count, start)) { return Run { start, count } }
+  @largest()
+}
+
+pub fn BlockSet.largest(self) -> Run? {
   (count, start) = try @by_size.last()?.key
   Run { start, count }
 }

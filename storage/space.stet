@@ -1,12 +1,16 @@
 // The free blocks of a volume. A block that an update gives up stays out of reach until that update
 // is committed, as the maps and the catalog on the disk go on naming it until then.
 
+import ../device { block_size }
 import ../layout/boot_map { RunLimit }
-import ../layout/runs { Blocks, Run, covers }
+import ../layout/runs { Blocks, Run, blocks_for, covers }
 import ../problem { Problem }
 import ./block_set { BlockSet }
 import ./joining { Piece, Plan }
 import ./run_lists { block_at, length }
+
+// A file with fewer pieces than this is packed in tightly, as most never grow much.
+const few_pieces = 4
 
 pub type Space {
   pub readonly free: BlockSet,
@@ -62,6 +66,40 @@ pub fn Space.allocate(edit self, edit file_runs: List<Run>, count: Size) {
     run_lists.extend(edit file_runs, run)
     left -= run.count
   }
+}
+
+// Gives a file the blocks that it lacks to hold `size` bytes. Each append saves the list of the
+// file's pieces, so once it has a few, they're placed with the next append in mind.
+pub fn Space.grow(edit self, edit file_runs: List<Run>, size: Size) {
+  claim if succeeds { length(file_runs) == blocks_for(size) }
+
+  had = run_lists.total(file_runs)
+  lacking = blocks_for(size) - had
+  if lacking == 0 or file_runs.size < few_pieces { return @allocate(edit file_runs, lacking) }
+
+  whole = size / block_size - had
+  if @room_to_grow(file_runs, whole) is some(run) and @take_exactly(run) {
+    run_lists.extend(edit file_runs, run)
+  } else {
+    @allocate(edit file_runs, whole)
+  }
+
+  // The next append will rewrite a partly filled block, and mustn't find it in the way.
+  for run in @allocate_from_end(lacking - whole) { run_lists.extend(edit file_runs, run) }
+}
+
+// Returns the blocks that follow a file if they're free, or else some in the largest hole. Those
+// aren't its first, as the file that ends there may be growing too.
+fn Space.room_to_grow(self, file_runs: [Run], count: Size) -> Run? {
+  end = (try file_runs.last()).end()
+  if @free.run_holding(end) is some(hole) and end + count <= hole.end() {
+    return Run { start: end, count }
+  }
+
+  largest = try @free.largest()
+  if largest.count < count { return none }
+  skipped = min(run_lists.total(file_runs), (largest.count - count) / 2)
+  Run { start: largest.start + skipped, count }
 }
 
 // Takes the last free blocks. The catalog goes there, where it's least likely to split a large
