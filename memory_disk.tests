@@ -34,3 +34,13 @@ test "only whole blocks inside the disk can be used" with Device = MemoryDisk.ne
   expect Device.read(1, edit buffer) is :failed
   expect Device.write(2, filled(0)) is :failed and Device.write(0, "short") is :failed
 }
+
+test "a block that was written twice can still be torn" {
+  var disk = MemoryDisk.new(1)
+  with Device = edit disk {
+    expect Device.write(0, filled(1)) is :done and Device.write(0, filled(2)) is :done
+  }
+
+  disk.restart(_ => :torn)
+  expect disk.bytes == List.filled(256, u8(2)) + List.filled(256, ~u8(2))
+}
