@@ -44,3 +44,34 @@ test "a block that was written twice can still be torn" {
   disk.restart(_ => :torn)
   expect disk.bytes == List.filled(256, u8(2)) + List.filled(256, ~u8(2))
 }
+
+data Write { block: Int where 0 <= it <= 2, count: Int where 1 <= it <= 2, byte: u8 }
+
+test "each unflushed block meets one fate, however the writes overlap" (
+  writes: List<Write>,
+  fates: [Fate; 4],
+) {
+  var disk = MemoryDisk.new(4), newest = Map<Int, u8>(), asked = List<Int>()
+  for write in writes {
+    with Device = edit disk {
+      expect Device.write(write.block, filled(write.byte, write.count)) is :done
+    }
+
+    for block in write.block..write.block + write.count { newest[block] = write.byte }
+  }
+
+  disk.restart(block => {
+    asked.push(block)
+    fates[block]
+  })
+
+  for block, byte in newest {
+    expect disk.bytes[block * block_size..][..block_size] == match fates[block] {
+      :kept => filled(byte)
+      :lost => filled(0)
+      :torn => List.filled(256, byte) + List.filled(256, ~byte)
+    }
+  }
+
+  expect asked.sorted() == newest.keys().sorted()
+}
