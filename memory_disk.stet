@@ -33,9 +33,12 @@ pub fn MemoryDisk.reconnect(edit self) {
 
 // Cuts the power and restores it. `fate_of` is given the number of each unflushed block.
 pub fn MemoryDisk.restart(edit self, fate_of: fn(Size) -> Fate) {
-  while @unflushed.pop() is some(write) {
+  // A block's first write is the one that holds what was last flushed.
+  var decided = Set<Size>()
+  for write in replace(edit @unflushed, []) {
     for offset in 0..write.overwritten.size by block_size {
       at = write.block * block_size + offset
+      if not decided.add(at) { continue }
       match fate_of(at / block_size) {
         :kept => {}
         :lost => @bytes[at..at + block_size].copy_from(write.overwritten[offset..][..block_size])
