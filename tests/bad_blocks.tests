@@ -147,8 +147,8 @@ test "whichever read fails in an update, no file changes, and the same volume ca
   expect reads > 5
 }
 
-test "one failed read of the first copy doesn't undo an update that has taken effect" {
-  // The cut comes between the two copies, so only the first names the new config.
+// The cut comes between the two copies, so only the first names the new config.
+fn half_switched() -> MemoryDisk {
   var disk = installed()
   disk.fail_after(6)
   with Device = edit disk {
@@ -157,10 +157,47 @@ test "one failed read of the first copy doesn't undo an update that has taken ef
   }
 
   disk.restart(_ => :lost)
+  disk
+}
+
+test "one failed read of the first copy doesn't undo an update that has taken effect"
+    with Device = half_switched() {
+  var volume = mount()
+  expect volume.read("/config") == "loud".bytes
+  with Device = OneBadRead { reads_left: 0 } { expect volume.write("/notes", "x") fails :stale }
+  expect loader.load_all() == ["loud", noise(1, 2000)]
+}
+
+test "if the newer copy has gone for good, mounting again carries on from the older"
+    with Device = half_switched() {
+  var volume = mount()
+  with Device = BadBlock { block: 0 } {
+    expect volume.write("/notes", "x") fails :stale
+    volume = mount()
+    volume.write("/notes", "x")
+  }
+
+  expect observe(mount()).file("/config") == "quiet".bytes
+}
+
+test "an empty batch makes what was found after a failure safe from a cut" {
+  var disk = installed()
+  disk.fail_after(5)  // The first copy is written, but not flushed.
+  with Device = edit disk {
+    var volume = mount()
+    expect volume.write("/config", "loud") fails :device_failed
+  }
+
+  disk.reconnect()
+  makes_it_safe = each(true, false)
   with Device = edit disk {
     var volume = mount()
     expect volume.read("/config") == "loud".bytes
-    with Device = OneBadRead { reads_left: 0 } { expect volume.write("/notes", "x") fails :stale }
-    expect loader.load_all() == ["loud", noise(1, 2000)]
+    if makes_it_safe { volume.apply([]) }
+  }
+
+  disk.restart(_ => :lost)
+  with Device = edit disk {
+    expect loader.load_all()[0] == if makes_it_safe { "loud".bytes } else { "quiet".bytes }
   }
 }
