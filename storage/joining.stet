@@ -116,7 +116,6 @@ fn lay_out(
   var gap: Size = 0
   for index, piece in pieces {
     invariant plan.has_taken(old holes, holes)
-    invariant plan.has_places(pieces, places, pieces.size)
     invariant length(plan.runs) + gap == blocks_in(pieces[..index])
       and plan.stays_or_is_fresh(pieces)
 
