@@ -46,7 +46,7 @@ You provide the disk as a `Device` of 512-byte blocks, and device.stet says what
 
 A mark goes with a file that's moved, and stays on a path whose file is replaced. A marked file can't be removed. A file that's too large for memory can be appended to under another name, and then moved onto the marked path.
 
-A call that fails with `:device_failed` may or may not have taken effect, so mount again and look. After any other failure, every file is as it was.
+A call that fails with `:device_failed` may or may not have taken effect, so mount again and look. What you see may still be in the device's cache, so make an update before you rely on it: `apply([])` will do. After any other failure, every file is as it was.
 
 The format allows 16 startup files, 36 runs and 2^32 - 1 blocks. The catalog of all the folders and files is held in memory.
 
@@ -54,27 +54,27 @@ The format allows 16 startup files, 36 runs and 2^32 - 1 blocks. The catalog of 
 Blocks 0 and 1 each hold a copy of the map (layout/boot_map.stet). An update writes only to free blocks, and then replaces one copy after the other, with a flush before and after each. The map also links to the catalog, so the folders and the list switch together. Old blocks are free only once neither copy names them.
 
 When the list would overflow, these are tried in turn:
-1. Join pieces in the free space, choosing the ones that leave the least to copy.
+1. Join pieces in the free space, or beside the pieces that stay, choosing the ones that leave the least to copy.
 2. Move other files aside, to make holes that are large enough.
 3. Move the old startup set to the front of the disk, if it's what is in the way.
 
 If none of them works, the update is refused with `:list_overflow`, or with `:no_space` if the blocks run out.
 
 ## What's proved
-The proofs take the device's answers as they come. None of them models a disk or a power cut.
+The proofs take the device's answers as they come. None of them models a disk or a power cut, so what they say of files and free space is about the `Volume` in memory.
 
 **The map**
 - A sector is accepted just when it's a whole map by the documented layout, with no more runs than its limit, and with runs that are inside the volume and just cover its files. Every such map reads back as it was written.
 - The loader and the file system choose a copy in the same way: the first if it's usable, or else the second, whether the first is damaged or unreadable. A disk counts as blank only if both copies were read and neither is a map.
-- Formatting and every update first make both copies the same, unless the disk is blank, and mending a copy never overwrites the one that the loader would use.
+- Formatting and every update first make both copies the same, unless the disk is blank, and mending a copy never overwrites the one that was just chosen. An update mends a copy only with its own `Volume`'s map, so a failed read can't make it bring back an older one.
 - A copy is replaced only once everything that was written before it has been flushed, including the other copy, and a switch that succeeds has written and flushed both.
 
 **Updates**
 - Each write is checked against the list that both copies were last found or made to hold. A call writes nothing more once a switch has failed.
-- The blocks that an update gives up don't become free until both copies have switched, and only free blocks are allocated. That an update writes only to the blocks that it was allocated is tested.
+- The blocks that an update gives up don't become free until both copies have switched, and only free blocks are allocated. That no file is still using a free block, and that an update writes only to the blocks that it was allocated, are only tested.
 - A call that completes no switch leaves the `Volume`'s catalog and free space just as they were.
 - A call that fails, even after moving files to look for room, leaves the `Volume` with the same folders, the same marks, and files of the same sizes and checksums. So does `defragment`. That the moved blocks hold the same bytes is only tested.
-- A plan for joining pieces has no more runs than the limit, and has a block for each block of the set, which either stays where it is or is fresh. Its fresh blocks come only out of the holes that it was given, and none is taken twice. Planning leaves the holes as they were. That a plan is found, and is then carried out properly, is only tested.
+- A plan for joining pieces has no more runs than the limit, and has a block for each block of the set, which either stays where it is or is fresh. Its fresh blocks come only out of the holes that it was given, and none is taken twice. Planning leaves the holes as they were. That a plan is found, lists no block twice, and is then carried out properly, is only tested.
 
 **The loader**
 - No contents of a disk can make it panic. It never writes, and reads one block at a time. The compiler checks that its own code allocates nothing, which leaves out the calls of your device and your `deliver`. Mounting never writes either. Nothing checks how much stack the loader uses.
@@ -89,8 +89,9 @@ These panic before they write, and it's proved that no write gets round them.
 - That the map lists the marked files, and that the loader follows the list and reads into the buffer that it's given.
 - That files keep their contents and no space is lost, through joining, defragmenting, refusals and failed reads. Long random runs with failures are compared with a plain model.
 - That the catalog reads back from the disk as it was saved.
-- That joining copies the least it could when one hole is large enough, compared with trying every choice. With smaller holes it's a good guess.
-- That an update isn't refused while the free space holds what it writes, a copy of the new set and the catalog, and is three times the size of the old set. Far less is usually enough.
+- That joining copies the least it could when there's one large hole away from the pieces, compared with trying every choice, and that it uses the holes beside the pieces that stay. With small holes, or ones that lie between two pieces, it's a good guess.
+- That an update isn't refused while the free space holds what it writes, a copy of the new set and the catalog, and is three times the size of the old set. Far less is usually enough. That's tested on small disks. Where a large file has to be moved aside into thousands of small holes, the catalog grows too, and one such update needed 2% more.
+- That files which grow by appends stay in few pieces on a roomy disk, and that a second copy's worth of room is enough to defragment when the list has runs to spare.
 - That damage to a map, the catalog or a file is noticed. That rests on CRC-32C checksums.
 
 ## Speed
@@ -100,9 +101,11 @@ bench/main.stet uses a 1 GiB disk in memory, so these times leave out a real dev
 |-|-:|
 | Replace a small file | 4 µs |
 | Replace a 64 MiB kernel when only small holes are free | 40 ms |
-| Mark a 64 MiB file that's in 12,000 pieces | 12 ms |
+| Mark a 64 MiB file that's in 12,000 pieces | 15 ms |
 | Mount | 25 ms |
 | Defragment, with a third of the disk free | 0.5 s |
 | Defragment, with 0.3% free | 3 s |
 
 Defragmenting goes in steps of half the spare space, so with only tens of blocks to spare, that disk takes minutes.
+
+Each append saves the list of its file's pieces. If only small holes are free, that list keeps growing, so defragment before you build a large file from small appends.
