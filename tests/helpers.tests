@@ -1,5 +1,8 @@
 import random
 import ../bootmap { Change, RunLimit, Volume, format }
+import ../device { Device }
+import ../memory_disk { MemoryDisk }
+import ../storage/run_lists
 
 // Bytes that no other seed gives, so that a block from the wrong file can't pass for the right one.
 pub fn noise(seed: Int, size: Size) -> List<u8> {
@@ -25,4 +28,33 @@ pub fn riddled(run_limit: RunLimit, size: Size) -> Volume {
   volume.apply(writes)
   volume.apply(removals)
   volume
+}
+
+// A kernel of 3,000 bytes and a config of 300, marked in that order.
+pub fn kernel_and_config() -> MemoryDisk {
+  var disk = MemoryDisk.new(256)
+  with Device = edit disk {
+    var volume = format(4)
+    volume.apply([
+      :make_folder("/boot"),
+      :write("/boot/kernel", old_kernel()),
+      :write("/boot/config", old_config()),
+      :set_startup(["/boot/kernel", "/boot/config"]),
+    ])
+  }
+
+  disk
+}
+
+pub fn old_kernel() -> List<u8> { noise(1, 3000) }
+
+pub fn old_config() -> List<u8> { noise(2, 300) }
+
+// Flips a bit of a file's byte, wherever on the disk that lies.
+pub fn damage_file(volume: Volume, path: Str, offset: Size) {
+  block = run_lists.slice(volume.pieces(path), offset / 512, 1)[0].start
+  var bytes = [u8(0); 512]
+  expect Device.read(block, edit bytes) is :done
+  bytes[offset % 512] ^= 1
+  expect Device.write(block, bytes) is :done and Device.flush() is :done
 }
