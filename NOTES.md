@@ -4,7 +4,7 @@
 - **Does a mark stay with the path or go with the file when a startup file is moved?** Here it goes with the file, so a move never leaves the loader without one. Moving an unmarked file onto a marked path replaces the startup file, and the path stays marked. So after "move kernel to kernel.old, move kernel.new to kernel" the loader gets kernel.old, unless the same batch also sets the startup paths.
 - **How short is the list?** The spec gives no number. The loader's limit is chosen when the disk is formatted, from 1 to the 36 runs that fit in a 512-byte sector beside 16 files.
 - **Should the old set stay bootable after an update?** Here it doesn't. Once an update has finished, both copies of the map name the new set, and the old blocks are free.
-- **Should marking a file test its checksum?** Here it doesn't, as that would read the whole file. So marking a damaged file, or moving one onto a marked path, succeeds, and the loader then refuses the set. Call `read` first to be sure.
+- **Should a startup file's blocks be read back once they're written?** Here they aren't, as the ticket says not to check a file that's written whole. So a block that garbles what's written to it can still damage a startup file that's written there, or copied there to join its pieces. The loader reports that.
 - **Should an update be refused if a copy of the map stays unreadable after it's rewritten?** Here it isn't read back, and the update goes ahead. A cut that tears the other copy then leaves no map. Refusing would make such a disk read-only.
 - **Should `mount` flush the device?** Here it doesn't, so that it works on one that's read-only. So after `:device_failed` it can show an update that a cut then undoes, unless another update has succeeded since.
 - **Should reading notice that a `Volume` is stale?** Here it doesn't, as that would cost a read of the map each time. If the blocks have been reused, `read` reports a damaged file, and `read_unchecked` returns another file's bytes.
@@ -17,11 +17,13 @@
 5. The loader gets exactly the files that the file system shows at the marked paths, in the order they were marked.
 6. Joining pieces and defragmenting never change what's in a file, and never lose space.
 7. The loader needs only one sector of buffer, never writes, and reports a damaged disk instead of crashing or accepting it.
+8. No update brings a file that's damaged on the disk into the startup set.
 
 ## Other rules
 - A path starts with `/`, and has no empty, `.` or `..` part. Names are compared byte for byte.
 - A folder has to be empty to be removed, and only a file can be moved onto something that exists.
 - A marked file can't be moved onto another marked path, and no path can be marked twice.
+- A batch that brings in a damaged file and also lacks room is refused with `:damaged_file`.
 - Enough blocks are kept free to rewrite the catalog, so on a full disk an unmarked file can still be removed, and all the marks cleared. Unmarking just some files may split a run, and can be refused like any update.
 - An update that's refused may have moved files to other blocks while it looked for room. If that split them up, the catalog is larger until the disk is defragmented.
 - `defragment` fails with `:no_space` if it can't finish, and keeps what it has done. Moving the startup set needs room for a second copy of it, and for a third if the list has no runs to spare.

@@ -46,6 +46,8 @@ You provide the disk as a `Device` of 512-byte blocks, and device.stet says what
 
 A mark goes with a file that's moved, and stays on a path whose file is replaced. A marked file can't be removed. A file that's too large for memory can be appended to under another name, and then moved onto the marked path.
 
+A file that joins the startup set is first read from the disk, 128 KiB at a time, and has to match its checksum. Otherwise the batch is refused with `:damaged_file`, which names the first such file in load order, by the path that it had before the batch. If it can't be read, the batch fails with `:device_failed` and changes no file. A file that the batch writes whole isn't checked, and nor is one that was already in the set under any name, so a damaged startup file can be replaced and holds nothing up.
+
 A call that fails with `:device_failed` may or may not have taken effect, so mount again and look. What you see may still be in the device's cache, so make an update before you rely on it: `apply([])` will do. After any other failure, every file is as it was.
 
 The format allows 16 startup files, 36 runs and 2^32 - 1 blocks. The catalog of all the folders and files is held in memory.
@@ -87,6 +89,7 @@ These panic before they write, and it's proved that no write gets round them.
 ## What's only tested
 - That a cut leaves the old set or the new one, and the folders to match. Each kind of update is cut at every write and flush, with unflushed blocks kept, lost or torn, on a disk that watches for writes to any block that a usable list names. Some start from a damaged copy of the map, or from an earlier cut.
 - That the map lists the marked files, and that the loader follows the list and reads into the buffer that it's given.
+- That no damaged file joins the set, and that no other is refused as damaged. Random batches are tried on files with flipped bits.
 - That files keep their contents and no space is lost, through joining, defragmenting, refusals and failed reads. Long random runs with failures are compared with a plain model.
 - That the catalog reads back from the disk as it was saved.
 - That joining copies the least it could when there's one large hole away from the pieces, compared with trying every choice, and that it uses the holes beside the pieces that stay. With small holes, or ones that lie between two pieces, it's a good guess.

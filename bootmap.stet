@@ -179,6 +179,7 @@ pub fn Volume.startup_paths(self) -> List<Text> { @catalog.startup }
 pub fn Volume.startup_runs(self) -> List<Run> { @map.runs }
 
 // Makes all of the changes, in order, or none of them. After `:device_failed` it may be either.
+// A file that would join the startup set has to match its checksum.
 pub fn Volume.apply(edit self, changes: [Change]) fails Problem uses Device {
   @update((edit volume) => volume.apply_and_fit(changes))
 }

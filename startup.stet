@@ -1,4 +1,4 @@
-// Keeps the startup files in few enough runs for the loader's list.
+// Keeps damaged files out of the startup set, and the set in few enough runs for the loader's list.
 
 part of bootmap
 
@@ -29,6 +29,7 @@ fn Volume.apply_and_fit(edit self, changes: [Change]) {
   }
 
   var draft = @stage(changes)
+  @check_newcomers(changes, draft)
   if draft.unwritten_blocks() > @space.free.size { fail Problem.no_space }
   pieces = @startup_pieces()
   plan = @space.plan_joins(pieces, @map.run_limit) else {
@@ -41,6 +42,36 @@ fn Volume.apply_and_fit(edit self, changes: [Change]) {
 
   @place_startup(edit draft, plan)
   @commit(draft)
+}
+
+// Tests the checksum of each file that the staged changes bring from the disk into the set. Those
+// that were in it already are let through, so that a damaged one can't hold up its own replacement.
+fn Volume.check_newcomers(self, changes: [Change], draft: Draft) {
+  for path in @catalog.startup {
+    former = path_before(changes, path) else continue
+    if @catalog.committed_startup.has(former) { continue }
+
+    // After an append, the end of the file is in the draft, along with any partly filled block.
+    key = @catalog.key_of(path)
+    file = @catalog.file_at(key)
+    tail: [u8] = if draft.unwritten.get(key) is some(unwritten) { unwritten.bytes() } else { [] }
+    stored = transfer.checksum(file.runs, file.size - tail.size)
+    if crc.crc32c(stored, tail) != file.checksum { fail Problem.damaged_file(former) }
+  }
+}
+
+// Returns where the file that these changes leave at `path` was, or none if they write it whole.
+fn path_before(changes: [Change], path: Str) -> Text? {
+  var former: Text = path
+  for change in reverse changes {
+    match change {
+      :write(written, _) if written == former => return none
+      :move(source, target) => catalog.follow_move(edit former, target, source)
+      else => {}
+    }
+  }
+
+  former
 }
 
 // For when the holes are too small. It plans as if only the current startup files were on the disk,

@@ -181,9 +181,7 @@ pub fn Catalog.move(edit self, source: Str, target: Str) -> List<Run> {
 
   // The loader would be left with one file where it had two.
   if @is_marked(source) and @is_marked(target) { fail Problem.marked_for_startup(target) }
-  for edit path in @startup {
-    if path == source or is_inside(path, source) { path = "{target}{path[source.size..]}" }
-  }
+  for edit path in @startup { follow_move(edit path, source, target) }
 
   node = @set(@key_of(source), none)
   runs_of(@set(key, node))
@@ -203,6 +201,11 @@ fn Catalog.is_marked(self, path: Str) -> Bool { @startup.any(marked => marked ==
 
 pub fn Catalog.startup_keys(self) -> List<Key> {
   @startup.map(path => @key_of(path) catch _ { panic("a marked path always has a file") })
+}
+
+// Changes a path to where it would be if `source` were moved to `target`.
+pub fn follow_move(edit path: Text, source: Str, target: Str) {
+  if path == source or is_inside(path, source) { path = "{target}{path[source.size..]}" }
 }
 
 fn is_inside(path: Str, folder: Str) -> Bool {

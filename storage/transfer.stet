@@ -1,14 +1,15 @@
 // Moves bytes between memory and lists of runs. Whole blocks go straight to or from the caller's
 // memory, in one device call for each run.
 
+import crc
 import ../device { block_size }
 import ../layout/boot_map { BootMap }
 import ../layout/runs { Run, blocks_for }
 import ./disk
 import ./run_lists
 
-// A copy goes through a buffer of up to 128 KiB.
-const blocks_per_copy = 256
+// A copy or a checksum goes through a buffer of up to 128 KiB.
+const buffer_blocks = 256
 
 // Fills `into` from the bytes of these runs, starting at `offset`.
 pub fn read(source: [Run], offset: Size, edit into: [u8]) {
@@ -34,6 +35,24 @@ pub fn read(source: [Run], offset: Size, edit into: [u8]) {
   }
 }
 
+// Returns the checksum of the bytes in runs that just hold them.
+pub fn checksum(source: [Run], size: Size) -> u32 {
+  require run_lists.total(source) == blocks_for(size)
+
+  var buffer = List<u8>(), sum = u32(0), left: Int = size
+  for run in source {
+    for done in 0..run.count by buffer_blocks {
+      length = min(run.count - done, buffer_blocks) * block_size
+      buffer.grow_to(length, 0)
+      disk.read(run.start + done, edit buffer[..length])
+      sum = crc.crc32c(sum, buffer[..min(length, left)])
+      left -= length
+    }
+  }
+
+  sum
+}
+
 // Writes bytes to runs that just hold them, and pads the last block with zeros.
 pub fn write(current: BootMap, target: [Run], bytes: [u8]) {
   require run_lists.total(target) == blocks_for(bytes.size)
@@ -56,8 +75,8 @@ pub fn copy_blocks(current: BootMap, moves: [run_lists.Move]) {
   var buffer = List<u8>()
   for move in moves {
     source = move.source else continue
-    for done in 0..move.target.count by blocks_per_copy {
-      size = min(move.target.count - done, blocks_per_copy) * block_size
+    for done in 0..move.target.count by buffer_blocks {
+      size = min(move.target.count - done, buffer_blocks) * block_size
       buffer.grow_to(size, 0)
       disk.read(source + done, edit buffer[..size])
       disk.write(current, move.target.start + done, buffer[..size])

@@ -1,8 +1,9 @@
 // A file has to match its checksum before it joins the startup set.
 
-import ../bootmap { Change, mount }
+import ../bootmap { Change, format, mount }
 import ../device { Device }
 import ../loader
+import ../memory_disk { MemoryDisk }
 import ./helpers { damage_file, kernel_and_config, noise, old_config, old_kernel }
 
 test "a damaged file can't be moved onto the kernel or marked, even after an append"
@@ -21,6 +22,34 @@ test "a damaged file can't be moved onto the kernel or marked, even after an app
   expect loader.load_all() == [old_kernel(), old_config()]
   expect volume.list("/") == [:folder("boot"), :file("new", 3000)]
   expect mount().list("/") == volume.list("/")
+}
+
+// Notes the most bytes that were read at once.
+type Measured { longest_read: Size = 0 }
+
+Measured is Device {
+  forward block_count, write, flush
+
+  fn read(edit self, block: Size, edit into: [u8]) -> Device.read {
+    @longest_read = max(@longest_read, into.size)
+    Device.read(block, edit into)
+  }
+}
+
+test "a large file is checked to its last byte, a part at a time"
+    with Device = MemoryDisk.new(1024) {
+  var volume = format(4), measured = Measured {}
+  kernel = noise(3, 300_000)
+  volume.write("/new", kernel)
+  offset = each(0, 131_071, 131_072, 299_999)
+  with Device = edit measured {
+    damage_file(volume, "/new", offset)
+    expect volume.set_startup(["/new"]) fails :damaged_file("/new")
+    damage_file(volume, "/new", offset)  // This flips the bit back.
+    volume.set_startup(["/new"])
+  }
+
+  expect measured.longest_read <= 128 * 1024 and loader.load_all() == [kernel]
 }
 
 // Fails every read that includes this block.
