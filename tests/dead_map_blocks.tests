@@ -1,0 +1,54 @@
+// Disks on which one copy of the map accepts writes, but never reads back as it was written.
+
+import ../bootmap { Volume, format, mount }
+import ../device { Device }
+import ../loader
+import ../memory_disk { Fate }
+import ./helpers { kernel_and_config, old_config, old_kernel }
+
+type Fault = unreadable | flipped_bit
+
+type DeadBlock { block: Size, fault: Fault }
+
+DeadBlock is Device {
+  forward block_count, write, flush
+
+  fn read(self, block: Size, edit into: [u8]) -> Device.read {
+    answer = Device.read(block, edit into)
+    if block != @block { return answer }
+    match @fault {
+      :unreadable => return :failed
+      :flipped_bit => into[300] ^= 4
+    }
+
+    answer
+  }
+}
+
+type Work = write_config | defragment | format
+
+fn Work.run(self, edit volume: Volume) {
+  match self {
+    :write_config => volume.write("/boot/config", "loud")
+    :defragment => volume.defragment()
+    :format => volume = format(4)
+  }
+}
+
+test "with a dead map block, the old set starts wherever an update is cut" {
+  dead = DeadBlock { block: each(0, 1), fault: each(Fault.all) }
+  var disk = kernel_and_config()
+  disk.fail_after(each(0..12))
+  with Device = edit disk {
+    with Device = dead {
+      var volume = mount()
+      each(Work.all).run(edit volume) catch _ {}
+    }
+  }
+
+  fate = each(Fate.all)
+  disk.restart(_ => fate)
+  with Device = edit disk {
+    with Device = dead { expect loader.load_all() == [old_kernel(), old_config()] }
+  }
+}
