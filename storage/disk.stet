@@ -52,9 +52,9 @@ pub fn settle(expected: BootMap? = none) -> Sector {
   claim Device.write.calls.size <= 1
   claim if succeeds { Device.flush returned :done and writes_are_flushed() }
 
-  // It chooses as `current_map` does, and when it succeeds, both copies are that map.
+  // It chooses as `current_map` does, and when it succeeds, either copy is enough to start from.
   claim if succeeds {
-    copies.is_chosen(result) and holds(0, result) and holds(1, result)
+    copies.is_chosen(result) and reads_as(0, result) and reads_as(1, result)
   }
 
   claim if fails {
@@ -135,10 +135,11 @@ spec fn has_write_trouble() -> Bool {
     or (any Device.flush() returned answer { answer is not :done })
 }
 
-spec fn holds(copy_number: Int, sector: [u8]) -> Bool {
+// Whether this copy has been read as this sector, and hasn't been written since.
+spec fn reads_as(copy_number: Int, sector: [u8]) -> Bool {
   copies.was_read(copy_number, sector)
-    or any Device.write(block, data) returned answer {
-      block == copy_number and data == sector and answer is :done
+    and after Device.write(block, _) returned _ {
+      block != copy_number or copies.was_read(copy_number, sector)
     }
 }
 
