@@ -5,12 +5,12 @@
 - **How short is the list?** The spec gives no number. The loader's limit is chosen when the disk is formatted, from 1 to the 36 runs that fit in a 512-byte sector beside 16 files.
 - **Should the old set stay bootable after an update?** Here it doesn't. Once an update has finished, both copies of the map name the new set, and the old blocks are free.
 - **Should a startup file's blocks be read back once they're written?** Here they aren't, as the ticket says not to check a file that's written whole. So a block that garbles what's written to it can still damage a startup file that's written there, or copied there to join its pieces. The loader reports that.
-- **Should an update be refused if a copy of the map stays unreadable after it's rewritten?** Here it isn't read back, and the update goes ahead. A cut that tears the other copy then leaves no map. Refusing would make such a disk read-only.
+- **Should the copies of the map be read back after every switch too?** Here only a mended copy is. So a block that goes bad during an update is found at the next one, and until then a cut that tears the other copy leaves no map. `format` doesn't find one on a blank disk either, as there's nothing to mend.
 - **Should `mount` flush the device?** Here it doesn't, so that it works on one that's read-only. So after `:device_failed` it can show an update that a cut then undoes, unless another update has succeeded since.
 - **Should reading notice that a `Volume` is stale?** Here it doesn't, as that would cost a read of the map each time. If the blocks have been reused, `read` reports a damaged file, and `read_unchecked` returns another file's bytes.
 
 ## Rules that must always hold
-1. Whenever the power is cut, the computer starts with one complete set of startup files: the old one or the new one. Once an update has returned, it's the new one.
+1. Whenever the power is cut, even with one dead map block, the computer starts with one complete set of startup files: the old one or the new one. Once an update has returned, it's the new one.
 2. No block that a usable list names is ever written over.
 3. The list never has more runs than the loader can follow.
 4. An update that's refused leaves every file, and the startup set, as it was.
@@ -28,5 +28,5 @@
 - An update that's refused may have moved files to other blocks while it looked for room. If that split them up, the catalog is larger until the disk is defragmented.
 - `defragment` fails with `:no_space` if it can't finish, and keeps what it has done. Moving the startup set needs room for a second copy of it, and for a third if the list has no runs to spare.
 - A `Volume` whose disk has been changed by another, or by an update of its own that failed, refuses updates with `:stale`, and writes nothing. It does the same if a cut left the copies different and it can't read the newer one. Two volumes mustn't update one device at the same time.
-- Either copy of the map is enough to start and to mount. One that's damaged or can't be read is written again at the next update.
+- Either copy of the map is enough to start and to mount. One that's damaged or can't be read is written again at the next update, which goes ahead only if it then reads back. One failed read is enough to refuse it, and each later update tries again.
 - If one copy can't be read and the other isn't usable, `mount` and `format` fail with `:device_failed`, as the disk may still hold a volume.

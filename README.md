@@ -50,6 +50,8 @@ A file that joins the startup set is first read from the disk, 128 KiB at a time
 
 A call that fails with `:device_failed` may or may not have taken effect, so mount again and look. What you see may still be in the device's cache, so make an update before you rely on it: `apply([])` will do. After any other failure, every file is as it was.
 
+Every update, `defragment` and `format` first mends a copy of the map that's damaged, unreadable or out of date. If that copy doesn't read back as it was written, the call writes nothing else, and fails with `:bad_map_block` and the block's number. The disk is read-only until the block works again, but it still starts, mounts and can be read.
+
 The format allows 16 startup files, 36 runs and 2^32 - 1 blocks. The catalog of all the folders and files is held in memory.
 
 ## How it works
@@ -68,7 +70,7 @@ The proofs take the device's answers as they come. None of them models a disk or
 **The map**
 - A sector is accepted just when it's a whole map by the documented layout, with no more runs than its limit, and with runs that are inside the volume and just cover its files. Every such map reads back as it was written.
 - The loader and the file system choose a copy in the same way: the first if it's usable, or else the second, whether the first is damaged or unreadable. A disk counts as blank only if both copies were read and neither is a map.
-- Formatting and every update first make both copies the same, unless the disk is blank, and mending a copy never overwrites the one that was just chosen. An update mends a copy only with its own `Volume`'s map, so a failed read can't make it bring back an older one.
+- Unless the disk is blank, formatting and every update write nothing but a mended copy until both copies have been read as the same map, the mended one after it was written and flushed. Mending a copy never overwrites the one that was just chosen. An update mends a copy only with its own `Volume`'s map, so a failed read can't make it bring back an older one.
 - A copy is replaced only once everything that was written before it has been flushed, including the other copy, and a switch that succeeds has written and flushed both.
 
 **Updates**
@@ -87,7 +89,7 @@ These panic before they write, and it's proved that no write gets round them.
 - No map is written that the loader would refuse.
 
 ## What's only tested
-- That a cut leaves the old set or the new one, and the folders to match. Each kind of update is cut at every write and flush, with unflushed blocks kept, lost or torn, on a disk that watches for writes to any block that a usable list names. Some start from a damaged copy of the map, or from an earlier cut.
+- That a cut leaves the old set or the new one, and the folders to match. Each kind of update is cut at every write and flush, with unflushed blocks kept, lost or torn, on a disk that watches for writes to any block that a usable list names. Some start from a damaged copy of the map, or from an earlier cut. With a map block that never reads back, a write, `defragment` and `format` are each cut too.
 - That the map lists the marked files, and that the loader follows the list and reads into the buffer that it's given.
 - That no damaged file joins the set, and that no other is refused as damaged. Random batches are tried on files with flipped bits.
 - That files keep their contents and no space is lost, through joining, defragmenting, refusals and failed reads. Long random runs with failures are compared with a plain model.

@@ -18,6 +18,7 @@ pub type Problem =
   | damaged_file(Text)
   | stale
   | unsupported_device_size
+  | bad_map_block(Size)
 
 Problem is Shown {
   fn text(self) -> Text {
@@ -40,6 +41,8 @@ Problem is Shown {
       :stale => "the disk has changed since it was mounted, so mount it again"
       :unsupported_device_size =>
         "the device is too small for the volume, or has 2^32 blocks or more"
+      :bad_map_block(block) =>
+        "block {block} can't hold its copy of the map, so the disk is read-only"
     }
   }
 }

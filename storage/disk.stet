@@ -30,7 +30,8 @@ pub fn current_map() -> Sector {
 // update has to start with this, as the other copy may still name blocks that look free.
 //
 // If the current map isn't the expected one, it fails with `:stale` and writes nothing, as that may
-// only mean that one read of the newer copy went wrong.
+// only mean that one read of the newer copy went wrong. If the mended copy doesn't read back, it
+// fails with `:bad_map_block`, as a switch would put the only good copy at risk.
 pub fn settle(expected: BootMap? = none) -> Sector {
   claim before Device.write(_, data) {
     if expected is some(map) { boot_map.spells(data, map) }
@@ -61,10 +62,19 @@ pub fn settle(expected: BootMap? = none) -> Sector {
     (copies.was_no_use(0) and copies.was_no_use(1))
       or has_write_trouble()
       or (fails :stale and expected is not none)
+      or (fails :bad_map_block(_) and has_bad_read_back())
   }
 
   claim if fails :no_volume { copies.was_damaged(0) and copies.was_damaged(1) }
-  claim before Device.read(block, _) { block == Device.read.calls.size }
+
+  // It reads each copy in turn, and after that only one that it has written and flushed.
+  claim before Device.read(block, _) {
+    if Device.write called {
+      Device.write(block, _) called and writes_are_flushed()
+    } else {
+      block == Device.read.calls.size
+    }
+  }
 
   first = read_copy(0)
   second = read_copy(1)
@@ -74,7 +84,9 @@ pub fn settle(expected: BootMap? = none) -> Sector {
   flush()
   if expected is some(map) and boot_map.decode(sector) != map { fail Problem.stale }
   if first != second {
-    write_copy(if first is :usable(_) { 1 } else { 0 }, sector)
+    block = if first is :usable(_) { 1 } else { 0 }
+    write_copy(block, sector)
+    if read_copy(block) != :usable(sector) { fail Problem.bad_map_block(block) }
   }
 
   sector
@@ -133,6 +145,14 @@ spec fn writes_are_flushed() -> Bool {
 spec fn has_write_trouble() -> Bool {
   (any Device.write(_, _) returned answer { answer is not :done })
     or (any Device.flush() returned answer { answer is not :done })
+}
+
+spec fn has_bad_read_back() -> Bool {
+  any Device.write(block, data) returned _ {
+    last Device.read(source, bytes) returned answer
+      and source == block
+      and (answer is not :done or bytes != data)
+  }
 }
 
 // Whether this copy has been read as this sector, and hasn't been written since.

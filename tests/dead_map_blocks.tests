@@ -52,3 +52,43 @@ test "with a dead map block, the old set starts wherever an update is cut" {
     with Device = dead { expect loader.load_all() == [old_kernel(), old_config()] }
   }
 }
+
+test "a dead map block makes the disk read-only, until it works again"
+    with Device = kernel_and_config() {
+  block = each(0, 1)
+  writes = Device.write.calls.size
+  var volume = with Device = DeadBlock { block, fault: each(Fault.all) } {
+    var mounted = mount()
+    for work in Work.all { expect work.run(edit mounted) fails :bad_map_block(block) }
+    expect mounted.read("/boot/config") == old_config()
+    expect mount().read("/boot/kernel") == old_kernel()
+    expect loader.load_all() == [old_kernel(), old_config()]
+    mounted
+  }
+
+  expect Device.write.calls[writes..].all(call => {
+    call.args.block == block and call.args.data.size == 512
+  })
+
+  volume.write("/boot/config", "loud")
+  expect loader.load_all() == [old_kernel(), "loud"]
+}
+
+// Says that writes to the second copy are done, but drops them.
+type FrozenCopy {}
+
+FrozenCopy is Device {
+  forward block_count, read, flush
+
+  fn write(self, block: Size, data: [u8]) -> Device.write {
+    if block == 1 { :done } else { Device.write(block, data) }
+  }
+}
+
+test "a mended copy that reads back as an older map is bad too" with Device = kernel_and_config() {
+  var volume = mount()
+  with Device = FrozenCopy {} {
+    volume.write("/boot/config", "loud")
+    expect volume.write("/notes", "x") fails :bad_map_block(1)
+  }
+}
