@@ -9,7 +9,7 @@ import ./helpers { damage_file }
 import ./model { Model, observe }
 
 const files: List<Text> = ["/a", "/ab", "/c", "/d/a", "/d/b", "/de/a", "/de/b"]
-const folders: List<Text> = ["/d", "/de", "/c"]
+const folders: List<Text> = ["/d", "/de", "/c", "/e"]
 
 // Every file has its own bytes, and is in several pieces if it's large enough.
 fn random_volume(edit rng: Rng) -> Volume {
@@ -38,6 +38,14 @@ fn random_batch(edit rng: Rng, start: Model, bytes: [u8], marks: [Str]) -> List<
 
   var batch = List<Change>()
   for _ in 0..rng.below(16) {
+    // A move is often followed by another into the place that it left.
+    if batch.last() is some(:move(left, _)) and rng.chance(0.4) {
+      batch.push(
+        :move(pick(edit rng, if left == "/d" or left == "/de" { folders } else { files }), left)
+      )
+      if start.begin(batch) is none { _ = batch.pop() }
+    }
+
     batch.push(match rng.below(16) {
       0 | 1 => :write(pick(edit rng, files), bytes.first_items(rng.below(bytes.size)))
       2 | 3 => :append(pick(edit rng, files), bytes.first_items(rng.below(bytes.size)))
@@ -48,7 +56,7 @@ fn random_batch(edit rng: Rng, start: Model, bytes: [u8], marks: [Str]) -> List<
       else => :move(pick(edit rng, files), pick(edit rng, files))
     })
 
-    if start.after(batch) is none { _ = batch.pop() }
+    if start.begin(batch) is none { _ = batch.pop() }
   }
 
   batch
@@ -66,7 +74,7 @@ fn try_batch_on_damaged_files(edit rng: Rng) {
   marks = rng.sample(files, files.size)
   mark_paths = marks.map(path => path[..])
   batch = random_batch(edit rng, before, bytes, mark_paths)
-  after = before.after(batch) else panic("the model allowed each change")
+  after = before.after(batch) else return  // The last test has the batches that would mix two sets.
 
   damaged = rng.sample(before.files.keys(), rng.below(5))
   offsets = damaged.map(path => rng.below(before.file(path).size))
@@ -95,5 +103,40 @@ test "a batch is refused just when it would bring a damaged file into the set" (
   var rng = random.new(seed)
   for _ in 0..20 {
     with Device = MemoryDisk.new(256) { try_batch_on_damaged_files(edit rng) }
+  }
+}
+
+fn try_batch_on_marks(edit rng: Rng) {
+  var volume = random_volume(edit rng)
+  before = observe(volume)
+  bytes = rng.bytes(1100)
+  marks = rng.sample(files, files.size)
+  mark_paths = marks.map(path => path[..])
+  batch = random_batch(edit rng, before, bytes, mark_paths)
+  begun = before.begin(batch) else panic("the model allowed each change")
+  after = begun.end() catch :marked_for_startup(path) {
+    expect volume.apply(batch) fails :marked_for_startup(path)
+    expect observe(volume) == before and observe(mount()) == before
+    return
+  }
+
+  volume.apply(batch)
+  expect observe(volume) == after and observe(mount()) == after
+
+  // Whatever the rule, a file at a path that the user marked is never passed over.
+  chosen = match batch.last_where(change => change is :set_startup(_)) {
+    some(:set_startup(paths)) => paths.map(path => copy path)
+    else => before.startup
+  }
+
+  for position, path in chosen {
+    if after.files.has(path) { expect loader.load_all()[position] == volume.read(path) }
+  }
+}
+
+test "after any batch, the loader gets the files at the paths that were marked" (seed: u32) {
+  var rng = random.new(seed)
+  for _ in 0..20 {
+    with Device = MemoryDisk.new(256) { try_batch_on_marks(edit rng) }
   }
 }

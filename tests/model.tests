@@ -1,6 +1,6 @@
 // What a volume should hold, with no blocks or maps, written from the README's words.
 
-import ../bootmap { Change, Volume }
+import ../bootmap { Change, Problem, Volume }
 import ../loader
 
 pub data Model {
@@ -34,12 +34,39 @@ pub fn Model.file(self, path: Str) -> List<u8> {
 
 // Returns the result of a batch, or none if it should be refused however much room there is.
 pub fn Model.after(self, changes: [Change]) -> Model? {
-  var next = copy self
+  batch = try @begin(changes)
+  batch.end() catch :marked_for_startup(_) { none }
+}
+
+// A batch that hasn't ended, with the paths that were marked at its start or its last
+// `set_startup`.
+pub type Batch { model: Model, chosen: List<Text> }
+
+// Returns none if one of the changes should be refused.
+pub fn Model.begin(self, changes: [Change]) -> Batch? {
+  var batch = Batch { model: self, chosen: @startup }
   for change in changes {
-    if not next.make(change) { return none }
+    if not batch.model.make(change) { return none }
+    if change is :set_startup(_) { batch.chosen = batch.model.startup }
   }
 
-  next
+  batch
+}
+
+pub fn Batch.end(self) -> Model fails Problem {
+  var ended = copy @model, refilled = List<Text>(), empty = List<Text>()
+  for position, path in @chosen {
+    if @model.startup[position] == path { continue }
+    if @model.files.has(path) {
+      ended.startup[position] = path
+      refilled.push(path)
+    } else {
+      empty.push(path)
+    }
+  }
+
+  if not refilled.is_empty() and not empty.is_empty() { fail Problem.marked_for_startup(empty[0]) }
+  ended
 }
 
 fn Model.make(edit self, change: Change) -> Bool {
