@@ -1,7 +1,6 @@
 # Notes
 
 ## Open questions about the spec
-- **Does a mark stay with the path or go with the file when a startup file is moved?** Here it goes with the file, so a move never leaves the loader without one. Moving an unmarked file onto a marked path replaces the startup file, and the path stays marked. So after "move kernel to kernel.old, move kernel.new to kernel" the loader gets kernel.old, unless the same batch also sets the startup paths.
 - **How short is the list?** The spec gives no number. The loader's limit is chosen when the disk is formatted, from 1 to the 36 runs that fit in a 512-byte sector beside 16 files.
 - **Should the old set stay bootable after an update?** Here it doesn't. Once an update has finished, both copies of the map name the new set, and the old blocks are free.
 - **Should a startup file's blocks be read back once they're written?** Here they aren't, as the ticket says not to check a file that's written whole. So a block that garbles what's written to it can still damage a startup file that's written there, or copied there to join its pieces. The loader reports that.
@@ -13,7 +12,7 @@
 1. Whenever the power is cut, even with one dead map block, the computer starts with one complete set of startup files: the old one or the new one. Once an update has returned, it's the new one.
 2. No block that a usable list names is ever written over.
 3. The list never has more runs than the loader can follow.
-4. An update that's refused leaves every file, and the startup set, as it was.
+4. An update that's refused leaves every file and every mark as it was.
 5. The loader gets exactly the files that the file system shows at the marked paths, in the order they were marked.
 6. Joining pieces and defragmenting never change what's in a file, and never lose space.
 7. The loader needs only one sector of buffer, never writes, and reports a damaged disk instead of crashing or accepting it.
@@ -23,6 +22,7 @@
 - A path starts with `/`, and has no empty, `.` or `..` part. Names are compared byte for byte.
 - A folder has to be empty to be removed, and only a file can be moved onto something that exists.
 - A marked file can't be moved onto another marked path, and no path can be marked twice.
+- A mark that a batch moves away and back again hasn't left its path. A path that ends up with a folder holds no file.
 - A batch that brings in a damaged file and also lacks room is refused with `:damaged_file`.
 - Enough blocks are kept free to rewrite the catalog, so on a full disk an unmarked file can still be removed, and all the marks cleared. Unmarking just some files may split a run, and can be refused like any update.
 - An update that's refused may have moved files to other blocks while it looked for room. If that split them up, the catalog is larger until the disk is defragmented.

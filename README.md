@@ -46,6 +46,18 @@ You provide the disk as a `Device` of 512-byte blocks, and device.stet says what
 
 A mark goes with a file that's moved, and stays on a path whose file is replaced. A marked file can't be removed. A file that's too large for memory can be appended to under another name, and then moved onto the marked path.
 
+To replace the kernel and keep the old one, make both moves in one batch. Separate calls are separate batches, and would leave the mark on kernel.old.
+
+```stet
+volume.write("/boot/kernel.new", kernel)
+volume.apply([:move("/boot/kernel", "/boot/kernel.old"), :move("/boot/kernel.new", "/boot/kernel")])
+```
+
+That works because the end of a batch looks at the marks that have left the paths that they had at its start, or at its last `set_startup`. The load order never changes.
+- If each of those paths holds a file again, the marks go back to them.
+- If none does, the marks stay where they went.
+- If only some do, that would mix two sets. The batch is refused with `:marked_for_startup`, which names the first of them, in load order, that holds no file.
+
 A file that joins the startup set is first read from the disk, 128 KiB at a time, and has to match its checksum. Otherwise the batch is refused with `:damaged_file`, which names the first such file in load order, by the path that it had before the batch. If it can't be read, the batch fails with `:device_failed` and changes no file. A file that the batch writes whole isn't checked, and nor is one that was already in the set under any name, so a damaged startup file can be replaced and holds nothing up.
 
 A call that fails with `:device_failed` may or may not have taken effect, so mount again and look. What you see may still be in the device's cache, so make an update before you rely on it: `apply([])` will do. After any other failure, every file is as it was.
@@ -78,6 +90,7 @@ The proofs take the device's answers as they come. None of them models a disk or
 - The blocks that an update gives up don't become free until both copies have switched, and only free blocks are allocated. That no file is still using a free block, and that an update writes only to the blocks that it was allocated, are only tested.
 - A call that completes no switch leaves the `Volume`'s catalog and free space just as they were.
 - A call that fails, even after moving files to look for room, leaves the `Volume` with the same folders, the same marks, and files of the same sizes and checksums. So does `defragment`. That the moved blocks hold the same bytes is only tested.
+- The step that ends a batch sends all of the moved marks back or none, and if it succeeds, a mark has gone back just when its path holds a file. That it's given the right paths, finds their files, and refuses only a mix of two sets, is only tested, on random batches.
 - A plan for joining pieces has no more runs than the limit, and has a block for each block of the set, which either stays where it is or is fresh. Its fresh blocks come only out of the holes that it was given, and none is taken twice. Planning leaves the holes as they were. That a plan is found, lists no block twice, and is then carried out properly, is only tested.
 
 **The loader**

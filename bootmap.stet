@@ -179,7 +179,8 @@ pub fn Volume.startup_paths(self) -> List<Text> { @catalog.startup }
 pub fn Volume.startup_runs(self) -> List<Run> { @map.runs }
 
 // Makes all of the changes, in order, or none of them. After `:device_failed` it may be either.
-// A file that would join the startup set has to match its checksum.
+// A file that would join the startup set has to match its checksum. Marks that were moved go back
+// to their paths if those all hold files again at the end, and if only some do, it's refused.
 pub fn Volume.apply(edit self, changes: [Change]) fails Problem uses Device {
   @update((edit volume) => volume.apply_and_fit(changes))
 }

@@ -30,7 +30,7 @@ Problem is Shown {
       :not_a_folder(path) => "{path} isn't a folder"
       :not_empty(path) => "{path} isn't empty"
       :moved_into_itself(path) => "{path} can't be moved into itself"
-      :marked_for_startup(path) => "{path} is already marked for startup"
+      :marked_for_startup(path) => "{path} is marked for startup"
       :too_many_startup_files => "the map holds at most 16 startup files"
       :list_overflow => "the startup files can't be put in few enough runs for the loader's list"
       :no_space => "there aren't enough free blocks"

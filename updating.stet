@@ -47,7 +47,7 @@ fn Volume.roll_back(edit self) {
 fn Volume.stage(edit self, changes: [Change]) -> Draft {
   from changes
 
-  var draft = Draft {}
+  var draft = Draft {}, chosen = @catalog.startup
   for change in changes {
     match change {
       :write(path, bytes) => {
@@ -57,7 +57,10 @@ fn Volume.stage(edit self, changes: [Change]) -> Draft {
         draft.unwritten[@catalog.key_of(path)] = :borrowed(bytes)
       }
       :append(path, bytes) => @stage_append(edit draft, path, bytes)
-      :set_startup(paths) => @catalog.set_startup(paths)
+      :set_startup(paths) => {
+        @catalog.set_startup(paths)
+        chosen = @catalog.startup
+      }
       :make_folder(path) => @catalog.make_folder(path)
       :remove(path) => {
         @space.release(@catalog.remove(path))
@@ -75,6 +78,7 @@ fn Volume.stage(edit self, changes: [Change]) -> Draft {
     }
   }
 
+  @catalog.return_marks(chosen)
   draft
 }
 

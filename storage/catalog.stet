@@ -197,6 +197,35 @@ pub fn Catalog.set_startup(edit self, paths: [Str]) {
   @startup = paths.map(path => copy path)
 }
 
+// Ends a batch, in which moves may have taken marks from the `chosen` paths. If all the paths that
+// they left hold files again, the marks go back, and if none does, they stay where they went.
+pub fn Catalog.return_marks(edit self, chosen: [Text]) {
+  require chosen.size == @startup.size
+
+  // Two sets are never mixed, and a mark goes back just when there's a file for it.
+  claim @startup == chosen or @startup == old @startup
+  claim if succeeds {
+    every position, path in chosen {
+      @startup[position] == if (old self).has_file(path) { path } else { (old @startup)[position] }
+    }
+  }
+
+  var is_refilled = false, first_empty: Size? = none
+  for position, path in chosen {
+    if @startup[position] == path { continue }
+    if @has_file(path) { is_refilled = true } else if first_empty is none { first_empty = position }
+  }
+
+  if not is_refilled { return }
+  if first_empty is some(position) { fail Problem.marked_for_startup(chosen[position]) }
+  @startup = chosen
+}
+
+fn Catalog.has_file(self, path: Str) -> Bool {
+  _ = @file(path) catch _ { return false }
+  true
+}
+
 fn Catalog.is_marked(self, path: Str) -> Bool { @startup.any(marked => marked == path) }
 
 pub fn Catalog.startup_keys(self) -> List<Key> {
