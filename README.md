@@ -94,7 +94,7 @@ The proofs take the device's answers as they come. None of them models a disk or
 - A plan for joining pieces has no more runs than the limit, and has a block for each block of the set, which either stays where it is or is fresh. Its fresh blocks come only out of the holes that it was given, and none is taken twice. Planning leaves the holes as they were. That a plan is found, lists no block twice, and is then carried out properly, is only tested.
 
 **The loader**
-- No contents of a disk can make it panic. It never writes, and reads one block at a time. The compiler checks that its own code allocates nothing, which leaves out the calls of your device and your `deliver`. Mounting never writes either. Nothing checks how much stack the loader uses.
+- No contents of a disk can make it panic. It never writes, and reads one block at a time. The compiler checks that its own code allocates nothing, which leaves out the calls of your device and your `deliver`. Mounting never writes either.
 
 ## What's checked on every call
 These panic before they write, and it's proved that no write gets round them.
@@ -105,6 +105,7 @@ These panic before they write, and it's proved that no write gets round them.
 - That a cut leaves the old set or the new one, and the folders to match. Each kind of update is cut at every write and flush, with unflushed blocks kept, lost or torn, on a disk that watches for writes to any block that a usable list names. Some start from a damaged copy of the map, or from an earlier cut. With a map block that never reads back, a write, `defragment` and `format` are each cut too.
 - That the map lists the marked files, and that the loader follows the list and reads into the buffer that it's given.
 - That no damaged file joins the set, and that no other is refused as damaged. Random batches are tried on files with flipped bits.
+- That the loader has no second buffer on its stack. Built as a C library over a device in memory, its own frames may take at most 1,200 bytes, besides the caller's buffer and `deliver`. They take 992 on x86-64, so another sector doesn't fit. test/loader_stack.sh checks that, and `stet test --scripts` runs it.
 - That files keep their contents and no space is lost, through joining, defragmenting, refusals and failed reads. Long random runs with failures are compared with a plain model.
 - That the catalog reads back from the disk as it was saved.
 - That joining copies the least it could when there's one large hole away from the pieces, compared with trying every choice, and that it uses the holes beside the pieces that stay. With small holes, or ones that lie between two pieces, it's a good guess.
