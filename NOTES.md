@@ -1,12 +1,8 @@
 # Notes
 
 ## Open questions about the spec
-- **How short is the list?** The spec gives no number. The loader's limit is chosen when the disk is formatted, from 1 to the 36 runs that fit in a 512-byte sector beside 16 files.
-- **Should the old set stay bootable after an update?** Here it doesn't. Once an update has finished, both copies of the map name the new set, and the old blocks are free.
 - **Should a startup file's blocks be read back once they're written?** Here they aren't, as the ticket says not to check a file that's written whole. So a block that garbles what's written to it can still damage a startup file that's written there, or copied there to join its pieces. The loader reports that.
 - **Should the copies of the map be read back after every switch too?** Here only a mended copy is. So a block that goes bad during an update is found at the next one, and until then a cut that tears the other copy leaves no map. `format` doesn't find one on a blank disk either, as there's nothing to mend.
-- **Should `mount` flush the device?** Here it doesn't, so that it works on one that's read-only. So after `:device_failed` it can show an update that a cut then undoes, unless another update has succeeded since.
-- **Should reading notice that a `Volume` is stale?** Here it doesn't, as that would cost a read of the map each time. If the blocks have been reused, `read` reports a damaged file, and `read_unchecked` returns another file's bytes.
 
 ## Rules that must always hold
 1. Whenever the power is cut, even with one dead map block, the computer starts with one complete set of startup files: the old one or the new one. Once an update has returned, it's the new one.
@@ -19,6 +15,10 @@
 8. No update brings a file that's damaged on the disk into the startup set.
 
 ## Other rules
+- The loader's limit is chosen when the disk is formatted, from 1 to the 36 runs that fit in a 512-byte sector beside 16 files.
+- The old set isn't kept. Once an update has finished, both copies of the map name the new set, and the blocks of the files that it replaced are free.
+- `mount` doesn't flush the device, so that it works on one that's read-only. After `:device_failed` it can show an update that a cut then undoes, unless another update has succeeded since.
+- Reading doesn't notice that a `Volume` is stale. If the blocks have been reused, `read` reports a damaged file, and `read_unchecked` returns another file's bytes.
 - A path starts with `/`, and has no empty, `.` or `..` part. Names are compared byte for byte.
 - A folder has to be empty to be removed, and only a file can be moved onto something that exists.
 - A marked file can't be moved onto another marked path, and no path can be marked twice.
