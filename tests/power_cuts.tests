@@ -99,6 +99,13 @@ test "a cut while a scattered file is moved onto a marked path" {
   expect_old_or_new(installed(), :apply([:move("/new", "/boot/kernel")]))
 }
 
+test "a cut while a scattered file is rotated in" {
+  expect_old_or_new(
+    installed(),
+    :apply([:move("/boot/kernel", "/boot/kernel.old"), :move("/new", "/boot/kernel")]),
+  )
+}
+
 test "a cut while the startup folder is moved" {
   expect_old_or_new(installed(), :apply([:move("/boot", "/system")]))
 }

@@ -3,7 +3,8 @@
 import ../bootmap { Problem, Volume, mount }
 import ../device { Device }
 import ../loader
-import ./helpers { damage_file, kernel_and_config, noise, old_config, old_kernel }
+import ../memory_disk { MemoryDisk }
+import ./helpers { blocks, damage_file, kernel_and_config, noise, old_config, old_kernel, riddled }
 import ./model { observe }
 
 with Device = kernel_and_config()
@@ -92,6 +93,16 @@ test "two startup files that change places are loaded by their paths" {
 
   expect loader.load_all() == [old_config(), old_kernel()]
   expect_usual_marks(volume)
+}
+
+test "a rotation works when other files have to be moved aside for it" {
+  with Device = MemoryDisk.new(48) {
+    var volume = riddled(1, 2)
+    volume.set_startup(["/4"])
+    volume.apply([:move("/4", "/old"), :append("/6", blocks(99, 8)), :move("/6", "/4")])
+    expect loader.load_all() == [blocks(6, 2) + blocks(99, 8)]
+    expect observe(mount()).file("/old") == blocks(4, 2)
+  }
 }
 
 expect "{Problem.marked_for_startup("/boot/config")}" == "/boot/config is marked for startup"
