@@ -120,7 +120,7 @@ bench/main.stet uses a 1 GiB disk in memory, so these times leave out a real dev
 |-|-:|
 | Replace a small file | 4 µs |
 | Replace a 64 MiB kernel when only small holes are free | 40 ms |
-| Mark a 64 MiB file that's in 12,000 pieces | 15 ms |
+| Check and mark a 64 MiB file that's in 12,000 pieces | 20 ms |
 | Mount | 25 ms |
 | Defragment, with a third of the disk free | 0.5 s |
 | Defragment, with 0.3% free | 3 s |
