@@ -2,6 +2,7 @@
 
 import ../bootmap { Change, Problem, Volume }
 import ../loader
+import ./shipped { load_as_shipped }
 
 pub data Model {
   files: Map<Text, List<u8>> = Map(),
@@ -24,7 +25,8 @@ pub fn observe(volume: Volume) -> Model {
     }
   }
 
-  expect loader.load_all() == seen.startup.map(path => seen.file(path))
+  marked = seen.startup.map(path => seen.file(path))
+  expect loader.load_all() == marked and load_as_shipped() == marked
   seen
 }
 
