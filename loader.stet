@@ -12,7 +12,13 @@ import ./layout/copies
 
 pub type Buffer = [u8; block_size]
 
-pub type LoadError = no_map | map_changed | unreadable(Size) | damaged_file(Size)
+pub type LoadError =
+  | no_map
+  | map_changed
+  | unreadable(Size)
+  | damaged_file(Size)
+  | no_fallback
+  | damaged_fallback_list
 
 LoadError is Shown {
   fn text(self) -> Text {
@@ -21,6 +27,8 @@ LoadError is Shown {
       :map_changed => "the map changed while the files were being loaded"
       :unreadable(block) => "block {block} can't be read"
       :damaged_file(position) => "startup file {position} doesn't match its checksum"
+      :no_fallback => "no fallback has been kept"
+      :damaged_fallback_list => "the fallback's list is damaged"
     }
   }
 }
@@ -33,17 +41,49 @@ pub fn load<E>(edit buffer: Buffer, deliver: fn(Size, [u8]) fails E) -> Size fai
   claim never uses Device.write except [deliver]
   claim before Device.read(_, into) { into.size == block_size } except [deliver]
 
+  follow(:in_map, edit buffer, deliver)
+}
+
+// Returns the contents of all the startup files, for a caller that has the memory to hold them.
+pub fn load_all() -> List<List<u8>> fails LoadError uses Device {
+  var buffer = [u8(0); block_size], files = List<List<u8>>()
+  count = load(edit buffer, (position, bytes) => {
+    files.grow_to(position + 1, [])
+    files[position].extend(bytes)
+  })
+
+  files.grow_to(count, [])
+  files
+}
+
+// Reads the fallback's files, just as `load` reads the startup set's.
+pub fn load_fallback<E>(edit buffer: Buffer, deliver: fn(Size, [u8]) fails E) -> Size
+    fails LoadError | E uses Device {
+  claim never uses Device.write except [deliver]
+  claim before Device.read(_, into) { into.size == block_size } except [deliver]
+
   read_map(edit buffer)
-  map_checksum = boot_map.checksum(buffer)
+  block = boot_map.fallback_list(buffer) else fail LoadError.no_fallback
+  if block < boot_map.copies { fail LoadError.damaged_fallback_list }
+  follow(:in_block(block), edit buffer, deliver)
+}
+
+// The startup set's list is in the map, and the fallback's has a block of its own.
+type ListPlace = in_map | in_block(Size)
+
+fn follow<E>(place: ListPlace, edit buffer: Buffer, deliver: fn(Size, [u8]) fails E) -> Size
+    fails LoadError | E {
+  read_list(place, edit buffer)
+  list_checksum = boot_map.checksum(buffer)
   file_count = boot_map.file_count(buffer)
   var run_index: Size = 0, block: Size = 0, run_end: Size = 0
   for position in 0..file_count {
-    reread_map(edit buffer, map_checksum)
+    reread_list(place, edit buffer, list_checksum)
     file = boot_map.file_at(buffer, position) else fail LoadError.map_changed
     var checksum = u32(0)
     for offset in 0..file.size by block_size {
       if block >= run_end {
-        reread_map(edit buffer, map_checksum)
+        reread_list(place, edit buffer, list_checksum)
         run = boot_map.run_at(buffer, run_index) else fail LoadError.map_changed
         (block, run_end) = (run.start, run.end())
         run_index += 1
@@ -60,18 +100,6 @@ pub fn load<E>(edit buffer: Buffer, deliver: fn(Size, [u8]) fails E) -> Size fai
   }
 
   file_count
-}
-
-// Returns the contents of all the startup files, for a caller that has the memory to hold them.
-pub fn load_all() -> List<List<u8>> fails LoadError uses Device {
-  var buffer = [u8(0); block_size], files = List<List<u8>>()
-  count = load(edit buffer, (position, bytes) => {
-    files.grow_to(position + 1, [])
-    files[position].extend(bytes)
-  })
-
-  files.grow_to(count, [])
-  files
 }
 
 // The first copy is always written first, so if it's usable, it's the newer one.
@@ -92,9 +120,15 @@ fn read_map(edit buffer: Buffer) {
   fail LoadError.no_map
 }
 
-// File data overwrites the map in the only buffer, so each step along the list reads it again. If
+fn read_list(place: ListPlace, edit buffer: Buffer) {
+  :in_block(block) = place else return read_map(edit buffer)
+  if Device.read(block, edit buffer) is not :done { fail LoadError.unreadable(block) }
+  if not boot_map.is_usable(buffer) { fail LoadError.damaged_fallback_list }
+}
+
+// File data overwrites the list in the only buffer, so each step along the list reads it again. If
 // the first copy could only be read some of the time, this might otherwise mix two different sets.
-fn reread_map(edit buffer: Buffer, checksum: u32) {
-  read_map(edit buffer)
+fn reread_list(place: ListPlace, edit buffer: Buffer, checksum: u32) {
+  read_list(place, edit buffer)
   if boot_map.checksum(buffer) != checksum { fail LoadError.map_changed }
 }

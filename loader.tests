@@ -1,6 +1,6 @@
 import random
 import ./layout/boot_map { BootMap, Link, StartupFile }
-import ./layout/runs { Run }
+import ./layout/runs { Blocks, Run }
 import ./memory_disk { MemoryDisk }
 
 fn kernel() -> List<u8> {
@@ -8,11 +8,12 @@ fn kernel() -> List<u8> {
   rng.bytes(1300)
 }
 
-fn write_map(block: Size, files: [List<u8>], runs: [Run]) {
+fn write_map(block: Size, files: [List<u8>], runs: [Run], fallback_list: Blocks? = none) {
   map = BootMap {
     generation: 1,
     block_count: 20,
     catalog: Link {},
+    fallback_list,
     run_limit: 4,
     files: files.map(file => StartupFile { size: file.size, checksum: crc.crc32c(0, file) }),
     runs,
@@ -94,4 +95,68 @@ test "each block is read into the caller's buffer, and the map is too"
   // The last file is empty, so the last thing that a whole load reads is the map.
   _ = load(edit buffer, (_, _) => {})
   expect buffer[..] == Device.bytes[..block_size]
+}
+
+// The startup set is in blocks 2 and 3. The fallback is in 15 and 4 to 6, and its list is in 19.
+fn disk_with_fallback() -> MemoryDisk {
+  var disk = disk_with_two_sets()
+  with Device = edit disk {
+    write_map(
+      19,
+      [kernel(), [], "quiet"],
+      [Run { start: 15, count: 1 }, Run { start: 4, count: 3 }],
+    )
+    write_padded(2, "new kernel")
+    write_padded(3, "loud")
+    for block in 0..2 {
+      write_map(block, ["new kernel", "loud"], [Run { start: 2, count: 2 }], 19)
+    }
+  }
+
+  disk
+}
+
+fn fallback_files() -> List<List<u8>> {
+  var buffer = [u8(0); block_size], files = List.filled(3, List<u8>())
+  count = load_fallback(edit buffer, (position, bytes) => files[position].extend(bytes))
+  expect count == 3
+  files
+}
+
+test "each set is loaded from its own list" with Device = disk_with_fallback() {
+  expect load_all() == ["new kernel", "loud"] and fallback_files() == [kernel(), [], "quiet"]
+}
+
+test "without a fallback, loading it fails" with Device = disk_with_two_sets() {
+  expect fallback_files() fails :no_fallback
+}
+
+test "either copy of the map leads to the fallback" {
+  var disk = disk_with_fallback()
+  disk.damage(each(8, block_size + 8))
+  with Device = edit disk { expect fallback_files() == [kernel(), [], "quiet"] }
+}
+
+test "damage to the fallback's files or its list is reported" {
+  var disk = disk_with_fallback()
+  disk.damage(6 * block_size)
+  with Device = edit disk { expect fallback_files() fails :damaged_file(2) }
+  disk.damage(19 * block_size + 220)
+  with Device = edit disk { expect fallback_files() fails :damaged_fallback_list }
+}
+
+test "a link that doesn't lead to the fallback's list is reported"
+    with Device = disk_with_fallback() {
+  write_map(0, [], [], each(0, 1, 2))
+  expect fallback_files() fails :damaged_fallback_list
+  write_map(0, [], [], 20)
+  expect fallback_files() fails :unreadable(20)
+}
+
+test "two fallbacks aren't mixed if the list changes on the way"
+    with Device = disk_with_fallback() {
+  var buffer = [u8(0); block_size]
+  expect load_fallback(edit buffer, (_, _) => {
+    write_map(19, ["older"], [Run { start: 9, count: 1 }])
+  }) fails :map_changed
 }

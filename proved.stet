@@ -14,3 +14,9 @@ pub fn load_and_discard(edit buffer: Buffer) -> Size fails LoadError uses Device
 
   loader.load(edit buffer, (_, _) => {})
 }
+
+pub fn load_fallback_and_discard(edit buffer: Buffer) -> Size fails LoadError uses Device {
+  claim never allocates
+
+  loader.load_fallback(edit buffer, (_, _) => {})
+}

@@ -2,12 +2,14 @@
 //
 //   offset  size
 //        0     4  "BMP1"
-//        4     8  generation, which counts the updates
+//        4     4  generation, which counts the updates
+//        8     4  the block that holds the fallback's list
 //       12     4  blocks in the volume
 //       16     8  the catalog's newest block and its checksum
 //       24     1  the most runs that the loader can follow
 //       25     1  how many files there are
 //       26     1  how many runs there are
+//       27     1  1 if there's a fallback
 //       28   192  16 files: size in bytes (8), CRC-32C (4)
 //      220   288  36 runs: first block (4), count (4)
 //      508     4  CRC-32C of all the bytes before it
@@ -17,6 +19,10 @@
 //
 // The loader has no use for the catalog, but with its link here, one sector write switches the
 // folders and the list together, and they can never disagree.
+//
+// The fallback's list is a sector with this same layout, and no generation or links. The loaders
+// that shipped before it ignore bytes 4 to 11 and byte 27. The generation took all eight of those
+// bytes then, so it's byte 27 that says whether the last four are a link.
 
 must not panic
 
@@ -33,11 +39,13 @@ pub const max_runs = 36
 
 const magic: u32 = 0x3150_4d42
 const generation_at = 4
+const fallback_list_at = 8
 const block_count_at = 12
 const catalog_at = 16
 const run_limit_at = 24
 const file_count_at = 25
 const run_count_at = 26
+const has_fallback_at = 27
 const files_at = 28
 const runs_at = 220
 const checksum_at = 508
@@ -52,9 +60,10 @@ pub data StartupFile { size: FileSize, checksum: u32 }
 pub data Link { block: Blocks = 0, checksum: u32 = 0 }
 
 pub data BootMap {
-  generation: u64,
+  generation: u32,
   block_count: Blocks,
   catalog: Link,
+  fallback_list: Blocks? = none,
   run_limit: RunLimit,
   files: List<StartupFile>,
   runs: List<Run>,
@@ -66,12 +75,18 @@ pub fn encode(map: BootMap) -> Sector {
   // The loader accepts every sound map, and finds the files and the runs that were put in.
   claim is_usable(result) == map.is_sound()
   claim file_count(result) == map.files.size and run_count(result) == map.runs.size
+  claim fallback_list(result) == map.fallback_list
   claim every index in 0..map.files.size { file_at(result, index) == map.files[index] }
   claim every index in 0..map.runs.size { run_at(result, index) == map.runs[index] }
 
   var sector = [u8(0); block_size]
   sector.store_le32(0, magic)
-  sector.store_le64(generation_at, map.generation)
+  sector.store_le32(generation_at, map.generation)
+  if map.fallback_list is some(block) {
+    sector.store_le32(fallback_list_at, u32(block))
+    sector[has_fallback_at] = 1
+  }
+
   sector.store_le32(block_count_at, u32(map.block_count))
   sector.store_le32(catalog_at, u32(map.catalog.block))
   sector.store_le32(catalog_at + 4, map.catalog.checksum)
@@ -123,12 +138,13 @@ pub fn decode(sector: Sector) -> BootMap? {
   }
 
   BootMap {
-    generation: sector.load_le64(generation_at),
+    generation: sector.load_le32(generation_at),
     block_count: sector.load_le32(block_count_at),
     catalog: Link {
       block: sector.load_le32(catalog_at),
       checksum: sector.load_le32(catalog_at + 4),
     },
+    fallback_list: fallback_list(sector),
     run_limit: sector[run_limit_at],
     files,
     runs,
@@ -174,6 +190,10 @@ pub fn is_usable(sector: Sector) -> Bool {
 // The rest read a sector where it lies, as the loader has no room for a decoded map.
 
 pub fn checksum(sector: Sector) -> u32 { sector.load_le32(checksum_at) }
+
+pub fn fallback_list(sector: Sector) -> Blocks? {
+  if sector[has_fallback_at] == 1 { Blocks(sector.load_le32(fallback_list_at)) } else { none }
+}
 
 pub fn file_count(sector: Sector) -> Size { sector[file_count_at] }
 

@@ -20,6 +20,17 @@ test "the bytes are where the table says" {
   expect decode(sector) == sample()
 }
 
+test "the link to the fallback's list is where the table says, and only counts if byte 27 is 1" {
+  map = BootMap { ..sample(), fallback_list: 98 }
+  var sector = encode(map)
+  expect sector.le32(4) == 7 and sector.le32(8) == 98 and sector[27] == 1
+  expect decode(sector) == map
+
+  sector[27] = 0
+  sector.store_le32(checksum_at, crc.crc32c(0, sector[..checksum_at]))
+  expect decode(sector) == sample()
+}
+
 test "the fullest map of the largest volume reads back" {
   runs = List.filled_by(max_runs, i => Run { start: max_blocks - (i + 1) * 4, count: 4 })
   files = List.filled_by(max_files, i => StartupFile { size: 9 * 512 - i, checksum: u32(i) })

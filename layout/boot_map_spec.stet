@@ -43,7 +43,12 @@ spec fn is_sealed(bytes: [u8]) -> Bool {
 
 spec fn holds_header(bytes: [u8], map: BootMap) -> Bool {
   bytes.size == 512
-    and bytes.load_le64(4) == map.generation
+    and bytes.load_le32(4) == map.generation
+    and (if map.fallback_list is some(block) {
+      bytes[27] == 1 and bytes.load_le32(8) == block
+    } else {
+      bytes[27] != 1
+    })
     and bytes.load_le32(12) == map.block_count
     and bytes.load_le32(16) == map.catalog.block
     and bytes.load_le32(20) == map.catalog.checksum

@@ -2,7 +2,7 @@ import ../layout/boot_map { Link, StartupFile }
 import ../layout/runs { Run }
 import ../memory_disk { Fate, MemoryDisk }
 
-fn map_of(generation: u64) -> BootMap {
+fn map_of(generation: u32) -> BootMap {
   BootMap {
     generation,
     block_count: 8,
@@ -13,10 +13,10 @@ fn map_of(generation: u64) -> BootMap {
   }
 }
 
-fn sector_of(generation: u64) -> Sector { boot_map.encode(map_of(generation)) }
+fn sector_of(generation: u32) -> Sector { boot_map.encode(map_of(generation)) }
 
 // Tries an update on a disk that fails after this many calls, and returns whether it finished.
-fn try_switch(edit disk: MemoryDisk, generation: u64, calls: Size) -> Bool {
+fn try_switch(edit disk: MemoryDisk, generation: u32, calls: Size) -> Bool {
   disk.fail_after(calls)
   with Device = edit disk {
     _ = settle() catch :device_failed { return false }

@@ -25,3 +25,8 @@ export fn load(image: [u8], edit buffer: Buffer, deliver: fn(Size, [u8])) waits 
     fails LoadError {
   with Device = Image { bytes: image } { loader.load(edit buffer, deliver) }
 }
+
+export fn load_fallback(image: [u8], edit buffer: Buffer, deliver: fn(Size, [u8])) waits -> Size
+    fails LoadError {
+  with Device = Image { bytes: image } { loader.load_fallback(edit buffer, deliver) }
+}
