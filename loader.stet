@@ -12,6 +12,14 @@ import ./layout/copies
 
 pub type Buffer = [u8; block_size]
 
+// The startup set or the fallback.
+pub type BootSet = boot_map.BootSet
+
+// A file's position in its set and its next bytes, or word that all the bytes so far are no use.
+pub type Delivery = bytes(Size, [u8]) | discard
+
+pub data Loaded { set: BootSet, file_count: Size }
+
 pub type LoadError =
   | no_map
   | map_changed
@@ -66,6 +74,33 @@ pub fn load_fallback<E>(edit buffer: Buffer, deliver: fn(Size, [u8]) fails E) ->
   block = boot_map.fallback_list(buffer) else fail LoadError.no_fallback
   if block < boot_map.copies { fail LoadError.damaged_fallback_list }
   follow(:in_block(block), edit buffer, deliver)
+}
+
+// Reads the startup set. If one of its blocks is unreadable or a checksum is wrong, it delivers
+// `:discard`, and starts again with the fallback. If that fails too, the error is the startup
+// set's.
+pub fn load_working<E>(edit buffer: Buffer, deliver: fn(Delivery) fails E) -> Loaded
+    fails LoadError | E uses Device {
+  claim never uses Device.write except [deliver]
+  claim before Device.read(_, into) { into.size == block_size } except [deliver]
+
+  file_count = load(
+    edit buffer,
+    (position, bytes) => deliver(:bytes(position, bytes)),
+  ) catch LoadError(error) {
+    if error is not (:unreadable(_) | :damaged_file(_)) { fail error }
+    deliver(:discard)
+    kept_count = load_fallback(
+      edit buffer,
+      (position, bytes) => deliver(:bytes(position, bytes)),
+    ) catch LoadError(_) {
+      fail error
+    }
+
+    return Loaded { set: :fallback, file_count: kept_count }
+  }
+
+  Loaded { set: :startup, file_count }
 }
 
 // The startup set's list is in the map, and the fallback's has a block of its own.

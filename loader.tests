@@ -160,3 +160,71 @@ test "two fallbacks aren't mixed if the list changes on the way"
     write_map(19, ["older"], [Run { start: 9, count: 1 }])
   }) fails :map_changed
 }
+
+// Returns the result of loading whichever works, and what the caller was told on the way.
+fn start() -> (Loaded, List<Text>) {
+  var buffer = [u8(0); block_size], told = List<Text>()
+  loaded = load_working(edit buffer, delivery => told.push(match delivery {
+    :bytes(position, bytes) => "{bytes.size} of {position}"
+    :discard => "discard"
+  }))
+
+  (loaded, told)
+}
+
+test "a sound startup set is loaded, and the fallback isn't looked at"
+    with Device = disk_with_fallback() {
+  expect start() == (Loaded { set: :startup, file_count: 2 }, ["10 of 0", "4 of 1"])
+  expect Device.read.calls.all(call => call.args.block < 4)
+}
+
+test "an empty startup set counts as working" with Device = disk_with_fallback() {
+  write_map(0, [], [], 19)
+  expect start() == (Loaded { set: :startup, file_count: 0 }, [])
+}
+
+test "a damaged startup set is discarded, and the fallback is delivered from its start"
+    with Device = disk_with_fallback() {
+  write_padded(3, "lout")
+  (loaded, told) = start()
+  expect loaded == Loaded { set: :fallback, file_count: 3 }
+  expect told == ["10 of 0", "4 of 1", "discard", "512 of 0", "512 of 0", "276 of 0", "5 of 2"]
+}
+
+test "if the fallback is missing or fails too, the error is the startup set's"
+    with Device = disk_with_fallback() {
+  write_padded(3, "lout")
+  match each(0..4) {
+    0 => write_map(0, ["new kernel", "loud"], [Run { start: 2, count: 2 }])
+    1 => write_map(0, ["new kernel", "loud"], [Run { start: 2, count: 2 }], 20)
+    2 => write_padded(19, "no list")
+    else => write_padded(15, "no kernel")
+  }
+
+  expect start() fails :damaged_file(1)
+}
+
+test "a map that changes or goes ends the load, without the fallback"
+    with Device = disk_with_fallback() {
+  var buffer = [u8(0); block_size]
+  error = each(LoadError.no_map, :map_changed)
+  expect load_working(edit buffer, delivery => {
+    expect delivery is not :discard
+    for block in 0..2 {
+      if error is :no_map { write_padded(block, "") } else { write_map(block, [], [], 19) }
+    }
+  }) fails error
+}
+
+test "a caller's own failure ends the load, even if it's a LoadError"
+    with Device = disk_with_fallback() {
+  var buffer = [u8(0); block_size], calls = 0
+  failing_call = each(1..=7)
+  write_padded(3, "lout")
+  expect load_working(edit buffer, _ => {
+    calls += 1
+    if calls == failing_call { fail LoadError.unreadable(99) }
+  }) fails :unreadable(99)
+
+  expect calls == failing_call
+}

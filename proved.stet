@@ -3,7 +3,7 @@
 
 import ./bootmap
 import ./device { Device }
-import ./loader { Buffer, LoadError }
+import ./loader { Buffer, LoadError, Loaded }
 import ./memory_disk
 
 // The loader takes nothing from the heap. A claim on `load` itself would count what `deliver` takes
@@ -19,4 +19,10 @@ pub fn load_fallback_and_discard(edit buffer: Buffer) -> Size fails LoadError us
   claim never allocates
 
   loader.load_fallback(edit buffer, (_, _) => {})
+}
+
+pub fn load_working_and_discard(edit buffer: Buffer) -> Loaded fails LoadError uses Device {
+  claim never allocates
+
+  loader.load_working(edit buffer, _ => {})
 }

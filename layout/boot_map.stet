@@ -54,6 +54,8 @@ pub type Sector = [u8; block_size]
 pub type RunLimit = Int where 1 <= it <= max_runs
 pub type FileSize = Int where 0 <= it <= max_blocks * block_size
 
+pub type BootSet = startup | fallback
+
 pub data StartupFile { size: FileSize, checksum: u32 }
 
 // Names a block of the catalog. Block 0 is never one, so the default names nothing.

@@ -1,7 +1,7 @@
 // The loader as a C library, over a disk image in memory, for loader_stack.sh to measure.
 
 import ../../device { Device, block_size }
-import ../../loader { Buffer, LoadError }
+import ../../loader { Buffer, Delivery, LoadError, Loaded }
 
 type Image { bytes: [u8] }
 
@@ -29,4 +29,9 @@ export fn load(image: [u8], edit buffer: Buffer, deliver: fn(Size, [u8])) waits 
 export fn load_fallback(image: [u8], edit buffer: Buffer, deliver: fn(Size, [u8])) waits -> Size
     fails LoadError {
   with Device = Image { bytes: image } { loader.load_fallback(edit buffer, deliver) }
+}
+
+export fn load_working(image: [u8], edit buffer: Buffer, deliver: fn(Delivery)) waits -> Loaded
+    fails LoadError {
+  with Device = Image { bytes: image } { loader.load_working(edit buffer, deliver) }
 }
