@@ -3,11 +3,11 @@
 
 pub module
 
-part updating, startup, clearing, defragmenting, volume_spec
+part updating, startup, clearing, defragmenting, fallback, volume_spec
 
 import crc
 import ./device { Device, block_size }
-import ./layout/boot_map { BootMap, Link, StartupFile }
+import ./layout/boot_map { BootMap, BootSet, Link, StartupFile }
 import ./layout/runs { blocks_for }
 import ./problem
 import ./storage/block_set { BlockSet }
@@ -40,18 +40,24 @@ pub type Run = runs.Run
 pub type RunLimit = boot_map.RunLimit
 
 // A mounted file system. Every call on it has to be given the same Device.
-pub unique type Volume { map: BootMap, catalog: Catalog, journal: Journal, space: Space }
+pub unique type Volume {
+  map: BootMap,
+  kept_runs: List<Run> = [],  // The runs on the fallback's list, which `map` links to.
+  catalog: Catalog,
+  journal: Journal,
+  space: Space,
+}
   // Nothing is written until both copies hold this volume's map, and each write is checked
   // against that map, or the one that has since been switched to. After a failed switch nobody
   // knows which map is on the disk, so nothing more is written.
   claim every pub method {
-    before disk.write(_, _, _) { has_settled_on(old @map) }
+    before disk.write(_, _, _, _) { has_settled_on(old @map) }
   }
   claim every pub method {
     before disk.switch_to(_) { has_settled_on(old @map) }
   }
   claim every method except [update, if_there_is_room] {
-    before disk.write(current, _, _) { is_latest(current, old @map) }
+    before disk.write(current, _, _, _) { is_latest(current, old @map) }
   }
 
   claim every method except [update, if_there_is_room] {
@@ -130,12 +136,20 @@ pub fn mount() -> Volume fails Problem uses Device {
   }
 
   var free_space = Space.new(map.block_count)
+  if not list_blocks(map).all(run => free_space.take_exactly(run)) { fail Problem.damaged_catalog }
   (saved, entries) = journal.load(map.catalog, edit free_space)
-  if startup_files(entries) != map.files or startup_runs(entries) != map.runs {
+  if listed_files(entries, :startup) != map.files or listed_runs(entries, :startup) != map.runs {
     fail Problem.damaged_catalog
   }
 
-  Volume { map, catalog: entries, journal: saved, space: free_space }
+  // The fallback's list isn't read, so that damage to it can't keep the disk from mounting.
+  kept_runs = listed_runs(entries, :fallback)
+  is_kept = not entries.keys_in(:fallback).is_empty()
+  if is_kept != (map.fallback_list is not none) or kept_runs.size > map.run_limit {
+    fail Problem.damaged_catalog
+  }
+
+  Volume { map, kept_runs, catalog: entries, journal: saved, space: free_space }
 }
 
 // Returns a whole file, once it has matched its checksum.
@@ -178,11 +192,18 @@ pub fn Volume.startup_paths(self) -> List<Text> { @catalog.startup }
 // Returns the loader's list.
 pub fn Volume.startup_runs(self) -> List<Run> { @map.runs }
 
+// Returns the paths that the fallback's files were kept from, in load order. It's empty just when
+// there's no fallback.
+pub fn Volume.fallback_paths(self) -> List<Text> { @catalog.fallback_paths() }
+
+// Returns the loader's list for the fallback.
+pub fn Volume.fallback_runs(self) -> List<Run> { @kept_runs }
+
 // Makes all of the changes, in order, or none of them. After `:device_failed` it may be either.
 // A file that would join the startup set has to match its checksum. Marks that were moved go back
 // to their paths if those all hold files again at the end, and if only some do, it's refused.
 pub fn Volume.apply(edit self, changes: [Change]) fails Problem uses Device {
-  @update((edit volume) => volume.apply_and_fit(changes))
+  @update((edit volume) => volume.apply_and_fit(:batch(changes)))
 }
 
 // Creates or replaces a file.
@@ -211,6 +232,24 @@ pub fn Volume.move(edit self, source: Str, target: Str) fails Problem uses Devic
 // Marks just these files for startup. The loader reads them in this order.
 pub fn Volume.set_startup(edit self, paths: [Str]) fails Problem uses Device {
   @apply([:set_startup(paths)])
+}
+
+// Makes a copy of the startup set the fallback, in place of any earlier one. Something has to be
+// marked, and each startup file has to match its checksum.
+pub fn Volume.keep_fallback(edit self) fails Problem uses Device {
+  @update((edit volume) => {
+    if volume.catalog.startup.is_empty() { fail Problem.nothing_marked }
+    volume.check_set(:startup, volume.catalog.startup)
+    volume.apply_and_fit(:keep)
+  })
+}
+
+// Frees the fallback's blocks, if there is one.
+pub fn Volume.drop_fallback(edit self) fails Problem uses Device {
+  @update((edit volume) => {
+    volume.space.release(volume.catalog.set_fallback([]))
+    volume.commit(Draft {})
+  })
 }
 
 // Puts each file in one piece, with the startup set first and the free space last. If there isn't

@@ -5,7 +5,7 @@ part of bootmap
 
 import ./storage/run_lists
 
-// None of the targets may be on the loader's list.
+// None of the targets may be on either list.
 fn Volume.clear(edit self, targets: [Run]) {
   claim if fails :no_space { disk.switch_to never failed }
   claim @catalog.only_moves_from(old @catalog)
@@ -16,9 +16,10 @@ fn Volume.clear(edit self, targets: [Run]) {
   })
 
   holds_catalog = zone.overlaps(@journal.runs)
-  if in_the_way.is_empty() and not holds_catalog { return }
+  holds_list = zone.overlaps(list_blocks(@map))
+  if in_the_way.is_empty() and not holds_catalog and not holds_list { return }
 
-  var draft = Draft {}
+  var draft = Draft { moves_list: holds_list }
   for run in targets { @space.set_aside(run) }
   for key in in_the_way { @relocate(edit draft, key, @runs_outside(key, zone)) }
 

@@ -23,6 +23,7 @@ fn Volume.gather_startup(edit self) -> Bool {
   claim @catalog.only_moves_from(old @catalog)
 
   front = Run { start: boot_map.copies, count: run_lists.total(@map.runs) }
+  if BlockSet.of([front]).overlaps(@kept_runs) { return false }
 
   // Blocks that are in the front, but not in their own places there, have to move out first.
   var pieces = List<Piece>(), place: Int = front.start
@@ -53,7 +54,7 @@ fn Volume.move_startup(edit self, plan: Plan) -> Bool {
   @if_there_is_room((edit volume) => {
     var draft = Draft {}
     volume.clear(plan.fresh)
-    volume.place_startup(edit draft, plan)
+    volume.place_set(:startup, edit draft, plan)
     volume.commit(draft)
   })
 }
@@ -87,9 +88,9 @@ fn Volume.pack_other_files(edit self) {
 
 // Files keep their order on the disk, so that those which are already packed stay where they are.
 fn Volume.slots(self) -> List<Slot> {
-  marked = @catalog.startup_keys()
+  marked = @catalog.keys_in(:startup)
   var keys = @catalog.entries.iter().filter_map((key, node) => {
-    if node is :file(file) and file.size > 0 and not marked.has(key) {
+    if node is :file(file) and file.size > 0 and not marked.has(key) and not key.is_kept() {
       some((file.runs[0].start, copy key))
     } else {
       none

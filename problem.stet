@@ -19,6 +19,7 @@ pub type Problem =
   | stale
   | unsupported_device_size
   | bad_map_block(Size)
+  | nothing_marked
 
 Problem is Shown {
   fn text(self) -> Text {
@@ -43,6 +44,7 @@ Problem is Shown {
         "the device is too small for the volume, or has 2^32 blocks or more"
       :bad_map_block(block) =>
         "block {block} can't hold its copy of the map, so the disk is read-only"
+      :nothing_marked => "no files are marked for startup, so there's nothing to keep"
     }
   }
 }

@@ -1,46 +1,48 @@
-// Keeps damaged files out of the startup set, and the set in few enough runs for the loader's list.
+// Keeps damaged files out of the startup set, and each set in few enough runs for its list.
 
 part of bootmap
 
 import ./storage/run_lists
 
-fn startup_files(entries: Catalog) -> List<StartupFile> {
-  entries.startup_keys().map(key => {
+fn listed_files(entries: Catalog, set: BootSet) -> List<StartupFile> {
+  entries.keys_in(set).map(key => {
     file = entries.file_at(key)
     StartupFile { size: file.size, checksum: file.checksum }
   })
 }
 
-fn startup_runs(entries: Catalog) -> List<Run> {
+fn listed_runs(entries: Catalog, set: BootSet) -> List<Run> {
   var list = List<Run>()
-  for key in entries.startup_keys() {
+  for key in entries.keys_in(set) {
     for run in entries.file_at(key).runs { run_lists.extend(edit list, run) }
   }
 
   list
 }
 
-// Stages the changes, joins pieces if the list would overflow, and commits it all at once.
-fn Volume.apply_and_fit(edit self, changes: [Change]) {
+// Stages the job, joins pieces if the list would overflow, and commits it all at once.
+fn Volume.apply_and_fit(edit self, job: Job) {
   claim if succeeds { @is_at_rest() }
   claim if fails {
     catalog.has_same_files(@catalog.committed, old @catalog.committed)
       and @catalog.committed_startup == old @catalog.committed_startup
   }
 
-  var draft = @stage(changes)
-  @check_newcomers(changes, draft)
+  set = if job is :keep { BootSet.fallback } else { :startup }
+  var draft = @stage(job)
+  if job is :batch(changes) { @check_newcomers(changes, draft) }
   if draft.unwritten_blocks() > @space.free.size { fail Problem.no_space }
-  pieces = @startup_pieces()
+  pieces = @pieces_of(set)
   plan = @space.plan_joins(pieces, @map.run_limit) else {
     for_other_files = draft.unwritten_blocks() - unplaced_blocks(pieces)
     @roll_back()
     cleared = @make_room(pieces, @spare_blocks() - for_other_files)
-    draft = @stage(changes)
+    draft = @stage(job)
     cleared
   }
 
-  @place_startup(edit draft, plan)
+  @place_set(set, edit draft, plan)
+  if not draft.copied.is_empty() { draft.moves.append(run_lists.moves(draft.copied, plan.runs)) }
   @commit(draft)
 }
 
@@ -74,7 +76,7 @@ fn path_before(changes: [Change], path: Str) -> Text? {
   former
 }
 
-// For when the holes are too small. It plans as if only the current startup files were on the disk,
+// For when the holes are too small. It plans as if only the two current sets were on the disk,
 // and then moves whatever is in the way. The plan may write up to `spare` blocks.
 fn Volume.make_room(edit self, pieces: [Piece], spare: Int) -> Plan {
   claim @catalog.only_moves_from(old @catalog)
@@ -94,17 +96,20 @@ fn Volume.make_room(edit self, pieces: [Piece], spare: Int) -> Plan {
 fn Volume.plan_behind_old_set(edit self, count: Size, spare: Int) -> Plan {
   claim @catalog.only_moves_from(old @catalog)
 
-  if count > spare or not @gather_startup() { fail Problem.list_overflow }
+  if count > spare or not @kept_runs.is_empty() or not @gather_startup() {
+    fail Problem.list_overflow
+  }
+
   run = Run { start: boot_map.copies + run_lists.total(@map.runs), count }
   Plan { runs: [run], fresh: [run] }
 }
 
 fn Volume.spare_blocks(self) -> Int { @space.free.size - @journal.reserve() }
 
-// Returns the blocks that can hold files, and that the loader's list doesn't name.
+// Returns the blocks that can hold files, and that neither list names.
 fn Volume.unlisted_blocks(self) -> BlockSet {
   var unlisted = BlockSet.of([space.file_area(@map.block_count)])
-  for run in @map.runs { unlisted.remove(run) }
+  for run in @map.runs + @kept_runs { unlisted.remove(run) }
   unlisted
 }
 
@@ -112,10 +117,10 @@ fn unplaced_blocks(pieces: [Piece]) -> Int {
   pieces.sum(piece => if piece is :unplaced(count) { count } else { 0 })
 }
 
-// Returns the pieces of the startup set as it's been staged.
-fn Volume.startup_pieces(self) -> List<Piece> {
+// Returns the pieces of a set as it's been staged.
+fn Volume.pieces_of(self, set: BootSet) -> List<Piece> {
   var pieces = List<Piece>()
-  for key in @catalog.startup_keys() {
+  for key in @catalog.keys_in(set) {
     file = @catalog.file_at(key)
     for run in file.runs {
       if edit pieces.last() is some(:placed(last)) and last.end() == run.start {
@@ -132,13 +137,13 @@ fn Volume.startup_pieces(self) -> List<Piece> {
   pieces
 }
 
-// Shares out a new list among the startup files.
-fn Volume.place_startup(edit self, edit draft: Draft, plan: Plan) {
+// Shares out a new list among a set's files.
+fn Volume.place_set(edit self, set: BootSet, edit draft: Draft, plan: Plan) {
   claim @catalog.only_moves_from(old @catalog)
 
   @take_all(plan.fresh)
   var position = 0
-  for key in @catalog.startup_keys() {
+  for key in @catalog.keys_in(set) {
     invariant @catalog.only_moves_from(old @catalog)
 
     count = blocks_for(@catalog.file_at(key).size)

@@ -5,15 +5,24 @@ part of bootmap
 
 import ./storage/run_lists
 
+// An update that has to find room for a set.
+type Job = batch([Change]) | keep
+
 // The writing that an update has put off.
 type Draft {
   // The bytes at the end of each file that have yet to be written.
   unwritten: Map<Key, Tail> = Map(),
   moves: List<run_lists.Move> = [],
+
+  // If the staged set is a copy of the other one, that one's blocks.
+  copied: List<Run> = [],
+
+  // Whether the fallback's list gets a new block even if the fallback hasn't changed.
+  moves_list: Bool = false,
 }
 
 fn Draft.unwritten_blocks(self) -> Int {
-  @unwritten.map((_, tail) => blocks_for(tail.bytes().size)).sum()
+  @unwritten.map((_, tail) => blocks_for(tail.bytes().size)).sum() + run_lists.total(@copied)
 }
 
 // A whole file is written straight from the caller's memory. An append has to gather its bytes.
@@ -44,7 +53,16 @@ fn Volume.roll_back(edit self) {
   @space.roll_back()
 }
 
-fn Volume.stage(edit self, changes: [Change]) -> Draft {
+fn Volume.stage(edit self, job: Job) -> Draft {
+  from job
+
+  match job {
+    :batch(changes) => @stage_batch(changes)
+    :keep => @stage_keep()
+  }
+}
+
+fn Volume.stage_batch(edit self, changes: [Change]) -> Draft {
   from changes
 
   var draft = Draft {}, chosen = @catalog.startup
@@ -135,10 +153,13 @@ fn Volume.relocate(edit self, edit draft: Draft, key: Key, wanted: [Run]) {
   draft.moves.append(moves)
 }
 
-// The startup files have to fit the list by now. Any other file that needs blocks gets them here.
+// Both sets have to fit their lists by now. Any other file that needs blocks gets them here.
 fn Volume.commit(edit self, draft: Draft, force_snapshot: Bool = false) {
-  // Everything is written before the one switch, and is checked against the old list.
-  claim before disk.write(current, _, _) { current == old @map and disk.switch_to never called }
+  // Everything is written before the one switch, and is checked against the old lists.
+  claim before disk.write(current, kept_runs, _, _) {
+    current == old @map and kept_runs == old @kept_runs and disk.switch_to never called
+  }
+
   claim before disk.switch_to(_) { disk.switch_to never called }
   claim if succeeds { was_switched_to(@map) } else { @map == old @map }
   claim if fails and not fails :device_failed { disk.switch_to never called }
@@ -155,36 +176,46 @@ fn Volume.commit(edit self, draft: Draft, force_snapshot: Bool = false) {
     @catalog.set_runs(key, file_runs)
   }
 
+  has_new_list = draft.moves_list or @catalog.is_fallback_changed()
+  fallback_list = if has_new_list { @new_list_block() } else { @map.fallback_list }
   addition = @journal.prepare(@catalog, edit @space, force_snapshot)
   next = BootMap {
     ..@map,
     generation: @map.generation +% 1,
     catalog: addition.head,
-    files: startup_files(@catalog),
-    runs: startup_runs(@catalog),
+    fallback_list,
+    files: listed_files(@catalog, :startup),
+    runs: listed_runs(@catalog, :startup),
   }
 
   // From here on, only the device can fail.
   @write_out(draft, addition)
+  if has_new_list and fallback_list is some(block) { @write_fallback_list(block) }
   disk.switch_to(boot_map.encode(next))
 
   @map = next
+  if has_new_list { @kept_runs = listed_runs(@catalog, :fallback) }
   @journal.commit(addition)
   @catalog.commit()
   @space.commit()
 }
 
 fn Volume.write_out(self, draft: Draft, addition: journal.Addition) {
-  claim before disk.write(current, _, _) { current == @map }
+  claim before disk.write(current, kept_runs, _, _) { current == @map and kept_runs == @kept_runs }
   claim if fails { fails :device_failed }
 
-  transfer.copy_blocks(@map, draft.moves)
+  transfer.copy_blocks(@map, @kept_runs, draft.moves)
   for key, tail in draft.unwritten {
     file = @catalog.file_at(key)
     bytes = tail.bytes()
     count = blocks_for(bytes.size)
-    transfer.write(@map, run_lists.slice(file.runs, blocks_for(file.size) - count, count), bytes)
+    transfer.write(
+      @map,
+      @kept_runs,
+      run_lists.slice(file.runs, blocks_for(file.size) - count, count),
+      bytes,
+    )
   }
 
-  transfer.write(@map, addition.runs, addition.bytes)
+  transfer.write(@map, @kept_runs, addition.runs, addition.bytes)
 }

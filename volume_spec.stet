@@ -28,6 +28,7 @@ spec fn Volume.is_same_as(self, was: Volume) -> Bool {
     and @catalog.startup == was.catalog.startup
     and (every block: Int { @space.free.has(block) == was.space.free.has(block) })
     and @map == was.map
+    and @kept_runs == was.kept_runs
     and identical(@journal, was.journal)
 }
 
@@ -42,5 +43,6 @@ spec fn Volume.has_same_commit(self, was: Volume) -> Bool {
     and @catalog.committed_startup == was.catalog.committed_startup
     and identical(@space.free_at_commit, was.space.free_at_commit)
     and @map == was.map
+    and @kept_runs == was.kept_runs
     and identical(@journal, was.journal)
 }

@@ -9,7 +9,7 @@
 import cursor { Cursor }
 import leb128
 import ../problem { Problem }
-import ../storage/catalog { File, Key, Node }
+import ../storage/catalog { File, Key, Node, fallback_folder }
 import ./boot_map { FileSize }
 import ./runs { Blocks, Run, blocks_for }
 
@@ -18,8 +18,9 @@ const folder_tag = 1
 const file_tag = 2
 const startup_tag = 3
 
-// No volume lives long enough to make this many folders, so a larger number is damage.
-const max_folder = 1 << 55
+// No volume lives long enough to make this many folders, so a larger number is damage, unless it's
+// the fallback's in a key.
+const max_folder = 1 << 54
 
 pub type Record = entry(Key, Node?) | startup(List<Text>)
 
@@ -72,7 +73,9 @@ fn read_record(edit input: Cursor) -> Record {
 }
 
 fn read_key(edit input: Cursor) -> Key {
-  Key { folder: read_folder(edit input), name: read_text(edit input) }
+  folder = input.varint_size()
+  if folder > max_folder and folder != fallback_folder { fail Problem.damaged_catalog }
+  Key { folder, name: read_text(edit input) }
 }
 
 fn read_folder(edit input: Cursor) -> Size {

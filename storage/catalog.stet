@@ -1,8 +1,10 @@
 // The folders and files of a volume, in memory. Changes are made in place, and can be rolled back
 // until they're committed.
 
+part kept_files
+
 import sorted { SortedMap }
-import ../layout/boot_map { FileSize, max_files }
+import ../layout/boot_map { BootSet, FileSize, max_files }
 import ../layout/runs { Run }
 import ../problem { Problem }
 
@@ -14,7 +16,8 @@ pub data Key { folder: Size, name: Text }
 Key is Ordered
 
 pub data File { size: FileSize, checksum: u32, runs: List<Run> }
-pub type Node = folder(Size) | file(File)
+pub type Folder = Size where it != fallback_folder
+pub type Node = folder(Folder) | file(File)
 pub type Entries = SortedMap<Key, Node>
 
 pub type Catalog {
@@ -228,7 +231,9 @@ fn Catalog.has_file(self, path: Str) -> Bool {
 
 fn Catalog.is_marked(self, path: Str) -> Bool { @startup.any(marked => marked == path) }
 
-pub fn Catalog.startup_keys(self) -> List<Key> {
+// Returns a set's files, in the order that they're loaded.
+pub fn Catalog.keys_in(self, set: BootSet) -> List<Key> {
+  if set is :fallback { return @inside(fallback_folder).map((key, _) => copy key) }
   @startup.map(path => @key_of(path) catch _ { panic("a marked path always has a file") })
 }
 
@@ -303,12 +308,15 @@ pub fn Catalog.restore(edit self, key: Key, take node: Node?) {
   @committed = proof_only(@entries)
 }
 
-// Whether each folder has its own number, and each entry has a valid name in a folder that exists.
+// Whether each folder has its own number, and each entry is one of the fallback's files, or has a
+// valid name in a folder that exists.
 pub fn Catalog.is_sound(self) -> Bool {
   var folders = Set<Size>.of([root])
   for entry in @entries.iter() {
     if entry.value is :folder(number) and not folders.add(number) { return false }
   }
 
-  @entries.iter().all((key, _) => folders.has(key.folder) and is_valid_name(key.name))
+  @is_fallback_sound()
+    and @entries.iter()
+      .all((key, _) => key.is_kept() or (folders.has(key.folder) and is_valid_name(key.name)))
 }

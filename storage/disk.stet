@@ -8,6 +8,7 @@
 import ../device { Device, block_size }
 import ../layout/boot_map { BootMap, Sector }
 import ../layout/copies
+import ../layout/runs { Run, covers }
 import ../problem { Problem }
 
 // Returns the map that the loader would use.
@@ -112,12 +113,14 @@ pub fn switch_to(sector: Sector) {
   write_copy(1, sector)
 }
 
-// Writes a file's blocks or the catalog's. The allocator shouldn't ever offer a block that the
-// current map names, but a computer that won't start is too costly to leave to that alone.
-pub fn write(current: BootMap, block: Size, data: [u8]) {
+// Writes any block but a map. The allocator shouldn't ever offer one that the current map names, or
+// one of the fallback's, but a computer that won't start is too costly to leave to that alone.
+pub fn write(current: BootMap, kept_runs: [Run], block: Size, data: [u8]) {
   claim before Device.write(start, bytes) {
-    start >= 2 and every run in current.runs {
-      every named in run.start..run.start + run.count {
+    start >= 2 and every named: Int {
+      if covers(current.runs, named)
+          or covers(kept_runs, named)
+          or (current.fallback_list is some(list) and list == named) {
         named < start or named * 512 >= start * 512 + bytes.size
       }
     }
@@ -126,7 +129,10 @@ pub fn write(current: BootMap, block: Size, data: [u8]) {
   require data.size % block_size == 0
 
   end = block + data.size / block_size
-  if block < boot_map.copies or current.runs.any(run => block < run.end() and run.start < end) {
+  if block < boot_map.copies
+      or current.runs.any(run => block < run.end() and run.start < end)
+      or kept_runs.any(run => block < run.end() and run.start < end)
+      or (current.fallback_list is some(list) and block <= list < end) {
     panic("a block that the loader needs was about to be overwritten")
   }
 

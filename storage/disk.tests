@@ -1,5 +1,4 @@
 import ../layout/boot_map { Link, StartupFile }
-import ../layout/runs { Run }
 import ../memory_disk { Fate, MemoryDisk }
 
 fn map_of(generation: u32) -> BootMap {
@@ -69,5 +68,11 @@ test "a blank disk isn't confused with one that can't be read" with Device = Mem
 
 test "blocks on both sides of a listed run can be written" with Device = MemoryDisk.new(8) {
   two_blocks = List.filled(1024, u8(1))
-  expect write(map_of(1), each(2, 6), two_blocks) succeeds
+  expect write(map_of(1), [], each(2, 6), two_blocks) succeeds
+}
+
+test "blocks on both sides of the fallback and its list can be written"
+    with Device = MemoryDisk.new(12) {
+  map = BootMap { ..map_of(1), block_count: 12, fallback_list: 10 }
+  expect write(map, [Run { start: 7, count: 2 }], each(6, 9, 11), [u8(1); 512]) succeeds
 }

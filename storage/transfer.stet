@@ -54,24 +54,27 @@ pub fn checksum(source: [Run], size: Size) -> u32 {
 }
 
 // Writes bytes to runs that just hold them, and pads the last block with zeros.
-pub fn write(current: BootMap, target: [Run], bytes: [u8]) {
+pub fn write(current: BootMap, kept_runs: [Run], target: [Run], bytes: [u8]) {
   require run_lists.total(target) == blocks_for(bytes.size)
 
   var rest = bytes
   for run in target {
     whole = min(run.count, rest.size / block_size)
-    if whole > 0 { disk.write(current, run.start, rest[..whole * block_size]) }
+    if whole > 0 {
+      disk.write(current, kept_runs, run.start, rest[..whole * block_size])
+    }
+
     rest = rest[whole * block_size..]
     if whole < run.count {
       var last = [u8(0); block_size]
       last[..rest.size].copy_from(rest)
-      disk.write(current, run.start + whole, last)
+      disk.write(current, kept_runs, run.start + whole, last)
     }
   }
 }
 
 // Copies blocks within the disk, for those of the moves that have a source.
-pub fn copy_blocks(current: BootMap, moves: [run_lists.Move]) {
+pub fn copy_blocks(current: BootMap, kept_runs: [Run], moves: [run_lists.Move]) {
   var buffer = List<u8>()
   for move in moves {
     source = move.source else continue
@@ -79,7 +82,7 @@ pub fn copy_blocks(current: BootMap, moves: [run_lists.Move]) {
       size = min(move.target.count - done, buffer_blocks) * block_size
       buffer.grow_to(size, 0)
       disk.read(source + done, edit buffer[..size])
-      disk.write(current, move.target.start + done, buffer[..size])
+      disk.write(current, kept_runs, move.target.start + done, buffer[..size])
     }
   }
 }

@@ -1,6 +1,7 @@
 import random
-import ../bootmap { Change, RunLimit, Volume, format }
+import ../bootmap { Change, Run, RunLimit, Volume, format }
 import ../device { Device }
+import ../loader
 import ../memory_disk { MemoryDisk }
 import ../storage/run_lists
 
@@ -52,9 +53,33 @@ pub fn old_config() -> List<u8> { noise(2, 300) }
 
 // Flips a bit of a file's byte, wherever on the disk that lies.
 pub fn damage_file(volume: Volume, path: Str, offset: Size) {
-  block = run_lists.slice(volume.pieces(path), offset / 512, 1)[0].start
+  damage_runs(volume.pieces(path), offset)
+}
+
+pub fn damage_runs(runs: [Run], offset: Size) {
+  block = run_lists.slice(runs, offset / 512, 1)[0].start
   var bytes = [u8(0); 512]
   expect Device.read(block, edit bytes) is :done
   bytes[offset % 512] ^= 1
   expect Device.write(block, bytes) is :done and Device.flush() is :done
+}
+
+pub fn fallback_files() -> List<List<u8>> {
+  var buffer = [u8(0); 512], files = List.filled(16, List<u8>())
+  count = loader.load_fallback(edit buffer, (position, bytes) => files[position].extend(bytes))
+  files.truncate(count)
+  files
+}
+
+// Loads whichever set works, and returns which that was and its files.
+pub fn start_up() -> (loader.BootSet, List<List<u8>>) {
+  var buffer = [u8(0); 512], files = List.filled(16, List<u8>())
+  loaded = loader.load_working(edit buffer, delivery => match delivery {
+    :bytes(position, bytes) => files[position].extend(bytes)
+    :discard => for edit file in files { file.clear() }
+  })
+
+  expect files[loaded.file_count..].all(file => file.is_empty())
+  files.truncate(loaded.file_count)
+  (loaded.set, files)
 }

@@ -2,15 +2,18 @@
 
 import ../bootmap { Change, Problem, Volume }
 import ../loader
+import ./helpers { fallback_files }
 import ./shipped { load_as_shipped }
 
 pub data Model {
   files: Map<Text, List<u8>> = Map(),
   folders: Set<Text> = Set(),
   startup: List<Text> = [],
+  fallback: List<(Text, List<u8>)> = [],
 }
 
 // Reads everything on a volume, and expects the loader to get the files at its marked paths.
+// The fallback is read by the loader too.
 pub fn observe(volume: Volume) -> Model {
   var seen = Model { startup: volume.startup_paths() }, to_visit: List<Text> = [""]
   while to_visit.pop() is some(folder) {
@@ -27,6 +30,11 @@ pub fn observe(volume: Volume) -> Model {
 
   marked = seen.startup.map(path => seen.file(path))
   expect loader.load_all() == marked and load_as_shipped() == marked
+
+  paths = volume.fallback_paths()
+  kept = fallback_files() catch :no_fallback { [] }
+  expect kept.size == paths.size
+  seen.fallback = List.filled_by(paths.size, position => (paths[position], kept[position]))
   seen
 }
 
@@ -39,6 +47,14 @@ pub fn Model.after(self, changes: [Change]) -> Model? {
   batch = try @begin(changes)
   batch.end() catch :marked_for_startup(_) { none }
 }
+
+// Returns the result of keeping the startup set, or none if that should be refused.
+pub fn Model.after_keep(self) -> Model? {
+  if @startup.is_empty() { return none }
+  Model { ..self, fallback: @startup.map(path => (path, @file(path))) }
+}
+
+pub fn Model.after_drop(self) -> Model { Model { ..self, fallback: [] } }
 
 // A batch that hasn't ended, with the paths that were marked at its start or its last
 // `set_startup`.

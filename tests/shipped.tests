@@ -7,6 +7,7 @@ import ../bootmap { mount }
 import ../device { Device }
 import ../loader { LoadError }
 import ../memory_disk { MemoryDisk }
+import ./helpers { fallback_files }
 
 // Loads the startup files as the first loaders do. It shares no code with the package.
 pub fn load_as_shipped() -> List<List<u8>> fails LoadError {
@@ -91,11 +92,15 @@ pub fn shipped_disk(generation: u64) -> MemoryDisk {
   disk
 }
 
-test "a disk from before there were fallbacks starts, mounts and can be updated" {
+test "a disk from before there were fallbacks starts, mounts and can be given a fallback" {
   with Device = shipped_disk(each(2, 0xffff_ffff, 5 << 32)) {
     expect load_as_shipped() == ["kernel", "config"] and loader.load_all() == ["kernel", "config"]
     var volume = mount()
+    expect volume.fallback_paths().is_empty()
+    expect fallback_files() fails :no_fallback
+    volume.keep_fallback()
     volume.write("/boot/config", "loud")
+    expect fallback_files() == ["kernel", "config"]
     expect load_as_shipped() == ["kernel", "loud"] and mount().read("/boot/config") == "loud".bytes
   }
 }

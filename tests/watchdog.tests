@@ -1,5 +1,6 @@
 // A disk that panics at any write to a block that a usable list names. It reads the maps for
-// itself, from the documented layout, and counts every list that a cut could leave in either copy.
+// itself, from the documented layout, and counts every list that a cut could leave in either copy,
+// and the fallback's lists that those link to.
 
 import crc
 import ../device { Device }
@@ -19,11 +20,23 @@ pub fn WatchedDisk.restart(edit self, fate_of: fn(Size) -> Fate) {
 }
 
 fn WatchedDisk.forget_replaced_lists(edit self) {
-  @named = named_by(@disk.bytes[..512]) + named_by(@disk.bytes[512..1024])
+  @named = @reached_from(@disk.bytes[..512]) + @reached_from(@disk.bytes[512..1024])
+}
+
+fn WatchedDisk.reached_from(self, map: [u8]) -> List<Named> {
+  if not is_sealed(map) or map[27] != 1 { return named_by(map) }
+  list = Int(map.load_le32(8))
+  named_by(map)
+    + [Named { start: list, end: list + 1 }]
+    + named_by(@disk.bytes[list * 512..][..512])
+}
+
+fn is_sealed(sector: [u8]) -> Bool {
+  sector[..4] == "BMP1".bytes and sector.le32(508) == crc.crc32c(0, sector[..508])
 }
 
 fn named_by(sector: [u8]) -> List<Named> {
-  if sector[..4] != "BMP1".bytes or sector.le32(508) != crc.crc32c(0, sector[..508]) { return [] }
+  if not is_sealed(sector) { return [] }
   if sector[26] > sector[24] { panic("a list has more runs than the loader can follow") }
   List.filled_by(sector[26], index => {
     start = Int(sector.load_le32(220 + 8 * index))
@@ -45,7 +58,7 @@ pub WatchedDisk is Device {
       panic("blocks {block} to {end} were written while a usable list named some of them")
     }
 
-    if block < 2 { @named.append(named_by(data)) }
+    if block < 2 { @named.append(@reached_from(data)) }
     with Device = edit @disk { Device.write(block, data) }
   }
 

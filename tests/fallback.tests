@@ -1,0 +1,99 @@
+// The fallback on a disk whose startup set is a kernel of 6 blocks and a config of 1.
+
+import ../bootmap { format, mount }
+import ../device { Device }
+import ../loader
+import ../memory_disk { MemoryDisk }
+import ./helpers {
+  blocks, fallback_files, kernel_and_config, noise, old_config, old_kernel, riddled, start_up,
+}
+import ./model { observe }
+import ./shipped { load_as_shipped }
+
+fn set_a() -> List<List<u8>> { [old_kernel(), old_config()] }
+
+test "the fallback stays as it was kept while the startup set is replaced"
+    with Device = kernel_and_config() {
+  var volume = mount()
+  volume.keep_fallback()
+  volume.apply([:write("/boot/kernel", noise(3, 3000)), :write("/boot/config", noise(4, 300))])
+  volume.write("/boot/kernel", noise(5, 3000))
+
+  volume = mount()
+  newest: List<List<u8>> = [noise(5, 3000), noise(4, 300)]
+  expect start_up() == (:startup, newest) and load_as_shipped() == newest
+  expect fallback_files() == set_a() and volume.fallback_paths() == ["/boot/kernel", "/boot/config"]
+  expect volume.list("/boot") == [:file("config", 300), :file("kernel", 3000)]
+  expect volume.list("/") == [:folder("boot")]
+  expect volume.fallback_runs().sum(run => run.count) == 7
+}
+
+test "keeping replaces an earlier fallback, and loses no space" with Device = kernel_and_config() {
+  var volume = mount()
+  volume.keep_fallback()
+  volume.write("/empty", [])
+  volume.set_startup(each<List<Str>>(["/boot/config", "/empty", "/boot/kernel"], ["/empty"]))
+  expected = observe(volume).after_keep()
+  volume.keep_fallback()
+  expect observe(mount()) == expected and mount().free_blocks() == volume.free_blocks()
+}
+
+test "an empty set can't be kept, and formatting drops the fallback"
+    with Device = kernel_and_config() {
+  var volume = mount()
+  expect fallback_files() fails :no_fallback
+  volume.drop_fallback()
+
+  volume.keep_fallback()
+  volume.set_startup([])
+  expect volume.keep_fallback() fails :nothing_marked
+  expect start_up() == (:startup, []) and fallback_files() == set_a()
+
+  volume = format(4)
+  expect fallback_files() fails :no_fallback
+  expect mount().fallback_paths().is_empty() and mount().fallback_runs().is_empty()
+}
+
+test "the fallback is never dropped to make room" with Device = kernel_and_config() {
+  var volume = mount()
+  volume.write("/boot/kernel", blocks(3, 100))
+  volume.keep_fallback()
+  expect volume.write("/boot/kernel", blocks(4, 100)) fails :no_space
+  volume.append("/boot/kernel", "!")
+  expect volume.keep_fallback() fails :no_space
+  expect loader.load_all() == [blocks(3, 100) + "!".bytes, old_config()]
+  expect fallback_files() == [blocks(3, 100), old_config()]
+
+  volume.drop_fallback()
+  volume.write("/boot/kernel", blocks(4, 100))
+  volume.defragment()
+  with Device = kernel_and_config() {
+    var never_kept = mount()
+    never_kept.write("/boot/kernel", blocks(4, 100))
+    never_kept.defragment()
+    expect volume.free_blocks() == never_kept.free_blocks()
+  }
+}
+
+test "the fallback can be dropped on a full disk" with Device = kernel_and_config() {
+  var volume = mount(), count = 0
+  volume.keep_fallback()
+  loop {
+    volume.write("/{count}", "x") catch :no_space { break }
+    count += 1
+  }
+
+  before = observe(volume)
+  free = volume.free_blocks()
+  volume.drop_fallback()
+  expect observe(mount()) == before.after_drop() and volume.free_blocks() >= free + 7
+}
+
+test "other files are moved aside to keep a set" with Device = MemoryDisk.new(200) {
+  limit = each(1, 3)
+  var volume = riddled(limit, 2)
+  volume.apply([:write("/kernel", blocks(999, 30)), :set_startup(["/kernel", "/4"])])
+  expected = observe(volume).after_keep()
+  volume.keep_fallback()
+  expect observe(mount()) == expected and volume.fallback_runs().size <= limit
+}
