@@ -30,6 +30,17 @@ fn Volume.stage_keep(edit self) -> Draft {
   Draft { copied: @map.runs }
 }
 
+fn Volume.stage_go_back(edit self) -> Draft {
+  paths = @fallback_paths()
+  for (path, file) in @copies_of(:fallback, paths) {
+    @catalog.make_missing_folders(path)
+    @space.release(@catalog.put_file(path, file))
+  }
+
+  @catalog.set_startup(paths.map(path => path[..]))
+  Draft { copied: @kept_runs }
+}
+
 // Returns the block that holds the fallback's list, if there is one.
 fn list_blocks(map: BootMap) -> List<Run> {
   if map.fallback_list is some(start) { [Run { start, count: 1 }] } else { [] }

@@ -20,6 +20,7 @@ pub type Problem =
   | unsupported_device_size
   | bad_map_block(Size)
   | nothing_marked
+  | no_fallback
 
 Problem is Shown {
   fn text(self) -> Text {
@@ -45,6 +46,7 @@ Problem is Shown {
       :bad_map_block(block) =>
         "block {block} can't hold its copy of the map, so the disk is read-only"
       :nothing_marked => "no files are marked for startup, so there's nothing to keep"
+      :no_fallback => "no fallback has been kept"
     }
   }
 }

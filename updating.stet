@@ -6,7 +6,7 @@ part of bootmap
 import ./storage/run_lists
 
 // An update that has to find room for a set.
-type Job = batch([Change]) | keep
+type Job = batch([Change]) | keep | go_back
 
 // The writing that an update has put off.
 type Draft {
@@ -59,6 +59,7 @@ fn Volume.stage(edit self, job: Job) -> Draft {
   match job {
     :batch(changes) => @stage_batch(changes)
     :keep => @stage_keep()
+    :go_back => @stage_go_back()
   }
 }
 

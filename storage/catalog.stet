@@ -148,6 +148,13 @@ pub fn Catalog.make_folder(edit self, path: Str) {
   _ = @set(key, :folder(@last_folder))
 }
 
+// Makes the folders on the way to a path, where there's nothing yet.
+pub fn Catalog.make_missing_folders(edit self, path: Str) {
+  for end in 1..path.size {
+    if path[end] == '/' and not @entries.has(@key_of(path[..end])) { @make_folder(path[..end]) }
+  }
+}
+
 pub fn Catalog.set_runs(edit self, key: Key, take runs: List<Run>) {
   claim @only_moves_from(old self)
 

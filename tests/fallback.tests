@@ -1,6 +1,6 @@
 // The fallback on a disk whose startup set is a kernel of 6 blocks and a config of 1.
 
-import ../bootmap { format, mount }
+import ../bootmap { Volume, format, mount }
 import ../device { Device }
 import ../loader
 import ../memory_disk { MemoryDisk }
@@ -42,6 +42,7 @@ test "an empty set can't be kept, and formatting drops the fallback"
     with Device = kernel_and_config() {
   var volume = mount()
   expect fallback_files() fails :no_fallback
+  expect volume.go_back() fails :no_fallback
   volume.drop_fallback()
 
   volume.keep_fallback()
@@ -61,6 +62,7 @@ test "the fallback is never dropped to make room" with Device = kernel_and_confi
   expect volume.write("/boot/kernel", blocks(4, 100)) fails :no_space
   volume.append("/boot/kernel", "!")
   expect volume.keep_fallback() fails :no_space
+  expect volume.go_back() fails :no_space
   expect loader.load_all() == [blocks(3, 100) + "!".bytes, old_config()]
   expect fallback_files() == [blocks(3, 100), old_config()]
 
@@ -89,11 +91,58 @@ test "the fallback can be dropped on a full disk" with Device = kernel_and_confi
   expect observe(mount()) == before.after_drop() and volume.free_blocks() >= free + 7
 }
 
-test "other files are moved aside to keep a set" with Device = MemoryDisk.new(200) {
+test "other files are moved aside to keep a set, and to go back to it"
+    with Device = MemoryDisk.new(240) {
   limit = each(1, 3)
   var volume = riddled(limit, 2)
   volume.apply([:write("/kernel", blocks(999, 30)), :set_startup(["/kernel", "/4"])])
   expected = observe(volume).after_keep()
   volume.keep_fallback()
   expect observe(mount()) == expected and volume.fallback_runs().size <= limit
+  volume.go_back()
+  expect observe(mount()) == expected and mount().free_blocks() == volume.free_blocks()
+}
+
+fn moved_away() -> Volume {
+  var volume = mount()
+  volume.keep_fallback()
+  volume.move("/boot", "/old")
+  volume.write("/old/initrd", noise(3, 1000))
+  volume.set_startup(["/old/kernel", "/old/config", "/old/initrd"])
+  volume
+}
+
+test "going back makes missing folders, and marks just the fallback's files"
+    with Device = kernel_and_config() {
+  var volume = moved_away()
+  expected = observe(volume).after_going_back()
+  volume.go_back()
+  expect observe(mount()) == expected and start_up() == (:startup, set_a())
+  expect volume.startup_paths() == ["/boot/kernel", "/boot/config"]
+  expect volume.list("/old") == [:file("config", 300), :file("initrd", 1000), :file("kernel", 3000)]
+}
+
+test "going back is refused where a write would be" with Device = kernel_and_config() {
+  var volume = moved_away()
+  volume.write("/boot", "a file")
+  expect volume.go_back() fails :not_a_folder("/boot")
+
+  volume.apply([:remove("/boot"), :make_folder("/boot"), :make_folder("/boot/config")])
+  before = observe(volume)
+  expect volume.go_back() fails :not_a_file("/boot/config")
+  expect volume.list("/boot") == [:folder("config")] and observe(mount()) == before
+}
+
+test "sixteen files go back in their order, to deep paths, beside sixteen others"
+    with Device = MemoryDisk.new(256) {
+  var volume = format(1)
+  volume.apply([:make_folder("/é"), :make_folder("/é/b"), :make_folder("/é/b/c")])
+  paths = List.filled_by(16, number => "/é/b/c/{20 - number}")
+  for number, path in paths { volume.write(path, noise(number, number * 100)) }
+  volume.set_startup(paths.map(path => path[..]))
+  volume.keep_fallback()
+  volume.move(each("/é", "/é/b", "/é/b/c"), "/moved")
+  expected = observe(volume).after_going_back()
+  volume.go_back()
+  expect observe(mount()) == expected and mount().startup_paths() == paths
 }

@@ -54,6 +54,24 @@ pub fn Model.after_keep(self) -> Model? {
   Model { ..self, fallback: @startup.map(path => (path, @file(path))) }
 }
 
+// Returns the result of going back, or none if that should be refused however much room there is.
+pub fn Model.after_going_back(self) -> Model? {
+  if @fallback.is_empty() { return none }
+  var after = Model { ..self, startup: @fallback.map(((path, _)) => path) }
+  for (path, bytes) in @fallback {
+    var folder = ""
+    for name in path.cut_last('/').0.split('/').list()[1..] {
+      folder.add("/{name}")
+      if after.files.has(folder) { return none }
+      after.folders.add(folder)
+    }
+
+    if not after.make(:write(path, bytes)) { return none }
+  }
+
+  after
+}
+
 pub fn Model.after_drop(self) -> Model { Model { ..self, fallback: [] } }
 
 // A batch that hasn't ended, with the paths that were marked at its start or its last
