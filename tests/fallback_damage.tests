@@ -1,0 +1,156 @@
+// Damage to a disk that has a fallback.
+
+import ../bootmap { Run, Volume, mount }
+import ../device { Device }
+import ../loader { BootSet }
+import ../memory_disk { MemoryDisk }
+import ./helpers {
+  damage_file, damage_runs, fallback_files, kernel_and_config, noise, old_config, old_kernel,
+  start_up,
+}
+import ./model { observe }
+import ./shipped { load_as_shipped }
+
+fn set_a() -> List<List<u8>> { [old_kernel(), old_config()] }
+
+// Where the config starts among the fallback's blocks.
+const kept_config = 6 * 512
+
+fn kept() -> MemoryDisk {
+  var disk = kernel_and_config()
+  with Device = edit disk {
+    var volume = mount()
+    volume.keep_fallback()
+  }
+
+  disk
+}
+
+type Fault = flipped_bit | unreadable
+
+type BadBlock { block: Size, fault: Fault }
+
+BadBlock is Device {
+  forward block_count, write, flush
+
+  fn read(self, block: Size, edit into: [u8]) -> Device.read {
+    answer = Device.read(block, edit into)
+    if not (block <= @block < block + into.size / 512) { return answer }
+    into[(@block - block) * 512] ^= 1
+    if @fault is :unreadable { :failed } else { answer }
+  }
+}
+
+fn has_block(runs: [Run], block: Size) -> Bool { runs.any(run => run.start <= block < run.end()) }
+
+fn list_block() -> Size {
+  var map = [u8(0); 512]
+  expect Device.read(0, edit map) is :done
+  map.load_le32(8)
+}
+
+test "whichever block is damaged or unreadable, the computer starts with one whole set"
+    with Device = kept() {
+  var volume = mount(), fell_back = 0
+  is_replaced = each(false, true)
+  newest: List<List<u8>> = if is_replaced { [noise(3, 3000), noise(4, 300)] } else { set_a() }
+  if is_replaced {
+    volume.apply([:write("/boot/kernel", newest[0]), :write("/boot/config", newest[1])])
+  }
+
+  fault = each(Fault.all)
+  for block in 0..256 {
+    (set, files) = with Device = BadBlock { block, fault } { start_up() }
+    if has_block(volume.startup_runs(), block) {
+      expect set is :fallback and files == set_a()
+      fell_back += 1
+    } else {
+      expect set is :startup and files == newest
+    }
+  }
+
+  expect fell_back == 7
+}
+
+test "a damaged startup set is delivered and discarded, and then the fallback is delivered"
+    with Device = kept() {
+  var volume = mount()
+  volume.write("/boot/kernel", noise(3, 3000))
+  damage_file(volume, "/boot/config", 0)
+  var buffer = [u8(0); 512], attempts: List<List<u8>> = [[]]
+  loaded = loader.load_working(edit buffer, delivery => match delivery {
+    :bytes(_, bytes) => attempts[attempts.size - 1].extend(bytes)
+    :discard => attempts.push([])
+  })
+
+  var damaged = old_config()
+  damaged[0] ^= 1
+  expect loaded.set is :fallback and loaded.file_count == 2
+  expect attempts == [noise(3, 3000) + damaged, old_kernel() + old_config()]
+  expect load_as_shipped() fails :damaged_file(1)
+  expect loader.load_all() fails :damaged_file(1)
+
+  damage_runs(volume.fallback_runs(), 0)
+  expect start_up() fails :damaged_file(1)
+}
+
+test "a damaged startup set can't be kept, but can be gone back from" with Device = kept() {
+  var volume = mount()
+  volume.write("/boot/kernel", noise(3, 3000))
+  damage_file(volume, "/boot/kernel", 2999)
+  if each(false, true) { damage_file(volume, "/boot/config", 0) }
+  expect volume.keep_fallback() fails :damaged_file("/boot/kernel")
+  expect fallback_files() == set_a()
+
+  volume.go_back()
+  expect start_up() == (:startup, set_a()) and fallback_files() == set_a()
+}
+
+test "a startup set with an unreadable block can't be kept, but can be gone back from"
+    with Device = kept() {
+  var volume = mount()
+  with Device = BadBlock { block: volume.startup_runs()[0].start, fault: :unreadable } {
+    expect volume.keep_fallback() fails :device_failed
+    volume.go_back()
+    expect start_up() == (:startup, set_a()) and fallback_files() == set_a()
+  }
+}
+
+test "a damaged fallback is named by its kept path, and nothing changes" with Device = kept() {
+  var volume = mount()
+  volume.write("/boot/kernel", noise(3, 3000))
+  if each(false, true) { volume.move("/boot", "/old") }
+  damage_runs(volume.fallback_runs(), kept_config)
+  before = Device.bytes
+  expect volume.go_back() fails :damaged_file("/boot/config")
+  expect Device.bytes == before
+
+  damage_runs(volume.fallback_runs(), 0)
+  expect volume.go_back() fails :damaged_file("/boot/kernel")
+  volume.keep_fallback()
+  expect fallback_files() == [noise(3, 3000), old_config()]
+}
+
+test "with its list damaged, a fallback can still be gone back to, replaced or dropped"
+    with Device = kept() {
+  damage_runs([Run { start: list_block(), count: 1 }], 0)
+  expect fallback_files() fails :damaged_fallback_list
+
+  var volume = mount()
+  volume.write("/boot/config", "loud")
+  volume.go_back()
+  expect start_up() == (:startup, set_a())
+  if each(true, false) { volume.keep_fallback() } else { volume.drop_fallback() }
+  expect observe(mount()) == observe(volume)
+}
+
+test "the fallback is loaded without the catalog" with Device = kept() {
+  volume = mount()
+  for block in 2..256 {
+    is_needed = block == list_block() or has_block(volume.fallback_runs(), block)
+    if not is_needed { damage_runs([Run { start: block, count: 1 }], 0) }
+  }
+
+  expect mount() fails :damaged_catalog
+  expect start_up() == (:fallback, set_a())
+}
