@@ -3,7 +3,7 @@
 
 pub module
 
-part updating, startup, clearing, defragmenting, fallback, volume_spec
+part updating, startup, clearing, moving_sets, defragmenting, fallback, volume_spec
 
 import crc
 import ./device { Device, block_size }
@@ -262,8 +262,9 @@ pub fn Volume.drop_fallback(edit self) fails Problem uses Device {
   })
 }
 
-// Puts each file in one piece, with the startup set first and the free space last. If there isn't
-// room to finish, it does what it can and fails with `:no_space`. No file's contents change.
+// Puts each file and the fallback in one piece, with the startup set first and the free space last.
+// If there isn't room to finish, it does what it can and fails with `:no_space`. No file's contents
+// change.
 pub fn Volume.defragment(edit self) fails Problem uses Device {
   claim if (old self).is_at_rest() { @has_files_of(old self) }
 

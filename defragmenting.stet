@@ -1,5 +1,6 @@
-// Puts the startup set at the front of the disk in one run, and packs the other files in behind it.
-// Each step is an ordinary update, so a cut loses at most the step that it interrupts.
+// Puts the startup set at the front of the disk in one run, and packs the fallback and the other
+// files in behind it. Each step is an ordinary update, so a cut loses at most the step that it
+// interrupts.
 
 part of bootmap
 
@@ -9,64 +10,38 @@ fn Volume.tidy(edit self) {
   claim if succeeds { @is_at_rest() }
   claim @catalog.only_moves_from(old @catalog)
 
-  is_gathered = @gather_startup()
+  is_gathered = @gather_startup() and (@is_fallback_between_slots() or @gather_fallback())
   @pack_other_files()
 
-  // This takes the catalog's blocks out of the middle of the free space.
-  @commit(Draft {}, force_snapshot: true)
+  // Emptying the disk's last blocks lets the fallback's list and the catalog go just there.
+  if is_gathered and @map.fallback_list is not none {
+    count = @journal.reserve() + 1
+    _ = @if_there_is_room((edit volume) => {
+      volume.clear([Run { start: volume.map.block_count - count, count }])
+    })
+  }
+
+  // This takes their blocks out of the middle of the free space.
+  @commit(Draft { moves_list: @spare_blocks() > 0 }, force_snapshot: true)
   if not is_gathered { fail Problem.no_space }
 }
 
-// Returns false if there's no room to move the set. It goes to the front in one step, so that needs
-// as many free blocks as there are blocks to move.
-fn Volume.gather_startup(edit self) -> Bool {
-  claim @catalog.only_moves_from(old @catalog)
-
-  front = Run { start: boot_map.copies, count: run_lists.total(@map.runs) }
-  if BlockSet.of([front]).overlaps(@kept_runs) { return false }
-
-  // Blocks that are in the front, but not in their own places there, have to move out first.
-  var pieces = List<Piece>(), place: Int = front.start
-  for run in @map.runs {
-    in_the_way = if run.start == place { 0 } else { (front.end() - run.start).clamp(0, run.count) }
-    if in_the_way > 0 { pieces.push(:unplaced(in_the_way)) }
-    if in_the_way < run.count {
-      pieces.push(:placed(Run { start: run.start + in_the_way, count: run.count - in_the_way }))
-    }
-
-    place += run.count
-  }
-
-  if unplaced_blocks(pieces) > 0 {
-    var elsewhere = @unlisted_blocks()
-    elsewhere.remove(front)
-    plan = joining.fit(pieces, @map.run_limit, edit elsewhere) else return false
-    if not @move_startup(plan) { return false }
-  }
-
-  fresh = run_lists.moves(@map.runs, [front]).map(move => move.target)
-  fresh.is_empty() or @move_startup(Plan { runs: [front], fresh })
+// Whether the fallback is in one run that the other files can be packed around, with none split.
+// It can stay there, so a disk that's already tidy needs no room to move it.
+fn Volume.is_fallback_between_slots(self) -> Bool {
+  [run] = @kept_runs else return false
+  offset = run.start - boot_map.copies - run_lists.total(@map.runs)
+  @slots().any(slot => slot.end == offset)
 }
 
-fn Volume.move_startup(edit self, plan: Plan) -> Bool {
-  claim @catalog.only_moves_from(old @catalog)
-
-  @if_there_is_room((edit volume) => {
-    var draft = Draft {}
-    volume.clear(plan.fresh)
-    volume.place_set(:startup, edit draft, plan)
-    volume.commit(draft)
-  })
-}
-
-// Where a file belongs, counted in the blocks that the startup set leaves for the others.
+// Where a file belongs, counted in the blocks that the two sets leave for the others.
 type Slot { key: Key, start: Size, end: Size }
 
 fn Volume.pack_other_files(edit self) {
   claim @catalog.only_moves_from(old @catalog)
 
   slots = @slots()
-  area = @unlisted_blocks().runs()
+  area = @blocks_outside(@map.runs + @kept_runs).runs()
   size = slots.last()?.end else 0
   var packed = 0
   while packed < size {

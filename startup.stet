@@ -76,41 +76,58 @@ fn path_before(changes: [Change], path: Str) -> Text? {
   former
 }
 
-// For when the holes are too small. It plans as if only the two current sets were on the disk,
-// and then moves whatever is in the way. The plan may write up to `spare` blocks.
+// For when the holes are too small. It moves whatever is in the way of a plan that writes up to
+// `spare` blocks.
 fn Volume.make_room(edit self, pieces: [Piece], spare: Int) -> Plan {
   claim @catalog.only_moves_from(old @catalog)
 
-  var unlisted = @unlisted_blocks()
-  plan = match joining.fit(pieces, @map.run_limit, edit unlisted) {
-    some(found) if run_lists.total(found.fresh) <= spare => found
-    else => @plan_behind_old_set(pieces.sum(piece => piece.count()), spare)
-  }
-
+  plan = @plan_to_clear(pieces, spare)
+    else @plan_behind_old_sets(pieces.sum(piece => piece.count()), spare)
   @clear(plan.fresh)
   plan
 }
 
-// The last resort, for when the old set itself cuts up the disk. It's moved to the front, which
-// leaves the rest in one stretch for the new one.
-fn Volume.plan_behind_old_set(edit self, count: Size, spare: Int) -> Plan {
+// Plans as if only the two current sets were on the disk. If that won't do, it plans without the
+// fallback too, and moves that aside.
+fn Volume.plan_to_clear(
+  edit self,
+  pieces: [Piece],
+  spare: Int = runs.max_blocks,
+  avoided: [Run] = [],
+) -> Plan? {
   claim @catalog.only_moves_from(old @catalog)
 
-  if count > spare or not @kept_runs.is_empty() or not @gather_startup() {
-    fail Problem.list_overflow
-  }
+  if @plan_outside(@map.runs + @kept_runs + avoided, pieces, spare) is some(plan) { return plan }
+  if @kept_runs.is_empty() { return none }
+  plan = try @plan_outside(@map.runs + avoided, pieces, spare)
 
-  run = Run { start: boot_map.copies + run_lists.total(@map.runs), count }
-  Plan { runs: [run], fresh: [run] }
+  // The fallback mustn't push out a piece that the plan leaves where it is, either.
+  if @move_fallback_from(plan.runs + avoided) { plan } else { none }
+}
+
+fn Volume.plan_outside(self, excluded: [Run], pieces: [Piece], spare: Int) -> Plan? {
+  var holes = @blocks_outside(excluded)
+  plan = try joining.fit(pieces, @map.run_limit, edit holes)
+  if run_lists.total(plan.fresh) <= spare { plan } else { none }
+}
+
+// The last resort, for when the old sets themselves cut up the disk. They're moved to the front,
+// which leaves the rest in one stretch for the new one.
+fn Volume.plan_behind_old_sets(edit self, count: Size, spare: Int) -> Plan {
+  claim @catalog.only_moves_from(old @catalog)
+
+  if count > spare or not @gather_startup() { fail Problem.list_overflow }
+  _ = @gather_fallback()  // If it can't be moved, there may still be room around it.
+  @plan_to_clear([:unplaced(count)]) else fail Problem.list_overflow
 }
 
 fn Volume.spare_blocks(self) -> Int { @space.free.size - @journal.reserve() }
 
-// Returns the blocks that can hold files, and that neither list names.
-fn Volume.unlisted_blocks(self) -> BlockSet {
-  var unlisted = BlockSet.of([space.file_area(@map.block_count)])
-  for run in @map.runs + @kept_runs { unlisted.remove(run) }
-  unlisted
+// Returns the blocks that can hold files, apart from these.
+fn Volume.blocks_outside(self, excluded: [Run]) -> BlockSet {
+  var blocks = BlockSet.of([space.file_area(@map.block_count)])
+  for run in excluded { blocks.remove(run) }
+  blocks
 }
 
 fn unplaced_blocks(pieces: [Piece]) -> Int {

@@ -8,8 +8,6 @@ import ../memory_disk { MemoryDisk }
 import ./helpers { noise }
 import ./model { Model, observe }
 
-const catalog_block = 39
-
 fn install() {
   var volume = format(2)
   volume.apply([
@@ -21,6 +19,14 @@ fn install() {
   ])
 }
 
+// Defragmenting leaves the catalog in one block.
+fn install_with_fallback() {
+  install()
+  var volume = mount()
+  volume.keep_fallback()
+  volume.defragment()
+}
+
 fn read_block(block: Size) -> List<u8> {
   var bytes = List.filled(512, u8(0))
   expect Device.read(block, edit bytes) is :done
@@ -29,8 +35,10 @@ fn read_block(block: Size) -> List<u8> {
 
 // Changes a byte of the map or the catalog, and then makes the checksums match.
 fn forge(in_map: Bool, offset: Size, value: u8) {
-  var map = read_block(0), catalog = read_block(catalog_block)
-  expect map.le32(16) == catalog_block
+  var map = read_block(0)
+  catalog_block = Int(map.load_le32(16))
+  var catalog = read_block(catalog_block)
+  expect catalog.le32(0) == 0  // The catalog is just this block.
   if not in_map { catalog[offset] = value }
   map.store_le32(20, crc.crc32c(0, catalog))
   if in_map { map[offset] = value }
@@ -46,6 +54,25 @@ test "a forged disk is refused, or else can be updated safely" {
           install()
           forge(in_map, offset, value)
           expect_refused_or_usable()
+        }
+      }
+    }
+  }
+}
+
+test "a forged disk with a fallback is refused, or else can be updated safely" {
+  var whole = MemoryDisk.new(40)
+  with Device = edit whole { install_with_fallback() }
+  for in_map in [true, false] {
+    for offset in 0..240 {
+      for value in [u8(0), 1, 2, 3, 7, 39, '/', '1', 0x80, 0xff] {
+        with Device = copy whole {
+          forge(in_map, offset, value)
+          expect_refused_or_usable()
+          var volume = mount() catch _ { continue }
+          volume.go_back() catch :no_fallback | :damaged_file(_) | :not_a_folder(_) {}
+          volume.drop_fallback()
+          expect mount().free_blocks() == volume.free_blocks()
         }
       }
     }

@@ -1,0 +1,90 @@
+// Moves the startup set or the fallback to other blocks. Unlike other files, a set has to fit its
+// list after every step. Each of these returns false if there's no room for that.
+
+part of bootmap
+
+import ./storage/run_lists
+
+// The set goes to the front in one step, so that needs as many free blocks as there are to move.
+fn Volume.gather_startup(edit self) -> Bool {
+  claim @catalog.only_moves_from(old @catalog)
+
+  front = Run { start: boot_map.copies, count: run_lists.total(@map.runs) }
+  if BlockSet.of([front]).overlaps(@kept_runs) {
+    // If it's also clear of the place that it's gathered in, it can go there in one step.
+    wider = Run { ..front, count: front.count + run_lists.total(@kept_runs) }
+    if not @move_fallback_from([wider]) and not @move_fallback_from([front]) { return false }
+  }
+
+  // Blocks that are in the front, but not in their own places there, have to move out first.
+  pieces = pieces_leaving(@map.runs, unfilled(front, @map.runs))
+  if unplaced_blocks(pieces) > 0 {
+    plan = @plan_to_clear(pieces, avoided: [front]) else return false
+    if not @move_set(:startup, plan) { return false }
+  }
+
+  @move_set(:startup, Plan { runs: [front], fresh: unfilled(front, @map.runs) })
+}
+
+// Puts the fallback right behind the startup set, which has to be in the front.
+fn Volume.gather_fallback(edit self) -> Bool {
+  claim @catalog.only_moves_from(old @catalog)
+
+  place = Run {
+    start: boot_map.copies + run_lists.total(@map.runs),
+    count: run_lists.total(@kept_runs),
+  }
+
+  @move_fallback_from(unfilled(place, @kept_runs))
+    and @move_set(:fallback, Plan { runs: [place], fresh: unfilled(place, @kept_runs) })
+}
+
+// Moves any of the fallback's blocks that are in the zone out of it.
+fn Volume.move_fallback_from(edit self, zone: [Run]) -> Bool {
+  claim @catalog.only_moves_from(old @catalog)
+
+  pieces = pieces_leaving(@kept_runs, zone)
+  if unplaced_blocks(pieces) == 0 { return true }
+  var elsewhere = @blocks_outside(@map.runs + @kept_runs + zone)
+  plan = joining.fit(pieces, @map.run_limit, edit elsewhere) else return false
+  @move_set(:fallback, plan)
+}
+
+fn Volume.move_set(edit self, set: BootSet, plan: Plan) -> Bool {
+  claim @catalog.only_moves_from(old @catalog)
+
+  plan.fresh.is_empty() or @if_there_is_room((edit volume) => {
+    var draft = Draft {}
+    volume.clear(plan.fresh)
+    volume.place_set(set, edit draft, plan)
+    volume.commit(draft)
+  })
+}
+
+// Returns the parts of a place that don't yet hold the block of the list that belongs there.
+fn unfilled(place: Run, list: [Run]) -> List<Run> {
+  run_lists.moves(list, [place]).map(move => move.target)
+}
+
+// Returns a list's pieces, of which those in the zone have to find another place.
+fn pieces_leaving(list: [Run], zone: [Run]) -> List<Piece> {
+  leaving = BlockSet.of(zone)
+  var pieces = List<Piece>()
+  for run in list {
+    var start: Int = run.start
+    for inside in leaving.within(run) {
+      if start < inside.start {
+        pieces.push(:placed(Run { start, count: inside.start - start }))
+      }
+
+      pieces.push(:unplaced(inside.count))
+      start = inside.end()
+    }
+
+    if start < run.end() {
+      pieces.push(:placed(Run { start, count: run.end() - start }))
+    }
+  }
+
+  pieces
+}

@@ -1,0 +1,225 @@
+// Finding room, and defragmenting, on disks where the fallback is in the way.
+
+import random
+import ../bootmap { Change, RunLimit, Run, Volume, format, mount }
+import ../device { Device }
+import ../storage/run_lists
+import ./helpers { blocks, riddled }
+import ./model { observe }
+import ./watchdog { WatchedDisk }
+
+// The source is an unmarked file of the fallback's size, which it was kept from.
+type Holding = startup_file | fallback_part | source | other_file | nothing
+
+// Makes a disk with these stretches from block 2 on, and 4 more blocks for the catalog and the
+// fallback's list. Each file is named for its stretch's position, as in /3.
+fn laid_out(limit: RunLimit, stretches: [(Holding, Int)]) -> WatchedDisk {
+  var device = WatchedDisk.new(u32(2 + stretches.sum(((_, size)) => size) + 4))
+  paths = List.filled_by(stretches.size, number => "/{number}")
+  contents = List.filled_by(stretches.size, number => blocks(number, stretches[number].1))
+  var writes = List<Change>(), parts = List<Change>(), gaps = List<Change>()
+  var marks = List<Str>(), source = List<Str>()
+  for number, (holds, _) in stretches {
+    writes.push(:write(paths[number], contents[number]))
+    match holds {
+      :startup_file => marks.push(paths[number])
+      :fallback_part => parts.push(:remove(paths[number]))
+      :source => source.push(paths[number])
+      :other_file => {}
+      :nothing => gaps.push(:remove(paths[number]))
+    }
+  }
+
+  with Device = edit device {
+    var volume = format(limit)
+    volume.apply(writes)
+    volume.apply(parts + [:set_startup(source)])
+    volume.keep_fallback()
+    volume.apply(gaps + [:set_startup(marks)])
+  }
+
+  device
+}
+
+// Whether the files and the fallback fill the front of the disk, each in one piece, and one file
+// can take all the free blocks but the catalog's, in one piece too.
+fn expect_tidy(edit volume: Volume) {
+  var used = volume.startup_runs() + volume.fallback_runs()
+  expect used.size <= 2 and volume.startup_runs().all(run => run.start == 2)
+  expect volume.fallback_runs().size == 1
+  for path, _ in observe(volume).files {
+    expect volume.pieces(path).size <= 1
+    if not volume.startup_paths().has(path) { used.append(volume.pieces(path)) }
+  }
+
+  end = 2 + run_lists.total(used)
+  expect used.all(run => run.end() <= end)
+  count = volume.free_blocks() - 1
+  volume.write("/rest", blocks(1000, count))
+  expect volume.pieces("/rest") == [Run { start: end, count }]
+}
+
+test "the fallback is moved aside for a set that needs its place, and the old set stays"
+    with Device = laid_out(1, [
+      (:other_file, 5),
+      (:startup_file, 100),
+      (:source, 7),
+      (:nothing, 58),
+      (:fallback_part, 7),
+      (:nothing, 73),
+    ]) {
+  var volume = mount()
+  expect volume.fallback_runs() == [Run { start: 172, count: 7 }]
+  expected = observe(volume).after([:write("/1", blocks(99, 120))])
+  volume.write("/1", blocks(99, 120))
+  expect observe(mount()) == expected and volume.fallback_runs()[0].start != 172
+}
+
+test "both sets are moved to the front if they cut up the disk between them"
+    with Device = laid_out(1, [
+      (:source, 10),
+      (:nothing, 30),
+      (:fallback_part, 10),
+      (:nothing, 30),
+      (:startup_file, 10),
+      (:nothing, 30),
+    ]) {
+  var volume = mount()
+  expected = observe(volume).after([:write("/4", blocks(99, 81))])
+  volume.write("/4", blocks(99, 81))
+  expect observe(mount()) == expected and volume.fallback_runs() == [Run { start: 12, count: 10 }]
+}
+
+test "a keep that can't fit the list is refused, and the earlier fallback stays"
+    with Device = laid_out(1, [
+      (:nothing, 30),
+      (:startup_file, 50),
+      (:source, 5),
+      (:fallback_part, 5),
+      (:nothing, 30),
+    ]) {
+  var volume = mount()
+  before = observe(volume)
+  expect volume.keep_fallback() fails :list_overflow
+  expect observe(mount()) == before and mount().free_blocks() == volume.free_blocks()
+}
+
+test "going back is refused if it can't fit the list"
+    with Device =
+      laid_out(1, [(:source, 50), (:nothing, 30), (:fallback_part, 50), (:nothing, 30)]) {
+  var volume = mount()
+  volume.set_startup(["/0"])
+  before = observe(volume)
+  expect volume.go_back() fails :list_overflow
+  expect observe(mount()) == before and mount().free_blocks() == volume.free_blocks()
+}
+
+test "defragmenting joins the fallback, and then moves nothing more"
+    with Device = WatchedDisk.new(200) {
+  var volume = riddled(4, 5)
+  volume.set_startup(["/20", "/2", "/10"])
+  volume.keep_fallback()
+  before = observe(volume)
+  expect volume.fallback_runs().size == 3
+  volume.defragment()
+  kept = volume.fallback_runs()
+  volume.defragment()
+  expect observe(mount()) == before and volume.fallback_runs() == kept
+  expect_tidy(edit volume)
+}
+
+test "a fallback that's already packed in among the files needs no room to move"
+    with Device = laid_out(1, [
+      (:startup_file, 20),
+      (:source, 30),
+      (:fallback_part, 30),
+      (:nothing, 6),
+      (:other_file, 4),
+    ]) {
+  var volume = mount()
+  before = observe(volume)
+  volume.defragment()
+  expect observe(mount()) == before
+  expect_tidy(edit volume)
+}
+
+test "with no room to move the fallback, defragmenting fails and leaves it whole"
+    with Device =
+      laid_out(1, [(:fallback_part, 30), (:startup_file, 5), (:source, 30), (:nothing, 10)]) {
+  var volume = mount()
+  before = observe(volume)
+  expect volume.defragment() fails :no_space
+  expect observe(mount()) == before and mount().free_blocks() == volume.free_blocks()
+}
+
+// Scatters both sets, each in up to `parts` runs, with just `times` the larger one's size free.
+fn scattered(edit rng: random.Rng, limit: RunLimit, parts: Int, times: Int) -> WatchedDisk {
+  startup = List.filled_by(rng.between(1, parts), _ => (Holding.startup_file, rng.between(5, 12)))
+  kept = List.filled_by(rng.between(1, parts), _ => (Holding.fallback_part, rng.between(5, 12)))
+  kept_size = kept.sum(((_, size)) => size)
+  var taken = startup + kept + [(Holding.source, kept_size), (:other_file, rng.between(1, 9))]
+  rng.shuffle(edit taken)
+
+  // Holes of one size are the least use, so half the disks have those.
+  var free = times * max(startup.sum(((_, size)) => size), kept_size)
+  var stretches = List<(Holding, Int)>()
+  is_even = rng.chance(0.5)
+  for index, stretch in taken {
+    hole = if is_even { free / (taken.size - index + 1) } else { rng.below(free / 2 + 1) }
+    stretches.extend([(:nothing, hole), stretch])
+    free -= hole
+  }
+
+  laid_out(limit, stretches + [(:nothing, free + 2)])
+}
+
+// Each step that makes room may lengthen the catalog's chain. This is twice its one block, and 10.
+const catalog_margin = 12
+
+type Work = write | keep | go_back | defragment
+
+test "three times the larger set is enough free space, wherever the sets lie" (seed: u32) {
+  var rng = random.new(seed)
+  limit = rng.between(1, 4)
+  start = scattered(edit rng, limit, limit, 3)
+  for work in Work.all {
+    with Device = copy start {
+      var volume = mount()
+      before = observe(volume)
+      expected = match work {
+        :write => {
+          kernel = blocks(99, volume.free_blocks() - catalog_margin)
+          batch = [Change.write("/kernel", kernel), :set_startup(["/kernel"])]
+          volume.apply(batch)
+          before.after(batch)
+        }
+        :keep => {
+          volume.keep_fallback()
+          before.after_keep()
+        }
+        :go_back => {
+          volume.go_back()
+          before.after_going_back()
+        }
+        :defragment => {
+          volume.defragment()
+          some(before)
+        }
+      }
+
+      expect observe(mount()) == expected and mount().free_blocks() == volume.free_blocks()
+      if work is :defragment { expect_tidy(edit volume) }
+    }
+  }
+}
+
+test "with runs to spare, room for a copy of the larger set is enough to defragment" (seed: u32) {
+  var rng = random.new(seed)
+  with Device = scattered(edit rng, 36, 3, 1) {
+    var volume = mount()
+    before = observe(volume)
+    volume.defragment()
+    expect observe(mount()) == before
+    expect_tidy(edit volume)
+  }
+}
