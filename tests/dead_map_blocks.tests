@@ -25,13 +25,16 @@ DeadBlock is Device {
   }
 }
 
-type Work = write_config | defragment | format
+type Work = write_config | defragment | format | keep | go_back | drop
 
 fn Work.run(self, edit volume: Volume) {
   match self {
     :write_config => volume.write("/boot/config", "loud")
     :defragment => volume.defragment()
     :format => volume = format(4)
+    :keep => volume.keep_fallback()
+    :go_back => volume.go_back()
+    :drop => volume.drop_fallback()
   }
 }
 

@@ -7,13 +7,16 @@ import ./helpers { blocks, noise, riddled }
 import ./model { observe }
 import ./watchdog { WatchedDisk }
 
-type Work = apply([Change]) | defragment | format
+type Work = apply([Change]) | defragment | format | keep | go_back | drop
 
 fn Work.run(self, edit volume: Volume) {
   match self {
     :apply(changes) => volume.apply(changes)
     :defragment => volume.defragment()
     :format => volume = format(3)
+    :keep => volume.keep_fallback()
+    :go_back => volume.go_back()
+    :drop => volume.drop_fallback()
   }
 }
 
@@ -172,6 +175,126 @@ test "a cut in the work that follows an update that was itself cut" {
   fate = each(Fate.all)
   device.restart(_ => fate)
   expect_old_or_new(device, each(Work.format, :apply([:write("/boot/initrd", noise(7, 600))])))
+}
+
+// The fallback has the first kernel, and lies between the front of the disk and the second.
+fn with_fallback() -> WatchedDisk {
+  var device = WatchedDisk.new(48)
+  with Device = edit device {
+    var volume = format(1)
+    volume.apply([
+      :make_folder("/boot"),
+      :write("/boot/kernel", noise(1, 5000)),
+      :write("/boot/config", noise(2, 100)),
+      :write("/notes", noise(3, 100)),
+      :set_startup(["/boot/kernel", "/boot/config"]),
+    ])
+
+    volume.keep_fallback()
+    volume.apply([:write("/boot/kernel", noise(4, 3000)), :move("/boot", "/system")])
+  }
+
+  device
+}
+
+test "a cut while the first fallback is kept" { expect_old_or_new(installed(), :keep) }
+
+test "a cut in each kind of call on a disk with a fallback" {
+  expect_old_or_new(with_fallback(), each(Work.keep, :go_back, :drop, :defragment, :format))
+}
+
+test "a cut while the fallback is moved out of the way" {
+  var device = with_fallback()
+  kernel = blocks(5, 18)
+  work = Work.apply([:write("/system/kernel", kernel)])
+  expect_old_or_new(device, work)
+
+  with Device = edit device {
+    var volume = mount()
+    kept = volume.fallback_runs()
+    work.run(edit volume)
+    expect volume.fallback_runs() != kept
+  }
+}
+
+test "a cut in the work that follows a keep or a drop that was itself cut" {
+  var device = with_fallback()
+  first = each(Work.keep, :drop)
+  expect not finishes_within(edit device, first, calls_needed(device, first) - each(1..=4))
+  fate = each(Fate.all)
+  device.restart(_ => fate)
+  expect_old_or_new(device, each(Work.keep, :apply([:write("/notes", "x")])))
+}
+
+// 1,024 blocks and a list of one run, with all the free space in holes of one block.
+fn full_of_holes() -> WatchedDisk {
+  var device = WatchedDisk.new(1024)
+  with Device = edit device {
+    var volume = format(1), count = 0
+    volume.apply([
+      :make_folder("/boot"),
+      :write("/boot/kernel", blocks(-1, 50)),
+      :write("/boot/config", noise(-2, 300)),
+      :set_startup(["/boot/kernel", "/boot/config"]),
+    ])
+
+    loop {
+      volume.write("/{count}", blocks(count, 1)) catch :no_space { break }
+      count += 1
+    }
+
+    for number in 0..count by 2 { volume.remove("/{number}") }
+  }
+
+  device
+}
+
+test "a cut at each step of the whole routine, on a disk that's full of holes" {
+  set_time_limit(120s)
+  (kernel, config) = (blocks(-3, 50), noise(-4, 300))
+  routine: List<Work> = [
+    :keep,
+    :apply([:write("/boot/kernel", kernel)]),
+    :defragment,
+    :keep,
+    :apply([:write("/boot/config", config)]),
+    :go_back,
+    :drop,
+  ]
+
+  var device = full_of_holes()
+  var before = with Device = edit device { observe(mount()) }
+  for work in routine {
+    after = match work {
+      :apply(changes) => before.after(changes)
+      :keep => before.after_keep()
+      :go_back => before.after_going_back()
+      :drop => some(before.after_drop())
+      else => some(before)
+    }
+
+    var calls = 0, has_finished = false
+    while not has_finished {
+      var cut = copy device
+      has_finished = finishes_within(edit cut, work, calls)
+      for fate in Fate.all {
+        var restarted = copy cut
+        restarted.restart(_ => fate)
+        with Device = edit restarted {
+          volume = mount()
+          found = observe(volume)
+          expect found == after or (found == before and not has_finished)
+          expect volume.startup_runs().size == 1
+          expect volume.fallback_runs().size == min(found.fallback.size, 1)
+        }
+      }
+
+      if has_finished { device = cut }
+      calls += 1
+    }
+
+    before = after else panic("each step is allowed")
+  }
 }
 
 fn calls_needed(start: WatchedDisk, work: Work) -> Size {
