@@ -68,7 +68,12 @@ fn unfilled(place: Run, list: [Run]) -> List<Run> {
 
 // Returns a list's pieces, of which those in the zone have to find another place.
 fn pieces_leaving(list: [Run], zone: [Run]) -> List<Piece> {
-  leaving = BlockSet.of(zone)
+  var leaving = BlockSet.of([])
+  for run in zone {
+    leaving.remove(run)  // The zone's runs may overlap.
+    leaving.add(run)
+  }
+
   var pieces = List<Piece>()
   for run in list {
     var start: Int = run.start

@@ -88,20 +88,26 @@ OneBadRead is Device {
 }
 
 // Each of these moves other files aside first, so it's several commits.
-type Work = append | defragment
+type Work = append | defragment | keep | go_back
 
 fn Work.run(self, edit volume: Volume) {
   match self {
     :append => volume.append("/4", noise(99, 6000))
     :defragment => volume.defragment()
+    :keep => volume.keep_fallback()
+    :go_back => volume.go_back()
   }
 }
 
-fn crowded() -> WatchedDisk {
-  var device = WatchedDisk.new(48)
+fn crowded(has_fallback: Bool) -> WatchedDisk {
+  var device = WatchedDisk.new(if has_fallback { 80 } else { 48 })
   with Device = edit device {
     var volume = riddled(1, 2)
     volume.apply([:append("/4", "a part of a block"), :set_startup(["/4"])])
+    if has_fallback {
+      volume.append("/4", noise(98, 1500))
+      volume.keep_fallback()
+    }
   }
 
   device
@@ -109,7 +115,8 @@ fn crowded() -> WatchedDisk {
 
 test "whichever read fails in an update, no file changes, and the same volume can try again" {
   work = each(Work.all)
-  (before, after) = with Device = crowded() {
+  has_fallback = work is (:keep | :go_back) or each(false, true)
+  (before, after) = with Device = crowded(has_fallback) {
     var volume = mount()
     first = observe(volume)
     work.run(edit volume)
@@ -118,7 +125,7 @@ test "whichever read fails in an update, no file changes, and the same volume ca
 
   var reads = 0
   loop {
-    with Device = crowded() {
+    with Device = crowded(has_fallback) {
       var volume = mount(), flaky = OneBadRead { reads_left: reads }
       has_finished = with Device = edit flaky {
         {

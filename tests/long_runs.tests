@@ -37,13 +37,34 @@ fn startup_blocks(model: Model) -> Int {
   model.startup.sum(path => model.file(path).size.ceil_div(512))
 }
 
+fn fallback_blocks(model: Model) -> Int {
+  model.fallback.sum(((_, bytes)) => bytes.size.ceil_div(512))
+}
+
+type Call = apply | defragment | keep | go_back | drop
+
+fn random_call(edit rng: Rng, uses_fallback: Bool) -> Call {
+  if rng.chance(0.1) { return :defragment }
+  if not uses_fallback { return :apply }
+  match rng.below(30) {
+    0..=3 => :keep
+    4 | 5 => :go_back
+    6 => :drop
+    else => :apply
+  }
+}
+
 // Room for the catalog to be written while files are moved aside, and then again.
 const catalog_margin = 3
+
+// Moving a fallback takes more steps. README.md allows twice the catalog and 10 blocks for those.
+const margin_with_fallback = 12
 
 type Trial {
   rng: Rng,
   device: WatchedDisk,
   volume: Volume,
+  uses_fallback: Bool,
   model: Model = Model {},
 
   // After a failure that leaves the power on, a later cut may still bring these back.
@@ -62,15 +83,30 @@ fn Trial.step(edit self) {
   var changes = List<Change>()
   for bytes in contents { changes.push(random_change(edit @rng, bytes, marks)) }
 
-  defragments = @rng.chance(0.1)
-  expected = @model.after(if defragments { [] } else { changes })
+  call = random_call(edit @rng, @uses_fallback)
+  defragments = call is :defragment
+  expected: Model? = match call {
+    :apply => @model.after(changes)
+    :defragment => @model
+    :keep => @model.after_keep()
+    :go_back => @model.after_going_back()
+    :drop => @model.after_drop()
+  }
+
   if @rng.chance(0.25) {
     @device.disk.fail_after(@rng.below(if defragments { 80 } else { 20 }))
   }
 
   problem: Problem? = with Device = edit @device {
     {
-      if defragments { @volume.defragment() } else { @volume.apply(changes) }
+      match call {
+        :apply => @volume.apply(changes)
+        :defragment => @volume.defragment()
+        :keep => @volume.keep_fallback()
+        :go_back => @volume.go_back()
+        :drop => @volume.drop_fallback()
+      }
+
       none
     } catch failure {
       some(failure)
@@ -86,9 +122,11 @@ fn Trial.step(edit self) {
     }
     some(:no_space | :list_overflow) => {
       wanted = expected else panic("a wrong batch was refused for lack of room")
-      written = contents.sum(bytes => bytes.size / 512 + 2)
-      needed = max(3 * startup_blocks(@model), startup_blocks(wanted) + written)
-      expect @volume.free_blocks() < needed + catalog_margin
+      written = if call is :apply { contents.sum(bytes => bytes.size / 512 + 2) } else { 0 }
+      larger_set = max(startup_blocks(@model), fallback_blocks(@model))
+      needed = max(3 * larger_set, startup_blocks(wanted) + written)
+      margin = if wanted.fallback.is_empty() { catalog_margin } else { margin_with_fallback }
+      expect call is not :drop and @volume.free_blocks() < needed + margin
     }
     some(_) => expect expected is none
     none => @model = expected else panic("a batch that should be refused was accepted")
@@ -103,7 +141,7 @@ fn Trial.step(edit self) {
   }
 
   if defragments and problem is none {
-    expect @volume.startup_runs().size <= 1
+    expect @volume.startup_runs().size <= 1 and @volume.fallback_runs().size <= 1
     for path, _ in @model.files { expect @volume.pieces(path).size <= 1 }
   }
 }
@@ -127,11 +165,23 @@ fn Trial.recover(edit self, attempted: Model) {
   if is_cut { @not_yet_replaced.clear() }
 }
 
-test "a volume agrees with the model through updates, refusals and cuts" (seed: u32) {
+fn run_trial(seed: u32, uses_fallback: Bool) {
   var rng = random.new(seed)
   var device = WatchedDisk.new(u32(rng.between(20, 120)))
   limit = rng.between(1, 5)
   volume = with Device = edit device { format(limit) }
-  var trial = Trial { rng, device, volume }
+  var trial = Trial { rng, device, volume, uses_fallback }
   for _ in 0..150 { trial.step() }
+}
+
+test "a volume agrees with the model through updates, refusals and cuts" (seed: u32) {
+  run_trial(seed, uses_fallback: false)
+}
+
+test "so does one whose fallback is kept, gone back to and dropped along the way" (seed: u32) {
+  run_trial(seed, uses_fallback: true)
+}
+
+test "the fallback makes way for a startup set that's partly in its place already" {
+  run_trial(2_464_971, uses_fallback: true)
 }
