@@ -70,6 +70,24 @@ fn main() {
       if loader.load_all() != [kernel, kernel] { panic("the loader got the wrong files") }
     })
 
+    volume.apply(paths[20_000..].chunks(4).map(four => Change.remove(four[1])))
+    timed("keep them, with only small holes free", () => volume.keep_fallback())
+    volume.remove("/filler 2")
+    timed("replace 10,000 small files, with a fallback", () => {
+      for _ in 0..10_000 { volume.write(paths[1], small) }
+    })
+
+    volume.write("/kernel", small)
+    timed("go back", () => volume.go_back())
+    timed("defragment, with a fallback", () => volume.defragment())
+    timed("load the fallback", () => {
+      var buffer = [u8(0); 512], size = 0
+      _ = loader.load_fallback(edit buffer, (_, bytes) => size += bytes.size)
+      if size != 2 * kernel.size { panic("the loader got the wrong fallback") }
+    })
+
+    timed("drop it", () => volume.drop_fallback())
+    if loader.load_all() != [kernel, kernel] { panic("going back gave the wrong files") }
     if volume.read(paths[small_files - 1]) != small { panic("a file has changed") }
   }
 }
