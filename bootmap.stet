@@ -91,6 +91,11 @@ pub unique type Volume {
     if (old self).is_at_rest() and fails { @has_files_of(old self) }
   }
 
+  // No other call changes what the fallback holds, though one may move it.
+  claim every pub method except [keep_fallback, drop_fallback] {
+    if (old self).is_at_rest() { @has_fallback_of(old self) }
+  }
+
 pub type Change =
   | write(Str, [u8])
   | append(Str, [u8])

@@ -23,6 +23,7 @@ fn listed_runs(entries: Catalog, set: BootSet) -> List<Run> {
 // Stages the job, joins pieces if the list would overflow, and commits it all at once.
 fn Volume.apply_and_fit(edit self, job: Job) {
   claim if succeeds { @is_at_rest() }
+  claim if succeeds and job is not :keep and (old self).is_at_rest() { @has_fallback_of(old self) }
   claim if fails {
     catalog.has_same_files(@catalog.committed, old @catalog.committed)
       and @catalog.committed_startup == old @catalog.committed_startup
@@ -157,6 +158,7 @@ fn Volume.pieces_of(self, set: BootSet) -> List<Piece> {
 // Shares out a new list among a set's files.
 fn Volume.place_set(edit self, set: BootSet, edit draft: Draft, plan: Plan) {
   claim @catalog.only_moves_from(old @catalog)
+  claim @has_fallback_of(old self)
 
   @take_all(plan.fresh)
   var position = 0

@@ -55,6 +55,7 @@ fn Volume.roll_back(edit self) {
 
 fn Volume.stage(edit self, job: Job) -> Draft {
   from job
+  claim if job is not :keep { @has_fallback_of(old self) }
 
   match job {
     :batch(changes) => @stage_batch(changes)
@@ -136,6 +137,7 @@ fn Volume.take_all(edit self, targets: [Run]) {
 // Puts the first blocks of a file in these runs. Those that are new to it have to have been taken.
 fn Volume.relocate(edit self, edit draft: Draft, key: Key, wanted: [Run]) {
   claim @catalog.only_moves_from(old @catalog)
+  claim @has_fallback_of(old self)
 
   current = @catalog.file_at(key).runs
   moves = run_lists.moves(current, wanted)
@@ -169,6 +171,7 @@ fn Volume.commit(edit self, draft: Draft, force_snapshot: Bool = false) {
   claim before Space.commit(_) { disk.switch_to returned _ }
   claim if succeeds { @is_at_rest() } else { @has_same_commit(old self) }
   claim @catalog.only_moves_from(old @catalog)
+  claim @has_fallback_of(old self)
 
   for key, _ in draft.unwritten {
     file = @catalog.file_at(key)

@@ -37,6 +37,10 @@ spec fn Volume.has_files_of(self, was: Volume) -> Bool {
     and @catalog.startup == was.catalog.startup
 }
 
+spec fn Volume.has_fallback_of(self, was: Volume) -> Bool {
+  catalog.has_same_fallback(@catalog.entries, was.catalog.entries)
+}
+
 // Whether rolling back would give the same volume as it would have given before.
 spec fn Volume.has_same_commit(self, was: Volume) -> Bool {
   identical(@catalog.committed, was.catalog.committed)

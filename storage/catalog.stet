@@ -42,6 +42,11 @@ pub type Catalog {
     identical(@committed, old @committed) and @committed_startup == old @committed_startup
   }
 
+  // No path leads to the fallback's files.
+  claim every pub method except [set_fallback, roll_back, restore] {
+    has_same_fallback(@entries, old @entries)
+  }
+
 // Whether nothing has changed since the last commit.
 pub spec fn Catalog.is_at_rest(self) -> Bool {
   @changed.is_empty() and @startup == @committed_startup
@@ -86,8 +91,10 @@ pub fn Catalog.new() -> Catalog {
 // Returns the key for a path, which needn't exist as long as its folder does. Each file has just
 // one spelling, so paths can be compared as text.
 pub fn Catalog.key_of(self, path: Str) -> Key {
+  claim if succeeds { not result.is_kept() }
+
   if not is_valid_path(path) { fail Problem.invalid_path(path) }
-  var folder: Size = root, start = 1
+  var folder: Folder = root, start = 1
   while path[start..].find('/') is some(length) {
     end = start + length
     node =

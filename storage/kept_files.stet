@@ -9,6 +9,14 @@ const position_digits = 2
 
 pub fn Key.is_kept(self) -> Bool { @folder == fallback_folder }
 
+// Whether both have a fallback with the same paths in the same order, and files of the same sizes
+// and checksums, wherever those lie.
+pub spec fn has_same_fallback(one: Entries, other: Entries) -> Bool {
+  every key: Key {
+    if key.folder == 1 << 55 { is_alike(one.value_of(key), other.value_of(key)) }
+  }
+}
+
 fn kept_key(position: Size, path: Str) -> Key {
   Key { folder: fallback_folder, name: "{position.zero_pad(position_digits)}{path}" }
 }
