@@ -223,3 +223,37 @@ test "with runs to spare, room for a copy of the larger set is enough to defragm
     expect_tidy(edit volume)
   }
 }
+
+test "the free space that README.md gives is enough with a large catalog and one-block holes" (
+  seed: u32,
+) {
+  var rng = random.new(seed)
+  size = rng.between(1, 60)
+  with Device = WatchedDisk.new(1200) {
+    var volume = format(rng.between(1, 3)), count = 0
+    volume.apply([:write("/kernel", blocks(-1, size)), :set_startup(["/kernel"])])
+    volume.keep_fallback()
+    loop {
+      volume.write("/{count}", blocks(count, 1)) catch :no_space { break }
+      count += 1
+    }
+
+    var names = List.filled_by(count, number => "/{number}")
+    rng.shuffle(edit names)
+    for step in 0..8 {
+      catalog = (names.size * (20 + 4)).ceil_div(512)
+      while volume.free_blocks() < 3 * size + 2 * catalog + 10 {
+        volume.remove(names.pop() else panic("the disk is large enough"))
+      }
+
+      match rng.below(7) {
+        0 | 1 => volume.write("/kernel", blocks(step, rng.between(1, size)))
+        2 | 3 => volume.keep_fallback()
+        4 | 5 => volume.go_back()
+        else => volume.defragment()
+      }
+    }
+
+    expect observe(mount()) == observe(volume)
+  }
+}

@@ -3,7 +3,7 @@
 import ../bootmap { format, mount }
 import ../device { Device }
 import ../loader
-import ./helpers { noise }
+import ./helpers { fallback_files, noise }
 
 // Stores only the blocks that have been written.
 type SparseDisk { size: Size, written: Map<Int, List<u8>> = Map() }
@@ -44,8 +44,14 @@ test "16 files fill all 36 runs on a volume of 2 TiB"
   }
 
   expect longest == 36 and loader.load_all() == contents
+  volume.keep_fallback()
+  expect volume.startup_runs().size > 1 and fallback_files() == contents
   volume.defragment()
   expect mount().startup_runs().size == 1 and loader.load_all() == contents
+
+  volume.set_startup([])
+  volume.go_back()
+  expect mount().startup_paths() == paths and loader.load_all() == contents
 }
 
 test "a larger device is refused" with Device = SparseDisk { size: 1 << 32 } {
