@@ -21,10 +21,13 @@ None.
 - An update doesn't keep the old set by itself. Once it has finished, both copies of the map name the new set, and the blocks of the files that it replaced are free.
 - Blocks that an update writes aren't read back. One that garbles what's written to it can damage a file of either set that's written or copied there, or the fallback's list. The loader reports that.
 - A switched map isn't read back, and only a mended copy is. So a block that goes bad during an update is found at the next one, and until then a cut that tears the other copy leaves no map. `format` doesn't find one on a blank disk.
-- The fallback has the same limits as the startup set, counted apart. Without a fallback, nothing is slower or takes more blocks.
-- Keeping is refused if nothing is marked, or if a startup file is damaged. Going back is refused if there's no fallback, if one of its files is damaged, or where writing them would be. Dropping works on a full disk, and with no fallback.
-- Loading whichever works turns to the fallback only for an unreadable block or a wrong checksum, and an empty set counts as working. If the fallback is missing or fails too, it reports the startup set's error.
-- Defragmenting leaves the fallback in one run, and the free space in one stretch at the end.
+- Without a fallback, nothing is slower or takes more blocks.
+- A block that can't be read makes keeping or going back fail with `:device_failed`, not `:damaged_file`, if it's in the set that's being copied. Going back only reads the startup set if it has to move that to find room, which it never does with the free space that README.md gives.
+- Keeping and going back look for damage first, so `:damaged_file` comes before a path that's in the way, and before a lack of room. Both always make a new copy, even of files that haven't changed.
+- `load_working` delivers `:discard` before it looks for the fallback, so also if there turns out to be none, or if nothing had been delivered. A failure of the caller's own always ends it.
+- Only the loader reads the fallback's list. If that block is damaged, the disk still mounts and can go back, and the list is written again by keeping, or by defragmenting with a block to spare.
+- Defragmenting puts the fallback right behind the startup set, unless it's in one run that the other files can be packed around. The catalog and the fallback's list go in the disk's last blocks, behind the free space. Without a fallback, or with too little room to write them twice, a few free blocks may lie among them.
+- A version of this package from before there were fallbacks refuses to mount a disk that has one, with `:damaged_catalog`, so its updates can't write over it.
 - `mount` doesn't flush the device, so that it works on one that's read-only. After `:device_failed` it can show an update that a cut then undoes, unless another update has succeeded since.
 - Reading doesn't notice that a `Volume` is stale. If the blocks have been reused, `read` reports a damaged file, and `read_unchecked` returns another file's bytes.
 - A path starts with `/`, and has no empty, `.` or `..` part. Names are compared byte for byte.
@@ -34,7 +37,7 @@ None.
 - A batch that brings in a damaged file and also lacks room is refused with `:damaged_file`.
 - Enough blocks are kept free to rewrite the catalog, so on a full disk an unmarked file can still be removed, and all the marks cleared. Unmarking just some files may split a run, and can be refused like any update.
 - An update that's refused may have moved files to other blocks while it looked for room. If that split them up, the catalog is larger until the disk is defragmented.
-- `defragment` fails with `:no_space` if it can't finish, and keeps what it has done. Moving the startup set needs room for a second copy of it, and for a third if the list has no runs to spare.
+- `defragment` fails with `:no_space` if it can't finish, and keeps what it has done. Moving the startup set or the fallback needs room for a second copy of it, and for a third if its list has no runs to spare.
 - A `Volume` whose disk has been changed by another, or by an update of its own that failed, refuses updates with `:stale`, and writes nothing. It does the same if a cut left the copies different and it can't read the newer one. Two volumes mustn't update one device at the same time.
 - Either copy of the map is enough to start and to mount. One that's damaged or can't be read is written again at the next update, which goes ahead only if it then reads back. One failed read is enough to refuse it, and each later update tries again.
 - If one copy can't be read and the other isn't usable, `mount` and `format` fail with `:device_failed`, as the disk may still hold a volume.

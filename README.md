@@ -1,5 +1,5 @@
 # bootmap
-A file system for a computer whose first-stage loader is too small to understand folders. You mark some paths for startup, and it keeps a one-sector map of their blocks, as a list that's short enough for the loader to follow. Whenever the power is cut, the loader gets one complete set of startup files, the old one or the new.
+A file system for a computer whose first-stage loader is too small to understand folders. You mark some paths for startup, and it keeps a one-sector map of their blocks, as a list that's short enough for the loader to follow. Whenever the power is cut, the loader gets one complete set of startup files, the old one or the new. A set that has started well can be kept as a fallback.
 
 Add it with `stet add DIR acme/bootmap`, where DIR is this folder.
 
@@ -39,10 +39,12 @@ You provide the disk as a `Device` of 512-byte blocks, and device.stet says what
 | `write`, `append`, `make_folder`, `remove`, `move` | Each is atomic, and safe on the disk when it returns. |
 | `set_startup(paths)` | Marks just these files, in the order that they're loaded. |
 | `apply(changes)` | Makes any number of those changes, all or none. |
-| `defragment()` | Puts each file in one piece, with the startup set first. |
+| `keep_fallback()`, `go_back()`, `drop_fallback()` | Keep a copy of the startup set, make it the startup set again, or free it. Each is atomic too. |
+| `defragment()` | Puts each file and the fallback in one piece, with the startup set first. |
 | `read`, `read_unchecked` | Read a whole file and test its checksum, or read any part of one without. |
-| `list`, `pieces`, `startup_paths`, `startup_runs`, `free_blocks` | Say what's there. |
+| `list`, `pieces`, `startup_paths`, `startup_runs`, `fallback_paths`, `fallback_runs`, `free_blocks` | Say what's there. |
 | `loader.load`, `loader.load_all` | Read the startup files as the loader would, through one sector of buffer. |
+| `loader.load_fallback`, `loader.load_working` | Read the fallback, or whichever set works, in the same way. |
 
 A mark goes with a file that's moved, and stays on a path whose file is replaced. A marked file can't be removed. A file that's too large for memory can be appended to under another name, and then moved onto the marked path.
 
@@ -64,15 +66,75 @@ A call that fails with `:device_failed` may or may not have taken effect, so mou
 
 Every update, `defragment` and `format` first mends a copy of the map that's damaged, unreadable or out of date. If that copy doesn't read back as it was written, the call writes nothing else, and fails with `:bad_map_block` and the block's number. The disk is read-only until the block works again, but it still starts, mounts and can be read.
 
-The format allows 16 startup files, 36 runs and 2^32 - 1 blocks. The catalog of all the folders and files is held in memory.
+The format allows 16 files and 36 runs in each of the two sets, and 2^32 - 1 blocks. The catalog of all the folders and files is held in memory.
+
+## The fallback
+This is the whole routine: keep, update, fall back and go back.
+
+```stet
+import acme/bootmap
+import acme/bootmap/device { Device, block_size }
+import acme/bootmap/loader
+import acme/bootmap/memory_disk { MemoryDisk }
+
+fn main() {
+  var disk = MemoryDisk.new(2048)
+  kernel_block = with Device = edit disk {
+    var volume = bootmap.format(8)
+    volume.apply([:write("/kernel", "kernel 1"), :set_startup(["/kernel"])])
+    volume.keep_fallback()  // The computer has started well with this set.
+    volume.write("/kernel", "kernel 2")
+    volume.startup_runs()[0].start
+  }
+
+  disk.damage(kernel_block * block_size)  // A bit of the new kernel rots.
+
+  with Device = edit disk {
+    // The firmware loads whichever works. If it saw the last start hang, it calls `load_fallback`.
+    var buffer = [u8(0); block_size], memory = List<u8>()
+    loaded = loader.load_working(edit buffer, delivery => match delivery {
+      :bytes(_, bytes) => memory.extend(bytes)
+      :discard => memory.clear()
+    })
+
+    Console.print("{loaded.set}: {memory.utf8_lossy()}")
+
+    // Once the system is up, it makes the fallback the startup set again.
+    var volume = bootmap.mount()
+    if loaded.set is :fallback { volume.go_back() }
+    Console.print(volume.read("/kernel").utf8_lossy())
+  }
+}
+```
+
+It prints `fallback: kernel 1` and then `kernel 1`.
+
+- **`keep_fallback`** copies the startup set's bytes, paths and order, in place of any earlier fallback. It's refused with `:nothing_marked`, or with `:damaged_file` for the first damaged file in load order. The copy is in no folder, and nothing that you do to its old paths touches it.
+- **`go_back`** writes the fallback's files to those paths, making missing folders and replacing files there, and marks just those. Other files stay, and so does the fallback. It's refused with `:no_fallback`, with `:damaged_file` and the kept path of the first damaged one, or as such a write would be.
+- **`drop_fallback`** frees its blocks, even on a full disk, and succeeds if there's none. `format` drops it too.
+- **`load_fallback`** fails with `:no_fallback` if there's none, and with `:damaged_fallback_list` if the sector that lists it is damaged.
+- **`load_working`** tries the startup set. If a block is unreadable or a checksum is wrong, it delivers `:discard` and then the fallback. Any other failure ends it, and an empty set counts as working. If the fallback is missing or fails too, the error is the startup set's.
+
+A disk from before there were fallbacks can be given one, and a loader from then still gets the startup set.
+
+**How much free space is always enough?** Take the largest of the startup set, the fallback, and the set that the call would make. With a fallback, or to keep one, no call is refused for room while `free_blocks()` covers all of these:
+- three times that set's blocks
+- any other files that the call writes
+- twice the catalog, which takes about 20 bytes and a name for each file, and 6 more for each extra piece
+- 10 more blocks
+
+Far less is usually enough. Keeping needs room for the new copy while the old one is still there, and one block for its list. Going back needs room for a copy of the fallback.
 
 ## How it works
 Blocks 0 and 1 each hold a copy of the map (layout/boot_map.stet). An update writes only to free blocks, and then replaces one copy after the other, with a flush before and after each. The map also links to the catalog, so the folders and the list switch together. Old blocks are free only once neither copy names them.
 
-When the list would overflow, these are tried in turn:
+The fallback's list is one more sector with the map's layout. The map links to it in bytes that older loaders ignore, so it switches along with the rest. Its files are entries of the catalog that no path leads to.
+
+When a list would overflow, these are tried in turn:
 1. Join pieces in the free space, or beside the pieces that stay, choosing the ones that leave the least to copy.
 2. Move other files aside, to make holes that are large enough.
-3. Move the old startup set to the front of the disk, if it's what is in the way.
+3. Move the fallback aside too.
+4. Move the old startup set and the fallback to the front of the disk, if they're what is in the way.
 
 If none of them works, the update is refused with `:list_overflow`, or with `:no_space` if the blocks run out.
 
@@ -86,30 +148,34 @@ The proofs take the device's answers as they come. None of them models a disk or
 - A copy is replaced only once everything that was written before it has been flushed, including the other copy, and a switch that succeeds has written and flushed both.
 
 **Updates**
-- Each write is checked against the list that both copies were last found or made to hold. A call writes nothing more once a switch has failed.
+- Each write is checked against the list that both copies were last found or made to hold, and against the `Volume`'s record of the fallback's runs, which only a switch changes. That those are the runs on the fallback's list is only tested. A call writes nothing more once a switch has failed.
 - The blocks that an update gives up don't become free until both copies have switched, and only free blocks are allocated. That no file is still using a free block, and that an update writes only to the blocks that it was allocated, are only tested.
 - A call that completes no switch leaves the `Volume`'s catalog and free space just as they were.
-- A call that fails, even after moving files to look for room, leaves the `Volume` with the same folders, the same marks, and files of the same sizes and checksums. So does `defragment`. That the moved blocks hold the same bytes is only tested.
+- A call that fails, even after moving files to look for room, leaves the `Volume` with the same folders, the same marks, and files of the same sizes and checksums, the fallback's included. So does `defragment`. That the moved blocks hold the same bytes is only tested.
+- No call on a `Volume` but `keep_fallback` and `drop_fallback` changes the fallback's paths, their order, or its files' sizes and checksums. What those two and `go_back` do when they succeed is only tested.
 - The step that ends a batch sends all of the moved marks back or none, and if it succeeds, a mark has gone back just when its path holds a file. That it's given the right paths, finds their files, and refuses only a mix of two sets, is only tested, on random batches.
 - A plan for joining pieces has no more runs than the limit, and has a block for each block of the set, which either stays where it is or is fresh. Its fresh blocks come only out of the holes that it was given, and none is taken twice. Planning leaves the holes as they were. That a plan is found, lists no block twice, and is then carried out properly, is only tested.
 
 **The loader**
-- No contents of a disk can make it panic. It never writes, and reads one block at a time. The compiler checks that its own code allocates nothing, which leaves out the calls of your device and your `deliver`. Mounting never writes either.
+- In all three ways of loading, no contents of a disk can make it panic. It never writes, and reads one block at a time. The compiler checks that its own code allocates nothing, which leaves out the calls of your device and your `deliver`. Mounting never writes either.
 
 ## What's checked on every call
 These panic before they write, and it's proved that no write gets round them.
-- Apart from the maps themselves, no write touches a map or a block on the current list.
+- Apart from the maps themselves, no write touches a map, a block on the current list, the block of the fallback's list, or one of the `Volume`'s runs for the fallback.
 - No map is written that the loader would refuse.
 
 ## What's only tested
-- That a cut leaves the old set or the new one, and the folders to match. Each kind of update is cut at every write and flush, with unflushed blocks kept, lost or torn, on a disk that watches for writes to any block that a usable list names. Some start from a damaged copy of the map, or from an earlier cut. With a map block that never reads back, a write, `defragment` and `format` are each cut too.
+- That a cut leaves the old set or the new one, and the fallback and the folders to match. Each kind of update is cut at every write and flush, with unflushed blocks kept, lost or torn, on a disk that watches for writes to any block that a usable list names, the fallback's included. Some start from a damaged copy of the map, or from an earlier cut. With a map block that never reads back, a write, `defragment`, `format` and the fallback's calls are each cut too.
 - That the map lists the marked files, and that the loader follows the list and reads into the buffer that it's given.
+- That with two sound sets, the computer starts with one of them whichever block is damaged or unreadable, and that a damaged set is neither kept nor gone back to.
+- That the loaders which have shipped still get the startup set. The tests have their own model of one, and a disk from before there were fallbacks.
 - That no damaged file joins the set, and that no other is refused as damaged. Random batches are tried on files with flipped bits.
-- That the loader has no second buffer on its stack. Built as a C library over a device in memory, its own frames may take at most 1,200 bytes, besides the caller's buffer and `deliver`. They take 992 on x86-64, so another sector doesn't fit. test/loader_stack.sh checks that, and `stet test --scripts` runs it.
+- That the loader has no second buffer on its stack. Built as a C library over a device in memory, its own frames may take at most 1,200 bytes, besides the caller's buffer and `deliver`. That covers all three ways of loading. The deepest takes 1,168 on x86-64, so another sector doesn't fit. test/loader_stack.sh checks that, and `stet test --scripts` runs it.
 - That files keep their contents and no space is lost, through joining, defragmenting, refusals and failed reads. Long random runs with failures are compared with a plain model.
 - That the catalog reads back from the disk as it was saved.
 - That joining copies the least it could when there's one large hole away from the pieces, compared with trying every choice, and that it uses the holes beside the pieces that stay. With small holes, or ones that lie between two pieces, it's a good guess.
-- That an update isn't refused while the free space holds what it writes, a copy of the new set and the catalog, and is three times the size of the old set. Far less is usually enough. That's tested on small disks. Where a large file has to be moved aside into thousands of small holes, the catalog grows too, and one such update needed 2% more.
+- That without a fallback, an update isn't refused while the free space holds what it writes, a copy of the new set and the catalog, and is three times the size of the old set. Far less is usually enough. That's tested on small disks. Where a large file has to be moved aside into thousands of small holes, the catalog grows too, and one such update needed 2% more.
+- That the free space given above is enough with a fallback, on small disks with both sets scattered, and in long random runs. That defragmenting then leaves the fallback in one run, and the free space in one stretch.
 - That files which grow by appends stay in few pieces on a roomy disk, and that a second copy's worth of room is enough to defragment when the list has runs to spare.
 - That damage to a map, the catalog or a file is noticed. That rests on CRC-32C checksums.
 
@@ -121,6 +187,8 @@ bench/main.stet uses a 1 GiB disk in memory, so these times leave out a real dev
 | Replace a small file | 4 µs |
 | Replace a 64 MiB kernel when only small holes are free | 40 ms |
 | Check and mark a 64 MiB file that's in 12,000 pieces | 20 ms |
+| Keep a 128 MiB set when only small holes are free | 70 ms |
+| Go back to it | 25 ms |
 | Mount | 25 ms |
 | Defragment, with a third of the disk free | 0.5 s |
 | Defragment, with 0.3% free | 3 s |

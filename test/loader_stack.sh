@@ -3,7 +3,8 @@
 # this keeps a second one off the stack. It runs in the package's folder.
 set -eu
 
-# The loader takes 992 bytes on x86-64. Keep the margin well under a sector. README.md has this too.
+# This covers all three ways of loading. The deepest, `load_working`, takes 1,168 bytes on x86-64.
+# Keep the margin well under a sector. README.md has this too.
 limit=1200
 
 stet build --lib c test/stack/first_stage.stet -o tmp/first_stage
