@@ -15,6 +15,8 @@ None.
 9. With two sound sets, damage to any one block of the disk leaves the computer starting with one complete set, never a mix.
 10. Only keeping, dropping and formatting change what the fallback holds. It may be moved, but is never dropped to make room. A cut at any write leaves it whole, as it was before the call or after.
 11. A loader that shipped before there were fallbacks still gets the startup set from a disk that has one.
+12. Keeping and going back always copy a file that has changed, even if its size and checksum haven't.
+13. Keeping or going back with nothing to change writes nothing, and is never refused for room.
 
 ## Other rules
 - The loader's limit is chosen when the disk is formatted, from 1 to the 36 runs that fit in a 512-byte sector beside 16 files.
@@ -22,10 +24,12 @@ None.
 - Blocks that an update writes aren't read back. One that garbles what's written to it can damage a file of either set that's written or copied there, or the fallback's list. The loader reports that.
 - A switched map isn't read back, and only a mended copy is. So a block that goes bad during an update is found at the next one, and until then a cut that tears the other copy leaves no map. `format` doesn't find one on a blank disk.
 - Without a fallback, nothing is slower or takes more blocks.
-- A block that can't be read makes keeping or going back fail with `:device_failed`, not `:damaged_file`, if it's in the set that's being copied. Going back only reads the startup set if it has to move that to find room, which it never does with the free space that README.md gives.
-- Keeping and going back look for damage first, so `:damaged_file` comes before a path that's in the way, and before a lack of room. Both always make a new copy, even of files that haven't changed.
+- A block that can't be read makes keeping or going back fail with `:device_failed`, not `:damaged_file`, if it's in the set that's being copied. A file that would be replaced counts as changed if it's damaged or can't be read, so it's written again. An unreadable startup file only stops going back if the startup set has to be moved to find room, which it never does with the free space that README.md gives.
+- Keeping and going back look for damage first, so `:damaged_file` comes before a path that's in the way, and before a lack of room. They check the whole set that they copy from, including the files that they don't have to copy.
+- A copy of the map that needs mending is something to change, so keeping and going back mend it even if no file has changed. Rule 1 needs that. They also still flush the device, and refuse a stale `Volume`.
+- If keeping or going back has room for the changed files, but not for the unchanged ones that would have to move to fit the list, it's refused with `:list_overflow`, as a write is.
 - `load_working` delivers `:discard` before it looks for the fallback, so also if there turns out to be none, or if nothing had been delivered. A failure of the caller's own always ends it.
-- Only the loader reads the fallback's list. If that block is damaged, the disk still mounts and can go back, and the list is written again by keeping, or by defragmenting with a block to spare.
+- Only the loader and keeping read the fallback's list. If that block is damaged or unreadable, the disk still mounts and can go back, and the list is written again by keeping, even if no file has changed, or by defragmenting with a block to spare.
 - Defragmenting puts the fallback right behind the startup set, unless it's in one run that the other files can be packed around. The catalog and the fallback's list go in the disk's last blocks, behind the free space. Without a fallback, or with too little room to write them twice, a few free blocks may lie among them.
 - A version of this package from before there were fallbacks refuses to mount a disk that has one, with `:damaged_catalog`, so its updates can't write over it.
 - `mount` doesn't flush the device, so that it works on one that's read-only. After `:device_failed` it can show an update that a cut then undoes, unless another update has succeeded since.
