@@ -107,6 +107,10 @@ fn crowded(has_fallback: Bool) -> WatchedDisk {
     if has_fallback {
       volume.append("/4", noise(98, 1500))
       volume.keep_fallback()
+
+      // This leaves something to copy, and no hole that's large enough for it.
+      volume.append("/4", "changed")
+      volume.write("/filler", noise(97, 2560))
     }
   }
 

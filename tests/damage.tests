@@ -70,6 +70,7 @@ test "a forged disk with a fallback is refused, or else can be updated safely" {
           forge(in_map, offset, value)
           expect_refused_or_usable()
           var volume = mount() catch _ { continue }
+          volume.write("/config", "loud") catch :not_a_file(_) {}
           volume.go_back() catch :no_fallback | :damaged_file(_) | :not_a_folder(_) {}
           volume.drop_fallback()
           expect mount().free_blocks() == volume.free_blocks()

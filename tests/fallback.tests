@@ -99,6 +99,7 @@ test "other files are moved aside to keep a set, and to go back to it"
   expected = observe(volume).after_keep()
   volume.keep_fallback()
   expect observe(mount()) == expected and volume.fallback_runs().size <= limit
+  volume.apply([:write("/kernel", blocks(998, 30)), :write("/4", blocks(997, 2))])
   volume.go_back()
   expect observe(mount()) == expected and mount().free_blocks() == volume.free_blocks()
 }

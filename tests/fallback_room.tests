@@ -8,7 +8,8 @@ import ./helpers { blocks, riddled }
 import ./model { observe }
 import ./watchdog { WatchedDisk }
 
-// The source is an unmarked file of the fallback's size, which it was kept from.
+// The source is an unmarked file of the fallback's size, which it was kept from. It's then moved to
+// /source, so that going back has to write it again.
 type Holding = startup_file | fallback_part | source | other_file | nothing
 
 // Makes a disk with these stretches from block 2 on, and 4 more blocks for the catalog and the
@@ -35,7 +36,7 @@ fn laid_out(limit: RunLimit, stretches: [(Holding, Int)]) -> WatchedDisk {
     volume.apply(writes)
     volume.apply(parts + [:set_startup(source)])
     volume.keep_fallback()
-    volume.apply(gaps + [:set_startup(marks)])
+    volume.apply(gaps + [:move(source[0], "/source"), :set_startup(marks)])
   }
 
   device
@@ -108,7 +109,7 @@ test "going back is refused if it can't fit the list"
     with Device =
       laid_out(1, [(:source, 50), (:nothing, 30), (:fallback_part, 50), (:nothing, 30)]) {
   var volume = mount()
-  volume.set_startup(["/0"])
+  volume.set_startup(["/source"])
   before = observe(volume)
   expect volume.go_back() fails :list_overflow
   expect observe(mount()) == before and mount().free_blocks() == volume.free_blocks()
@@ -240,16 +241,21 @@ test "the free space that README.md gives is enough with a large catalog and one
 
     var names = List.filled_by(count, number => "/{number}")
     rng.shuffle(edit names)
-    for step in 0..8 {
+    for step in 0..10 {
       catalog = (names.size * (20 + 4)).ceil_div(512)
       while volume.free_blocks() < 3 * size + 2 * catalog + 10 {
         volume.remove(names.pop() else panic("the disk is large enough"))
       }
 
-      match rng.below(7) {
-        0 | 1 => volume.write("/kernel", blocks(step, rng.between(1, size)))
-        2 | 3 => volume.keep_fallback()
-        4 | 5 => volume.go_back()
+      // Each write is followed by one of the other calls, so that those have something to copy.
+      if step % 2 == 0 {
+        volume.write("/kernel", blocks(step, rng.between(1, size)))
+        continue
+      }
+
+      match rng.below(5) {
+        0 | 1 => volume.keep_fallback()
+        2 | 3 => volume.go_back()
         else => volume.defragment()
       }
     }

@@ -50,6 +50,7 @@ test "16 files fill all 36 runs on a volume of 2 TiB"
   expect mount().startup_runs().size == 1 and loader.load_all() == contents
 
   volume.set_startup([])
+  for path in paths { volume.remove(path) }
   volume.go_back()
   expect mount().startup_paths() == paths and loader.load_all() == contents
 }
