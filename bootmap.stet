@@ -250,12 +250,14 @@ pub fn Volume.keep_fallback(edit self) fails Problem uses Device {
 }
 
 // Writes the fallback's files to the paths that they were kept from, making any missing folders,
-// and marks just those. Each has to match its checksum. The fallback stays.
+// and marks just those. Each has to match its checksum. The fallback stays. A path that already
+// holds the same bytes isn't written.
 pub fn Volume.go_back(edit self) fails Problem uses Device {
   @update((edit volume) => {
     if volume.map.fallback_list is none { fail Problem.no_fallback }
     volume.check_set(:fallback, volume.fallback_paths())
-    volume.apply_and_fit(:go_back)
+    twins = volume.twins_of_fallback()
+    if not volume.are_sets_alike(twins) { volume.apply_and_fit(:go_back(twins)) }
   })
 }
 

@@ -43,7 +43,10 @@ fn Volume.apply_and_fit(edit self, job: Job) {
   }
 
   @place_set(set, edit draft, plan)
-  if not draft.copied.is_empty() { draft.moves.append(run_lists.moves(draft.copied, plan.runs)) }
+  for key, source in draft.copied {
+    draft.moves.append(run_lists.moves(source, @catalog.file_at(key).runs))
+  }
+
   @commit(draft)
 }
 

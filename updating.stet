@@ -5,8 +5,9 @@ part of bootmap
 
 import ./storage/run_lists
 
-// An update that has to find room for a set.
-type Job = batch([Change]) | keep | go_back
+// An update that has to find room for a set. One that copies a set has each file's twin, if any.
+// Those are found just once, so that a job comes out the same each time that it's staged.
+type Job = batch([Change]) | keep | go_back([Key?])
 
 // The writing that an update has put off.
 type Draft {
@@ -14,15 +15,16 @@ type Draft {
   unwritten: Map<Key, Tail> = Map(),
   moves: List<run_lists.Move> = [],
 
-  // If the staged set is a copy of the other one, that one's blocks.
-  copied: List<Run> = [],
+  // For each file that's to be copied from the other set, the blocks that it has there.
+  copied: Map<Key, List<Run>> = Map(),
 
   // Whether the fallback's list gets a new block even if the fallback hasn't changed.
   moves_list: Bool = false,
 }
 
 fn Draft.unwritten_blocks(self) -> Int {
-  @unwritten.map((_, tail) => blocks_for(tail.bytes().size)).sum() + run_lists.total(@copied)
+  @unwritten.map((_, tail) => blocks_for(tail.bytes().size)).sum()
+    + @copied.map((_, source) => run_lists.total(source)).sum()
 }
 
 // A whole file is written straight from the caller's memory. An append has to gather its bytes.
@@ -60,7 +62,7 @@ fn Volume.stage(edit self, job: Job) -> Draft {
   match job {
     :batch(changes) => @stage_batch(changes)
     :keep => @stage_keep()
-    :go_back => @stage_go_back()
+    :go_back(twins) => @stage_go_back(twins)
   }
 }
 

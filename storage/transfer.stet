@@ -8,7 +8,7 @@ import ../layout/runs { Run, blocks_for }
 import ./disk
 import ./run_lists
 
-// A copy or a checksum goes through a buffer of up to 128 KiB.
+// A copy, a comparison or a checksum goes through a buffer of up to 128 KiB.
 const buffer_blocks = 256
 
 // Fills `into` from the bytes of these runs, starting at `offset`.
@@ -51,6 +51,29 @@ pub fn checksum(source: [Run], size: Size) -> u32 {
   }
 
   sum
+}
+
+// Whether `other` holds the same bytes as `source`, which it doesn't if it can't be read. Both have
+// to just hold `size` bytes, and only `other` should be in many runs.
+pub fn is_copy(other: [Run], source: [Run], size: Size) -> Bool {
+  require run_lists.total(other) == blocks_for(size)
+
+  var found = List<u8>(), expected = List<u8>(), offset = 0
+  for run in other {
+    for done in 0..run.count by buffer_blocks {
+      length = min(run.count - done, buffer_blocks) * block_size
+      found.grow_to(length, 0)
+      disk.read(run.start + done, edit found[..length]) catch _ { return false }
+
+      used = min(length, size - offset)
+      expected.grow_to(used, 0)
+      read(source, offset, edit expected[..used])
+      if found[..used] != expected[..used] { return false }
+      offset += used
+    }
+  }
+
+  true
 }
 
 // Writes bytes to runs that just hold them, and pads the last block with zeros.

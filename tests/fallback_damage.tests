@@ -116,6 +116,19 @@ test "a startup set with an unreadable block can't be kept, but can be gone back
   }
 }
 
+test "going back mends a file that hasn't changed but is damaged or unreadable, and no other"
+    with Device = kept() {
+  var volume = mount()
+  if each(false, true) { volume.set_startup([]) }
+  (kernel, config) = (volume.pieces("/boot/kernel"), volume.pieces("/boot/config"))
+  with Device = BadBlock { block: kernel[0].start + each(0, 5), fault: each(Fault.all) } {
+    volume.go_back()
+    expect start_up() == (:startup, set_a())
+  }
+
+  expect volume.pieces("/boot/kernel") != kernel and volume.pieces("/boot/config") == config
+}
+
 test "a damaged fallback is named by its kept path, and nothing changes" with Device = kept() {
   var volume = mount()
   volume.write("/boot/kernel", noise(3, 3000))

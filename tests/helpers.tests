@@ -1,3 +1,4 @@
+import crc
 import random
 import ../bootmap { Change, Run, RunLimit, Volume, format }
 import ../device { Device }
@@ -50,6 +51,14 @@ pub fn kernel_and_config() -> MemoryDisk {
 pub fn old_kernel() -> List<u8> { noise(1, 3000) }
 
 pub fn old_config() -> List<u8> { noise(2, 300) }
+
+// Changes five bytes from this offset on, in a way that the checksum can't see.
+pub fn with_same_checksum(bytes: [u8], offset: Size) -> List<u8> {
+  var changed = copy bytes
+  for index, bits in [u8(0x80), 0x78, 0x3b, 0xf6, 0x82] { changed[offset + index] ^= bits }
+  expect crc.crc32c(0, changed) == crc.crc32c(0, bytes)
+  changed
+}
 
 // Flips a bit of a file's byte, wherever on the disk that lies.
 pub fn damage_file(volume: Volume, path: Str, offset: Size) {

@@ -1,0 +1,132 @@
+// Keeping and going back leave alone what's already in place.
+
+import ../bootmap { Volume, format, mount }
+import ../device { Device }
+import ../memory_disk { MemoryDisk }
+import ./helpers { blocks, damage_runs, noise, riddled, start_up, with_same_checksum }
+import ./model { observe }
+
+const a_few = 20
+
+fn kernel() -> List<u8> { noise(1, 51_200) }
+
+fn config() -> List<u8> { noise(2, 300) }
+
+// The kernel and the config are marked and kept, which leaves no room for a third kernel.
+fn kept(run_limit: bootmap.RunLimit = 4) -> MemoryDisk {
+  var disk = MemoryDisk.new(256)
+  with Device = edit disk {
+    var volume = format(run_limit)
+    volume.apply([
+      :make_folder("/boot"),
+      :write("/boot/kernel", kernel()),
+      :write("/boot/config", config()),
+      :set_startup(["/boot/kernel", "/boot/config"]),
+    ])
+
+    volume.keep_fallback()
+    expect volume.free_blocks() < 100
+  }
+
+  disk
+}
+
+// Passes everything on, and counts the blocks that are written.
+type Meter { written: Size = 0 }
+
+Meter is Device {
+  forward block_count, read, flush
+
+  fn write(edit self, block: Size, data: [u8]) -> Device.write {
+    @written += data.size / 512
+    Device.write(block, data)
+  }
+}
+
+// Goes back, compares the disk with the model, and returns how many blocks were written.
+fn cost_of_going_back(edit volume: Volume) -> Size {
+  expected = observe(volume).after_going_back()
+  var meter = Meter {}
+  with Device = edit meter { volume.go_back() }
+  expect observe(mount()) == expected and mount().free_blocks() == volume.free_blocks()
+  meter.written
+}
+
+fn fill(edit volume: Volume) {
+  for number in 0..256 {
+    volume.write("/{number}", blocks(number, 1)) catch :no_space { return }
+  }
+
+  panic("the disk has only 256 blocks")
+}
+
+test "with nothing to change, nothing is written, even on a full disk" with Device = kept() {
+  var volume = mount()
+  if each(false, true) { fill(edit volume) }
+  before = (volume.startup_runs(), volume.fallback_runs(), volume.free_blocks())
+  expect cost_of_going_back(edit volume) == 0
+  expect (volume.startup_runs(), volume.fallback_runs(), volume.free_blocks()) == before
+}
+
+test "going back after an edit to the config leaves the kernel alone" with Device = kept() {
+  var volume = mount()
+  pieces = volume.pieces("/boot/kernel")
+  volume.write("/boot/config", each(noise(3, 300), with_same_checksum(config(), 295), []))
+  expect 0 < cost_of_going_back(edit volume) < a_few and volume.pieces("/boot/kernel") == pieces
+  expect start_up() == (:startup, [kernel(), config()])
+}
+
+test "going back marks a file that's still there, and writes one that was moved away"
+    with Device = kept() {
+  var volume = mount()
+  pieces = volume.pieces("/boot/kernel")
+  volume.set_startup([])
+  volume.move("/boot/config", "/config")
+  expect 0 < cost_of_going_back(edit volume) < a_few and volume.pieces("/boot/kernel") == pieces
+  expect volume.startup_paths() == ["/boot/kernel", "/boot/config"]
+  expect volume.read("/config") == config()
+}
+
+test "going back restores the marks without copying a file" with Device = kept() {
+  var volume = mount()
+  runs = volume.startup_runs()
+  volume.write("/boot/initrd", noise(3, 1000))
+  volume.set_startup(
+    each<List<Str>>(
+      [],
+      ["/boot/kernel"],
+      ["/boot/config", "/boot/kernel"],
+      ["/boot/kernel", "/boot/config", "/boot/initrd"],
+    )
+  )
+
+  expect 0 < cost_of_going_back(edit volume) < a_few and volume.startup_runs() == runs
+}
+
+test "a change is found wherever it lies in a large, scattered file"
+    with Device = MemoryDisk.new(3000) {
+  var volume = riddled(36, each(20, 290))
+  large = noise(1, 400 * 512 - 100)
+  volume.apply([:write("/large", large), :set_startup(["/large"])])
+  volume.keep_fallback()
+  expect volume.startup_runs().size > 1 and cost_of_going_back(edit volume) == 0
+
+  offset = each(0, 20 * 512, 256 * 512 - 5, 256 * 512, 290 * 512, large.size - 5)
+  volume.write("/large", with_same_checksum(large, offset))
+  expect cost_of_going_back(edit volume) > 400
+}
+
+test "what lies past the end of a file, in its last block, isn't a change" with Device = kept() {
+  var volume = mount()
+  damage_runs(volume.pieces("/boot/config"), 300)
+  expect cost_of_going_back(edit volume) == 0
+}
+
+test "an unchanged file is joined if it's in too many pieces for the list"
+    with Device = MemoryDisk.new(240) {
+  var volume = riddled(each(1, 3), 2)
+  volume.apply([:write("/kernel", blocks(-1, 20)), :set_startup(["/kernel"])])
+  volume.keep_fallback()
+  volume.apply([:set_startup([]), :move("/kernel", "/old"), :write("/kernel", blocks(-1, 20))])
+  expect volume.pieces("/kernel").size > 3 and cost_of_going_back(edit volume) > 0
+}
