@@ -7,7 +7,7 @@ part updating, startup, clearing, moving_sets, defragmenting, fallback, volume_s
 
 import crc
 import ./device { Device, block_size }
-import ./layout/boot_map { BootMap, BootSet, Link, StartupFile }
+import ./layout/boot_map { BootMap, BootSet, Link, Sector, StartupFile }
 import ./layout/runs { blocks_for }
 import ./problem
 import ./storage/block_set { BlockSet }
@@ -240,12 +240,18 @@ pub fn Volume.set_startup(edit self, paths: [Str]) fails Problem uses Device {
 }
 
 // Makes a copy of the startup set the fallback, in place of any earlier one. Something has to be
-// marked, and each startup file has to match its checksum.
+// marked, and each startup file has to match its checksum. A file isn't copied if the fallback
+// already has the same bytes from the same path.
 pub fn Volume.keep_fallback(edit self) fails Problem uses Device {
   @update((edit volume) => {
     if volume.catalog.startup.is_empty() { fail Problem.nothing_marked }
     volume.check_set(:startup, volume.catalog.startup)
-    volume.apply_and_fit(:keep)
+    twins = volume.twins_of(:startup, volume.catalog.startup)
+    if not volume.are_sets_alike(twins) {
+      volume.apply_and_fit(:keep(twins))
+    } else if not volume.is_list_intact() {
+      volume.commit(Draft { moves_list: true })
+    }
   })
 }
 
@@ -256,7 +262,7 @@ pub fn Volume.go_back(edit self) fails Problem uses Device {
   @update((edit volume) => {
     if volume.map.fallback_list is none { fail Problem.no_fallback }
     volume.check_set(:fallback, volume.fallback_paths())
-    twins = volume.twins_of_fallback()
+    twins = volume.twins_of(:fallback, volume.fallback_paths())
     if not volume.are_sets_alike(twins) { volume.apply_and_fit(:go_back(twins)) }
   })
 }

@@ -13,13 +13,16 @@ fn Volume.check_set(self, set: BootSet, paths: [Text]) {
   }
 }
 
-// A file's twin is one that already has its contents, where a copy of it would go. Going back
-// looks for each of the fallback's at the path that it was kept from.
-fn Volume.twins_of_fallback(self) -> List<Key?> {
-  paths = @fallback_paths()
+// Returns each of a set's files' twin, if it has one. That's a file that already has its contents,
+// where a copy of it would go.
+fn Volume.twins_of(self, set: BootSet, paths: [Text]) -> List<Key?> {
   var twins = List<Key?>()
-  for position, key in @catalog.keys_in(:fallback) {
-    place: Key? = @catalog.key_of(paths[position]) catch _ { none }
+  for position, key in @catalog.keys_in(set) {
+    place: Key? = match set {
+      :startup => @catalog.key_kept_from(paths[position])
+      :fallback => @catalog.key_of(paths[position]) catch _ { none }
+    }
+
     twins.push(@twin_at(place, @catalog.file_at(key)))
   }
 
@@ -54,8 +57,8 @@ fn Volume.copies_of(self, set: BootSet, twins: [Key?]) -> List<File> {
   files
 }
 
-fn Volume.stage_keep(edit self) -> Draft {
-  files = @copies_of(:startup, @catalog.startup.map(_ => none))
+fn Volume.stage_keep(edit self, twins: [Key?]) -> Draft {
+  files = @copies_of(:startup, twins)
   kept = List.filled_by(files.size, position => (@catalog.startup[position], files[position]))
   @space.release(@catalog.set_fallback(kept))
   Draft { copied: @blocks_to_copy(:startup, :fallback) }
@@ -100,12 +103,8 @@ fn Volume.new_list_block(edit self) -> Blocks? {
   @space.allocate_from_end(1)[0].start
 }
 
-fn Volume.write_fallback_list(self, block: Blocks) {
-  claim before disk.write(current, kept_runs, _, _) { current == @map and kept_runs == @kept_runs }
-  claim before disk.write(_, _, _, data) { boot_map.is_map(data) }
-  claim if fails { fails :device_failed }
-
-  sector = boot_map.encode(BootMap {
+fn Volume.fallback_list(self) -> Sector {
+  boot_map.encode(BootMap {
     generation: 0,
     block_count: @map.block_count,
     catalog: Link {},
@@ -113,7 +112,21 @@ fn Volume.write_fallback_list(self, block: Blocks) {
     files: listed_files(@catalog, :fallback),
     runs: listed_runs(@catalog, :fallback),
   })
+}
 
+// Whether the fallback's list can be read from the disk, just as it should be.
+fn Volume.is_list_intact(self) -> Bool {
+  var sector = [u8(0); block_size]
+  disk.read(@map.fallback_list else return false, edit sector) catch _ { return false }
+  sector == @fallback_list()
+}
+
+fn Volume.write_fallback_list(self, block: Blocks) {
+  claim before disk.write(current, kept_runs, _, _) { current == @map and kept_runs == @kept_runs }
+  claim before disk.write(_, _, _, data) { boot_map.is_map(data) }
+  claim if fails { fails :device_failed }
+
+  sector = @fallback_list()
   if not boot_map.is_usable(sector) {
     panic("a list that the loader can't use was about to be written")
   }

@@ -23,13 +23,16 @@ fn listed_runs(entries: Catalog, set: BootSet) -> List<Run> {
 // Stages the job, joins pieces if the list would overflow, and commits it all at once.
 fn Volume.apply_and_fit(edit self, job: Job) {
   claim if succeeds { @is_at_rest() }
-  claim if succeeds and job is not :keep and (old self).is_at_rest() { @has_fallback_of(old self) }
+  claim if succeeds and job is not :keep(_) and (old self).is_at_rest() {
+    @has_fallback_of(old self)
+  }
+
   claim if fails {
     catalog.has_same_files(@catalog.committed, old @catalog.committed)
       and @catalog.committed_startup == old @catalog.committed_startup
   }
 
-  set = if job is :keep { BootSet.fallback } else { :startup }
+  set = if job is :keep(_) { BootSet.fallback } else { :startup }
   var draft = @stage(job)
   if job is :batch(changes) { @check_newcomers(changes, draft) }
   if draft.unwritten_blocks() > @space.free.size { fail Problem.no_space }
@@ -106,7 +109,14 @@ fn Volume.plan_to_clear(
   plan = try @plan_outside(@map.runs + avoided, pieces, spare)
 
   // The fallback mustn't push out a piece that the plan leaves where it is, either.
-  if @move_fallback_from(plan.runs + avoided) { plan } else { none }
+  var vacated = BlockSet.of(@kept_runs)
+  if not @move_fallback_from(plan.fresh + avoided, avoided: plan.runs) { return none }
+
+  // In a keep, those pieces are the fallback's own. If it had to move some to fit its list, they
+  // have to be brought back, so their places are fresh too.
+  for run in @kept_runs + plan.fresh { vacated.remove(run) }
+  fresh = plan.fresh + plan.runs.flat_map(run => vacated.within(run))
+  if run_lists.total(fresh) <= spare { Plan { ..plan, fresh } } else { none }
 }
 
 fn Volume.plan_outside(self, excluded: [Run], pieces: [Piece], spare: Int) -> Plan? {

@@ -7,7 +7,7 @@ import ./storage/run_lists
 
 // An update that has to find room for a set. One that copies a set has each file's twin, if any.
 // Those are found just once, so that a job comes out the same each time that it's staged.
-type Job = batch([Change]) | keep | go_back([Key?])
+type Job = batch([Change]) | keep([Key?]) | go_back([Key?])
 
 // The writing that an update has put off.
 type Draft {
@@ -57,11 +57,11 @@ fn Volume.roll_back(edit self) {
 
 fn Volume.stage(edit self, job: Job) -> Draft {
   from job
-  claim if job is not :keep { @has_fallback_of(old self) }
+  claim if job is not :keep(_) { @has_fallback_of(old self) }
 
   match job {
     :batch(changes) => @stage_batch(changes)
-    :keep => @stage_keep()
+    :keep(twins) => @stage_keep(twins)
     :go_back(twins) => @stage_go_back(twins)
   }
 }

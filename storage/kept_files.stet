@@ -25,14 +25,20 @@ pub fn Catalog.fallback_paths(self) -> List<Text> {
   @inside(fallback_folder).map((key, _) => copy key.name[position_digits..])
 }
 
+// Returns the fallback's file that was kept from this path.
+pub fn Catalog.key_kept_from(self, path: Str) -> Key? {
+  kept_key(try @fallback_paths().find_where(kept => kept == path), path)
+}
+
 pub fn Catalog.is_fallback_changed(self) -> Bool { @changed.any((key, _) => key.is_kept()) }
 
-// Makes the fallback just these files, and returns the runs that are no longer needed.
+// Makes the fallback just these files, which may be ones that it has already, and returns the runs
+// that are no longer needed.
 pub fn Catalog.set_fallback(edit self, files: [(Text, File)]) -> List<Run> {
   var unused = List<Run>()
   for key in @keys_in(:fallback) { unused.append(runs_of(@set(key, none))) }
   for position, (path, file) in files { _ = @set(kept_key(position, path), :file(file)) }
-  unused
+  unused.filter(run => not files.any(((_, file)) => file.runs.has(run)))
 }
 
 fn Catalog.is_fallback_sound(self) -> Bool {

@@ -5,7 +5,7 @@ import ../device { Device }
 import ../loader { BootSet }
 import ../memory_disk { MemoryDisk }
 import ./helpers {
-  damage_file, damage_runs, fallback_files, kernel_and_config, noise, old_config, old_kernel,
+  damage_file, damage_runs, fallback_files, fill, kernel_and_config, noise, old_config, old_kernel,
   start_up,
 }
 import ./model { observe }
@@ -127,6 +127,39 @@ test "going back mends a file that hasn't changed but is damaged or unreadable, 
   }
 
   expect volume.pieces("/boot/kernel") != kernel and volume.pieces("/boot/config") == config
+}
+
+test "keeping mends a kept file that's damaged or unreadable, and copies no other"
+    with Device = kept() {
+  var volume = mount()
+  [run] = volume.fallback_runs() else panic("the disk had a large hole")
+  with Device = BadBlock { block: run.start + each(0, 5), fault: each(Fault.all) } {
+    volume.keep_fallback()
+    expect fallback_files() == set_a()
+  }
+
+  expect volume.fallback_runs()[1] == Run { start: run.start + 6, count: 1 }
+}
+
+test "keeping mends a list that's damaged or unreadable, even on a full disk" with Device = kept() {
+  var volume = mount()
+  if each(false, true) { fill(edit volume) }
+  runs = volume.fallback_runs()
+  with Device = BadBlock { block: list_block(), fault: each(Fault.all) } {
+    volume.keep_fallback()
+    expect fallback_files() == set_a() and volume.fallback_runs() == runs
+  }
+}
+
+test "a damaged file is refused even if the other set has it whole" with Device = kept() {
+  var volume = mount()
+  if each(false, true) {
+    damage_file(volume, "/boot/config", 0)
+    expect volume.keep_fallback() fails :damaged_file("/boot/config")
+  } else {
+    damage_runs(volume.fallback_runs(), kept_config)
+    expect volume.go_back() fails :damaged_file("/boot/config")
+  }
 }
 
 test "a damaged fallback is named by its kept path, and nothing changes" with Device = kept() {

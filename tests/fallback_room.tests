@@ -9,7 +9,7 @@ import ./model { observe }
 import ./watchdog { WatchedDisk }
 
 // The source is an unmarked file of the fallback's size, which it was kept from. It's then moved to
-// /source, so that going back has to write it again.
+// /source, so that going back has to write it again. If there are several, just the first is moved.
 type Holding = startup_file | fallback_part | source | other_file | nothing
 
 // Makes a disk with these stretches from block 2 on, and 4 more blocks for the catalog and the
@@ -112,6 +112,56 @@ test "going back is refused if it can't fit the list"
   volume.set_startup(["/source"])
   before = observe(volume)
   expect volume.go_back() fails :list_overflow
+  expect observe(mount()) == before and mount().free_blocks() == volume.free_blocks()
+}
+
+// The fallback has a kernel of 20 blocks and an initrd of 4, which has since grown. The only place
+// for the new initrd starts where the kept one is.
+pub fn outgrown(limit: RunLimit, growth: Int, hole: Int) -> WatchedDisk {
+  var device = laid_out(limit, [
+    (:nothing, hole),
+    (:source, 20),
+    (:source, 4),
+    (:nothing, growth),
+    (:fallback_part, 24),
+    (:nothing, growth - 1),
+  ])
+
+  with Device = edit device {
+    var volume = mount()
+    volume.apply([:move("/source", "/1"), :set_startup(["/1", "/2"])])
+    volume.append("/2", blocks(99, growth))
+    expect volume.startup_runs() == [Run { start: 2 + hole, count: 24 + growth }]
+  }
+
+  device
+}
+
+test "a keep moves aside just the kept file that it replaces" with Device = outgrown(2, 10, 5) {
+  var volume = mount()
+  expected = observe(volume).after_keep()
+  start = volume.fallback_runs()[0].start
+  expect volume.free_blocks() < 20
+  volume.keep_fallback()
+  expect observe(mount()) == expected and mount().free_blocks() == volume.free_blocks()
+  expect volume.fallback_runs() == [Run { start, count: 34 }]
+}
+
+test "an unchanged file that had to move aside with it is brought back"
+    with Device = outgrown(1, 26, 30) {
+  var volume = mount()
+  expected = observe(volume).after_keep()
+  start = volume.fallback_runs()[0].start
+  volume.keep_fallback()
+  expect observe(mount()) == expected and mount().free_blocks() == volume.free_blocks()
+  expect volume.fallback_runs() == [Run { start, count: 50 }]
+}
+
+test "with no room to move an unchanged file that the list needs moved, a keep is refused"
+    with Device = outgrown(1, 10, 5) {
+  var volume = mount()
+  before = observe(volume)
+  expect volume.keep_fallback() fails :list_overflow
   expect observe(mount()) == before and mount().free_blocks() == volume.free_blocks()
 }
 

@@ -32,6 +32,15 @@ pub fn riddled(run_limit: RunLimit, size: Size) -> Volume {
   volume
 }
 
+// Writes one-block files until one is refused.
+pub fn fill(edit volume: Volume) {
+  var number = 0
+  loop {
+    volume.write("/{number}", blocks(number, 1)) catch :no_space { return }
+    number += 1
+  }
+}
+
 // A kernel of 3,000 bytes and a config of 300, marked in that order.
 pub fn kernel_and_config() -> MemoryDisk {
   var disk = MemoryDisk.new(256)

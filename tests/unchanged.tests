@@ -1,9 +1,11 @@
 // Keeping and going back leave alone what's already in place.
 
-import ../bootmap { Volume, format, mount }
+import ../bootmap { Run, Volume, format, mount }
 import ../device { Device }
 import ../memory_disk { MemoryDisk }
-import ./helpers { blocks, damage_runs, noise, riddled, start_up, with_same_checksum }
+import ./helpers {
+  blocks, damage_runs, fallback_files, fill, noise, riddled, start_up, with_same_checksum,
+}
 import ./model { observe }
 
 const a_few = 20
@@ -13,10 +15,10 @@ fn kernel() -> List<u8> { noise(1, 51_200) }
 fn config() -> List<u8> { noise(2, 300) }
 
 // The kernel and the config are marked and kept, which leaves no room for a third kernel.
-fn kept(run_limit: bootmap.RunLimit = 4) -> MemoryDisk {
+fn kept() -> MemoryDisk {
   var disk = MemoryDisk.new(256)
   with Device = edit disk {
-    var volume = format(run_limit)
+    var volume = format(4)
     volume.apply([
       :make_folder("/boot"),
       :write("/boot/kernel", kernel()),
@@ -52,20 +54,64 @@ fn cost_of_going_back(edit volume: Volume) -> Size {
   meter.written
 }
 
-fn fill(edit volume: Volume) {
-  for number in 0..256 {
-    volume.write("/{number}", blocks(number, 1)) catch :no_space { return }
-  }
-
-  panic("the disk has only 256 blocks")
+fn cost_of_keeping(edit volume: Volume) -> Size {
+  expected = observe(volume).after_keep()
+  var meter = Meter {}
+  with Device = edit meter { volume.keep_fallback() }
+  expect observe(mount()) == expected and mount().free_blocks() == volume.free_blocks()
+  meter.written
 }
 
 test "with nothing to change, nothing is written, even on a full disk" with Device = kept() {
   var volume = mount()
   if each(false, true) { fill(edit volume) }
   before = (volume.startup_runs(), volume.fallback_runs(), volume.free_blocks())
-  expect cost_of_going_back(edit volume) == 0
+  expect cost_of_keeping(edit volume) == 0 and cost_of_going_back(edit volume) == 0
   expect (volume.startup_runs(), volume.fallback_runs(), volume.free_blocks()) == before
+}
+
+test "the config is kept again only once its bytes have changed" with Device = kept() {
+  var volume = mount()
+  volume.set_startup([])
+  volume.write("/boot/config", config())
+  volume.set_startup(["/boot/kernel", "/boot/config"])
+  expect cost_of_keeping(edit volume) == 0 and cost_of_going_back(edit volume) == 0
+
+  var edited = config()
+  edited[299] ^= 1
+  changed = each(edited, with_same_checksum(config(), 295), config() + [u8(0)])
+  volume.write("/boot/config", changed)
+  expect 0 < cost_of_keeping(edit volume) < a_few and fallback_files() == [kernel(), changed]
+}
+
+test "a new load order is kept without copying a file" with Device = kept() {
+  var volume = mount()
+  start = volume.fallback_runs()[0].start
+  volume.set_startup(["/boot/config", "/boot/kernel"])
+  expect 0 < cost_of_keeping(edit volume) < a_few and fallback_files() == [config(), kernel()]
+  expect volume.fallback_paths() == ["/boot/config", "/boot/kernel"]
+  expect volume.fallback_runs() == [Run { start: start + 100, count: 1 }, Run { start, count: 100 }]
+}
+
+test "files join the fallback and leave it, and the kernel stays" with Device = kept() {
+  var volume = mount()
+  start = volume.fallback_runs()[0].start
+  volume.write("/boot/initrd", noise(3, 1000))
+  volume.set_startup(["/boot/kernel", "/boot/config", "/boot/initrd"])
+  expect 0 < cost_of_keeping(edit volume) < a_few
+  expect fallback_files() == [kernel(), config(), noise(3, 1000)]
+
+  volume.set_startup(["/boot/kernel"])
+  expect 0 < cost_of_keeping(edit volume) < a_few and fallback_files() == [kernel()]
+  expect volume.fallback_runs() == [Run { start, count: 100 }]
+}
+
+test "a file that's kept from another path is copied" with Device = kept() {
+  var volume = mount()
+  volume.move("/boot/config", "/config")
+  expect 0 < cost_of_keeping(edit volume) < a_few and volume.fallback_runs().size == 2
+  volume.move("/boot/kernel", "/kernel")
+  expect volume.keep_fallback() fails :no_space
 }
 
 test "going back after an edit to the config leaves the kernel alone" with Device = kept() {
@@ -113,13 +159,19 @@ test "a change is found wherever it lies in a large, scattered file"
 
   offset = each(0, 20 * 512, 256 * 512 - 5, 256 * 512, 290 * 512, large.size - 5)
   volume.write("/large", with_same_checksum(large, offset))
-  expect cost_of_going_back(edit volume) > 400
+  cost = if each(false, true) {
+    cost_of_keeping(edit volume)
+  } else {
+    cost_of_going_back(edit volume)
+  }
+
+  expect cost > 400
 }
 
 test "what lies past the end of a file, in its last block, isn't a change" with Device = kept() {
   var volume = mount()
   damage_runs(volume.pieces("/boot/config"), 300)
-  expect cost_of_going_back(edit volume) == 0
+  expect cost_of_keeping(edit volume) == 0 and cost_of_going_back(edit volume) == 0
 }
 
 test "an unchanged file is joined if it's in too many pieces for the list"
