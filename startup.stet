@@ -40,7 +40,7 @@ fn Volume.apply_and_fit(edit self, job: Job) {
   plan = @space.plan_joins(pieces, @map.run_limit) else {
     for_other_files = draft.unwritten_blocks() - unplaced_blocks(pieces)
     @roll_back()
-    cleared = @make_room(pieces, @spare_blocks() - for_other_files)
+    cleared = @make_room(job, pieces, @spare_blocks() - for_other_files)
     draft = @stage(job)
     cleared
   }
@@ -85,11 +85,11 @@ fn path_before(changes: [Change], path: Str) -> Text? {
 
 // For when the holes are too small. It moves whatever is in the way of a plan that writes up to
 // `spare` blocks.
-fn Volume.make_room(edit self, pieces: [Piece], spare: Int) -> Plan {
+fn Volume.make_room(edit self, job: Job, pieces: [Piece], spare: Int) -> Plan {
   claim @catalog.only_moves_from(old @catalog)
 
   plan = @plan_to_clear(pieces, spare)
-    else @plan_behind_old_sets(pieces.sum(piece => piece.count()), spare)
+    else @plan_behind_old_sets(job, pieces.sum(piece => piece.count()), spare)
   @clear(plan.fresh)
   plan
 }
@@ -127,12 +127,29 @@ fn Volume.plan_outside(self, excluded: [Run], pieces: [Piece], spare: Int) -> Pl
 
 // The last resort, for when the old sets themselves cut up the disk. They're moved to the front,
 // which leaves the rest in one stretch for the new one.
-fn Volume.plan_behind_old_sets(edit self, count: Size, spare: Int) -> Plan {
+fn Volume.plan_behind_old_sets(edit self, job: Job, count: Size, spare: Int) -> Plan {
   claim @catalog.only_moves_from(old @catalog)
 
-  if count > spare or not @gather_startup() { fail Problem.list_overflow }
+  if unplaced_blocks(@pieces_now(job, count)) > spare or not @gather_startup() {
+    fail Problem.list_overflow
+  }
+
   _ = @gather_fallback()  // If it can't be moved, there may still be room around it.
-  @plan_to_clear([:unplaced(count)]) else fail Problem.list_overflow
+  @plan_to_clear(@pieces_now(job, count), spare) else fail Problem.list_overflow
+}
+
+// Returns the pieces of the set of `count` blocks that a job makes, without staging it. Twins are
+// found wherever they've been moved to, but a batch's files are all written anew.
+fn Volume.pieces_now(self, job: Job, count: Size) -> List<Piece> {
+  files = match job {
+    :batch(_) => return [:unplaced(count)]
+    :keep(twins) => @copies_of(:startup, twins)
+    :go_back(twins) => @copies_of(:fallback, twins)
+  }
+
+  var pieces = List<Piece>()
+  for file in files { add_pieces(edit pieces, file) }
+  pieces
 }
 
 fn Volume.spare_blocks(self) -> Int { @space.free.size - @journal.reserve() }
@@ -151,21 +168,21 @@ fn unplaced_blocks(pieces: [Piece]) -> Int {
 // Returns the pieces of a set as it's been staged.
 fn Volume.pieces_of(self, set: BootSet) -> List<Piece> {
   var pieces = List<Piece>()
-  for key in @catalog.keys_in(set) {
-    file = @catalog.file_at(key)
-    for run in file.runs {
-      if edit pieces.last() is some(:placed(last)) and last.end() == run.start {
-        last.count += run.count
-      } else {
-        pieces.push(:placed(run))
-      }
-    }
+  for key in @catalog.keys_in(set) { add_pieces(edit pieces, @catalog.file_at(key)) }
+  pieces
+}
 
-    unplaced = blocks_for(file.size) - run_lists.total(file.runs)
-    if unplaced > 0 { pieces.push(:unplaced(unplaced)) }
+fn add_pieces(edit pieces: List<Piece>, file: File) {
+  for run in file.runs {
+    if edit pieces.last() is some(:placed(last)) and last.end() == run.start {
+      last.count += run.count
+    } else {
+      pieces.push(:placed(run))
+    }
   }
 
-  pieces
+  unplaced = blocks_for(file.size) - run_lists.total(file.runs)
+  if unplaced > 0 { pieces.push(:unplaced(unplaced)) }
 }
 
 // Shares out a new list among a set's files.

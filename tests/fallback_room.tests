@@ -165,6 +165,42 @@ test "with no room to move an unchanged file that the list needs moved, a keep i
   expect observe(mount()) == before and mount().free_blocks() == volume.free_blocks()
 }
 
+test "a keep that has to gather the startup set still needs no room for the kernel"
+    with Device = laid_out(2, [
+      (:source, 30),
+      (:other_file, 14),
+      (:nothing, 10),
+      (:startup_file, 2),
+      (:nothing, 10),
+      (:fallback_part, 30),
+    ]) {
+  var volume = mount()
+  volume.apply([:move("/source", "/0"), :set_startup(["/0", "/1", "/3"])])
+  expected = observe(volume).after_keep()
+  kernel = volume.fallback_runs()[0]
+  volume.keep_fallback()
+  expect observe(mount()) == expected and mount().free_blocks() == volume.free_blocks()
+  expect run_lists.slice(volume.fallback_runs(), 0, 30) == [kernel]
+  expect volume.startup_runs().size == 1
+}
+
+test "nor does going back"
+    with Device = laid_out(2, [(:source, 30), (:source, 16), (:nothing, 6), (:fallback_part, 46)]) {
+  var volume = mount()
+  volume.apply([:move("/source", "/0"), :set_startup(["/1", "/0"])])
+  volume.keep_fallback()
+  volume.apply([:set_startup([]), :remove("/1")])
+  volume.write("/gone", blocks(98, 10))
+  volume.write("/config", blocks(99, 5))
+  volume.apply([:remove("/gone"), :set_startup(["/0", "/config"])])
+  expect volume.pieces("/config") == [Run { start: 42, count: 5 }]
+
+  expected = observe(volume).after_going_back()
+  volume.go_back()
+  expect observe(mount()) == expected and mount().free_blocks() == volume.free_blocks()
+  expect volume.pieces("/0") == [Run { start: 2, count: 30 }]
+}
+
 test "defragmenting joins the fallback, and then moves nothing more"
     with Device = WatchedDisk.new(200) {
   var volume = riddled(4, 5)
