@@ -158,6 +158,41 @@ test "whichever read fails in an update, no file changes, and the same volume ca
   expect reads > 5
 }
 
+test "with nothing to change, a failed read ends the call or has what it couldn't read written" {
+  var disk = installed()
+  before = with Device = edit disk {
+    var volume = mount()
+    volume.keep_fallback()
+    observe(volume)
+  }
+
+  work = each(Work.keep, :go_back)
+  var reads = 2, rewrites = 0
+  loop {
+    with Device = copy disk {
+      var volume = mount(), flaky = OneBadRead { reads_left: reads }
+      old_map = map_copy()
+      with Device = edit flaky {
+        work.run(edit volume) catch :device_failed {}
+      }
+
+      if flaky.reads_left >= 0 { break }
+      expect observe(mount()) == before and mount().free_blocks() == volume.free_blocks()
+      if map_copy() != old_map { rewrites += 1 }
+    }
+
+    reads += 1
+  }
+
+  expect rewrites == if work is :keep { 3 } else { 2 }
+}
+
+fn map_copy() -> [u8; 512] {
+  var sector = [u8(0); 512]
+  expect Device.read(0, edit sector) is :done
+  sector
+}
+
 // The cut comes between the two copies, so only the first names the new config.
 fn half_switched() -> MemoryDisk {
   var disk = installed()

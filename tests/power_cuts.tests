@@ -3,6 +3,7 @@
 import ../bootmap { Change, Volume, format, mount }
 import ../device { Device }
 import ../memory_disk { Fate }
+import ./fallback_room { outgrown }
 import ./helpers { blocks, noise, riddled }
 import ./model { observe }
 import ./watchdog { WatchedDisk }
@@ -215,6 +216,22 @@ test "a cut while the fallback is moved out of the way" {
     work.run(edit volume)
     expect volume.fallback_runs() != kept
   }
+}
+
+test "a cut while a keep or going back leaves the kernel alone" {
+  var device = installed()
+  with Device = edit device {
+    var volume = mount()
+    volume.keep_fallback()
+    if each(false, true) { volume.write("/boot/initrd", noise(6, 1500)) }
+    volume.set_startup(each<List<Str>>(["/boot/initrd", "/boot/kernel"], ["/boot/kernel"]))
+  }
+
+  expect_old_or_new(device, each(Work.keep, :go_back))
+}
+
+test "a cut while a keep moves the fallback that it's replacing" {
+  expect_old_or_new(each(outgrown(2, 10, 5), outgrown(1, 26, 30)), :keep)
 }
 
 test "a cut in the work that follows a keep or a drop that was itself cut" {

@@ -182,3 +182,22 @@ test "an unchanged file is joined if it's in too many pieces for the list"
   volume.apply([:set_startup([]), :move("/kernel", "/old"), :write("/kernel", blocks(-1, 20))])
   expect volume.pieces("/kernel").size > 3 and cost_of_going_back(edit volume) > 0
 }
+
+test "with nothing else to change, a copy of the map is still mended" {
+  var disk = kept()
+  disk.damage(each(30, 512 + 30))
+  with Device = edit disk {
+    var volume = mount()
+    costs = [cost_of_keeping(edit volume), cost_of_going_back(edit volume)]
+    expect costs == [1, 0]
+  }
+
+  expect disk.bytes[..512] == disk.bytes[512..1024]
+}
+
+test "a stale volume isn't told that there's nothing to change" with Device = kept() {
+  var stale = mount(), other = mount()
+  other.write("/boot/config", noise(3, 300))
+  expect stale.keep_fallback() fails :stale
+  expect stale.go_back() fails :stale
+}

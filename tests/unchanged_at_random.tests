@@ -1,0 +1,118 @@
+// Keeps and goes back after random edits, on disks whose free space is scarce and in small holes.
+
+import random { Rng }
+import ../bootmap { Run, RunLimit, Volume, format, mount }
+import ../device { Device }
+import ../storage/run_lists
+import ./helpers { fill, with_same_checksum }
+import ./model { Model, observe }
+import ./watchdog { WatchedDisk }
+
+const paths: List<Text> = ["/a", "/b", "/c", "/d"]
+
+type SetFile = (Text, List<u8>)
+
+fn block_count(files: [SetFile]) -> Int { files.sum(((_, bytes)) => bytes.size.ceil_div(512)) }
+
+fn edit_at_random(edit volume: Volume, edit rng: Rng) {
+  path = paths[rng.below(paths.size)]
+  bytes = volume.read(path)
+  match rng.below(6) {
+    0 => volume.write(path, bytes)
+    1 if bytes.size >= 5 => volume.write(path, with_same_checksum(bytes, rng.below(bytes.size - 4)))
+    2 => volume.append(path, rng.bytes(rng.below(1500)))
+    3 => volume.write(path, rng.bytes(rng.below(4000)))
+    else => volume.set_startup(rng.sample(paths, rng.between(1, 4)).map(marked => marked[..]))
+  }
+}
+
+// Removes the files that `fill` wrote, in any order, until this many blocks are free or none is
+// left.
+fn leave_free(edit volume: Volume, edit rng: Rng, count: Int) {
+  var fillers = volume.list("/").filter_map(entry => {
+    if entry is :file(name, _) and name.to_int() is not none { some("/{name}") } else { none }
+  })
+
+  rng.shuffle(edit fillers)
+  while volume.free_blocks() < count and fillers.pop() is some(path) { volume.remove(path) }
+}
+
+// What README.md says is always enough, for a catalog of up to 4 blocks.
+fn ample_room(model: Model) -> Int {
+  startup = model.startup.map(path => (path, model.file(path)))
+  3 * max(block_count(startup), block_count(model.fallback)) + 2 * 4 + 10
+}
+
+type Call = keep | go_back
+
+// Whether a file is already where the call would put it, in the ticket's words.
+fn Call.leaves_alone(self, model: Model, file: SetFile) -> Bool {
+  if self is :keep { model.fallback.has(file) } else { model.files.get(file.0) == file.1 }
+}
+
+// Returns the blocks of the file that's where the call would put the one from this path.
+fn Call.target_blocks(self, volume: Volume, model: Model, path: Str) -> List<Run> {
+  if self is :go_back { return volume.pieces(path) }
+  position = model.fallback.find_where(((kept, _)) => kept == path) else panic("it was kept")
+  start = block_count(model.fallback[..position])
+  run_lists.slice(volume.fallback_runs(), start, block_count(model.fallback[position..][..1]))
+}
+
+fn Call.check(self, edit device: WatchedDisk, edit volume: Volume, limit: RunLimit) {
+  before = with Device = edit device { observe(volume) }
+  expected = (if self is :keep { before.after_keep() } else { before.after_going_back() })
+    else panic("there's a startup set and a fallback")
+  unchanged = expected.fallback.filter(file => @leaves_alone(before, file))
+  places = unchanged.map(((path, _)) => @target_blocks(volume, before, path))
+  to_copy = block_count(expected.fallback) - block_count(unchanged)
+  (free, written) = (volume.free_blocks(), device.disk.blocks_written)
+
+  // Nothing has to move if the list could take each copied block as a run of its own.
+  is_easy_fit = places.sum(runs => runs.size) + to_copy <= limit
+  with Device = edit device {
+    {
+      if self is :keep { volume.keep_fallback() } else { volume.go_back() }
+    } catch :no_space | :list_overflow {
+      expect expected != before and free < ample_room(before)
+      expect not is_easy_fit or free < to_copy + 1 + 2 * 4
+      expect observe(mount()) == before and mount().free_blocks() == volume.free_blocks()
+      return
+    }
+
+    expect observe(mount()) == expected and mount().free_blocks() == volume.free_blocks()
+  }
+
+  cost = device.disk.blocks_written - written
+  expect (cost == 0) == (expected == before)
+  if is_easy_fit {
+    expect cost <= to_copy + 1 + 4 + 2  // The list, the catalog and the maps.
+    expect unchanged.map(((path, _)) => @target_blocks(volume, expected, path)) == places
+  }
+}
+
+test "only what has changed is written, and only that needs room" (seed: u32) {
+  var rng = random.new(seed)
+  limit = if rng.chance(0.25) { 36 } else { rng.between(1, 5) }
+  var device = WatchedDisk.new(u32(rng.between(100, 170)))
+  var volume = with Device = edit device { format(limit) }
+  with Device = edit device {
+    for path in paths { volume.write(path, rng.bytes(rng.below(4000))) }
+    volume.set_startup(["/a", "/b", "/c"])
+    volume.keep_fallback()
+  }
+
+  for _ in 0..8 {
+    with Device = edit device {
+      leave_free(edit volume, edit rng, 20)
+      for _ in 0..rng.below(4) {
+        edit_at_random(edit volume, edit rng) catch :no_space | :list_overflow {}
+      }
+
+      if rng.chance(0.3) { fill(edit volume) }
+      room = if rng.chance(0.25) { ample_room(observe(volume)) } else { rng.below(25) }
+      leave_free(edit volume, edit rng, room)
+    }
+
+    Call.all[rng.below(2)].check(edit device, edit volume, limit)
+  }
+}
