@@ -37,10 +37,15 @@ fn leave_free(edit volume: Volume, edit rng: Rng, count: Int) {
   while volume.free_blocks() < count and fillers.pop() is some(path) { volume.remove(path) }
 }
 
-// What README.md says is always enough, for a catalog of up to 4 blocks.
+// README.md allows about 20 bytes and a name for each file.
+fn catalog_blocks(model: Model) -> Int {
+  ((model.files.size + paths.size) * (20 + 3)).ceil_div(512)
+}
+
+// What README.md says is always enough.
 fn ample_room(model: Model) -> Int {
   startup = model.startup.map(path => (path, model.file(path)))
-  3 * max(block_count(startup), block_count(model.fallback)) + 2 * 4 + 10
+  3 * max(block_count(startup), block_count(model.fallback)) + 2 * catalog_blocks(model) + 10
 }
 
 type Call = keep | go_back
@@ -74,7 +79,7 @@ fn Call.check(self, edit device: WatchedDisk, edit volume: Volume, limit: RunLim
       if self is :keep { volume.keep_fallback() } else { volume.go_back() }
     } catch :no_space | :list_overflow {
       expect expected != before and free < ample_room(before)
-      expect not is_easy_fit or free < to_copy + 1 + 2 * 4
+      expect not is_easy_fit or free < to_copy + 1 + 2 * catalog_blocks(before)
       expect observe(mount()) == before and mount().free_blocks() == volume.free_blocks()
       return
     }
@@ -85,7 +90,7 @@ fn Call.check(self, edit device: WatchedDisk, edit volume: Volume, limit: RunLim
   cost = device.disk.blocks_written - written
   expect (cost == 0) == (expected == before)
   if is_easy_fit {
-    expect cost <= to_copy + 1 + 4 + 2  // The list, the catalog and the maps.
+    expect cost <= to_copy + catalog_blocks(before) + 3  // The 3 are the list and the maps.
     expect unchanged.map(((path, _)) => @target_blocks(volume, expected, path)) == places
   }
 }
