@@ -243,6 +243,10 @@ pub fn Volume.set_startup(edit self, paths: [Str]) fails Problem uses Device {
 // marked, and each startup file has to match its checksum. A file isn't copied if the fallback
 // already has the same bytes from the same path.
 pub fn Volume.keep_fallback(edit self) fails Problem uses Device {
+  claim not (Volume.are_sets_alike returned true)
+    or Volume.is_list_intact returned false
+    or (succeeds and has_only_settled())
+
   @update((edit volume) => {
     if volume.catalog.startup.is_empty() { fail Problem.nothing_marked }
     volume.check_set(:startup, volume.catalog.startup)
@@ -259,6 +263,8 @@ pub fn Volume.keep_fallback(edit self) fails Problem uses Device {
 // and marks just those. Each has to match its checksum. The fallback stays. A path that already
 // holds the same bytes isn't written.
 pub fn Volume.go_back(edit self) fails Problem uses Device {
+  claim not (Volume.are_sets_alike returned true) or (succeeds and has_only_settled())
+
   @update((edit volume) => {
     if volume.map.fallback_list is none { fail Problem.no_fallback }
     volume.check_set(:fallback, volume.fallback_paths())

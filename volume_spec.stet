@@ -17,6 +17,9 @@ spec fn was_switched_to(map: BootMap) -> Bool {
     and boot_map.spells(sector, map)
 }
 
+// Whether nothing has been written, unless it was to mend a copy of the map.
+spec fn has_only_settled() -> Bool { disk.write never called and disk.switch_to never called }
+
 // Whether nothing is staged. That's how `format` and `mount` make a volume, and each call leaves
 // it.
 spec fn Volume.is_at_rest(self) -> Bool { @catalog.is_at_rest() and @space.is_at_rest() }
