@@ -72,13 +72,14 @@ fn main() {
 
     volume.apply(paths[20_000..].chunks(4).map(four => Change.remove(four[1])))
     timed("keep them, with only small holes free", () => volume.keep_fallback())
+    timed("keep them again, with nothing to change", () => volume.keep_fallback())
     volume.remove("/filler 2")
     timed("replace 10,000 small files, with a fallback", () => {
       for _ in 0..10_000 { volume.write(paths[1], small) }
     })
 
     volume.write("/kernel", small)
-    timed("go back", () => volume.go_back())
+    timed("go back, to a kernel that has changed", () => volume.go_back())
     timed("defragment, with a fallback", () => volume.defragment())
     timed("load the fallback", () => {
       var buffer = [u8(0); 512], size = 0
