@@ -115,6 +115,13 @@ It prints `fallback: kernel 1` and then `kernel 1`.
 - **`load_fallback`** fails with `:no_fallback` if there's none, and with `:damaged_fallback_list` if the sector that lists it is damaged.
 - **`load_working`** tries the startup set. If a block is unreadable or a checksum is wrong, it delivers `:discard` and then the fallback. Any other failure ends it, and an empty set counts as working. If the fallback is missing or fails too, the error is the startup set's.
 
+**What do keeping and going back write?** Only what isn't already in place, so you can keep after every good start without wearing the disk.
+- Keeping copies a startup file unless the fallback has the same contents, kept from the same path. Going back writes a file unless its path holds the same contents.
+- Files are compared byte for byte, so both sets are read. A file hasn't changed just because it was written again, reordered or unmarked for a while. One that would be replaced counts as changed if it's damaged or can't be read.
+- A file that isn't copied stays in its blocks, unless it has to be moved to fit the list or to make room. With a limit of one run, a change to one file usually moves the whole set.
+- Besides files, a call writes the catalog's changes and the two copies of the map, and keeping writes one block for the fallback's list.
+- With nothing to change, a call succeeds and writes nothing, even on a full disk. A copy of the map that needs mending is still mended, and keeping still writes the fallback's list again if that's damaged.
+
 A disk from before there were fallbacks can be given one, and a loader from then still gets the startup set.
 
 **How much free space is always enough?** Take the largest of the startup set, the fallback, and the set that the call would make. With a fallback, or to keep one, no call is refused for room while `free_blocks()` covers all of these:
@@ -123,7 +130,7 @@ A disk from before there were fallbacks can be given one, and a loader from then
 - twice the catalog, which takes about 20 bytes and a name for each file, and 6 more for each extra piece
 - 10 more blocks
 
-Far less is usually enough. Keeping needs room for the new copy while the old one is still there, and one block for its list. Going back needs room for a copy of the fallback.
+Far less is usually enough. Keeping and going back need room only for what they write, including any file that has to be moved, while what it replaces is still there.
 
 ## How it works
 Blocks 0 and 1 each hold a copy of the map (layout/boot_map.stet). An update writes only to free blocks, and then replaces one copy after the other, with a flush before and after each. The map also links to the catalog, so the folders and the list switch together. Old blocks are free only once neither copy names them.
@@ -153,6 +160,7 @@ The proofs take the device's answers as they come. None of them models a disk or
 - A call that completes no switch leaves the `Volume`'s catalog and free space just as they were.
 - A call that fails, even after moving files to look for room, leaves the `Volume` with the same folders, the same marks, and files of the same sizes and checksums, the fallback's included. So does `defragment`. That the moved blocks hold the same bytes is only tested.
 - No call on a `Volume` but `keep_fallback` and `drop_fallback` changes the fallback's paths, their order, or its files' sizes and checksums. What those two and `go_back` do when they succeed is only tested.
+- Once keeping or going back has found the two sets alike, and keeping hasn't found the fallback's list damaged, the call succeeds and has written nothing but a mended copy of the map. Comparing the sets and checking the list are only tested.
 - The step that ends a batch sends all of the moved marks back or none, and if it succeeds, a mark has gone back just when its path holds a file. That it's given the right paths, finds their files, and refuses only a mix of two sets, is only tested, on random batches.
 - A plan for joining pieces has no more runs than the limit, and has a block for each block of the set, which either stays where it is or is fresh. Its fresh blocks come only out of the holes that it was given, and none is taken twice. Planning leaves the holes as they were. That a plan is found, lists no block twice, and is then carried out properly, is only tested.
 
@@ -168,6 +176,7 @@ These panic before they write, and it's proved that no write gets round them.
 - That a cut leaves the old set or the new one, and the fallback and the folders to match. Each kind of update is cut at every write and flush, with unflushed blocks kept, lost or torn, on a disk that watches for writes to any block that a usable list names, the fallback's included. Some start from a damaged copy of the map, or from an earlier cut. With a map block that never reads back, a write, `defragment`, `format` and the fallback's calls are each cut too.
 - That the map lists the marked files, and that the loader follows the list and reads into the buffer that it's given.
 - That with two sound sets, the computer starts with one of them whichever block is damaged or unreadable, and that a damaged set is neither kept nor gone back to.
+- That keeping and going back copy each file that has changed, even one with the same checksum, and need no room for the others, which stay in their blocks if the list allows. Random edits are tried on nearly full disks, and the blocks that are written are counted.
 - That the loaders which have shipped still get the startup set. The tests have their own model of one, and a disk from before there were fallbacks.
 - That no damaged file joins the set, and that no other is refused as damaged. Random batches are tried on files with flipped bits.
 - That the loader has no second buffer on its stack. Built as a C library over a device in memory, its own frames may take at most 1,200 bytes, besides the caller's buffer and `deliver`. That covers all three ways of loading. The deepest takes 1,168 on x86-64, so another sector doesn't fit. test/loader_stack.sh checks that, and `stet test --scripts` runs it.
@@ -188,10 +197,12 @@ bench/main.stet uses a 1 GiB disk in memory, so these times leave out a real dev
 | Replace a 64 MiB kernel when only small holes are free | 40 ms |
 | Check and mark a 64 MiB file that's in 12,000 pieces | 20 ms |
 | Keep a 128 MiB set when only small holes are free | 70 ms |
-| Go back to it | 25 ms |
+| Go back to it, when half of it has changed | 25 ms |
 | Mount | 25 ms |
 | Defragment, with a third of the disk free | 0.5 s |
 | Defragment, with 0.3% free | 3 s |
+
+Keeping that set again with nothing to change takes about a third as long as the first time, all of it in reading.
 
 Defragmenting goes in steps of half the spare space, so with only tens of blocks to spare, that disk takes minutes.
 
