@@ -39,15 +39,19 @@ fn Volume.gather_fallback(edit self) -> Bool {
     and @move_set(:fallback, Plan { runs: [place], fresh: unfilled(place, @kept_runs) })
 }
 
-// Moves any of the fallback's blocks that are in the zone out of it, and not to the avoided ones.
-fn Volume.move_fallback_from(edit self, zone: [Run], avoided: [Run] = []) -> Bool {
+// Moves any of the fallback's blocks that are in the zone out of it.
+fn Volume.move_fallback_from(edit self, zone: [Run]) -> Bool {
   claim @catalog.only_moves_from(old @catalog)
 
+  @plan_fallback_from(zone) is some(plan) and @move_set(:fallback, plan)
+}
+
+// Plans that move, to blocks other than the avoided ones.
+fn Volume.plan_fallback_from(self, zone: [Run], avoided: [Run] = []) -> Plan? {
   pieces = pieces_leaving(@kept_runs, zone)
-  if unplaced_blocks(pieces) == 0 { return true }
+  if unplaced_blocks(pieces) == 0 { return Plan { runs: @kept_runs } }
   var elsewhere = @blocks_outside(@map.runs + @kept_runs + zone + avoided)
-  plan = joining.fit(pieces, @map.run_limit, edit elsewhere) else return false
-  @move_set(:fallback, plan)
+  joining.fit(pieces, @map.run_limit, edit elsewhere)
 }
 
 fn Volume.move_set(edit self, set: BootSet, plan: Plan) -> Bool {

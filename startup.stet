@@ -109,14 +109,15 @@ fn Volume.plan_to_clear(
   plan = try @plan_outside(@map.runs + avoided, pieces, spare)
 
   // The fallback mustn't push out a piece that the plan leaves where it is, either.
-  var vacated = BlockSet.of(@kept_runs)
-  if not @move_fallback_from(plan.fresh + avoided, avoided: plan.runs) { return none }
+  aside = try @plan_fallback_from(plan.fresh + avoided, avoided: plan.runs)
 
-  // In a keep, those pieces are the fallback's own. If it had to move some to fit its list, they
+  // In a keep, those pieces are the fallback's own. If it has to move some to fit its list, they
   // have to be brought back, so their places are fresh too.
-  for run in @kept_runs + plan.fresh { vacated.remove(run) }
+  var vacated = BlockSet.of(@kept_runs)
+  for run in aside.runs + plan.fresh { vacated.remove(run) }
   fresh = plan.fresh + plan.runs.flat_map(run => vacated.within(run))
-  if run_lists.total(fresh) <= spare { Plan { ..plan, fresh } } else { none }
+  if run_lists.total(fresh) > spare or not @move_set(:fallback, aside) { return none }
+  Plan { ..plan, fresh }
 }
 
 fn Volume.plan_outside(self, excluded: [Run], pieces: [Piece], spare: Int) -> Plan? {

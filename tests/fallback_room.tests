@@ -165,6 +165,23 @@ test "with no room to move an unchanged file that the list needs moved, a keep i
   expect observe(mount()) == before and mount().free_blocks() == volume.free_blocks()
 }
 
+test "a keep that's refused doesn't wear the disk by moving the fallback to and fro"
+    with Device = laid_out(1, [
+      (:source, 20),
+      (:source, 4),
+      (:nothing, 10),
+      (:fallback_part, 24),
+      (:other_file, 10),
+      (:nothing, 26),
+    ]) {
+  var volume = mount()
+  volume.apply([:move("/source", "/0"), :set_startup(["/0", "/1"])])
+  volume.append("/1", blocks(99, 10))
+  written = Device.disk.blocks_written
+  expect volume.keep_fallback() fails :list_overflow
+  expect Device.disk.blocks_written == written
+}
+
 test "a keep that has to gather the startup set still needs no room for the kernel"
     with Device = laid_out(2, [
       (:source, 30),
