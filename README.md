@@ -146,26 +146,33 @@ When a list would overflow, these are tried in turn:
 If none of them works, the update is refused with `:list_overflow`, or with `:no_space` if the blocks run out.
 
 ## What's proved
-The proofs take the device's answers as they come. None of them models a disk or a power cut, so what they say of files and free space is about the `Volume` in memory.
+The proofs cover the order of the writes, and the `Volume`'s record of its files and free space in memory. They don't model a disk or a power cut, and they'd still hold if a call were refused for no good reason. So these are only tested, for every rule below:
+- that a cut leaves one complete set
+- that the disk holds what the `Volume` records: each file's bytes, the catalog, the map's list, and the fallback's list and the link to it
+- that a call is accepted when it should be, and then makes the change that you asked for
+
+A *switch* is the end of an update, when both copies of the map are replaced. To *mend* a copy is to write it again from the other.
 
 **The map**
-- A sector is accepted just when it's a whole map by the documented layout, with no more runs than its limit, and with runs that are inside the volume and just cover its files. Every such map reads back as it was written.
-- The loader and the file system choose a copy in the same way: the first if it's usable, or else the second, whether the first is damaged or unreadable. A disk counts as blank only if both copies were read and neither is a map.
-- Unless the disk is blank, formatting and every update write nothing but a mended copy until both copies have been read as the same map, the mended one after it was written and flushed. Mending a copy never overwrites the one that was just chosen. An update mends a copy only with its own `Volume`'s map, so a failed read can't make it bring back an older one.
-- A copy is replaced only once everything that was written before it has been flushed, including the other copy, and a switch that succeeds has written and flushed both.
+- A sector is accepted as a map just when it has the documented layout and checksum, and its runs are within its limit, lie inside the volume and just cover its files. Every such map reads back as it was written.
+- The loader and the file system choose the same way: the first copy if it's readable and usable, or else the second. A disk counts as blank only if both copies were read and neither is a map.
+- An update or a format starts by making sure of both copies, unless the disk is blank. Until both have been read as the same map, it writes nothing but a mended copy, which it flushes and reads back.
+- Mending never overwrites the copy that was just chosen. An update mends only with its own `Volume`'s map, so a failed read can't make it bring back an older one.
+- A copy is replaced only once all earlier writes have been flushed, including the other copy's. A switch that succeeds has written and flushed both, and a call writes nothing more after one that fails.
 
 **Updates**
-- Each write is checked against the list that both copies were last found or made to hold, and against the `Volume`'s record of the fallback's runs, which only a switch changes. That those are the runs on the fallback's list is only tested. A call writes nothing more once a switch has failed.
-- The blocks that an update gives up don't become free until both copies have switched, and only free blocks are allocated. That no file is still using a free block, and that an update writes only to the blocks that it was allocated, are only tested.
+- Each write is checked against the current map's list, and against the `Volume`'s record of the fallback's runs, which only a switch changes.
+- The blocks that an update gives up aren't free until it has switched, and only free blocks are allocated. That no file is still using a free block, and that an update writes only to the blocks that it was allocated, are only tested.
 - A call that completes no switch leaves the `Volume`'s catalog and free space just as they were.
-- A call that fails, even after moving files to look for room, leaves the `Volume` with the same folders, the same marks, and files of the same sizes and checksums, the fallback's included. So does `defragment`. That the moved blocks hold the same bytes is only tested.
-- No call on a `Volume` but `keep_fallback` and `drop_fallback` changes the fallback's paths, their order, or its files' sizes and checksums. What those two and `go_back` do when they succeed is only tested.
-- Once keeping or going back has found the two sets alike, and keeping hasn't found the fallback's list damaged, the call succeeds and has written nothing but a mended copy of the map. Comparing the sets and checking the list are only tested.
-- The step that ends a batch sends all of the moved marks back or none, and if it succeeds, a mark has gone back just when its path holds a file. That it's given the right paths, finds their files, and refuses only a mix of two sets, is only tested, on random batches.
-- A plan for joining pieces has no more runs than the limit, and has a block for each block of the set, which either stays where it is or is fresh. Its fresh blocks come only out of the holes that it was given, and none is taken twice. Planning leaves the holes as they were. That a plan is found, lists no block twice, and is then carried out properly, is only tested.
+- A call that fails leaves the `Volume` with the same folders and marks, and files of the same sizes and checksums, the fallback's included. That holds even if it moved files to look for room, and for `defragment` whether or not it fails.
+- Only `keep_fallback` and `drop_fallback` change a `Volume`'s record of the fallback's paths, order, sizes and checksums.
+- If keeping or going back finds nothing to change, it succeeds and writes nothing but a mended copy of the map. Finding that out, by comparing the sets and checking the fallback's list, is only tested.
+- At the end of a batch, the marks that it moved either all go back to their paths or all stay where they went. A mark goes back just when its path is found to hold a file. Keeping track of those paths, finding their files, and refusing only a mix of two sets are only tested.
+- A plan for joining pieces fits the loader's limit, and has a place for every block of the set: either where it is now, or in the space that the planner was offered. No block of that space is taken twice. That a plan is found, copies little, lists no block twice and is carried out properly is only tested.
 
 **The loader**
-- In all three ways of loading, no contents of a disk can make it panic. It never writes, and reads one block at a time. The compiler checks that its own code allocates nothing, which leaves out the calls of your device and your `deliver`. Mounting never writes either.
+- No contents of a disk can make `load`, `load_fallback` or `load_working` panic. They never write, and read one block at a time. The compiler checks that they allocate nothing, apart from what your device and your `deliver` do.
+- Mounting never writes either.
 
 ## What's checked on every call
 These panic before they write, and it's proved that no write gets round them.
@@ -176,7 +183,7 @@ These panic before they write, and it's proved that no write gets round them.
 - That a cut leaves the old set or the new one, and the fallback and the folders to match. Each kind of update is cut at every write and flush, with unflushed blocks kept, lost or torn, on a disk that watches for writes to any block that a usable list names, the fallback's included. Some start from a damaged copy of the map, or from an earlier cut. With a map block that never reads back, a write, `defragment`, `format` and the fallback's calls are each cut too.
 - That the map lists the marked files, and that the loader follows the list and reads into the buffer that it's given.
 - That with two sound sets, the computer starts with one of them whichever block is damaged or unreadable, and that a damaged set is neither kept nor gone back to.
-- That keeping and going back copy each file that has changed, even one with the same checksum, and need no room for the others, which stay in their blocks if the list allows. Random edits are tried on nearly full disks, and the blocks that are written are counted.
+- That keeping and going back copy each file that has changed, even one with the same checksum, and need no room for the others, which stay in their blocks. Random edits are tried on nearly full disks, and the blocks that are written are counted. The room and the staying are tested at random only where the list has a spare run for each block that's copied. With a fuller list they can fail, as REVIEWS.md shows.
 - That the loaders which have shipped still get the startup set. The tests have their own model of one, and a disk from before there were fallbacks.
 - That no damaged file joins the set, and that no other is refused as damaged. Random batches are tried on files with flipped bits.
 - That the loader has no second buffer on its stack. Built as a C library over a device in memory, its own frames may take at most 1,200 bytes, besides the caller's buffer and `deliver`. That covers all three ways of loading. The deepest takes 1,168 on x86-64, so another sector doesn't fit. test/loader_stack.sh checks that, and `stet test --scripts` runs it.
