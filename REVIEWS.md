@@ -40,3 +40,33 @@ These look deliberate, and README.md or NOTES.md names most of them, but each co
 8. **A stale `Volume` can read another file's bytes.** Remove a file and write another of its size through a second `Volume`. The first one's `read_unchecked` returns the new file's bytes, with no error.
 9. **A rotation that's made as two calls starts the old kernel.** Both moves succeed, and the mark is left on kernel.old.
 10. **A refusal for room isn't always final.** With less free space than README.md gives, 14 keeps or goings back in 4.8 million random calls moved files and were refused, and then succeeded when they were simply called again.
+
+## 2027-01-09, a second review, at 537f644
+The code is as it was for the first review, so its bugs still stand. That one mostly used a sound device, so I looked at failing ones. There are two more bugs, and each needs one bad block. I found none on a sound device, or on one whose failures are passing and reported.
+
+**What I tried,** from an importing project that isn't committed:
+- 6 million random calls through two `Volume`s that took turns, with power cuts, and with reads, writes and flushes that failed while the power stayed on. They had up to 16 marked files, and names with NULs, newlines, combining marks or 700 bytes. The files and both sets always matched the tests' model.
+- 3.6 million calls that began with two sound sets, each with one block that garbled, dropped or refused writes, or couldn't be read once it was written. I tried such faults in the maps' and the catalog's blocks by hand.
+- Disks of 0 to 11 blocks, and a 5 GiB startup file on a 2 TiB disk, which I marked, kept, went back to, defragmented and loaded.
+- Defragmenting 1,500 aged disks of 5,000 to 60,000 blocks. None was refused with the free space that README.md gives.
+- 100,000 appends to 1, 3 or 100 files in turn, appends to marked files with limits of 2 to 36, and reading a file of 87,000 pieces a block at a time. None took over 4 s.
+
+Below, "the kept disk" has a limit of 4 runs, and the ticket's /boot/kernel (51,200 bytes) and /boot/config (300), written and marked in one batch and then kept.
+
+### Bugs
+**1. If block 0 stops taking writes, every update is lost and still succeeds.** Use the device `FrozenCopy` from tests/dead_map_blocks.tests, but for block 0: it answers `:done` and keeps its old contents.
+- On the kept disk of 256 blocks, mount and replace the config, four times over. Every write succeeds, and the loader and `mount` still get the first config. A second update through the same `Volume` fails with `:stale`, which says to mount again, and then the next one is lost too. `format` also succeeds, and leaves the old volume there.
+- On 1,024 blocks, replace the kernel with 60,000 bytes, freeze block 0, and defragment. It succeeds, and then neither set loads and `mount` fails with `:damaged_catalog`. It has written over the blocks that block 0's list names. Flipping a bit in block 0 brings back both sets and the catalog.
+
+The disk should become read-only with `:bad_map_block(0)`, by the second update at the latest, and still start. That's what happens with block 1 frozen. NOTES.md says that a map block that goes bad "is found at the next" update, and this one never is. It also breaks rule 1 (once an update has returned, it's the new set, even with one dead map block) and rules 2 and 9.
+
+**2. One bad block can ruin both sets in one call, which succeeds.** On the kept disk of 1,024 blocks, have block 121 flip a bit of whatever is written to it from now on. Replace the kernel with 60,000 bytes, and see that both sets load. Then defragment. It succeeds, but `load_working` fails with `:damaged_file(1)`, `load_fallback` with `:damaged_file(0)`, and `go_back` with `:damaged_file("/boot/kernel")`. So the computer doesn't start.
+
+One set should still load, since rule 9 and the fallback's ticket say that with two sound sets, damage to any one block leaves the computer starting. The owner has accepted that written blocks aren't read back, and NOTES.md says that such a block can damage "a file of either set", but not both sets at once. In the random calls, blocks that garbled or dropped writes left nothing to start after 1,312 of 288,000 defragmentings, and after 8 goings back, 5 keeps and 4 batches.
+
+### For the owner to decide
+I saw each of these, and none is on the first review's list.
+1. **One free block that refuses writes can stop every update.** On the kept disk of 100,000 blocks, have writes to block 99,996 answer `:failed`. With 99,793 blocks free, replacing the config or the kernel, making a folder, clearing the marks, dropping the fallback, defragmenting and going back from a damaged kernel all fail with `:device_failed`. On 256 blocks, with block 252, mounting again didn't help, and only `format` succeeded.
+2. **An unreadable file that's in neither set can stop going back.** On the kept disk of 2,048 blocks, replace the kernel with 3,000 bytes, write one-block files /0, /1 and so on until one is refused, and remove the even ones. Make /1's block unreadable. With 965 blocks free, going back, writing a 51,200-byte kernel and defragmenting fail with `:device_failed`, and nothing says which file is in the way. Any of 47 of the 908 files stops going back like that. Once /1 is removed, going back succeeds but the startup set doesn't load, as in the first review's second gap.
+3. **Two volumes that update at once lose updates that succeeded.** NOTES.md forbids it, but README.md and device.stet don't say so, and demo/image takes no lock. Of 40 runs of that demo at once, 28 to 39 succeeded, and only 2 to 8 of their lines were in the file. Some of the others said that block 1 was bad.
+4. **demo/image formats any disk.img that isn't a volume,** without asking. It wrote over a 1 MiB file of other data, including its first sector.
