@@ -1,0 +1,69 @@
+// A block that says that writes to it are done, and doesn't keep them.
+
+import ../bootmap { format }
+import ../device { Device }
+import ./helpers { noise }
+import ./watchdog { WatchedDisk }
+
+pub type Wear = frozen | garbling
+
+pub data WornBlock {
+  block: Size,
+  wear: Wear,
+
+  // The block goes bad after this many more writes to it.
+  good_writes: Size = 0,
+
+  // Behind a cache, it reads back as it was written until the next flush.
+  is_cached: Bool = false,
+  once_flushed: List<u8>? = none,
+}
+
+pub WornBlock is Device {
+  forward block_count, read
+
+  fn write(edit self, block: Size, data: [u8]) -> Device.write {
+    if not (block <= @block < block + data.size / 512) { return Device.write(block, data) }
+    if @good_writes > 0 {
+      @good_writes -= 1
+      return Device.write(block, data)
+    }
+
+    var stored = copy data
+    edit worn = stored[(@block - block) * 512..][..512]
+    match @wear {
+      :frozen => if Device.read(@block, edit worn) is not :done { return :failed }
+      :garbling => worn[100] ^= 4
+    }
+
+    if not @is_cached { return Device.write(block, stored) }
+    @once_flushed = copy worn
+    Device.write(block, data)
+  }
+
+  fn flush(edit self) -> Device.flush {
+    if @once_flushed.take() is some(bytes) and Device.write(@block, bytes) is not :done {
+      return :failed
+    }
+
+    Device.flush()
+  }
+}
+
+// 1,024 blocks and a list of 4 runs, with a kernel of 100 blocks and a config marked and kept.
+pub fn kept_disk() -> WatchedDisk {
+  var device = WatchedDisk.new(1024)
+  with Device = edit device {
+    var volume = format(4)
+    volume.apply([
+      :make_folder("/boot"),
+      :write("/boot/kernel", noise(1, 51_200)),
+      :write("/boot/config", noise(2, 300)),
+      :set_startup(["/boot/kernel", "/boot/config"]),
+    ])
+
+    volume.keep_fallback()
+  }
+
+  device
+}
