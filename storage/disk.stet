@@ -101,6 +101,10 @@ pub fn switch_to(sector: Sector) {
   claim if succeeds { Device.write.calls.size == 2 and writes_are_flushed() }
   claim if fails { fails :device_failed and has_write_trouble() }
 
+  // The second copy is the only good one until the first has been seen to hold the new map.
+  claim before Device.write(block, _) { block == 0 or reads_as(0, sector) }
+  claim if succeeds { reads_as(0, sector) }
+
   // Both copies are about to go, so a map that the loader would refuse would leave it with none.
   claim before Device.write(_, data) { boot_map.is_map(data) }
 

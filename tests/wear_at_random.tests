@@ -1,0 +1,111 @@
+// Makes each kind of call on a random, crowded disk, and then again with a block that goes bad just
+// as the call writes to it. The disk watches for writes to any block on either copy's lists.
+
+import random { Rng }
+import ../bootmap { Problem, Volume, format, mount }
+import ../device { Device }
+import ./helpers { noise, riddled }
+import ./model { Model, observe }
+import ./watchdog { WatchedDisk }
+import ./wear { Wear, WornBlock }
+
+type Work = write | append | defragment | keep | go_back | drop | format
+
+fn Work.run(self, edit volume: Volume) {
+  match self {
+    :write => volume.write("/0", noise(-1, 5000))
+    :append => volume.append("/2", noise(-2, 1500))
+    :defragment => volume.defragment()
+    :keep => volume.keep_fallback()
+    :go_back => volume.go_back()
+    :drop => volume.drop_fallback()
+    :format => volume = format(4)
+  }
+}
+
+// The holes are small and the two sets differ, so many calls take several steps.
+fn crowded(edit rng: Rng) -> WatchedDisk {
+  var device = WatchedDisk.new(u32(rng.between(70, 110)))
+  with Device = edit device {
+    var volume = riddled(rng.between(1, 3), rng.between(2, 4))
+    volume.set_startup(["/0", "/2"])
+    volume.keep_fallback()
+    volume.write(if rng.chance(0.5) { "/0" } else { "/2" }, rng.bytes(rng.below(3000)))
+  }
+
+  device
+}
+
+// Passes everything on, and lists the blocks that are written, in order.
+type Recorder { written: List<Size> = [] }
+
+Recorder is Device {
+  forward block_count, read, flush
+
+  fn write(edit self, block: Size, data: [u8]) -> Device.write {
+    for index in 0..data.size / 512 { @written.push(block + index) }
+    Device.write(block, data)
+  }
+}
+
+data Outcome { problem: Problem?, written: List<Size>, found: Model }
+
+fn Work.outcome(self, edit volume: Volume) -> Outcome {
+  var recorder = Recorder {}
+  problem: Problem? = with Device = edit recorder {
+    {
+      @run(edit volume)
+      none
+    } catch failure {
+      some(failure)
+    }
+  }
+
+  found = observe(mount())
+  expect observe(volume) == found and mount().free_blocks() == volume.free_blocks()
+  Outcome { problem, written: recorder.written, found }
+}
+
+fn Work.on_sound_disk(self, start: WatchedDisk) -> Outcome {
+  with Device = copy start {
+    var volume = mount()
+    @outcome(edit volume)
+  }
+}
+
+// The block that goes bad is the last of these, at its last write.
+fn Work.on_worn_disk(self, start: WatchedDisk, written: [Size], edit rng: Rng) -> Outcome {
+  block = written[written.size - 1]
+  with Device = copy start {
+    var volume = mount()
+    with Device = WornBlock {
+      block,
+      wear: Wear.all[rng.below(2)],
+      good_writes: written.count(earlier => earlier == block) - 1,
+      is_cached: rng.chance(0.5),
+    } {
+      @outcome(edit volume)
+    }
+  }
+}
+
+test "a call stops at a copy of the map that doesn't take, and succeeds only if it took effect" (
+  seed: u32,
+) {
+  var rng = random.new(seed)
+  start = crowded(edit rng)
+  before = with Device = copy start { observe(mount()) }
+  for work in Work.all {
+    sound = work.on_sound_disk(start)
+    for index, block in sound.written {
+      if block >= 2 { continue }
+      written = sound.written[..=index]
+      expect work.on_worn_disk(start, written, edit rng)
+        == if written == sound.written and sound.problem is none {
+          sound
+        } else {
+          Outcome { problem: :bad_map_block(block), written, found: before }
+        }
+    }
+  }
+}
