@@ -5,7 +5,7 @@ None.
 
 ## Rules that must always hold
 1. Whenever the power is cut, even with one dead map block, the computer starts with one complete set of startup files: the old one or the new one. Once an update has returned, it's the new one.
-2. No block that a usable list names, the fallback's included, is ever written over.
+2. No block that a usable list names, the fallback's included, is ever written over, even if a map block is frozen.
 3. Neither list ever has more runs than the loader can follow.
 4. An update that's refused leaves every file, every mark and the fallback as they were.
 5. The loader gets exactly the files that the file system shows at the marked paths, in the order they were marked.
@@ -20,9 +20,9 @@ None.
 
 ## Other rules
 - The loader's limit is chosen when the disk is formatted, from 1 to the 36 runs that fit in a 512-byte sector beside 16 files.
-- An update doesn't keep the old set by itself. Once it has finished, both copies of the map name the new set, and the blocks of the files that it replaced are free.
+- An update doesn't keep the old set by itself. Once it has finished, the blocks of the files that it replaced are free. They're used again only once both copies of the map have been read as the new one.
 - Blocks that an update writes aren't read back. One that garbles what's written to it can damage a file of either set that's written or copied there, or the fallback's list. The loader reports that.
-- A switched map isn't read back, and only a mended copy is. So a block that goes bad during an update is found at the next one, and until then a cut that tears the other copy leaves no map. `format` doesn't find one on a blank disk.
+- If block 1 doesn't take in a step that only moves blocks, the call is refused with `:bad_map_block(1)`, even if it would have been refused for room.
 - Without a fallback, nothing is slower or takes more blocks.
 - A block that can't be read makes keeping or going back fail with `:device_failed`, not `:damaged_file`, if it's in the set that's being copied. A file that would be replaced counts as changed if it's damaged or can't be read, so it's written again. An unreadable startup file only stops going back if the startup set has to be moved to find room, which it never does with the free space that README.md gives.
 - Keeping and going back look for damage first, so `:damaged_file` comes before a path that's in the way, and before a lack of room. They check the whole set that they copy from, including the files that they don't have to copy.

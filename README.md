@@ -66,6 +66,8 @@ A call that fails with `:device_failed` may or may not have taken effect, so mou
 
 Every update, `defragment` and `format` first mends a copy of the map that's damaged, unreadable or out of date. If that copy doesn't read back as it was written, the call writes nothing else, and fails with `:bad_map_block` and the block's number. The disk is read-only until the block works again, but it still starts, mounts and can be read.
 
+A new map counts as written only once it reads back the same. If block 0 differs, the call is refused with `:bad_map_block(0)`, and block 1 is left alone. If block 1 differs, that step stands. The call succeeds if it has no more to write, and otherwise is refused with `:bad_map_block(1)`. If either read fails, that's `:device_failed`, and the call writes no more.
+
 The format allows 16 files and 36 runs in each of the two sets, and 2^32 - 1 blocks. The catalog of all the folders and files is held in memory.
 
 ## The fallback
@@ -133,7 +135,7 @@ A disk from before there were fallbacks can be given one, and a loader from then
 Far less is usually enough. Keeping and going back need room only for what they write, including any file that has to be moved, while what it replaces is still there.
 
 ## How it works
-Blocks 0 and 1 each hold a copy of the map (layout/boot_map.stet). An update writes only to free blocks, and then replaces one copy after the other, with a flush before and after each. The map also links to the catalog, so the folders and the list switch together. Old blocks are free only once neither copy names them.
+Blocks 0 and 1 each hold a copy of the map (layout/boot_map.stet). An update writes only to free blocks, and then replaces one copy after the other, with a flush before and after each, and reads each one back. The map also links to the catalog, so the folders and the list switch together. Old blocks are used again only once neither copy names them.
 
 The fallback's list is one more sector with the map's layout. The map links to it in bytes that older loaders ignore, so it switches along with the rest. Its files are entries of the catalog that no path leads to.
 
@@ -158,7 +160,7 @@ A *switch* is the end of an update, when both copies of the map are replaced. To
 - The loader and the file system choose the same way: the first copy if it's readable and usable, or else the second. A disk counts as blank only if both copies were read and neither is a map.
 - An update or a format starts by making sure of both copies, unless the disk is blank. Until both have been read as the same map, it writes nothing but a mended copy, which it flushes and reads back.
 - Mending never overwrites the copy that was just chosen. An update mends only with its own `Volume`'s map, so a failed read can't make it bring back an older one.
-- A copy is replaced only once all earlier writes have been flushed, including the other copy's. A switch that succeeds has written and flushed both, and a call writes nothing more after one that fails.
+- A copy is replaced only once all earlier writes have been flushed, including the other copy's. The second is replaced only once the first has read back as the new map. A switch that succeeds has written and flushed both, and a call writes nothing more after one that fails.
 
 **Updates**
 - Each write is checked against the current map's list, and against the `Volume`'s record of the fallback's runs, which only a switch changes.

@@ -126,7 +126,7 @@ pub fn format(run_limit: RunLimit) -> Volume fails Problem uses Device {
     runs: [],
   }
 
-  disk.switch_to(boot_map.encode(map))
+  _ = disk.switch_to(boot_map.encode(map))
   Volume { map, catalog: Catalog.new(), journal: Journal.new(), space: Space.new(block_count) }
 }
 
@@ -254,7 +254,7 @@ pub fn Volume.keep_fallback(edit self) fails Problem uses Device {
     if not volume.are_sets_alike(twins) {
       volume.apply_and_fit(:keep(twins))
     } else if not volume.is_list_intact() {
-      volume.commit(Draft { moves_list: true })
+      _ = volume.commit(Draft { moves_list: true })
     }
   })
 }
@@ -277,7 +277,7 @@ pub fn Volume.go_back(edit self) fails Problem uses Device {
 pub fn Volume.drop_fallback(edit self) fails Problem uses Device {
   @update((edit volume) => {
     volume.space.release(volume.catalog.set_fallback([]))
-    volume.commit(Draft {})
+    _ = volume.commit(Draft {})
   })
 }
 

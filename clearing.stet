@@ -23,7 +23,7 @@ fn Volume.clear(edit self, targets: [Run]) {
   for run in targets { @space.set_aside(run) }
   for key in in_the_way { @relocate(edit draft, key, @runs_outside(key, zone)) }
 
-  @commit(draft, force_snapshot: holds_catalog)
+  @commit_step(draft, force_snapshot: holds_catalog)
 }
 
 // Returns a file's runs, with newly taken blocks in place of those that are in the zone.

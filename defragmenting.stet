@@ -22,8 +22,9 @@ fn Volume.tidy(edit self) {
   }
 
   // This takes their blocks out of the middle of the free space.
-  @commit(Draft { moves_list: @spare_blocks() > 0 }, force_snapshot: true)
-  if not is_gathered { fail Problem.no_space }
+  switched = @commit(Draft { moves_list: @spare_blocks() > 0 }, force_snapshot: true)
+  if is_gathered { return }
+  fail if switched is :both { Problem.no_space } else { Problem.bad_map_block(1) }
 }
 
 // Whether the fallback is in one run that the other files can be packed around, with none split.
@@ -107,7 +108,7 @@ fn Volume.pack(edit self, slots: [Slot], area: [Run], start: Size, end: Size) {
   var draft = Draft {}
   for index, slot in due { @relocate(edit draft, slot.key, places[index]) }
 
-  @commit(draft)
+  @commit_step(draft)
 }
 
 fn Volume.if_there_is_room(edit self, work: fn(edit Volume) fails Problem) -> Bool fails Problem {

@@ -61,7 +61,7 @@ fn Volume.move_set(edit self, set: BootSet, plan: Plan) -> Bool {
     var draft = Draft {}
     volume.clear(plan.fresh)
     volume.place_set(set, edit draft, plan)
-    volume.commit(draft)
+    volume.commit_step(draft)
   })
 }
 

@@ -50,7 +50,7 @@ fn Volume.apply_and_fit(edit self, job: Job) {
     draft.moves.append(run_lists.moves(source, @catalog.file_at(key).runs))
   }
 
-  @commit(draft)
+  _ = @commit(draft)
 }
 
 // Tests the checksum of each file that the staged changes bring from the disk into the set. Those

@@ -158,8 +158,16 @@ fn Volume.relocate(edit self, edit draft: Draft, key: Key, wanted: [Run]) {
   draft.moves.append(moves)
 }
 
-// Both sets have to fit their lists by now. Any other file that needs blocks gets them here.
-fn Volume.commit(edit self, draft: Draft, force_snapshot: Bool = false) {
+// Commits a step that isn't its call's last. If the second copy of the map didn't take, it still
+// names the blocks that the step gave up, so the call can't go on.
+fn Volume.commit_step(edit self, draft: Draft, force_snapshot: Bool = false) {
+  if @commit(draft, force_snapshot) is :first_only { fail Problem.bad_map_block(1) }
+}
+
+// Both sets have to fit their lists by now. Any other file that needs blocks gets them here. If
+// only the first copy of the map is switched, the next call has to mend the second before it can
+// write.
+fn Volume.commit(edit self, draft: Draft, force_snapshot: Bool = false) -> disk.Switched {
   // Everything is written before the one switch, and is checked against the old lists.
   claim before disk.write(current, kept_runs, _, _) {
     current == old @map and kept_runs == old @kept_runs and disk.switch_to never called
@@ -167,9 +175,9 @@ fn Volume.commit(edit self, draft: Draft, force_snapshot: Bool = false) {
 
   claim before disk.switch_to(_) { disk.switch_to never called }
   claim if succeeds { was_switched_to(@map) } else { @map == old @map }
-  claim if fails and not fails :device_failed { disk.switch_to never called }
+  claim if fails :no_space { disk.switch_to never called }
 
-  // What the update gave up stays out of use until both copies have switched.
+  // What the update gave up stays out of use until the map has switched.
   claim before Space.commit(_) { disk.switch_to returned _ }
   claim if succeeds { @is_at_rest() } else { @has_same_commit(old self) }
   claim @catalog.only_moves_from(old @catalog)
@@ -197,13 +205,14 @@ fn Volume.commit(edit self, draft: Draft, force_snapshot: Bool = false) {
   // From here on, only the device can fail.
   @write_out(draft, addition)
   if has_new_list and fallback_list is some(block) { @write_fallback_list(block) }
-  disk.switch_to(boot_map.encode(next))
+  switched = disk.switch_to(boot_map.encode(next))
 
   @map = next
   if has_new_list { @kept_runs = listed_runs(@catalog, :fallback) }
   @journal.commit(addition)
   @catalog.commit()
   @space.commit()
+  switched
 }
 
 fn Volume.write_out(self, draft: Draft, addition: journal.Addition) {

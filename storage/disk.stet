@@ -2,8 +2,8 @@
 //
 // Between updates the two copies of the map are the same. An update writes only to free blocks, and
 // then replaces the first copy and the second in turn. The loader prefers the first, so the moment
-// at which that's whole is the moment of the switch. The old blocks are free only once the second
-// copy has stopped naming them.
+// at which that's whole is the moment of the switch. The old blocks can be used again only once the
+// second copy has been seen to stop naming them.
 
 import ../device { Device, block_size }
 import ../layout/boot_map { BootMap, Sector }
@@ -93,17 +93,27 @@ pub fn settle(expected: BootMap? = none) -> Sector {
   sector
 }
 
-// Makes this the current map. If it fails, the map may be the old one or the new one.
-pub fn switch_to(sector: Sector) {
+// Which copies read back as the new map. The first is enough for it to be the current one.
+pub type Switched = both | first_only
+
+// Makes this the current map. If the device fails, the map may be the old one or the new one.
+pub fn switch_to(sector: Sector) -> Switched {
   // A copy is only touched once all that was written before it is safe, including the other copy.
   claim before Device.write(_, _) { Device.flush returned :done and writes_are_flushed() }
   claim before Device.write(block, data) { block == Device.write.calls.size and data == sector[..] }
   claim if succeeds { Device.write.calls.size == 2 and writes_are_flushed() }
-  claim if fails { fails :device_failed and has_write_trouble() }
+  claim if fails {
+    (fails :device_failed and has_write_trouble())
+      or ((fails :device_failed or fails :bad_map_block(0)) and has_bad_read_back())
+  }
 
   // The second copy is the only good one until the first has been seen to hold the new map.
   claim before Device.write(block, _) { block == 0 or reads_as(0, sector) }
-  claim if succeeds { reads_as(0, sector) }
+  claim if succeeds {
+    reads_as(0, sector) and (result is :both) == reads_as(1, sector)
+  }
+
+  claim before Device.read(block, _) { Device.write(block, _) called and writes_are_flushed() }
 
   // Both copies are about to go, so a map that the loader would refuse would leave it with none.
   claim before Device.write(_, data) { boot_map.is_map(data) }
@@ -114,7 +124,9 @@ pub fn switch_to(sector: Sector) {
 
   flush()
   write_copy(0, sector)
+  if not holds(0, sector) { fail Problem.bad_map_block(0) }
   write_copy(1, sector)
+  if holds(1, sector) { :both } else { :first_only }
 }
 
 // Writes any block but a map. The allocator shouldn't ever offer one that the current map names, or
@@ -191,6 +203,12 @@ fn choose(first: Found, second: Found) -> Sector {
 fn write_copy(block: Size, sector: Sector) {
   if Device.write(block, sector) is not :done { fail Problem.device_failed }
   flush()
+}
+
+fn holds(block: Size, sector: Sector) -> Bool {
+  var found = [u8(0); block_size]
+  read(block, edit found)
+  found == sector
 }
 
 fn flush() {

@@ -19,7 +19,7 @@ fn try_switch(edit disk: MemoryDisk, generation: u32, calls: Size) -> Bool {
   disk.fail_after(calls)
   with Device = edit disk {
     _ = settle() catch :device_failed { return false }
-    switch_to(sector_of(generation)) catch :device_failed { return false }
+    _ = switch_to(sector_of(generation)) catch :device_failed { return false }
   }
 
   true
@@ -27,7 +27,7 @@ fn try_switch(edit disk: MemoryDisk, generation: u32, calls: Size) -> Bool {
 
 test "two failed switches in a row leave a map that was written, however each one ends" {
   var disk = MemoryDisk.new(8)
-  with Device = edit disk { switch_to(sector_of(1)) }
+  with Device = edit disk { expect switch_to(sector_of(1)) is :both }
   first_finished = try_switch(edit disk, 2, each(0..=6))
   match each<Fate?>(none, :kept, :lost, :torn) {
     some(fate) => disk.restart(_ => fate)
@@ -53,7 +53,7 @@ test "two failed switches in a row leave a map that was written, however each on
 
 test "settling mends whichever copy is damaged" {
   var disk = MemoryDisk.new(8)
-  with Device = edit disk { switch_to(sector_of(1)) }
+  with Device = edit disk { expect switch_to(sector_of(1)) is :both }
   whole = disk.bytes
   disk.damage(each(5, block_size + 5))
   with Device = edit disk { expect settle() == sector_of(1) }

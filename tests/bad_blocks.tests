@@ -76,14 +76,16 @@ test "one unreadable copy and one damaged copy aren't taken for a blank disk" {
 }
 
 // Fails one read, once this many have been made.
-type OneBadRead { reads_left: Int }
+type OneBadRead { reads_left: Int, failed_block: Size? = none }
 
 OneBadRead is Device {
   forward block_count, write, flush
 
   fn read(edit self, block: Size, edit into: [u8]) -> Device.read {
     @reads_left -= 1
-    if @reads_left == -1 { :failed } else { Device.read(block, edit into) }
+    if @reads_left != -1 { return Device.read(block, edit into) }
+    @failed_block = block
+    :failed
   }
 }
 
@@ -117,7 +119,7 @@ fn crowded(has_fallback: Bool) -> WatchedDisk {
   device
 }
 
-test "whichever read fails in an update, no file changes, and the same volume can try again" {
+test "whichever read fails in an update, no file changes before the last switch, and it can go on" {
   work = each(Work.all)
   has_fallback = work is (:keep | :go_back) or each(false, true)
   (before, after) = with Device = crowded(has_fallback) {
@@ -127,8 +129,14 @@ test "whichever read fails in an update, no file changes, and the same volume ca
     (first, observe(volume))
   }
 
-  var reads = 0
-  loop {
+  read_count = with Device = crowded(has_fallback) {
+    var volume = mount(), counter = OneBadRead { reads_left: -1 }
+    with Device = edit counter { work.run(edit volume) }
+    -1 - counter.reads_left
+  }
+
+  expect read_count > 5
+  for reads in 0..read_count {
     with Device = crowded(has_fallback) {
       var volume = mount(), flaky = OneBadRead { reads_left: reads }
       has_finished = with Device = edit flaky {
@@ -140,22 +148,24 @@ test "whichever read fails in an update, no file changes, and the same volume ca
         }
       }
 
-      if flaky.reads_left >= 0 { break }
-
       // The first two reads are of the maps, and either is enough.
       expect has_finished == (reads < 2)
-      if not has_finished {
+      if not has_finished and flaky.failed_block is some(0 | 1) {
+        // That was the read back of a switched copy, so the step has taken effect.
+        expect work.run(edit volume) fails :stale
+        volume = mount()
+        if reads < read_count - 2 {
+          expect observe(volume) == before
+          work.run(edit volume)
+        }
+      } else if not has_finished {
         expect observe(volume) == before and observe(mount()) == before
         work.run(edit volume)
       }
 
       expect observe(mount()) == after and mount().free_blocks() == volume.free_blocks()
     }
-
-    reads += 1
   }
-
-  expect reads > 5
 }
 
 test "with nothing to change, a failed read ends the call or has what it couldn't read written" {
