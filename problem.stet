@@ -21,6 +21,7 @@ pub type Problem =
   | bad_map_block(Size)
   | nothing_marked
   | no_fallback
+  | bad_block(Size)
 
 Problem is Shown {
   fn text(self) -> Text {
@@ -47,6 +48,7 @@ Problem is Shown {
         "block {block} can't hold its copy of the map, so the disk is read-only"
       :nothing_marked => "no files are marked for startup, so there's nothing to keep"
       :no_fallback => "no fallback has been kept"
+      :bad_block(block) => "block {block} doesn't read back as it was written"
     }
   }
 }

@@ -1,11 +1,11 @@
 // Disks on which one block garbles or drops what's written to it.
 
-import ../bootmap { format, mount }
+import ../bootmap { Volume, format, mount }
 import ../device { Device }
 import ../loader
 import ../memory_disk { MemoryDisk }
-import ./helpers { noise }
-import ./model { observe }
+import ./helpers { damage_file, noise }
+import ./model { Model, observe }
 import ./wear { Wear, WornBlock, kept_disk }
 
 test "if the first copy of the map doesn't take, the call is refused and the second is left alone"
@@ -62,5 +62,106 @@ test "if just the second copy doesn't take, that update stands and the next is r
     volume.write("/boot/config", "loud")
     expect loader.load_all() == [noise(1, 51_200), "loud"]
     expect volume.write("/notes", "x") fails :bad_map_block(1)
+  }
+}
+
+test "defragmenting stops at a worn block, and finishes once it works again"
+    with Device = kept_disk() {
+  var volume = mount()
+  before = with Device = WornBlock { block: 121, wear: each(Wear.all) } {
+    volume.write("/boot/kernel", noise(3, 60_000))
+    first = observe(volume)
+    expect volume.defragment() fails :bad_block(121)
+    expect observe(volume) == first and observe(mount()) == first
+    first
+  }
+
+  volume.defragment()
+  expect observe(mount()) == before
+}
+
+type UnreadableBlock { block: Size }
+
+UnreadableBlock is Device {
+  forward block_count, write, flush
+
+  fn read(self, block: Size, edit into: [u8]) -> Device.read {
+    if block <= @block < block + into.size / 512 { :failed } else { Device.read(block, edit into) }
+  }
+}
+
+test "a set isn't moved onto a block that can't be read" with Device = kept_disk() {
+  var volume = mount()
+  before = observe(volume)
+  with Device = UnreadableBlock { block: 10 } {
+    volume.go_back()
+    expect volume.defragment() fails :device_failed
+    expect observe(volume) == before and observe(mount()) == before
+  }
+}
+
+test "a file that's already damaged can still be moved" with Device = kept_disk() {
+  var volume = mount(), damaged = noise(3, 3000), found = List.filled(3000, u8(0))
+  volume.apply([:write("/gone", "x"), :write("/notes", damaged)])
+  volume.remove("/gone")
+  damage_file(volume, "/notes", 700)
+  damaged[700] ^= 1
+  pieces = volume.pieces("/notes")
+  volume.defragment()
+  expect volume.pieces("/notes") != pieces
+  expect volume.read_unchecked("/notes", 0, edit found) == 3000 and found == damaged
+}
+
+type Step = write(Text, List<u8>) | defragment | keep | go_back
+
+fn Step.run(self, edit volume: Volume) {
+  match self {
+    :write(path, bytes) => volume.write(path, bytes)
+    :defragment => volume.defragment()
+    :keep => volume.keep_fallback()
+    :go_back => volume.go_back()
+  }
+}
+
+fn Step.result(self, before: Model) -> Model {
+  after: Model? = match self {
+    :write(path, bytes) => before.after([:write(path, bytes)])
+    :defragment => before
+    :keep => before.after_keep()
+    :go_back => before.after_going_back()
+  }
+
+  after else panic("each step is allowed")
+}
+
+test "whichever block garbles, each call takes effect or is refused with all intact" {
+  set_time_limit(120s)
+  routine: List<Step> = [
+    :write("/boot/kernel", noise(3, 60_000)),
+    :defragment,
+    :keep,
+    :write("/boot/config", noise(4, 300)),
+    :go_back,
+    :write("/notes", noise(5, 10)),
+  ]
+
+  start = kept_disk()
+  first = with Device = copy start { observe(mount()) }
+  for block in 2..1024 {
+    with Device = copy start {
+      with Device = WornBlock { block, wear: :garbling } {
+        var volume = mount(), expected = copy first
+        for step in routine {
+          {
+            step.run(edit volume)
+            expected = step.result(expected)
+          } catch :bad_block(named) {
+            expect named == block
+          }
+
+          expect observe(mount()) == expected
+        }
+      }
+    }
   }
 }
