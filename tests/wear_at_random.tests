@@ -74,15 +74,21 @@ fn Work.on_sound_disk(self, start: WatchedDisk) -> Outcome {
 }
 
 // The block that goes bad is the last of these, at its last write.
-fn Work.on_worn_disk(self, start: WatchedDisk, written: [Size], edit rng: Rng) -> Outcome {
+fn Work.on_worn_disk(
+  self,
+  start: WatchedDisk,
+  written: [Size],
+  wear: Wear,
+  is_cached: Bool,
+) -> Outcome {
   block = written[written.size - 1]
   with Device = copy start {
     var volume = mount()
     with Device = WornBlock {
       block,
-      wear: Wear.all[rng.below(2)],
+      wear,
       good_writes: written.count(earlier => earlier == block) - 1,
-      is_cached: rng.chance(0.5),
+      is_cached,
     } {
       @outcome(edit volume)
     }
@@ -100,12 +106,35 @@ test "a call stops at a copy of the map that doesn't take, and succeeds only if 
     for index, block in sound.written {
       if block >= 2 { continue }
       written = sound.written[..=index]
-      expect work.on_worn_disk(start, written, edit rng)
+      expect work.on_worn_disk(start, written, Wear.all[rng.below(2)], rng.chance(0.5))
         == if written == sound.written and sound.problem is none {
           sound
         } else {
           Outcome { problem: :bad_map_block(block), written, found: before }
         }
+    }
+  }
+}
+
+fn maps_in(written: [Size]) -> Size { written.count(block => block < 2) }
+
+test "no step takes effect with any other block that doesn't read back" (seed: u32) {
+  var rng = random.new(seed)
+  start = crowded(edit rng)
+  before = with Device = copy start { observe(mount()) }
+  for work in Work.all {
+    sound = work.on_sound_disk(start)
+    for index, block in sound.written {
+      if block < 2 or rng.below(sound.written.size) >= 8 { continue }
+      written = sound.written[..=index]
+      wear = Wear.all[rng.below(2)]
+      worn = work.on_worn_disk(start, written, wear, rng.chance(0.5))
+
+      // A frozen block may already hold what's written to it, and then does no harm.
+      if wear is :frozen and worn == sound { continue }
+      expect worn.problem == :bad_block(block) and worn.found == before
+      expect sound.written.starts_with(worn.written)
+      expect wear is :frozen or maps_in(worn.written) == maps_in(written)
     }
   }
 }
