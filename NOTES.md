@@ -17,11 +17,12 @@ None.
 11. A loader that shipped before there were fallbacks still gets the startup set from a disk that has one.
 12. Keeping and going back always copy a file that has changed, even if its size and checksum haven't.
 13. Keeping or going back with nothing to change writes nothing, and is never refused for room.
+14. No single block that garbles or drops writes can make a call damage a set, a file or the catalog, or succeed without taking effect.
 
 ## Other rules
 - The loader's limit is chosen when the disk is formatted, from 1 to the 36 runs that fit in a 512-byte sector beside 16 files.
 - An update doesn't keep the old set by itself. Once it has finished, the blocks of the files that it replaced are free. They're used again only once both copies of the map have been read as the new one.
-- Blocks that an update writes aren't read back. One that garbles what's written to it can damage a file of either set that's written or copied there, or the fallback's list. The loader reports that.
+- A moved block is compared with its old place, which is read a second time. If that reads differently each time, it's the new block that's reported as bad.
 - If block 1 doesn't take in a step that only moves blocks, the call is refused with `:bad_map_block(1)`, even if it would have been refused for room.
 - Without a fallback, nothing is slower or takes more blocks.
 - A block that can't be read makes keeping or going back fail with `:device_failed`, not `:damaged_file`, if it's in the set that's being copied. A file that would be replaced counts as changed if it's damaged or can't be read, so it's written again. An unreadable startup file only stops going back if the startup set has to be moved to find room, which it never does with the free space that README.md gives.

@@ -68,6 +68,8 @@ Every update, `defragment` and `format` first mends a copy of the map that's dam
 
 A new map counts as written only once it reads back the same. If block 0 differs, the call is refused with `:bad_map_block(0)`, and block 1 is left alone. If block 1 differs, that step stands. The call succeeds if it has no more to write, and otherwise is refused with `:bad_map_block(1)`. If either read fails, that's `:device_failed`, and the call writes no more.
 
+Every other block that a step writes is flushed and has to read back the same too, before that step takes effect. Otherwise the call is refused with `:bad_block` and the block's number, or fails with `:device_failed` if it can't be read. A file that was already damaged can still be moved. The volume doesn't remember or avoid a bad block, so one can keep refusing updates until the device replaces it.
+
 The format allows 16 files and 36 runs in each of the two sets, and 2^32 - 1 blocks. The catalog of all the folders and files is held in memory.
 
 ## The fallback
@@ -135,7 +137,7 @@ A disk from before there were fallbacks can be given one, and a loader from then
 Far less is usually enough. Keeping and going back need room only for what they write, including any file that has to be moved, while what it replaces is still there.
 
 ## How it works
-Blocks 0 and 1 each hold a copy of the map (layout/boot_map.stet). An update writes only to free blocks, and then replaces one copy after the other, with a flush before and after each, and reads each one back. The map also links to the catalog, so the folders and the list switch together. Old blocks are used again only once neither copy names them.
+Blocks 0 and 1 each hold a copy of the map (layout/boot_map.stet). An update writes only to free blocks and reads them back. It then replaces one copy after the other, with a flush before and after each, and reads each one back. The map also links to the catalog, so the folders and the list switch together. Old blocks are used again only once neither copy names them.
 
 The fallback's list is one more sector with the map's layout. The map links to it in bytes that older loaders ignore, so it switches along with the rest. Its files are entries of the catalog that no path leads to.
 

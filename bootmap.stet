@@ -110,6 +110,7 @@ pub type Entry = folder(Text) | file(Text, Size)
 pub fn format(run_limit: RunLimit) -> Volume fails Problem uses Device {
   // It writes nothing until both copies of an earlier map are whole, or there's known to be none.
   claim before disk.switch_to(_) { disk.settle returned _ or disk.settle failed :no_volume }
+  claim before disk.switch_to(_) { disk.flush returned _ }
   claim if succeeds { result.is_at_rest() }
 
   block_count = Blocks.of(Device.block_count()) else fail Problem.unsupported_device_size
@@ -126,6 +127,7 @@ pub fn format(run_limit: RunLimit) -> Volume fails Problem uses Device {
     runs: [],
   }
 
+  disk.flush()
   _ = disk.switch_to(boot_map.encode(map))
   Volume { map, catalog: Catalog.new(), journal: Journal.new(), space: Space.new(block_count) }
 }

@@ -173,7 +173,11 @@ fn Volume.commit(edit self, draft: Draft, force_snapshot: Bool = false) -> disk.
     current == old @map and kept_runs == old @kept_runs and disk.switch_to never called
   }
 
-  claim before disk.switch_to(_) { disk.switch_to never called }
+  claim before disk.switch_to(_) { disk.switch_to never called and has_flushed_all() }
+  claim before transfer.read_back(_, _) { has_flushed_all() }
+
+  // A block that doesn't read back stops the switch.
+  claim before disk.switch_to(_) { transfer.read_back never failed }
   claim if succeeds { was_switched_to(@map) } else { @map == old @map }
   claim if fails :no_space { disk.switch_to never called }
 
@@ -203,8 +207,13 @@ fn Volume.commit(edit self, draft: Draft, force_snapshot: Bool = false) -> disk.
   }
 
   // From here on, only the device can fail.
-  @write_out(draft, addition)
+  @put_all(draft, addition, (block, data) => disk.write(@map, @kept_runs, block, data))
   if has_new_list and fallback_list is some(block) { @write_fallback_list(block) }
+
+  // Until it's flushed, a bad block could read back from the device's cache.
+  disk.flush()
+  @put_all(draft, addition, (block, data) => transfer.read_back(block, data))
+  if has_new_list and fallback_list is some(block) { transfer.read_back(block, @fallback_list()) }
   switched = disk.switch_to(boot_map.encode(next))
 
   @map = next
@@ -215,22 +224,21 @@ fn Volume.commit(edit self, draft: Draft, force_snapshot: Bool = false) -> disk.
   switched
 }
 
-fn Volume.write_out(self, draft: Draft, addition: journal.Addition) {
-  claim before disk.write(current, kept_runs, _, _) { current == @map and kept_runs == @kept_runs }
-  claim if fails { fails :device_failed }
-
-  transfer.copy_blocks(@map, @kept_runs, draft.moves)
+// Gives `put` the new contents of each block that an update's files and catalog take. A moved block
+// is read from its old place, which stays as it is until the switch.
+fn Volume.put_all(
+  self,
+  draft: Draft,
+  addition: journal.Addition,
+  put: fn(Size, [u8]) fails Problem,
+) {
+  transfer.put_copies(draft.moves, put)
   for key, tail in draft.unwritten {
     file = @catalog.file_at(key)
     bytes = tail.bytes()
     count = blocks_for(bytes.size)
-    transfer.write(
-      @map,
-      @kept_runs,
-      run_lists.slice(file.runs, blocks_for(file.size) - count, count),
-      bytes,
-    )
+    transfer.put_bytes(run_lists.slice(file.runs, blocks_for(file.size) - count, count), bytes, put)
   }
 
-  transfer.write(@map, @kept_runs, addition.runs, addition.bytes)
+  transfer.put_bytes(addition.runs, addition.bytes, put)
 }

@@ -17,6 +17,10 @@ spec fn was_switched_to(map: BootMap) -> Bool {
     and boot_map.spells(sector, map)
 }
 
+spec fn has_flushed_all() -> Bool {
+  disk.flush returned _ and after disk.write(_, _, _, _) returned _ { disk.flush returned _ }
+}
+
 // Whether nothing has been written, unless it was to mend a copy of the map.
 spec fn has_only_settled() -> Bool { disk.write never called and disk.switch_to never called }
 

@@ -96,10 +96,11 @@ pub fn settle(expected: BootMap? = none) -> Sector {
 // Which copies read back as the new map. The first is enough for it to be the current one.
 pub type Switched = both | first_only
 
-// Makes this the current map. If the device fails, the map may be the old one or the new one.
+// Makes this the current map, once all that it names has been flushed. If the device fails, the map
+// may be the old one or the new one.
 pub fn switch_to(sector: Sector) -> Switched {
-  // A copy is only touched once all that was written before it is safe, including the other copy.
-  claim before Device.write(_, _) { Device.flush returned :done and writes_are_flushed() }
+  // The second copy is only touched once the first is safe.
+  claim before Device.write(_, _) { writes_are_flushed() }
   claim before Device.write(block, data) { block == Device.write.calls.size and data == sector[..] }
   claim if succeeds { Device.write.calls.size == 2 and writes_are_flushed() }
   claim if fails {
@@ -122,7 +123,6 @@ pub fn switch_to(sector: Sector) -> Switched {
     panic("a map that the loader can't use was about to be written")
   }
 
-  flush()
   write_copy(0, sector)
   if not holds(0, sector) { fail Problem.bad_map_block(0) }
   write_copy(1, sector)
@@ -157,6 +157,12 @@ pub fn write(current: BootMap, kept_runs: [Run], block: Size, data: [u8]) {
 
 pub fn read(block: Size, edit into: [u8]) {
   if Device.read(block, edit into) is not :done { fail Problem.device_failed }
+}
+
+pub fn flush() {
+  claim succeeds == (Device.flush returned :done)
+
+  if Device.flush() is not :done { fail Problem.device_failed }
 }
 
 // Whether each write so far has succeeded, and been followed by a flush that did.
@@ -209,8 +215,4 @@ fn holds(block: Size, sector: Sector) -> Bool {
   var found = [u8(0); block_size]
   read(block, edit found)
   found == sector
-}
-
-fn flush() {
-  if Device.flush() is not :done { fail Problem.device_failed }
 }

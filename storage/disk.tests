@@ -19,6 +19,7 @@ fn try_switch(edit disk: MemoryDisk, generation: u32, calls: Size) -> Bool {
   disk.fail_after(calls)
   with Device = edit disk {
     _ = settle() catch :device_failed { return false }
+    flush() catch :device_failed { return false }
     _ = switch_to(sector_of(generation)) catch :device_failed { return false }
   }
 

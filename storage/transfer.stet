@@ -3,8 +3,8 @@
 
 import crc
 import ../device { block_size }
-import ../layout/boot_map { BootMap }
 import ../layout/runs { Run, blocks_for }
+import ../problem { Problem }
 import ./disk
 import ./run_lists
 
@@ -76,28 +76,42 @@ pub fn is_copy(other: [Run], source: [Run], size: Size) -> Bool {
   true
 }
 
-// Writes bytes to runs that just hold them, and pads the last block with zeros.
-pub fn write(current: BootMap, kept_runs: [Run], target: [Run], bytes: [u8]) {
+// Fails unless the disk holds these whole blocks, starting at `block`.
+pub fn read_back(block: Size, data: [u8]) {
+  var buffer = List.filled(min(data.size, buffer_blocks * block_size), u8(0))
+  for offset in 0..data.size by buffer_blocks * block_size {
+    expected = data[offset..].first_items(buffer.size)
+    start = block + offset / block_size
+    disk.read(start, edit buffer[..expected.size])
+    for index in 0..expected.size / block_size {
+      at = index * block_size
+      if buffer[at..at + block_size] != expected[at..at + block_size] {
+        fail Problem.bad_block(start + index)
+      }
+    }
+  }
+}
+
+// Shares out bytes among runs that just hold them, and pads the last block with zeros. `put` is
+// given a block's number, and the whole blocks that belong there.
+pub fn put_bytes(target: [Run], bytes: [u8], put: fn(Size, [u8]) fails Problem) {
   require run_lists.total(target) == blocks_for(bytes.size)
 
   var rest = bytes
   for run in target {
     whole = min(run.count, rest.size / block_size)
-    if whole > 0 {
-      disk.write(current, kept_runs, run.start, rest[..whole * block_size])
-    }
-
+    if whole > 0 { put(run.start, rest[..whole * block_size]) }
     rest = rest[whole * block_size..]
     if whole < run.count {
       var last = [u8(0); block_size]
       last[..rest.size].copy_from(rest)
-      disk.write(current, kept_runs, run.start + whole, last)
+      put(run.start + whole, last)
     }
   }
 }
 
-// Copies blocks within the disk, for those of the moves that have a source.
-pub fn copy_blocks(current: BootMap, kept_runs: [Run], moves: [run_lists.Move]) {
+// Does the same with blocks that it reads from the disk, for those of the moves that have a source.
+pub fn put_copies(moves: [run_lists.Move], put: fn(Size, [u8]) fails Problem) {
   var buffer = List<u8>()
   for move in moves {
     source = move.source else continue
@@ -105,7 +119,7 @@ pub fn copy_blocks(current: BootMap, kept_runs: [Run], moves: [run_lists.Move]) 
       size = min(move.target.count - done, buffer_blocks) * block_size
       buffer.grow_to(size, 0)
       disk.read(source + done, edit buffer[..size])
-      disk.write(current, kept_runs, move.target.start + done, buffer[..size])
+      put(move.target.start + done, buffer[..size])
     }
   }
 }
