@@ -1,3 +1,4 @@
+import random
 import system { FakeDisk, FakeLog, FakeStdout }
 
 test "a second run finds the image that the first one made"
@@ -5,4 +6,27 @@ test "a second run finds the image that the first one made"
   var stdout = FakeStdout.new()
   with Console = edit stdout, Log = FakeLog.new() { expect main() == 0 and main() == 0 }
   expect stdout.out.utf8_lossy() == "installed\ninstalled\nupdated\n"
+}
+
+test "an empty image is formatted" with Fs, Disk, FileInfo, FileControl = FakeDisk.new() {
+  Fs.write_file("disk.img", [])
+  var stdout = FakeStdout.new()
+  with Console = edit stdout, Log = FakeLog.new() { expect main() == 0 }
+  expect stdout.out.utf8_lossy() == "installed\n"
+}
+
+fn expect_left_alone(contents: [u8]) {
+  var disk = FakeDisk.new(), stdout = FakeStdout.new(), log = FakeLog.new()
+  disk.write_file("disk.img", contents)
+  with Fs, Disk, FileInfo, FileControl = edit disk, Console = edit stdout, Log = edit log {
+    expect main() == 1
+  }
+
+  expect log.lines.any(line => line.contains("no volume")) and stdout.out.is_empty()
+  expect disk.files["disk.img"] == contents
+}
+
+test "an image that holds other data is left alone" {
+  var rng = random.new(1)
+  expect_left_alone(rng.bytes(1 << 20))
 }
