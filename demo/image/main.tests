@@ -30,3 +30,11 @@ test "an image that holds other data is left alone" {
   var rng = random.new(1)
   expect_left_alone(rng.bytes(1 << 20))
 }
+
+type ImageSize = Int where 1 <= it <= 4096
+
+test "so is any other that isn't empty, however short or blank" (size: ImageSize, start: [u8]) {
+  var contents = copy start.first_items(size)
+  contents.grow_to(size, 0)
+  expect_left_alone(contents)
+}
