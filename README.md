@@ -28,7 +28,7 @@ fn main() {
 }
 ```
 
-It prints `0: kernel 2` and `1: config 2`. demo/main.stet draws a small disk as it's updated, and cuts the power at every write. demo/image/main.stet keeps a volume in a real file. Build either with `stet build FILE -o tmp/demo`.
+It prints `0: kernel 2` and `1: config 2`. demo/main.stet draws a small disk as it's updated, and cuts the power at every write. demo/image/main.stet keeps a volume in a real file, which it formats only if that's missing or empty. Build either with `stet build FILE -o tmp/demo`.
 
 ## The calls
 You provide the disk as a `Device` of 512-byte blocks, and device.stet says what it has to promise. `MemoryDisk` is one whose power you can cut.

@@ -1,5 +1,5 @@
 // Provides the Device with a real file. Each run adds a line to a startup file in disk.img, which
-// is made if it's missing, and prints what the loader then gets.
+// is formatted if it's missing or empty, and prints what the loader then gets.
 
 import io
 import ../../bootmap
@@ -32,10 +32,14 @@ ImageFile is Device {
 
 fn main() {
   file = io.open_to_write("disk.img")
-  if file.size() == 0 { file.resize(image_blocks * block_size) }
+  is_new = file.size() == 0
+  if is_new { file.resize(image_blocks * block_size) }
   blocks = file.size() / block_size
+
+  // Without both of the map's blocks, mounting would take the image for a device that's failing.
+  if blocks < 2 { fail bootmap.Problem.no_volume }
   with Device = ImageFile { file, blocks } {
-    var volume = bootmap.mount() catch :no_volume { bootmap.format(4) }
+    var volume = if is_new { bootmap.format(4) } else { bootmap.mount() }
     if volume.startup_paths().is_empty() {
       volume.apply([:write("/motd", "installed"), :set_startup(["/motd"])])
     } else {
