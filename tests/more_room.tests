@@ -1,9 +1,10 @@
 // More free space never gets a call refused.
 
-import ../bootmap { Volume, format, mount }
+import random
+import ../bootmap { Change, Volume, format, mount }
 import ../device { Device }
 import ../memory_disk { MemoryDisk }
-import ./helpers { noise }
+import ./helpers { blocks, noise }
 import ./model { observe }
 
 test "a batch succeeds if copying the kernel would leave no room for its other file"
@@ -12,7 +13,7 @@ test "a batch succeeds if copying the kernel would leave no room for its other f
   volume.apply([:write("/kernel", noise(1, 51_200)), :set_startup(["/kernel"])])
   volume.write("/log", noise(2, 300))
   (config, data) = (noise(3, 300), noise(4, 25_600))
-  batch: List<bootmap.Change> = [
+  batch: List<Change> = [
     :write("/config", config),
     :write("/data", data),
     :set_startup(["/kernel", "/config"]),
@@ -22,11 +23,11 @@ test "a batch succeeds if copying the kernel would leave no room for its other f
   expect observe(mount()) == expected
 }
 
-fn installed(kernel_size: Size) -> Volume {
+fn installed(kernel_size: Size, config_size: Size) -> Volume {
   var volume = format(1)
   volume.apply([
     :write("/kernel", noise(1, kernel_size)),
-    :write("/config", noise(2, 300)),
+    :write("/config", noise(2, config_size)),
     :set_startup(["/kernel", "/config"]),
   ])
 
@@ -35,7 +36,7 @@ fn installed(kernel_size: Size) -> Volume {
 
 // The initrd is to be kept, and /log lies just behind the fallback.
 pub fn with_initrd_to_keep(kernel_size: Size, initrd_size: Size, log_size: Size) -> Volume {
-  var volume = installed(kernel_size)
+  var volume = installed(kernel_size, 300)
   volume.write("/initrd", noise(3, initrd_size))
   volume.keep_fallback()
   volume.write("/log", noise(4, log_size))
@@ -44,12 +45,12 @@ pub fn with_initrd_to_keep(kernel_size: Size, initrd_size: Size, log_size: Size)
 }
 
 // The config is to be brought back, and /log lies in its old place.
-pub fn with_config_to_restore() -> Volume {
-  var volume = installed(51_200)
+pub fn with_config_to_restore(kernel_size: Size, config_size: Size, log_size: Size) -> Volume {
+  var volume = installed(kernel_size, config_size)
   volume.keep_fallback()
   volume.set_startup(["/kernel"])
   volume.remove("/config")
-  volume.write("/log", noise(4, 300))
+  volume.write("/log", noise(4, log_size))
   volume
 }
 
@@ -62,8 +63,52 @@ test "so does a keep, if that would leave none for the fallback's list and the c
 }
 
 test "and so does going back" with Device = MemoryDisk.new(u32(each(230..=400))) {
-  var volume = with_config_to_restore()
+  var volume = with_config_to_restore(51_200, 300, 300)
   expected = observe(volume).after_going_back()
   volume.go_back()
   expect observe(mount()) == expected
+}
+
+// The catalog's block for each step, and the fallback's list.
+const margin = 5
+
+type Call = batch | batch_with_fallback | keep | go_back
+
+// In each call a file joins the end of a set that's in one run, where something else lies.
+test "with room for what it has to write, a call succeeds however much more there is" (seed: u32) {
+  var rng = random.new(seed)
+  (kernel, added, log) = (rng.between(1, 30), rng.between(1, 8), rng.between(1, 8))
+  (new_file, data) = (blocks(5, added), blocks(6, rng.below(30)))
+  batch: List<Change> = [
+    :write("/new", new_file),
+    :write("/data", data),
+    :set_startup(["/kernel", "/config", "/new"]),
+  ]
+
+  call = Call.all[rng.below(Call.all.size)]
+  needed = match call {
+    :batch => added + data.size / 512
+    :batch_with_fallback => added + max(data.size / 512, kernel + 1)  // The fallback has to move.
+    :keep | :go_back => added
+  }
+
+  smallest = 2 * (kernel + added) + log + 12
+  for block_count in smallest..=smallest + kernel + needed + margin {
+    with Device = MemoryDisk.new(u32(block_count)) {
+      var volume = match call {
+        :batch | :batch_with_fallback => installed(kernel * 512, 300)
+        :keep => with_initrd_to_keep(kernel * 512, added * 512, log * 512)
+        :go_back => with_config_to_restore(kernel * 512, added * 512, log * 512)
+      }
+
+      if call is :batch_with_fallback { volume.keep_fallback() }
+      if call is (:batch | :batch_with_fallback) { volume.write("/log", blocks(4, log)) }
+      if volume.free_blocks() < needed + margin { continue }
+      match call {
+        :batch | :batch_with_fallback => expect volume.apply(batch) succeeds
+        :keep => expect volume.keep_fallback() succeeds
+        :go_back => expect volume.go_back() succeeds
+      }
+    }
+  }
 }
