@@ -41,6 +41,8 @@ None.
 - A mark that a batch moves away and back again hasn't left its path. A path that ends up with a folder holds no file.
 - A batch that brings in a damaged file and also lacks room is refused with `:damaged_file`.
 - Enough blocks are kept free to rewrite the catalog, so on a full disk an unmarked file can still be removed, and all the marks cleared. Unmarking just some files may split a run, and can be refused like any update.
+- Once a way of fitting the list has left too little room, only ways that write fewer blocks are tried, and if none works the call is refused with `:no_space`.
+- More free space can still get a call refused, where it fits to within the few blocks that the steps add to the catalog, or where a larger hole changes the guess at which pieces to join.
 - An update that's refused may have moved files to other blocks while it looked for room. If that split them up, the catalog is larger until the disk is defragmented.
 - `defragment` fails with `:no_space` if it can't finish, and keeps what it has done. Moving the startup set or the fallback needs room for a second copy of it, and for a third if its list has no runs to spare.
 - A `Volume` whose disk has been changed by another, or by an update of its own that failed, refuses updates with `:stale`, and writes nothing. It does the same if a cut left the copies different and it can't read the newer one. Two volumes mustn't update one device at the same time.

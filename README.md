@@ -147,7 +147,7 @@ When a list would overflow, these are tried in turn:
 3. Move the fallback aside too.
 4. Move the old startup set and the fallback to the front of the disk, if they're what is in the way.
 
-If none of them works, the update is refused with `:list_overflow`, or with `:no_space` if the blocks run out.
+If one of them fits the list but leaves too little room for the rest of the call, the next is tried. If none of them works, the update is refused with `:list_overflow`, or with `:no_space` if the blocks run out.
 
 ## What's proved
 The proofs cover the order of the writes, and the `Volume`'s record of its files and free space in memory. They don't model a disk or a power cut, and they'd still hold if a call were refused for no good reason. So these are only tested, for every rule below:

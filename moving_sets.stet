@@ -19,7 +19,9 @@ fn Volume.gather_startup(edit self) -> Bool {
   // Blocks that are in the front, but not in their own places there, have to move out first.
   pieces = pieces_leaving(@map.runs, unfilled(front, @map.runs))
   if unplaced_blocks(pieces) > 0 {
-    plan = @plan_to_clear(pieces, avoided: [front]) else return false
+    plan = @plan_over_files(pieces, avoided: [front])
+      else @plan_over_fallback(pieces, avoided: [front])
+      else return false
     if not @move_set(:startup, plan) { return false }
   }
 

@@ -20,7 +20,15 @@ fn listed_runs(entries: Catalog, set: BootSet) -> List<Run> {
   list
 }
 
-// Stages the job, joins pieces if the list would overflow, and commits it all at once.
+// Where to find room for a set's list: in the free space, or by moving more and more out of its
+// way.
+type Way = free_space | move_files | move_fallback | gather_sets
+
+// Gathering may put the fallback where the new set needs to go, so that way gets a second turn.
+const ways: List<Way> = [:free_space, :move_files, :move_fallback, :gather_sets, :move_fallback]
+
+// Stages the job, joins pieces if the list would overflow, and commits it all at once. It's refused
+// only if none of the ways both fits the list and leaves room for the rest.
 fn Volume.apply_and_fit(edit self, job: Job) {
   claim if succeeds { @is_at_rest() }
   claim if succeeds and job is not :keep(_) and (old self).is_at_rest() {
@@ -36,15 +44,38 @@ fn Volume.apply_and_fit(edit self, job: Job) {
   var draft = @stage(job)
   if job is :batch(changes) { @check_newcomers(changes, draft) }
   if draft.unwritten_blocks() > @space.free.size { fail Problem.no_space }
-  pieces = @pieces_of(set)
-  plan = @space.plan_joins(pieces, @map.run_limit) else {
-    for_other_files = draft.unwritten_blocks() - unplaced_blocks(pieces)
-    @roll_back()
-    cleared = @make_room(job, pieces, @spare_blocks() - for_other_files)
+
+  // A way that moves other things is only taken if its plan writes at most `spare` blocks.
+  for_other_files = draft.unwritten_blocks() - unplaced_blocks(@pieces_of(set))
+  var spare = @spare_blocks() - for_other_files, refusal = Problem.list_overflow
+  for way in ways {
+    pieces = @pieces_of(set)
+    var found: Plan? = none
+    if way is :free_space {
+      found = @space.plan_joins(pieces, @map.run_limit)
+    } else if unplaced_blocks(pieces) <= spare {
+      @roll_back()
+      if not @if_there_is_room((edit volume) => found = volume.make_room(way, job, pieces, spare)) {
+        refusal = :no_space
+      }
+
+      draft = @stage(job)
+    }
+
+    plan = found else continue
+    if @if_there_is_room((edit volume) => volume.commit_set(set, edit draft, plan)) { return }
+
+    // Only a plan that writes less could leave enough for the rest of the call.
+    spare = min(spare, plan.written() - 1)
+    refusal = :no_space
     draft = @stage(job)
-    cleared
   }
 
+  fail refusal
+}
+
+// Ends a job, whose set goes where the plan says.
+fn Volume.commit_set(edit self, set: BootSet, edit draft: Draft, plan: Plan) {
   @place_set(set, edit draft, plan)
   for key, source in draft.copied {
     draft.moves.append(run_lists.moves(source, @catalog.file_at(key).runs))
@@ -83,20 +114,34 @@ fn path_before(changes: [Change], path: Str) -> Text? {
   former
 }
 
-// For when the holes are too small. It moves whatever is in the way of a plan that writes up to
-// `spare` blocks.
-fn Volume.make_room(edit self, job: Job, pieces: [Piece], spare: Int) -> Plan {
+// For when the holes won't do. It moves whatever is in the way of a plan that writes up to `spare`
+// blocks, if this way gives one.
+fn Volume.make_room(edit self, way: Way, job: Job, pieces: [Piece], spare: Int) -> Plan? {
   claim @catalog.only_moves_from(old @catalog)
 
-  plan = @plan_to_clear(pieces, spare)
-    else @plan_behind_old_sets(job, pieces.sum(piece => piece.count()), spare)
+  plan = try match way {
+    :free_space => panic("that way moves nothing")
+    :move_files => @plan_over_files(pieces, spare)
+    :move_fallback => @plan_over_fallback(pieces, spare)
+    :gather_sets => @plan_behind_old_sets(job, pieces.sum(piece => piece.count()), spare)
+  }
+
   @clear(plan.fresh)
   plan
 }
 
-// Plans as if only the two current sets were on the disk. If that won't do, it plans without the
-// fallback too, and moves that aside.
-fn Volume.plan_to_clear(
+// Plans as if only the two current sets were on the disk.
+fn Volume.plan_over_files(
+  self,
+  pieces: [Piece],
+  spare: Int = runs.max_blocks,
+  avoided: [Run] = [],
+) -> Plan? {
+  @plan_outside(@map.runs + @kept_runs + avoided, pieces, spare)
+}
+
+// Plans without the fallback too, and moves that aside.
+fn Volume.plan_over_fallback(
   edit self,
   pieces: [Piece],
   spare: Int = runs.max_blocks,
@@ -104,7 +149,6 @@ fn Volume.plan_to_clear(
 ) -> Plan? {
   claim @catalog.only_moves_from(old @catalog)
 
-  if @plan_outside(@map.runs + @kept_runs + avoided, pieces, spare) is some(plan) { return plan }
   if @kept_runs.is_empty() { return none }
   plan = try @plan_outside(@map.runs + avoided, pieces, spare)
 
@@ -123,20 +167,17 @@ fn Volume.plan_to_clear(
 fn Volume.plan_outside(self, excluded: [Run], pieces: [Piece], spare: Int) -> Plan? {
   var holes = @blocks_outside(excluded)
   plan = try joining.fit(pieces, @map.run_limit, edit holes)
-  if run_lists.total(plan.fresh) <= spare { plan } else { none }
+  if plan.written() <= spare { plan } else { none }
 }
 
 // The last resort, for when the old sets themselves cut up the disk. They're moved to the front,
 // which leaves the rest in one stretch for the new one.
-fn Volume.plan_behind_old_sets(edit self, job: Job, count: Size, spare: Int) -> Plan {
+fn Volume.plan_behind_old_sets(edit self, job: Job, count: Size, spare: Int) -> Plan? {
   claim @catalog.only_moves_from(old @catalog)
 
-  if unplaced_blocks(@pieces_now(job, count)) > spare or not @gather_startup() {
-    fail Problem.list_overflow
-  }
-
+  if unplaced_blocks(@pieces_now(job, count)) > spare or not @gather_startup() { return none }
   _ = @gather_fallback()  // If it can't be moved, there may still be room around it.
-  @plan_to_clear(@pieces_now(job, count), spare) else fail Problem.list_overflow
+  @plan_over_files(@pieces_now(job, count), spare)
 }
 
 // Returns the pieces of the set of `count` blocks that a job makes, without staging it. Twins are

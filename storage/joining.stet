@@ -47,7 +47,7 @@ pub fn fit(pieces: [Piece], limit: RunLimit, edit holes: BlockSet) -> Plan? {
   best
 }
 
-fn Plan.written(self) -> Size { run_lists.total(@fresh) }
+pub fn Plan.written(self) -> Size { run_lists.total(@fresh) }
 
 fn fit_by(way: Way, pieces: [Piece], limit: RunLimit, edit holes: BlockSet) -> Plan? {
   claim if result is some(plan) { plan.runs.size <= limit }
