@@ -7,6 +7,7 @@ import ./helpers {
   blocks, damage_runs, fallback_files, fill, noise, riddled, start_up, with_same_checksum,
 }
 import ./model { observe }
+import ./more_room { with_config_to_restore, with_initrd_to_keep }
 
 const a_few = 20
 
@@ -200,4 +201,24 @@ test "a stale volume isn't told that there's nothing to change" with Device = ke
   other.write("/boot/config", noise(3, 300))
   expect stale.keep_fallback() fails :stale
   expect stale.go_back() fails :stale
+}
+
+test "a small file is moved so that the kernel needn't be, however much is free"
+    with Device = MemoryDisk.new(u32(each(230..=400))) {
+  var volume = with_initrd_to_keep(51_200, 1000, 300)
+  expect cost_of_keeping(edit volume) < a_few
+  volume = with_config_to_restore(51_200, 300, 300)
+  expect cost_of_going_back(edit volume) < a_few
+}
+
+test "a kept kernel of 2 MiB stays where it is" with Device = MemoryDisk.new(16_000) {
+  var volume = with_initrd_to_keep(2 << 20, 1000, 300)
+  start = volume.fallback_runs()[0].start
+  expect cost_of_keeping(edit volume) < a_few and volume.fallback_runs()[0].start == start
+}
+
+test "a large file isn't moved to spare a small kernel" with Device = MemoryDisk.new(1024) {
+  var volume = with_initrd_to_keep(3000, 51_200, 51_200)
+  pieces = volume.pieces("/log")
+  expect cost_of_keeping(edit volume) < 120 and volume.pieces("/log") == pieces
 }
