@@ -10,7 +10,7 @@ import ./watchdog { WatchedDisk }
 
 const paths: List<Text> = ["/a", "/b", "/c", "/d"]
 
-type SetFile = (Text, List<u8>)
+pub type SetFile = (Text, List<u8>)
 
 fn block_count(files: [SetFile]) -> Int { files.sum(((_, bytes)) => bytes.size.ceil_div(512)) }
 
@@ -48,15 +48,15 @@ fn ample_room(model: Model) -> Int {
   3 * max(block_count(startup), block_count(model.fallback)) + 2 * catalog_blocks(model) + 10
 }
 
-type Call = keep | go_back
+pub type Call = keep | go_back
 
 // Whether a file is already where the call would put it, in the ticket's words.
-fn Call.leaves_alone(self, model: Model, file: SetFile) -> Bool {
+pub fn Call.leaves_alone(self, model: Model, file: SetFile) -> Bool {
   if self is :keep { model.fallback.has(file) } else { model.files.get(file.0) == file.1 }
 }
 
 // Returns the blocks of the file that's where the call would put the one from this path.
-fn Call.target_blocks(self, volume: Volume, model: Model, path: Str) -> List<Run> {
+pub fn Call.target_blocks(self, volume: Volume, model: Model, path: Str) -> List<Run> {
   if self is :go_back { return volume.pieces(path) }
   position = model.fallback.find_where(((kept, _)) => kept == path) else panic("it was kept")
   start = block_count(model.fallback[..position])
