@@ -29,6 +29,7 @@ None.
 - Keeping and going back look for damage first, so `:damaged_file` comes before a path that's in the way, and before a lack of room. They check the whole set that they copy from, including the files that they don't have to copy.
 - A copy of the map that needs mending is something to change, so keeping and going back mend it even if no file has changed. Rule 1 needs that. They also still flush the device, and refuse a stale `Volume`.
 - If keeping or going back has room for the changed files, but not for the unchanged ones that would have to move to fit the list, it's refused with `:list_overflow`, as a write is.
+- In deciding whether to move other files so that an unchanged one can stay, keeping and going back count the files' blocks, and the whole catalog if that's in the way. They don't count the 3 or so blocks of the extra step. A tie moves no other file, and nor does a choice whose blocks can't be read.
 - `load_working` delivers `:discard` before it looks for the fallback, so also if there turns out to be none, or if nothing had been delivered. A failure of the caller's own always ends it.
 - Only the loader and keeping read the fallback's list. If that block is damaged or unreadable, the disk still mounts and can go back, and the list is written again by keeping, even if no file has changed, or by defragmenting with a block to spare.
 - Defragmenting puts the fallback right behind the startup set, unless it's in one run that the other files can be packed around. The catalog and the fallback's list go in the disk's last blocks, behind the free space. Without a fallback, or with too little room to write them twice, a few free blocks may lie among them.

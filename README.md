@@ -123,6 +123,7 @@ It prints `fallback: kernel 1` and then `kernel 1`.
 - Keeping copies a startup file unless the fallback has the same contents, kept from the same path. Going back writes a file unless its path holds the same contents.
 - Files are compared byte for byte, so both sets are read. A file hasn't changed just because it was written again, reordered or unmarked for a while. One that would be replaced counts as changed if it's damaged or can't be read.
 - A file that isn't copied stays in its blocks, unless it has to be moved to fit the list or to make room. With a limit of one run, a change to one file usually moves the whole set.
+- An unchanged file also stays if moving files that are in neither set would let it, and would copy fewer blocks. Among several small holes that choice is a guess, as it is for a set in more than 52 pieces.
 - Besides files, a call writes the catalog's changes and the two copies of the map, and keeping writes one block for the fallback's list.
 - With nothing to change, a call succeeds and writes nothing, even on a full disk. A copy of the map that needs mending is still mended, and keeping still writes the fallback's list again if that's damaged.
 
@@ -147,7 +148,7 @@ When a list would overflow, these are tried in turn:
 3. Move the fallback aside too.
 4. Move the old startup set and the fallback to the front of the disk, if they're what is in the way.
 
-If one of them fits the list but leaves too little room for the rest of the call, the next is tried. If none of them works, the update is refused with `:list_overflow`, or with `:no_space` if the blocks run out.
+Keeping and going back start with the second way if it spares an unchanged file, and copies fewer blocks in all. If one of the ways fits the list but leaves too little room for the rest of the call, the next is tried. If none of them works, the update is refused with `:list_overflow`, or with `:no_space` if the blocks run out.
 
 ## What's proved
 The proofs cover the order of the writes, and the `Volume`'s record of its files and free space in memory. They don't model a disk or a power cut, and they'd still hold if a call were refused for no good reason. So these are only tested, for every rule below:

@@ -3,7 +3,7 @@
 
 pub module
 
-part updating, startup, clearing, moving_sets, defragmenting, fallback, volume_spec
+part updating, startup, sparing, clearing, moving_sets, defragmenting, fallback, volume_spec
 
 import crc
 import ./device { Device, block_size }

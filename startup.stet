@@ -20,12 +20,19 @@ fn listed_runs(entries: Catalog, set: BootSet) -> List<Run> {
   list
 }
 
-// Where to find room for a set's list: in the free space, or by moving more and more out of its
-// way.
-type Way = free_space | move_files | move_fallback | gather_sets
+// How to find room for a set. All but `free_space` first move something else, in steps of their
+// own.
+type Way = spare_twins | free_space | move_files | move_fallback | gather_sets
 
 // Gathering may put the fallback where the new set needs to go, so that way gets a second turn.
-const ways: List<Way> = [:free_space, :move_files, :move_fallback, :gather_sets, :move_fallback]
+const ways: List<Way> = [
+  :spare_twins,
+  :free_space,
+  :move_files,
+  :move_fallback,
+  :gather_sets,
+  :move_fallback,
+]
 
 // Stages the job, joins pieces if the list would overflow, and commits it all at once. It's refused
 // only if none of the ways both fits the list and leaves room for the rest.
@@ -49,11 +56,12 @@ fn Volume.apply_and_fit(edit self, job: Job) {
   for_other_files = draft.unwritten_blocks() - unplaced_blocks(@pieces_of(set))
   var spare = @spare_blocks() - for_other_files, refusal = Problem.list_overflow
   for way in ways {
+    if way is :spare_twins and job is :batch(_) { continue }
     pieces = @pieces_of(set)
     var found: Plan? = none
     if way is :free_space {
       found = @space.plan_joins(pieces, @map.run_limit)
-    } else if unplaced_blocks(pieces) <= spare {
+    } else if way is :spare_twins or unplaced_blocks(pieces) <= spare {
       @roll_back()
       if not @if_there_is_room((edit volume) => found = volume.make_room(way, job, pieces, spare)) {
         refusal = :no_space
@@ -120,6 +128,7 @@ fn Volume.make_room(edit self, way: Way, job: Job, pieces: [Piece], spare: Int) 
   claim @catalog.only_moves_from(old @catalog)
 
   plan = try match way {
+    :spare_twins => @plan_to_spare_twins(pieces, spare)
     :free_space => panic("that way moves nothing")
     :move_files => @plan_over_files(pieces, spare)
     :move_fallback => @plan_over_fallback(pieces, spare)

@@ -6,7 +6,7 @@
 // stay. So joining is a choice of the pieces that stay, and the best choice is the one that leaves
 // the least to copy.
 
-part choices, joining_spec
+part choices, displacing, joining_spec
 
 import ../layout/boot_map { RunLimit }
 import ../layout/runs { Blocks, Run, covers }

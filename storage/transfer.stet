@@ -53,6 +53,11 @@ pub fn checksum(source: [Run], size: Size) -> u32 {
   sum
 }
 
+pub fn is_readable(source: [Run]) -> Bool {
+  _ = checksum(source, run_lists.total(source) * block_size) catch _ { return false }
+  true
+}
+
 // Whether `other` holds the same bytes as `source`, which it doesn't if it can't be read. Both have
 // to just hold `size` bytes, and only `other` should be in many runs.
 pub fn is_copy(other: [Run], source: [Run], size: Size) -> Bool {

@@ -6,6 +6,7 @@ import ../memory_disk { Fate }
 import ./fallback_room { outgrown }
 import ./helpers { blocks, noise, riddled }
 import ./model { observe }
+import ./more_room { with_config_to_restore, with_initrd_to_keep }
 import ./watchdog { WatchedDisk }
 
 type Work = apply([Change]) | defragment | format | keep | go_back | drop
@@ -228,6 +229,20 @@ test "a cut while a keep or going back leaves the kernel alone" {
   }
 
   expect_old_or_new(device, each(Work.keep, :go_back))
+}
+
+test "a cut while a keep or going back moves another file to spare the kernel" {
+  var device = WatchedDisk.new(64)
+  work = each(Work.keep, :go_back)
+  with Device = edit device {
+    _ = if work is :keep {
+      with_initrd_to_keep(4000, 1000, 300)
+    } else {
+      with_config_to_restore(4000, 300, 300)
+    }
+  }
+
+  expect_old_or_new(device, work)
 }
 
 test "a cut while a keep moves the fallback that it's replacing" {

@@ -8,6 +8,7 @@ import ./helpers {
 }
 import ./model { observe }
 import ./more_room { with_config_to_restore, with_initrd_to_keep }
+import ./wear { UnreadableBlock }
 
 const a_few = 20
 
@@ -221,4 +222,37 @@ test "a large file isn't moved to spare a small kernel" with Device = MemoryDisk
   var volume = with_initrd_to_keep(3000, 51_200, 51_200)
   pieces = volume.pieces("/log")
   expect cost_of_keeping(edit volume) < 120 and volume.pieces("/log") == pieces
+}
+
+test "a file that can't be read isn't in the way of a call that has room to copy the kernel"
+    with Device = MemoryDisk.new(1024) {
+  var volume = with_config_to_restore(51_200, 300, 300)
+  expected = observe(volume).after_going_back()
+  with Device = UnreadableBlock { block: volume.pieces("/log")[0].start } { volume.go_back() }
+  expect observe(mount()) == expected
+}
+
+test "the kernel stays even if a file that joins it is in over 100 pieces"
+    with Device = MemoryDisk.new(3000) {
+  var volume = format(1)
+  volume.apply([
+    :write("/kernel", blocks(-1, 400)),
+    :write("/initrd", blocks(-2, 200)),
+    :set_startup(["/kernel", "/initrd"]),
+  ])
+
+  volume.keep_fallback()
+  volume.apply([:set_startup(["/kernel"]), :remove("/initrd")])
+  volume.write("/log", blocks(-3, 200))
+
+  // The initrd is written again while only holes of one block are free.
+  for number in 0..400 { volume.write("/{number}", "x") }
+  volume.write("/filler", blocks(-4, volume.free_blocks() - 30))
+  for number in 0..400 by 2 { volume.remove("/{number}") }
+  volume.write("/initrd", blocks(-2, 200))
+  volume.remove("/filler")
+
+  kernel_pieces = volume.pieces("/kernel")
+  expect volume.pieces("/initrd").size > 100
+  expect cost_of_going_back(edit volume) < 400 + a_few and volume.pieces("/kernel") == kernel_pieces
 }

@@ -1,4 +1,4 @@
-// A block that says that writes to it are done, and doesn't keep them.
+// Blocks that say that writes to them are done, and don't give them back.
 
 import ../bootmap { format }
 import ../device { Device }
@@ -47,6 +47,16 @@ pub WornBlock is Device {
     }
 
     Device.flush()
+  }
+}
+
+pub data UnreadableBlock { block: Size }
+
+pub UnreadableBlock is Device {
+  forward block_count, write, flush
+
+  fn read(self, block: Size, edit into: [u8]) -> Device.read {
+    if block <= @block < block + into.size / 512 { :failed } else { Device.read(block, edit into) }
   }
 }
 

@@ -6,7 +6,7 @@ import ../loader
 import ../memory_disk { MemoryDisk }
 import ./helpers { damage_file, noise }
 import ./model { Model, observe }
-import ./wear { Wear, WornBlock, kept_disk }
+import ./wear { UnreadableBlock, Wear, WornBlock, kept_disk }
 
 test "if the first copy of the map doesn't take, the call is refused and the second is left alone"
     with Device = kept_disk() {
@@ -78,16 +78,6 @@ test "defragmenting stops at a worn block, and finishes once it works again"
 
   volume.defragment()
   expect observe(mount()) == before
-}
-
-type UnreadableBlock { block: Size }
-
-UnreadableBlock is Device {
-  forward block_count, write, flush
-
-  fn read(self, block: Size, edit into: [u8]) -> Device.read {
-    if block <= @block < block + into.size / 512 { :failed } else { Device.read(block, edit into) }
-  }
 }
 
 test "a set isn't moved onto a block that can't be read" with Device = kept_disk() {
