@@ -163,10 +163,11 @@ A *switch* is the end of an update, when both copies of the map are replaced. To
 - The loader and the file system choose the same way: the first copy if it's readable and usable, or else the second. A disk counts as blank only if both copies were read and neither is a map.
 - An update or a format starts by making sure of both copies, unless the disk is blank. Until both have been read as the same map, it writes nothing but a mended copy, which it flushes and reads back.
 - Mending never overwrites the copy that was just chosen. An update mends only with its own `Volume`'s map, so a failed read can't make it bring back an older one.
-- A copy is replaced only once all earlier writes have been flushed, including the other copy's. The second is replaced only once the first has read back as the new map. A switch that succeeds has written and flushed both, and a call writes nothing more after one that fails.
+- A copy is replaced only once all earlier writes have been flushed, including the other copy's. The second is replaced only once the first has read back as the new map. A switch that succeeds has written and flushed both, and a call writes nothing more after one that fails, or whose second copy didn't read back.
 
 **Updates**
 - Each write is checked against the current map's list, and against the `Volume`'s record of the fallback's runs, which only a switch changes.
+- A step reads its blocks back only once they're flushed, and doesn't switch if that fails. That it reads back every one of them, and compares them properly, is only tested.
 - The blocks that an update gives up aren't free until it has switched, and only free blocks are allocated. That no file is still using a free block, and that an update writes only to the blocks that it was allocated, are only tested.
 - A call that completes no switch leaves the `Volume`'s catalog and free space just as they were.
 - A call that fails leaves the `Volume` with the same folders and marks, and files of the same sizes and checksums, the fallback's included. That holds even if it moved files to look for room, and for `defragment` whether or not it fails.

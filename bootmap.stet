@@ -64,6 +64,14 @@ pub unique type Volume {
     before disk.switch_to(_) { disk.switch_to never failed }
   }
 
+  // Nor is anything written after a switch that left the second copy naming the old blocks.
+  claim every method except [update, if_there_is_room] {
+    before disk.write(_, _, _, _) { has_switched_both() }
+  }
+  claim every method except [update, if_there_is_room] {
+    before disk.switch_to(_) { has_switched_both() }
+  }
+
   // Until it has found its own map on the disk, it writes no other, so it can't bring back an older
   // one.
   claim every pub method {

@@ -9,6 +9,7 @@ import ./storage/run_lists
 fn Volume.tidy(edit self) {
   claim if succeeds { @is_at_rest() }
   claim @catalog.only_moves_from(old @catalog)
+  claim before Device.write(_, _) { disk.settle never called }
 
   is_gathered = @gather_startup() and (@is_fallback_between_slots() or @gather_fallback())
   @pack_other_files()
@@ -39,6 +40,7 @@ fn Volume.is_fallback_between_slots(self) -> Bool {
 type Slot { key: Key, start: Size, end: Size }
 
 fn Volume.pack_other_files(edit self) {
+  claim has_switched_both() or fails :bad_map_block(1)
   claim @catalog.only_moves_from(old @catalog)
 
   slots = @slots()
@@ -86,6 +88,7 @@ fn Volume.slots(self) -> List<Slot> {
 
 // Fills one stretch of the area with the blocks that belong there. All before it is already done.
 fn Volume.pack(edit self, slots: [Slot], area: [Run], start: Size, end: Size) {
+  claim has_switched_both() or fails :bad_map_block(1)
   claim if fails :no_space { disk.switch_to never failed }
   claim @catalog.only_moves_from(old @catalog)
 

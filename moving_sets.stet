@@ -7,6 +7,7 @@ import ./storage/run_lists
 
 // The set goes to the front in one step, so that needs as many free blocks as there are to move.
 fn Volume.gather_startup(edit self) -> Bool {
+  claim has_switched_both() or fails :bad_map_block(1)
   claim @catalog.only_moves_from(old @catalog)
 
   front = Run { start: boot_map.copies, count: run_lists.total(@map.runs) }
@@ -30,6 +31,7 @@ fn Volume.gather_startup(edit self) -> Bool {
 
 // Puts the fallback right behind the startup set, which has to be in the front.
 fn Volume.gather_fallback(edit self) -> Bool {
+  claim has_switched_both() or fails :bad_map_block(1)
   claim @catalog.only_moves_from(old @catalog)
 
   place = Run {
@@ -43,6 +45,7 @@ fn Volume.gather_fallback(edit self) -> Bool {
 
 // Moves any of the fallback's blocks that are in the zone out of it.
 fn Volume.move_fallback_from(edit self, zone: [Run]) -> Bool {
+  claim has_switched_both() or fails :bad_map_block(1)
   claim @catalog.only_moves_from(old @catalog)
 
   @plan_fallback_from(zone) is some(plan) and @move_set(:fallback, plan)
@@ -57,6 +60,7 @@ fn Volume.plan_fallback_from(self, zone: [Run], avoided: [Run] = []) -> Plan? {
 }
 
 fn Volume.move_set(edit self, set: BootSet, plan: Plan) -> Bool {
+  claim has_switched_both() or fails :bad_map_block(1)
   claim @catalog.only_moves_from(old @catalog)
 
   plan.fresh.is_empty() or @if_there_is_room((edit volume) => {

@@ -34,6 +34,10 @@ const ways: List<Way> = [
   :move_fallback,
 ]
 
+// A way that moves other things is only taken if its plan writes at most `spare` blocks. If no way
+// works, the job gets the `refusal`.
+type Search { spare: Int, refusal: Problem = :list_overflow }
+
 // Stages the job, joins pieces if the list would overflow, and commits it all at once. It's refused
 // only if none of the ways both fits the list and leaves room for the rest.
 fn Volume.apply_and_fit(edit self, job: Job) {
@@ -42,54 +46,60 @@ fn Volume.apply_and_fit(edit self, job: Job) {
     @has_fallback_of(old self)
   }
 
-  claim if fails {
-    catalog.has_same_files(@catalog.committed, old @catalog.committed)
-      and @catalog.committed_startup == old @catalog.committed_startup
-  }
+  claim if fails { @has_committed_files_of(old self) }
+
+  // With a rule of its own about writes, its callers' proofs needn't read it.
+  claim before Device.write(_, _) { disk.settle never called }
 
   set = if job is :keep(_) { BootSet.fallback } else { :startup }
   var draft = @stage(job)
   if job is :batch(changes) { @check_newcomers(changes, draft) }
   if draft.unwritten_blocks() > @space.free.size { fail Problem.no_space }
 
-  // A way that moves other things is only taken if its plan writes at most `spare` blocks.
   for_other_files = draft.unwritten_blocks() - unplaced_blocks(@pieces_of(set))
-  var spare = @spare_blocks() - for_other_files, refusal = Problem.list_overflow
+  var search = Search { spare: @spare_blocks() - for_other_files }
   for way in ways {
+    invariant is_latest(@map, old @map) and has_switched_both()
+    invariant disk.switch_to returned _ or @has_same_commit(old self)
+    invariant @has_committed_files_of(old self)
+    invariant if job is not :keep(_) and (old self).is_at_rest() { @has_committed_fallback() }
+
     if way is :spare_twins and job is :batch(_) { continue }
     pieces = @pieces_of(set)
     var found: Plan? = none
     if way is :free_space {
       found = @space.plan_joins(pieces, @map.run_limit)
-    } else if way is :spare_twins or unplaced_blocks(pieces) <= spare {
-      @roll_back()
-      if not @if_there_is_room((edit volume) => found = volume.make_room(way, job, pieces, spare)) {
-        refusal = :no_space
-      }
-
+    } else if way is :spare_twins or unplaced_blocks(pieces) <= search.spare {
+      found = @try_to_make_room(way, job, pieces, edit search)
       draft = @stage(job)
     }
 
     plan = found else continue
-    if @if_there_is_room((edit volume) => volume.commit_set(set, edit draft, plan)) { return }
+    if @try_to_commit(set, draft, plan) { return }
 
     // Only a plan that writes less could leave enough for the rest of the call.
-    spare = min(spare, plan.written() - 1)
-    refusal = :no_space
+    search = Search { spare: min(search.spare, plan.written() - 1), refusal: :no_space }
     draft = @stage(job)
   }
 
-  fail refusal
+  fail search.refusal
 }
 
-// Ends a job, whose set goes where the plan says.
-fn Volume.commit_set(edit self, set: BootSet, edit draft: Draft, plan: Plan) {
-  @place_set(set, edit draft, plan)
-  for key, source in draft.copied {
-    draft.moves.append(run_lists.moves(source, @catalog.file_at(key).runs))
-  }
+// Ends a job, whose set goes where the plan says. If that leaves too little room for the rest, it
+// forgets what was staged and returns false.
+fn Volume.try_to_commit(edit self, set: BootSet, take draft: Draft, plan: Plan) -> Bool {
+  claim if succeeds { @is_at_rest() }
+  claim if succeeds and result { @has_fallback_of(old self) } else { @has_same_commit(old self) }
+  claim if succeeds and not result { disk.switch_to never called }
 
-  _ = @commit(draft)
+  @if_there_is_room((edit volume) => {
+    volume.place_set(set, edit draft, plan)
+    for key, source in draft.copied {
+      draft.moves.append(run_lists.moves(source, volume.catalog.file_at(key).runs))
+    }
+
+    _ = volume.commit(draft)
+  })
 }
 
 // Tests the checksum of each file that the staged changes bring from the disk into the set. Those
@@ -122,21 +132,29 @@ fn path_before(changes: [Change], path: Str) -> Text? {
   former
 }
 
-// For when the holes won't do. It moves whatever is in the way of a plan that writes up to `spare`
-// blocks, if this way gives one.
-fn Volume.make_room(edit self, way: Way, job: Job, pieces: [Piece], spare: Int) -> Plan? {
-  claim @catalog.only_moves_from(old @catalog)
+// Forgets what was staged, and moves whatever is in the way of a plan, if this way gives one.
+fn Volume.try_to_make_room(
+  edit self,
+  way: Way,
+  job: Job,
+  pieces: [Piece],
+  edit search: Search,
+) -> Plan? {
+  claim has_switched_both() or fails :bad_map_block(1)
+  claim @catalog.only_moved_since(old @catalog)
 
+  @roll_back()
   plan = try match way {
-    :spare_twins => @plan_to_spare_twins(pieces, spare)
+    :spare_twins => @plan_to_spare_twins(pieces, search.spare)
     :free_space => panic("that way moves nothing")
-    :move_files => @plan_over_files(pieces, spare)
-    :move_fallback => @plan_over_fallback(pieces, spare)
-    :gather_sets => @plan_behind_old_sets(job, pieces.sum(piece => piece.count()), spare)
+    :move_files => @plan_over_files(pieces, search.spare)
+    :move_fallback => @plan_over_fallback(pieces, search.spare)
+    :gather_sets => @plan_behind_old_sets(job, pieces.sum(piece => piece.count()), search.spare)
   }
 
-  @clear(plan.fresh)
-  plan
+  if @if_there_is_room((edit volume) => volume.clear(plan.fresh)) { return plan }
+  search.refusal = :no_space
+  none
 }
 
 // Plans as if only the two current sets were on the disk.
@@ -156,6 +174,7 @@ fn Volume.plan_over_fallback(
   spare: Int = runs.max_blocks,
   avoided: [Run] = [],
 ) -> Plan? {
+  claim has_switched_both() or fails :bad_map_block(1)
   claim @catalog.only_moves_from(old @catalog)
 
   if @kept_runs.is_empty() { return none }
@@ -182,6 +201,7 @@ fn Volume.plan_outside(self, excluded: [Run], pieces: [Piece], spare: Int) -> Pl
 // The last resort, for when the old sets themselves cut up the disk. They're moved to the front,
 // which leaves the rest in one stretch for the new one.
 fn Volume.plan_behind_old_sets(edit self, job: Job, count: Size, spare: Int) -> Plan? {
+  claim has_switched_both() or fails :bad_map_block(1)
   claim @catalog.only_moves_from(old @catalog)
 
   if unplaced_blocks(@pieces_now(job, count)) > spare or not @gather_startup() { return none }

@@ -161,6 +161,8 @@ fn Volume.relocate(edit self, edit draft: Draft, key: Key, wanted: [Run]) {
 // Commits a step that isn't its call's last. If the second copy of the map didn't take, it still
 // names the blocks that the step gave up, so the call can't go on.
 fn Volume.commit_step(edit self, draft: Draft, force_snapshot: Bool = false) {
+  claim has_switched_both() or fails :bad_map_block(1)
+
   if @commit(draft, force_snapshot) is :first_only { fail Problem.bad_map_block(1) }
 }
 
@@ -179,7 +181,9 @@ fn Volume.commit(edit self, draft: Draft, force_snapshot: Bool = false) -> disk.
   // A block that doesn't read back stops the switch.
   claim before disk.switch_to(_) { transfer.read_back never failed }
   claim if succeeds { was_switched_to(@map) } else { @map == old @map }
-  claim if fails :no_space { disk.switch_to never called }
+  claim if fails and not (fails :device_failed or fails :bad_map_block(0)) {
+    disk.switch_to never called
+  }
 
   // What the update gave up stays out of use until the map has switched.
   claim before Space.commit(_) { disk.switch_to returned _ }

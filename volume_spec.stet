@@ -21,6 +21,9 @@ spec fn has_flushed_all() -> Bool {
   disk.flush returned _ and after disk.write(_, _, _, _) returned _ { disk.flush returned _ }
 }
 
+// Whether both copies took each map that has been switched to.
+spec fn has_switched_both() -> Bool { disk.switch_to never returned :first_only }
+
 // Whether nothing has been written, unless it was to mend a copy of the map.
 spec fn has_only_settled() -> Bool { disk.write never called and disk.switch_to never called }
 
@@ -46,6 +49,16 @@ spec fn Volume.has_files_of(self, was: Volume) -> Bool {
 
 spec fn Volume.has_fallback_of(self, was: Volume) -> Bool {
   catalog.has_same_fallback(@catalog.entries, was.catalog.entries)
+}
+
+spec fn Volume.has_committed_files_of(self, was: Volume) -> Bool {
+  catalog.has_same_files(@catalog.committed, was.catalog.committed)
+    and @catalog.committed_startup == was.catalog.committed_startup
+}
+
+// Whether no change to the fallback's files is staged, though they may be moving.
+spec fn Volume.has_committed_fallback(self) -> Bool {
+  catalog.has_same_fallback(@catalog.entries, @catalog.committed)
 }
 
 // Whether rolling back would give the same volume as it would have given before.

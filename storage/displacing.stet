@@ -51,12 +51,7 @@ pub fn fit_by_displacing(
       continue
     }
 
-    var holes = copy free
-    for run in taken.filter_map(run => run).flat_map(run => room.within(run)) {
-      holes.remove(run)
-      holes.add(run)
-    }
-
+    var holes = with_cleared(free, taken, room)
     if find_room(pieces, places_in(taken, stretches), limit, edit holes) is some(plan) {
       return plan
     }
@@ -165,6 +160,23 @@ fn first_clash(taken: [Run?]) -> (Size, Size)? {
   }
 
   none
+}
+
+// Returns the free blocks, along with those of the room that are taken.
+fn with_cleared(free: BlockSet, taken: [Run?], room: BlockSet) -> BlockSet {
+  claim every block: Int {
+    if result.has(block) { free.has(block) or room.has(block) }
+  }
+
+  var holes = copy free
+  for place in taken {
+    for run in room.within(place else continue) {
+      holes.remove(run)
+      holes.add(run)
+    }
+  }
+
+  holes
 }
 
 // Returns where each piece starts.
