@@ -24,7 +24,7 @@ None.
 - An update doesn't keep the old set by itself. Once it has finished, the blocks of the files that it replaced are free. They're used again only once both copies of the map have been read as the new one.
 - A moved block is compared with its old place, which is read a second time. If that reads differently each time, it's the new block that's reported as bad.
 - If block 1 doesn't take in a step that only moves blocks, the call is refused with `:bad_map_block(1)`, even if it would have been refused for room.
-- Without a fallback, nothing is slower or takes more blocks.
+- A disk without a fallback spends no time or blocks on one.
 - A block that can't be read makes keeping or going back fail with `:device_failed`, not `:damaged_file`, if it's in the set that's being copied. A file that would be replaced counts as changed if it's damaged or can't be read, so it's written again. An unreadable startup file only stops going back if the startup set has to be moved to find room, which it never does with the free space that README.md gives.
 - Keeping and going back look for damage first, so `:damaged_file` comes before a path that's in the way, and before a lack of room. They check the whole set that they copy from, including the files that they don't have to copy.
 - A copy of the map that needs mending is something to change, so keeping and going back mend it even if no file has changed. Rule 1 needs that. They also still flush the device, and refuse a stale `Volume`.

@@ -187,9 +187,11 @@ These panic before they write, and it's proved that no write gets round them.
 
 ## What's only tested
 - That a cut leaves the old set or the new one, and the fallback and the folders to match. Each kind of update is cut at every write and flush, with unflushed blocks kept, lost or torn, on a disk that watches for writes to any block that a usable list names, the fallback's included. Some start from a damaged copy of the map, or from an earlier cut. With a map block that never reads back, a write, `defragment`, `format` and the fallback's calls are each cut too.
+- That one block which garbles or drops writes damages nothing, and gets a call refused by its number unless the call took effect. Each kind of call is tried on random crowded disks, with the block going bad as it's written, with or without a cache in front of it.
 - That the map lists the marked files, and that the loader follows the list and reads into the buffer that it's given.
 - That with two sound sets, the computer starts with one of them whichever block is damaged or unreadable, and that a damaged set is neither kept nor gone back to.
-- That keeping and going back copy each file that has changed, even one with the same checksum, and need no room for the others, which stay in their blocks. Random edits are tried on nearly full disks, and the blocks that are written are counted. The room and the staying are tested at random only where the list has a spare run for each block that's copied. With a fuller list they can fail, as REVIEWS.md shows.
+- That keeping and going back copy each file that has changed, even one with the same checksum, and need no room for the others, which stay in their blocks. Random edits are tried on nearly full disks, and the blocks that are written are counted. That's done only where the list has a spare run for each block that's copied. With a fuller list and one large hole, what's copied is compared with trying every way to move other files.
+- That more free space doesn't get a call refused, where a file joins the end of a set in one run. Each size of disk is tried, from one with 5 blocks to spare.
 - That the loaders which have shipped still get the startup set. The tests have their own model of one, and a disk from before there were fallbacks.
 - That no damaged file joins the set, and that no other is refused as damaged. Random batches are tried on files with flipped bits.
 - That the loader has no second buffer on its stack. Built as a C library over a device in memory, its own frames may take at most 1,200 bytes, besides the caller's buffer and `deliver`. That covers all three ways of loading. The deepest takes 1,168 on x86-64, so another sector doesn't fit. test/loader_stack.sh checks that, and `stet test --scripts` runs it.
@@ -202,20 +204,20 @@ These panic before they write, and it's proved that no write gets round them.
 - That damage to a map, the catalog or a file is noticed. That rests on CRC-32C checksums.
 
 ## Speed
-bench/main.stet uses a 1 GiB disk in memory, so these times leave out a real device's. An update makes four flushes.
+bench/main.stet uses a 1 GiB disk in memory, so these times leave out a real device's. An update makes four flushes, and reads back all that it writes, with a moved block read again from its old place too.
 
 | With 100,000 to 200,000 files | Time |
 |-|-:|
 | Replace a small file | 4 µs |
-| Replace a 64 MiB kernel when only small holes are free | 40 ms |
-| Check and mark a 64 MiB file that's in 12,000 pieces | 20 ms |
-| Keep a 128 MiB set when only small holes are free | 70 ms |
-| Go back to it, when half of it has changed | 25 ms |
+| Replace a 64 MiB kernel when only small holes are free | 60 ms |
+| Check and mark a 64 MiB file that's in 12,000 pieces | 30 ms |
+| Keep a 128 MiB set when only small holes are free | 110 ms |
+| Go back to it, when half of it has changed | 30 ms |
 | Mount | 25 ms |
-| Defragment, with a third of the disk free | 0.5 s |
-| Defragment, with 0.3% free | 3 s |
+| Defragment, with a third of the disk free | 0.6 s |
+| Defragment, with 0.3% free | 5 s |
 
-Keeping that set again with nothing to change takes about a third as long as the first time, all of it in reading.
+Keeping that set again with nothing to change takes about a sixth as long as the first time, all of it in reading.
 
 Defragmenting goes in steps of half the spare space, so with only tens of blocks to spare, that disk takes minutes.
 
