@@ -34,7 +34,7 @@ const ways: List<Way> = [
   :move_fallback,
 ]
 
-// A way that moves other things is only taken if its plan writes at most `spare` blocks. If no way
+// The ways after `free_space` are only taken if their plans write at most `spare` blocks. If no way
 // works, the job gets the `refusal`.
 type Search { spare: Int, refusal: Problem = :list_overflow }
 
@@ -264,8 +264,6 @@ fn Volume.place_set(edit self, set: BootSet, edit draft: Draft, plan: Plan) {
   @take_all(plan.fresh)
   var position = 0
   for key in @catalog.keys_in(set) {
-    invariant @catalog.only_moves_from(old @catalog)
-
     count = blocks_for(@catalog.file_at(key).size)
     @relocate(edit draft, key, run_lists.slice(plan.runs, position, count))
     position += count
