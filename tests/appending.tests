@@ -4,7 +4,7 @@ import random
 import ../bootmap { format, mount }
 import ../device { Device }
 import ../memory_disk { MemoryDisk }
-import ./helpers { noise }
+import ./support/helpers { noise }
 
 test "a file that's built by appends costs a few blocks for each" {
   var disk = MemoryDisk.new(8000)

@@ -4,9 +4,9 @@ import ../bootmap { Volume, format, mount }
 import ../device { Device }
 import ../loader
 import ../memory_disk { MemoryDisk }
-import ./helpers { noise, riddled }
-import ./model { observe }
-import ./watchdog { WatchedDisk }
+import ./support/helpers { noise, riddled }
+import ./support/model { observe }
+import ./support/watchdog { WatchedDisk }
 
 // A block that can't be read until it's written again. A failed read leaves rubbish in the buffer.
 type BadBlock { block: Size, is_mended: Bool = false }

@@ -5,8 +5,8 @@ import ../bootmap { Change, Volume, format, mount }
 import ../device { Device }
 import ../loader
 import ../memory_disk { MemoryDisk }
-import ./helpers { damage_file }
-import ./model { Model, observe }
+import ./support/helpers { damage_file }
+import ./support/model { Model, observe }
 
 const files: List<Text> = ["/a", "/ab", "/c", "/d/a", "/d/b", "/de/a", "/de/b"]
 const folders: List<Text> = ["/d", "/de", "/c", "/e"]

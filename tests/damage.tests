@@ -5,8 +5,8 @@ import ../bootmap { format, mount }
 import ../device { Device }
 import ../loader
 import ../memory_disk { MemoryDisk }
-import ./helpers { noise }
-import ./model { Model, observe }
+import ./support/helpers { noise }
+import ./support/model { Model, observe }
 
 fn install() {
   var volume = format(2)

@@ -1,8 +1,8 @@
 import ../bootmap { Change, format, mount }
 import ../device { Device }
 import ../memory_disk { MemoryDisk }
-import ./helpers { blocks, riddled }
-import ./model { observe }
+import ./support/helpers { blocks, riddled }
+import ./support/model { observe }
 
 test "defragmenting leaves each file, and the free space, in one piece"
     with Device = MemoryDisk.new(300) {

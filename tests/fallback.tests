@@ -4,11 +4,11 @@ import ../bootmap { Volume, format, mount }
 import ../device { Device }
 import ../loader
 import ../memory_disk { MemoryDisk }
-import ./helpers {
+import ./support/helpers {
   blocks, fallback_files, kernel_and_config, noise, old_config, old_kernel, riddled, start_up,
 }
-import ./model { observe }
-import ./shipped { load_as_shipped }
+import ./support/model { observe }
+import ./support/shipped_loader { load_as_shipped }
 
 fn set_a() -> List<List<u8>> { [old_kernel(), old_config()] }
 

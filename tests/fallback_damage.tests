@@ -1,15 +1,15 @@
 // Damage to a disk that has a fallback.
 
-import ../bootmap { Run, Volume, mount }
+import ../bootmap { Run, mount }
 import ../device { Device }
-import ../loader { BootSet }
+import ../loader
 import ../memory_disk { MemoryDisk }
-import ./helpers {
+import ./support/helpers {
   damage_file, damage_runs, fallback_files, fill, kernel_and_config, noise, old_config, old_kernel,
   start_up,
 }
-import ./model { observe }
-import ./shipped { load_as_shipped }
+import ./support/model { observe }
+import ./support/shipped_loader { load_as_shipped }
 
 fn set_a() -> List<List<u8>> { [old_kernel(), old_config()] }
 

@@ -1,12 +1,12 @@
 // Finding room, and defragmenting, on disks where the fallback is in the way.
 
 import random
-import ../bootmap { Change, RunLimit, Run, Volume, format, mount }
+import ../bootmap { Change, Run, RunLimit, Volume, format, mount }
 import ../device { Device }
 import ../storage/run_lists
-import ./helpers { blocks, riddled }
-import ./model { observe }
-import ./watchdog { WatchedDisk }
+import ./support/helpers { blocks, riddled }
+import ./support/model { observe }
+import ./support/watchdog { WatchedDisk }
 
 // The source is an unmarked file of the fallback's size, which it was kept from. It's then moved to
 // /source, so that going back has to write it again. If there are several, just the first is moved.

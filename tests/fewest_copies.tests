@@ -5,7 +5,7 @@ import random { Rng }
 import ../bootmap { Run, Volume, format, mount }
 import ../device { Device }
 import ../memory_disk { MemoryDisk }
-import ./model { observe }
+import ./support/model { observe }
 import ./unchanged_at_random { Call }
 
 const disk_blocks = 1000

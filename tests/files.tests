@@ -1,7 +1,7 @@
 import ../bootmap { format, mount }
 import ../device { Device }
 import ../memory_disk { MemoryDisk }
-import ./helpers { noise }
+import ./support/helpers { noise }
 
 test "files and folders are there after mounting again" with Device = MemoryDisk.new(40) {
   var volume = format(4)

@@ -2,8 +2,8 @@ import ../bootmap { format, mount }
 import ../device { Device }
 import ../loader
 import ../memory_disk { MemoryDisk }
-import ./helpers { blocks, noise, riddled }
-import ./model { observe }
+import ./support/helpers { blocks, noise, riddled }
+import ./support/model { observe }
 
 test "a startup file that keeps growing stays within the list" with Device = MemoryDisk.new(200) {
   limit = each(1, 2, 5)

@@ -3,7 +3,7 @@
 import ../bootmap { format, mount }
 import ../device { Device }
 import ../loader
-import ./helpers { fallback_files, noise }
+import ./support/helpers { fallback_files, noise }
 
 // Stores only the blocks that have been written.
 type SparseDisk { size: Size, written: Map<Int, List<u8>> = Map() }

@@ -4,8 +4,8 @@ import random { Rng }
 import ../bootmap { Change, Problem, Volume, format, mount }
 import ../device { Device }
 import ../memory_disk { Fate }
-import ./model { Model, observe }
-import ./watchdog { WatchedDisk }
+import ./support/model { Model, observe }
+import ./support/watchdog { WatchedDisk }
 
 const files: List<Text> = ["/a", "/b", "/c", "/f", "/g", "/h", "/d/a", "/d/b", "/e/a"]
 const folders: List<Text> = ["/d", "/e", "/d/a"]

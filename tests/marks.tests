@@ -2,7 +2,7 @@ import ../bootmap { Volume, format, mount }
 import ../device { Device }
 import ../loader
 import ../memory_disk { MemoryDisk }
-import ./helpers { noise }
+import ./support/helpers { noise }
 
 fn installed() -> Volume {
   var volume = format(4)

@@ -4,8 +4,8 @@ import random
 import ../bootmap { Change, Volume, format, mount }
 import ../device { Device }
 import ../memory_disk { MemoryDisk }
-import ./helpers { blocks, noise }
-import ./model { observe }
+import ./support/helpers { blocks, noise }
+import ./support/model { observe }
 
 test "a batch succeeds if copying the kernel would leave no room for its other file"
     with Device = MemoryDisk.new(u32(each(165..=300))) {

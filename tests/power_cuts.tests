@@ -4,10 +4,10 @@ import ../bootmap { Change, Volume, format, mount }
 import ../device { Device }
 import ../memory_disk { Fate }
 import ./fallback_room { outgrown }
-import ./helpers { blocks, noise, riddled }
-import ./model { observe }
 import ./more_room { with_config_to_restore, with_initrd_to_keep }
-import ./watchdog { WatchedDisk }
+import ./support/helpers { blocks, noise, riddled }
+import ./support/model { observe }
+import ./support/watchdog { WatchedDisk }
 
 type Work = apply([Change]) | defragment | format | keep | go_back | drop
 

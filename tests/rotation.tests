@@ -4,8 +4,10 @@ import ../bootmap { Problem, Volume, mount }
 import ../device { Device }
 import ../loader
 import ../memory_disk { MemoryDisk }
-import ./helpers { blocks, damage_file, kernel_and_config, noise, old_config, old_kernel, riddled }
-import ./model { observe }
+import ./support/helpers {
+  blocks, damage_file, kernel_and_config, noise, old_config, old_kernel, riddled,
+}
+import ./support/model { observe }
 
 with Device = kernel_and_config()
 

@@ -3,12 +3,12 @@
 import ../bootmap { Run, Volume, format, mount }
 import ../device { Device }
 import ../memory_disk { MemoryDisk }
-import ./helpers {
+import ./more_room { with_config_to_restore, with_initrd_to_keep }
+import ./support/devices { UnreadableBlock }
+import ./support/helpers {
   blocks, damage_runs, fallback_files, fill, noise, riddled, start_up, with_same_checksum,
 }
-import ./model { observe }
-import ./more_room { with_config_to_restore, with_initrd_to_keep }
-import ./wear { UnreadableBlock }
+import ./support/model { observe }
 
 const a_few = 20
 

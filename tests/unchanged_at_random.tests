@@ -4,9 +4,9 @@ import random { Rng }
 import ../bootmap { Run, RunLimit, Volume, format, mount }
 import ../device { Device }
 import ../storage/run_lists
-import ./helpers { fill, with_same_checksum }
-import ./model { Model, observe }
-import ./watchdog { WatchedDisk }
+import ./support/helpers { fill, with_same_checksum }
+import ./support/model { Model, observe }
+import ./support/watchdog { WatchedDisk }
 
 const paths: List<Text> = ["/a", "/b", "/c", "/d"]
 

@@ -4,10 +4,10 @@
 import random { Rng }
 import ../bootmap { Problem, Volume, format, mount }
 import ../device { Device }
-import ./helpers { noise, riddled }
-import ./model { Model, observe }
-import ./watchdog { WatchedDisk }
-import ./wear { Wear, WornBlock }
+import ./support/devices { Wear, WornBlock }
+import ./support/helpers { noise, riddled }
+import ./support/model { Model, observe }
+import ./support/watchdog { WatchedDisk }
 
 type Work = write | append | defragment | keep | go_back | drop | format
 

@@ -4,9 +4,9 @@ import ../bootmap { Volume, format, mount }
 import ../device { Device }
 import ../loader
 import ../memory_disk { MemoryDisk }
-import ./helpers { damage_file, noise }
-import ./model { Model, observe }
-import ./wear { UnreadableBlock, Wear, WornBlock, kept_disk }
+import ./support/devices { UnreadableBlock, Wear, WornBlock, kept_disk }
+import ./support/helpers { damage_file, noise }
+import ./support/model { Model, observe }
 
 test "if the first copy of the map doesn't take, the call is refused and the second is left alone"
     with Device = kept_disk() {

@@ -1,7 +1,7 @@
 // Blocks that say that writes to them are done, and don't give them back.
 
-import ../bootmap { format }
-import ../device { Device }
+import ../../bootmap { format }
+import ../../device { Device }
 import ./helpers { noise }
 import ./watchdog { WatchedDisk }
 

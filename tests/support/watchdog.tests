@@ -3,8 +3,8 @@
 // and the fallback's lists that those link to.
 
 import crc
-import ../device { Device }
-import ../memory_disk { Fate, MemoryDisk }
+import ../../device { Device }
+import ../../memory_disk { Fate, MemoryDisk }
 
 type Named { start: Int, end: Int }
 

@@ -1,10 +1,10 @@
 import crc
 import random
-import ../bootmap { Change, Run, RunLimit, Volume, format }
-import ../device { Device }
-import ../loader
-import ../memory_disk { MemoryDisk }
-import ../storage/run_lists
+import ../../bootmap { Change, Run, RunLimit, Volume, format }
+import ../../device { Device }
+import ../../loader
+import ../../memory_disk { MemoryDisk }
+import ../../storage/run_lists
 
 // Bytes that no other seed gives, so that a block from the wrong file can't pass for the right one.
 pub fn noise(seed: Int, size: Size) -> List<u8> {

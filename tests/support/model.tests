@@ -1,9 +1,9 @@
 // What a volume should hold, with no blocks or maps, written from the README's words.
 
-import ../bootmap { Change, Problem, Volume }
-import ../loader
+import ../../bootmap { Change, Problem, Volume }
+import ../../loader
 import ./helpers { fallback_files }
-import ./shipped { load_as_shipped }
+import ./shipped_loader { load_as_shipped }
 
 pub data Model {
   files: Map<Text, List<u8>> = Map(),
