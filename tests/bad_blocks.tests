@@ -4,7 +4,8 @@ import ../bootmap { Volume, format, mount }
 import ../device { Device }
 import ../loader
 import ../memory_disk { MemoryDisk }
-import ./support/helpers { noise, riddled }
+import ./support/disks { riddled }
+import ./support/helpers { noise }
 import ./support/model { observe }
 import ./support/watchdog { WatchedDisk }
 

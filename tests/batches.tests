@@ -5,7 +5,7 @@ import ../bootmap { Change, Volume, format, mount }
 import ../device { Device }
 import ../loader
 import ../memory_disk { MemoryDisk }
-import ./support/helpers { damage_file }
+import ./support/helpers { damage_file, pick }
 import ./support/model { Model, observe }
 
 const files: List<Text> = ["/a", "/ab", "/c", "/d/a", "/d/b", "/de/a", "/de/b"]
@@ -24,12 +24,6 @@ fn random_volume(edit rng: Rng) -> Volume {
 
   volume.set_startup(paths[..rng.below(4)].map(path => path[..]))
   volume
-}
-
-fn pick(edit rng: Rng, paths: [Text]) -> Str {
-  from paths
-
-  paths[rng.below(paths.size)]
 }
 
 // Returns changes that the model allows one after the other. They borrow from `bytes` and `marks`.

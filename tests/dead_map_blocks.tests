@@ -4,7 +4,7 @@ import ../bootmap { Volume, format, mount }
 import ../device { Device }
 import ../loader
 import ../memory_disk { Fate }
-import ./support/helpers { kernel_and_config, old_config, old_kernel }
+import ./support/disks { kernel_and_config, old_config, old_kernel }
 
 type Fault = unreadable | flipped_bit
 

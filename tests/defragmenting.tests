@@ -1,7 +1,8 @@
 import ../bootmap { Change, format, mount }
 import ../device { Device }
 import ../memory_disk { MemoryDisk }
-import ./support/helpers { blocks, riddled }
+import ./support/disks { riddled }
+import ./support/helpers { blocks }
 import ./support/model { observe }
 
 test "defragmenting leaves each file, and the free space, in one piece"

@@ -4,13 +4,10 @@ import ../bootmap { Volume, format, mount }
 import ../device { Device }
 import ../loader
 import ../memory_disk { MemoryDisk }
-import ./support/helpers {
-  blocks, fallback_files, kernel_and_config, noise, old_config, old_kernel, riddled, start_up,
-}
+import ./support/disks { kernel_and_config, old_config, old_set, riddled }
+import ./support/helpers { blocks, fallback_files, noise, start_up }
 import ./support/model { observe }
 import ./support/shipped_loader { load_as_shipped }
-
-fn set_a() -> List<List<u8>> { [old_kernel(), old_config()] }
 
 test "the fallback stays as it was kept while the startup set is replaced"
     with Device = kernel_and_config() {
@@ -22,7 +19,8 @@ test "the fallback stays as it was kept while the startup set is replaced"
   volume = mount()
   newest: List<List<u8>> = [noise(5, 3000), noise(4, 300)]
   expect start_up() == (:startup, newest) and load_as_shipped() == newest
-  expect fallback_files() == set_a() and volume.fallback_paths() == ["/boot/kernel", "/boot/config"]
+  expect fallback_files() == old_set()
+    and volume.fallback_paths() == ["/boot/kernel", "/boot/config"]
   expect volume.list("/boot") == [:file("config", 300), :file("kernel", 3000)]
   expect volume.list("/") == [:folder("boot")]
   expect volume.fallback_runs().sum(run => run.count) == 7
@@ -48,7 +46,7 @@ test "an empty set can't be kept, and formatting drops the fallback"
   volume.keep_fallback()
   volume.set_startup([])
   expect volume.keep_fallback() fails :nothing_marked
-  expect start_up() == (:startup, []) and fallback_files() == set_a()
+  expect start_up() == (:startup, []) and fallback_files() == old_set()
 
   volume = format(4)
   expect fallback_files() fails :no_fallback
@@ -118,7 +116,7 @@ test "going back makes missing folders, and marks just the fallback's files"
   var volume = moved_away()
   expected = observe(volume).after_going_back()
   volume.go_back()
-  expect observe(mount()) == expected and start_up() == (:startup, set_a())
+  expect observe(mount()) == expected and start_up() == (:startup, old_set())
   expect volume.startup_paths() == ["/boot/kernel", "/boot/config"]
   expect volume.list("/old") == [:file("config", 300), :file("initrd", 1000), :file("kernel", 3000)]
 }

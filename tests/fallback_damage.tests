@@ -4,14 +4,10 @@ import ../bootmap { Run, mount }
 import ../device { Device }
 import ../loader
 import ../memory_disk { MemoryDisk }
-import ./support/helpers {
-  damage_file, damage_runs, fallback_files, fill, kernel_and_config, noise, old_config, old_kernel,
-  start_up,
-}
+import ./support/disks { fill, kernel_and_config, old_config, old_kernel, old_set }
+import ./support/helpers { damage_file, damage_runs, fallback_files, noise, start_up }
 import ./support/model { observe }
 import ./support/shipped_loader { load_as_shipped }
-
-fn set_a() -> List<List<u8>> { [old_kernel(), old_config()] }
 
 // Where the config starts among the fallback's blocks.
 const kept_config = 6 * 512
@@ -53,7 +49,7 @@ test "whichever block is damaged or unreadable, the computer starts with one who
     with Device = kept() {
   var volume = mount(), fell_back = 0
   is_replaced = each(false, true)
-  newest: List<List<u8>> = if is_replaced { [noise(3, 3000), noise(4, 300)] } else { set_a() }
+  newest: List<List<u8>> = if is_replaced { [noise(3, 3000), noise(4, 300)] } else { old_set() }
   if is_replaced {
     volume.apply([:write("/boot/kernel", newest[0]), :write("/boot/config", newest[1])])
   }
@@ -62,7 +58,7 @@ test "whichever block is damaged or unreadable, the computer starts with one who
   for block in 0..256 {
     (set, files) = with Device = BadBlock { block, fault } { start_up() }
     if has_block(volume.startup_runs(), block) {
-      expect set is :fallback and files == set_a()
+      expect set is :fallback and files == old_set()
       fell_back += 1
     } else {
       expect set is :startup and files == newest
@@ -100,10 +96,10 @@ test "a damaged startup set can't be kept, but can be gone back from" with Devic
   damage_file(volume, "/boot/kernel", 2999)
   if each(false, true) { damage_file(volume, "/boot/config", 0) }
   expect volume.keep_fallback() fails :damaged_file("/boot/kernel")
-  expect fallback_files() == set_a()
+  expect fallback_files() == old_set()
 
   volume.go_back()
-  expect start_up() == (:startup, set_a()) and fallback_files() == set_a()
+  expect start_up() == (:startup, old_set()) and fallback_files() == old_set()
 }
 
 test "a startup set with an unreadable block can't be kept, but can be gone back from"
@@ -112,7 +108,7 @@ test "a startup set with an unreadable block can't be kept, but can be gone back
   with Device = BadBlock { block: volume.startup_runs()[0].start, fault: :unreadable } {
     expect volume.keep_fallback() fails :device_failed
     volume.go_back()
-    expect start_up() == (:startup, set_a()) and fallback_files() == set_a()
+    expect start_up() == (:startup, old_set()) and fallback_files() == old_set()
   }
 }
 
@@ -123,7 +119,7 @@ test "going back mends a file that hasn't changed but is damaged or unreadable, 
   (kernel, config) = (volume.pieces("/boot/kernel"), volume.pieces("/boot/config"))
   with Device = BadBlock { block: kernel[0].start + each(0, 5), fault: each(Fault.all) } {
     volume.go_back()
-    expect start_up() == (:startup, set_a())
+    expect start_up() == (:startup, old_set())
   }
 
   expect volume.pieces("/boot/kernel") != kernel and volume.pieces("/boot/config") == config
@@ -135,7 +131,7 @@ test "keeping mends a kept file that's damaged or unreadable, and copies no othe
   [run] = volume.fallback_runs() else panic("the disk had a large hole")
   with Device = BadBlock { block: run.start + each(0, 5), fault: each(Fault.all) } {
     volume.keep_fallback()
-    expect fallback_files() == set_a()
+    expect fallback_files() == old_set()
   }
 
   expect volume.fallback_runs()[1] == Run { start: run.start + 6, count: 1 }
@@ -147,7 +143,7 @@ test "keeping mends a list that's damaged or unreadable, even on a full disk" wi
   runs = volume.fallback_runs()
   with Device = BadBlock { block: list_block(), fault: each(Fault.all) } {
     volume.keep_fallback()
-    expect fallback_files() == set_a() and volume.fallback_runs() == runs
+    expect fallback_files() == old_set() and volume.fallback_runs() == runs
   }
 }
 
@@ -185,7 +181,7 @@ test "with its list damaged, a fallback can still be gone back to, replaced or d
   var volume = mount()
   volume.write("/boot/config", "loud")
   volume.go_back()
-  expect start_up() == (:startup, set_a())
+  expect start_up() == (:startup, old_set())
   if each(true, false) { volume.keep_fallback() } else { volume.drop_fallback() }
   expect observe(mount()) == observe(volume)
 }
@@ -198,5 +194,5 @@ test "the fallback is loaded without the catalog" with Device = kept() {
   }
 
   expect mount() fails :damaged_catalog
-  expect start_up() == (:fallback, set_a())
+  expect start_up() == (:fallback, old_set())
 }

@@ -4,43 +4,10 @@ import random
 import ../bootmap { Change, Run, RunLimit, Volume, format, mount }
 import ../device { Device }
 import ../storage/run_lists
-import ./support/helpers { blocks, riddled }
+import ./support/disks { Holding, laid_out, outgrown, riddled }
+import ./support/helpers { blocks }
 import ./support/model { observe }
 import ./support/watchdog { WatchedDisk }
-
-// The source is an unmarked file of the fallback's size, which it was kept from. It's then moved to
-// /source, so that going back has to write it again. If there are several, just the first is moved.
-type Holding = startup_file | fallback_part | source | other_file | nothing
-
-// Makes a disk with these stretches from block 2 on, and 4 more blocks for the catalog and the
-// fallback's list. Each file is named for its stretch's position, as in /3.
-fn laid_out(limit: RunLimit, stretches: [(Holding, Int)]) -> WatchedDisk {
-  var device = WatchedDisk.new(u32(2 + stretches.sum(((_, size)) => size) + 4))
-  paths = List.filled_by(stretches.size, number => "/{number}")
-  contents = List.filled_by(stretches.size, number => blocks(number, stretches[number].1))
-  var writes = List<Change>(), parts = List<Change>(), gaps = List<Change>()
-  var marks = List<Str>(), source = List<Str>()
-  for number, (holds, _) in stretches {
-    writes.push(:write(paths[number], contents[number]))
-    match holds {
-      :startup_file => marks.push(paths[number])
-      :fallback_part => parts.push(:remove(paths[number]))
-      :source => source.push(paths[number])
-      :other_file => {}
-      :nothing => gaps.push(:remove(paths[number]))
-    }
-  }
-
-  with Device = edit device {
-    var volume = format(limit)
-    volume.apply(writes)
-    volume.apply(parts + [:set_startup(source)])
-    volume.keep_fallback()
-    volume.apply(gaps + [:move(source[0], "/source"), :set_startup(marks)])
-  }
-
-  device
-}
 
 // Whether the files and the fallback fill the front of the disk, each in one piece, and one file
 // can take all the free blocks but the catalog's, in one piece too.
@@ -113,28 +80,6 @@ test "going back is refused if it can't fit the list"
   before = observe(volume)
   expect volume.go_back() fails :list_overflow
   expect observe(mount()) == before and mount().free_blocks() == volume.free_blocks()
-}
-
-// The fallback has a kernel of 20 blocks and an initrd of 4, which has since grown. The only place
-// for the new initrd starts where the kept one is.
-pub fn outgrown(limit: RunLimit, growth: Int, hole: Int) -> WatchedDisk {
-  var device = laid_out(limit, [
-    (:nothing, hole),
-    (:source, 20),
-    (:source, 4),
-    (:nothing, growth),
-    (:fallback_part, 24),
-    (:nothing, growth - 1),
-  ])
-
-  with Device = edit device {
-    var volume = mount()
-    volume.apply([:move("/source", "/1"), :set_startup(["/1", "/2"])])
-    volume.append("/2", blocks(99, growth))
-    expect volume.startup_runs() == [Run { start: 2 + hole, count: 24 + growth }]
-  }
-
-  device
 }
 
 test "a keep moves aside just the kept file that it replaces" with Device = outgrown(2, 10, 5) {

@@ -2,7 +2,8 @@ import ../bootmap { format, mount }
 import ../device { Device }
 import ../loader
 import ../memory_disk { MemoryDisk }
-import ./support/helpers { blocks, noise, riddled }
+import ./support/disks { riddled }
+import ./support/helpers { blocks, noise }
 import ./support/model { observe }
 
 test "a startup file that keeps growing stays within the list" with Device = MemoryDisk.new(200) {

@@ -4,17 +4,12 @@ import random { Rng }
 import ../bootmap { Change, Problem, Volume, format, mount }
 import ../device { Device }
 import ../memory_disk { Fate }
+import ./support/helpers { pick }
 import ./support/model { Model, observe }
 import ./support/watchdog { WatchedDisk }
 
 const files: List<Text> = ["/a", "/b", "/c", "/f", "/g", "/h", "/d/a", "/d/b", "/e/a"]
 const folders: List<Text> = ["/d", "/e", "/d/a"]
-
-fn pick(edit rng: Rng, paths: [Text]) -> Str {
-  from paths
-
-  paths[rng.below(paths.size)]
-}
 
 fn random_change(edit rng: Rng, bytes: [u8], marks: [Str]) -> Change {
   from bytes, marks

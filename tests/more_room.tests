@@ -1,9 +1,10 @@
 // More free space never gets a call refused.
 
 import random
-import ../bootmap { Change, Volume, format, mount }
+import ../bootmap { Change, format, mount }
 import ../device { Device }
 import ../memory_disk { MemoryDisk }
+import ./support/disks { with_config_to_restore, with_initrd_to_keep, with_one_run }
 import ./support/helpers { blocks, noise }
 import ./support/model { observe }
 
@@ -21,37 +22,6 @@ test "a batch succeeds if copying the kernel would leave no room for its other f
   expected = observe(volume).after(batch)
   volume.apply(batch)
   expect observe(mount()) == expected
-}
-
-fn installed(kernel_size: Size, config_size: Size) -> Volume {
-  var volume = format(1)
-  volume.apply([
-    :write("/kernel", noise(1, kernel_size)),
-    :write("/config", noise(2, config_size)),
-    :set_startup(["/kernel", "/config"]),
-  ])
-
-  volume
-}
-
-// The initrd is to be kept, and /log lies just behind the fallback.
-pub fn with_initrd_to_keep(kernel_size: Size, initrd_size: Size, log_size: Size) -> Volume {
-  var volume = installed(kernel_size, 300)
-  volume.write("/initrd", noise(3, initrd_size))
-  volume.keep_fallback()
-  volume.write("/log", noise(4, log_size))
-  volume.set_startup(["/kernel", "/config", "/initrd"])
-  volume
-}
-
-// The config is to be brought back, and /log lies in its old place.
-pub fn with_config_to_restore(kernel_size: Size, config_size: Size, log_size: Size) -> Volume {
-  var volume = installed(kernel_size, config_size)
-  volume.keep_fallback()
-  volume.set_startup(["/kernel"])
-  volume.remove("/config")
-  volume.write("/log", noise(4, log_size))
-  volume
 }
 
 test "so does a keep, if that would leave none for the fallback's list and the catalog"
@@ -96,7 +66,7 @@ test "with room for what it has to write, a call succeeds however much more ther
   for block_count in smallest..=smallest + kernel + needed + margin {
     with Device = MemoryDisk.new(u32(block_count)) {
       var volume = match call {
-        :batch | :batch_with_fallback => installed(kernel * 512, 300)
+        :batch | :batch_with_fallback => with_one_run(kernel * 512, 300)
         :keep => with_initrd_to_keep(kernel * 512, added * 512, log * 512)
         :go_back => with_config_to_restore(kernel * 512, added * 512, log * 512)
       }

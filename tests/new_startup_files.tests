@@ -4,7 +4,8 @@ import ../bootmap { Change, format, mount }
 import ../device { Device }
 import ../loader
 import ../memory_disk { MemoryDisk }
-import ./support/helpers { damage_file, kernel_and_config, noise, old_config, old_kernel }
+import ./support/disks { kernel_and_config, old_config, old_kernel }
+import ./support/helpers { damage_file, noise }
 
 test "a damaged file can't be moved onto the kernel or marked, even after an append"
     with Device = kernel_and_config() {

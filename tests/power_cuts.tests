@@ -3,9 +3,8 @@
 import ../bootmap { Change, Volume, format, mount }
 import ../device { Device }
 import ../memory_disk { Fate }
-import ./fallback_room { outgrown }
-import ./more_room { with_config_to_restore, with_initrd_to_keep }
-import ./support/helpers { blocks, noise, riddled }
+import ./support/disks { outgrown, riddled, with_config_to_restore, with_initrd_to_keep }
+import ./support/helpers { blocks, noise }
 import ./support/model { observe }
 import ./support/watchdog { WatchedDisk }
 

@@ -4,9 +4,8 @@ import ../bootmap { Problem, Volume, mount }
 import ../device { Device }
 import ../loader
 import ../memory_disk { MemoryDisk }
-import ./support/helpers {
-  blocks, damage_file, kernel_and_config, noise, old_config, old_kernel, riddled,
-}
+import ./support/disks { kernel_and_config, old_config, old_kernel, riddled }
+import ./support/helpers { blocks, damage_file, noise }
 import ./support/model { observe }
 
 with Device = kernel_and_config()

@@ -3,37 +3,20 @@
 import ../bootmap { Run, Volume, format, mount }
 import ../device { Device }
 import ../memory_disk { MemoryDisk }
-import ./more_room { with_config_to_restore, with_initrd_to_keep }
 import ./support/devices { UnreadableBlock }
+import ./support/disks {
+  fill, kept_disk, large_kernel, old_config, riddled, with_config_to_restore, with_initrd_to_keep,
+}
 import ./support/helpers {
-  blocks, damage_runs, fallback_files, fill, noise, riddled, start_up, with_same_checksum,
+  blocks, damage_runs, fallback_files, noise, start_up, with_same_checksum,
 }
 import ./support/model { observe }
 
 const a_few = 20
 
-fn kernel() -> List<u8> { noise(1, 51_200) }
+with Device = kept_disk(256).disk
 
-fn config() -> List<u8> { noise(2, 300) }
-
-// The kernel and the config are marked and kept, which leaves no room for a third kernel.
-fn kept() -> MemoryDisk {
-  var disk = MemoryDisk.new(256)
-  with Device = edit disk {
-    var volume = format(4)
-    volume.apply([
-      :make_folder("/boot"),
-      :write("/boot/kernel", kernel()),
-      :write("/boot/config", config()),
-      :set_startup(["/boot/kernel", "/boot/config"]),
-    ])
-
-    volume.keep_fallback()
-    expect volume.free_blocks() < 100
-  }
-
-  disk
-}
+test "the disk has no room for a third kernel" { expect mount().free_blocks() < 100 }
 
 // Passes everything on, and counts the blocks that are written.
 type Meter { written: Size = 0 }
@@ -64,7 +47,7 @@ fn cost_of_keeping(edit volume: Volume) -> Size {
   meter.written
 }
 
-test "with nothing to change, nothing is written, even on a full disk" with Device = kept() {
+test "with nothing to change, nothing is written, even on a full disk" {
   var volume = mount()
   if each(false, true) { fill(edit volume) }
   before = (volume.startup_runs(), volume.fallback_runs(), volume.free_blocks())
@@ -72,43 +55,44 @@ test "with nothing to change, nothing is written, even on a full disk" with Devi
   expect (volume.startup_runs(), volume.fallback_runs(), volume.free_blocks()) == before
 }
 
-test "the config is kept again only once its bytes have changed" with Device = kept() {
+test "the config is kept again only once its bytes have changed" {
   var volume = mount()
   volume.set_startup([])
-  volume.write("/boot/config", config())
+  volume.write("/boot/config", old_config())
   volume.set_startup(["/boot/kernel", "/boot/config"])
   expect cost_of_keeping(edit volume) == 0 and cost_of_going_back(edit volume) == 0
 
-  var edited = config()
+  var edited = old_config()
   edited[299] ^= 1
-  changed = each(edited, with_same_checksum(config(), 295), config() + [u8(0)])
+  changed = each(edited, with_same_checksum(old_config(), 295), old_config() + [u8(0)])
   volume.write("/boot/config", changed)
-  expect 0 < cost_of_keeping(edit volume) < a_few and fallback_files() == [kernel(), changed]
+  expect 0 < cost_of_keeping(edit volume) < a_few and fallback_files() == [large_kernel(), changed]
 }
 
-test "a new load order is kept without copying a file" with Device = kept() {
+test "a new load order is kept without copying a file" {
   var volume = mount()
   start = volume.fallback_runs()[0].start
   volume.set_startup(["/boot/config", "/boot/kernel"])
-  expect 0 < cost_of_keeping(edit volume) < a_few and fallback_files() == [config(), kernel()]
+  expect 0 < cost_of_keeping(edit volume) < a_few
+    and fallback_files() == [old_config(), large_kernel()]
   expect volume.fallback_paths() == ["/boot/config", "/boot/kernel"]
   expect volume.fallback_runs() == [Run { start: start + 100, count: 1 }, Run { start, count: 100 }]
 }
 
-test "files join the fallback and leave it, and the kernel stays" with Device = kept() {
+test "files join the fallback and leave it, and the kernel stays" {
   var volume = mount()
   start = volume.fallback_runs()[0].start
   volume.write("/boot/initrd", noise(3, 1000))
   volume.set_startup(["/boot/kernel", "/boot/config", "/boot/initrd"])
   expect 0 < cost_of_keeping(edit volume) < a_few
-  expect fallback_files() == [kernel(), config(), noise(3, 1000)]
+  expect fallback_files() == [large_kernel(), old_config(), noise(3, 1000)]
 
   volume.set_startup(["/boot/kernel"])
-  expect 0 < cost_of_keeping(edit volume) < a_few and fallback_files() == [kernel()]
+  expect 0 < cost_of_keeping(edit volume) < a_few and fallback_files() == [large_kernel()]
   expect volume.fallback_runs() == [Run { start, count: 100 }]
 }
 
-test "a file that's kept from another path is copied" with Device = kept() {
+test "a file that's kept from another path is copied" {
   var volume = mount()
   volume.move("/boot/config", "/config")
   expect 0 < cost_of_keeping(edit volume) < a_few and volume.fallback_runs().size == 2
@@ -116,26 +100,25 @@ test "a file that's kept from another path is copied" with Device = kept() {
   expect volume.keep_fallback() fails :no_space
 }
 
-test "going back after an edit to the config leaves the kernel alone" with Device = kept() {
+test "going back after an edit to the config leaves the kernel alone" {
   var volume = mount()
   pieces = volume.pieces("/boot/kernel")
-  volume.write("/boot/config", each(noise(3, 300), with_same_checksum(config(), 295), []))
+  volume.write("/boot/config", each(noise(3, 300), with_same_checksum(old_config(), 295), []))
   expect 0 < cost_of_going_back(edit volume) < a_few and volume.pieces("/boot/kernel") == pieces
-  expect start_up() == (:startup, [kernel(), config()])
+  expect start_up() == (:startup, [large_kernel(), old_config()])
 }
 
-test "going back marks a file that's still there, and writes one that was moved away"
-    with Device = kept() {
+test "going back marks a file that's still there, and writes one that was moved away" {
   var volume = mount()
   pieces = volume.pieces("/boot/kernel")
   volume.set_startup([])
   volume.move("/boot/config", "/config")
   expect 0 < cost_of_going_back(edit volume) < a_few and volume.pieces("/boot/kernel") == pieces
   expect volume.startup_paths() == ["/boot/kernel", "/boot/config"]
-  expect volume.read("/config") == config()
+  expect volume.read("/config") == old_config()
 }
 
-test "going back restores the marks without copying a file" with Device = kept() {
+test "going back restores the marks without copying a file" {
   var volume = mount()
   runs = volume.startup_runs()
   volume.write("/boot/initrd", noise(3, 1000))
@@ -170,7 +153,7 @@ test "a change is found wherever it lies in a large, scattered file"
   expect cost > 400
 }
 
-test "what lies past the end of a file, in its last block, isn't a change" with Device = kept() {
+test "what lies past the end of a file, in its last block, isn't a change" {
   var volume = mount()
   damage_runs(volume.pieces("/boot/config"), 300)
   expect cost_of_keeping(edit volume) == 0 and cost_of_going_back(edit volume) == 0
@@ -186,7 +169,7 @@ test "an unchanged file is joined if it's in too many pieces for the list"
 }
 
 test "with nothing else to change, a copy of the map is still mended" {
-  var disk = kept()
+  var disk = kept_disk(256).disk
   disk.damage(each(30, 512 + 30))
   with Device = edit disk {
     var volume = mount()
@@ -197,7 +180,7 @@ test "with nothing else to change, a copy of the map is still mended" {
   expect disk.bytes[..512] == disk.bytes[512..1024]
 }
 
-test "a stale volume isn't told that there's nothing to change" with Device = kept() {
+test "a stale volume isn't told that there's nothing to change" {
   var stale = mount(), other = mount()
   other.write("/boot/config", noise(3, 300))
   expect stale.keep_fallback() fails :stale

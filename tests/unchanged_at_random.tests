@@ -4,7 +4,8 @@ import random { Rng }
 import ../bootmap { Run, RunLimit, Volume, format, mount }
 import ../device { Device }
 import ../storage/run_lists
-import ./support/helpers { fill, with_same_checksum }
+import ./support/disks { fill }
+import ./support/helpers { with_same_checksum }
 import ./support/model { Model, observe }
 import ./support/watchdog { WatchedDisk }
 

@@ -5,7 +5,8 @@ import random { Rng }
 import ../bootmap { Problem, Volume, format, mount }
 import ../device { Device }
 import ./support/devices { Wear, WornBlock }
-import ./support/helpers { noise, riddled }
+import ./support/disks { riddled }
+import ./support/helpers { noise }
 import ./support/model { Model, observe }
 import ./support/watchdog { WatchedDisk }
 

@@ -4,12 +4,13 @@ import ../bootmap { Volume, format, mount }
 import ../device { Device }
 import ../loader
 import ../memory_disk { MemoryDisk }
-import ./support/devices { UnreadableBlock, Wear, WornBlock, kept_disk }
+import ./support/devices { UnreadableBlock, Wear, WornBlock }
+import ./support/disks { kept_disk, large_kernel }
 import ./support/helpers { damage_file, noise }
 import ./support/model { Model, observe }
 
 test "if the first copy of the map doesn't take, the call is refused and the second is left alone"
-    with Device = kept_disk() {
+    with Device = kept_disk(1024) {
   var volume = mount()
   before = observe(volume)
   writes = Device.write.calls.size
@@ -30,7 +31,8 @@ test "if the first copy of the map doesn't take, the call is refused and the sec
   expect observe(mount()) == before.after([:write("/boot/config", "loud")])
 }
 
-test "a keep with nothing to change succeeds with the first copy frozen" with Device = kept_disk() {
+test "a keep with nothing to change succeeds with the first copy frozen"
+    with Device = kept_disk(1024) {
   var volume = mount()
   with Device = WornBlock { block: 0, wear: :frozen } { expect volume.keep_fallback() succeeds }
 }
@@ -43,7 +45,7 @@ test "a blank disk whose first block is worn can't be formatted" with Device = M
 }
 
 // The disk itself watches for writes to a block on either copy's lists.
-test "defragmenting stops at a frozen copy of the map" with Device = kept_disk() {
+test "defragmenting stops at a frozen copy of the map" with Device = kept_disk(1024) {
   var volume = mount()
   volume.write("/boot/kernel", noise(3, 60_000))
   before = observe(volume)
@@ -56,17 +58,17 @@ test "defragmenting stops at a frozen copy of the map" with Device = kept_disk()
 }
 
 test "if just the second copy doesn't take, that update stands and the next is refused"
-    with Device = kept_disk() {
+    with Device = kept_disk(1024) {
   var volume = mount()
   with Device = WornBlock { block: 1, wear: each(Wear.all) } {
     volume.write("/boot/config", "loud")
-    expect loader.load_all() == [noise(1, 51_200), "loud"]
+    expect loader.load_all() == [large_kernel(), "loud"]
     expect volume.write("/notes", "x") fails :bad_map_block(1)
   }
 }
 
 test "defragmenting stops at a worn block, and finishes once it works again"
-    with Device = kept_disk() {
+    with Device = kept_disk(1024) {
   var volume = mount()
   before = with Device = WornBlock { block: 121, wear: each(Wear.all) } {
     volume.write("/boot/kernel", noise(3, 60_000))
@@ -80,7 +82,7 @@ test "defragmenting stops at a worn block, and finishes once it works again"
   expect observe(mount()) == before
 }
 
-test "a set isn't moved onto a block that can't be read" with Device = kept_disk() {
+test "a set isn't moved onto a block that can't be read" with Device = kept_disk(1024) {
   var volume = mount()
   before = observe(volume)
   with Device = UnreadableBlock { block: 10 } {
@@ -90,7 +92,7 @@ test "a set isn't moved onto a block that can't be read" with Device = kept_disk
   }
 }
 
-test "a file that's already damaged can still be moved" with Device = kept_disk() {
+test "a file that's already damaged can still be moved" with Device = kept_disk(1024) {
   var volume = mount(), damaged = noise(3, 3000), found = List.filled(3000, u8(0))
   volume.apply([:write("/gone", "x"), :write("/notes", damaged)])
   volume.remove("/gone")
@@ -135,7 +137,7 @@ test "whichever block garbles, each call takes effect or is refused with all int
     :write("/notes", noise(5, 10)),
   ]
 
-  start = kept_disk()
+  start = kept_disk(1024)
   first = with Device = copy start { observe(mount()) }
   for block in 2..1024 {
     with Device = copy start {

@@ -1,9 +1,6 @@
 // Blocks that say that writes to them are done, and don't give them back.
 
-import ../../bootmap { format }
 import ../../device { Device }
-import ./helpers { noise }
-import ./watchdog { WatchedDisk }
 
 pub type Wear = frozen | garbling
 
@@ -58,22 +55,4 @@ pub UnreadableBlock is Device {
   fn read(self, block: Size, edit into: [u8]) -> Device.read {
     if block <= @block < block + into.size / 512 { :failed } else { Device.read(block, edit into) }
   }
-}
-
-// 1,024 blocks and a list of 4 runs, with a kernel of 100 blocks and a config marked and kept.
-pub fn kept_disk() -> WatchedDisk {
-  var device = WatchedDisk.new(1024)
-  with Device = edit device {
-    var volume = format(4)
-    volume.apply([
-      :make_folder("/boot"),
-      :write("/boot/kernel", noise(1, 51_200)),
-      :write("/boot/config", noise(2, 300)),
-      :set_startup(["/boot/kernel", "/boot/config"]),
-    ])
-
-    volume.keep_fallback()
-  }
-
-  device
 }

@@ -1,9 +1,10 @@
+// Makes files' contents, damages them, and loads the sets.
+
 import crc
-import random
-import ../../bootmap { Change, Run, RunLimit, Volume, format }
+import random { Rng }
+import ../../bootmap { Run, Volume }
 import ../../device { Device }
 import ../../loader
-import ../../memory_disk { MemoryDisk }
 import ../../storage/run_lists
 
 // Bytes that no other seed gives, so that a block from the wrong file can't pass for the right one.
@@ -14,52 +15,11 @@ pub fn noise(seed: Int, size: Size) -> List<u8> {
 
 pub fn blocks(seed: Int, count: Size) -> List<u8> { noise(seed, count * 512) }
 
-// Fills a new volume with files of one size, named /0, /1 and so on, and removes the odd ones, so
-// that its free space is in holes of about that size. File n holds `blocks(n, size)`.
-pub fn riddled(run_limit: RunLimit, size: Size) -> Volume {
-  var volume = format(run_limit)
-  count = (volume.free_blocks() - 8) / size
-  names = List.filled_by(count, number => "/{number}")
-  contents = List.filled_by(count, number => blocks(number, size))
-  var writes = List<Change>(), removals = List<Change>()
-  for number, name in names {
-    writes.push(:write(name, contents[number]))
-    if number % 2 == 1 { removals.push(:remove(name)) }
-  }
+pub fn pick(edit rng: Rng, paths: [Text]) -> Str {
+  from paths
 
-  volume.apply(writes)
-  volume.apply(removals)
-  volume
+  paths[rng.below(paths.size)]
 }
-
-// Writes one-block files until one is refused.
-pub fn fill(edit volume: Volume) {
-  var number = 0
-  loop {
-    volume.write("/{number}", blocks(number, 1)) catch :no_space { return }
-    number += 1
-  }
-}
-
-// A kernel of 3,000 bytes and a config of 300, marked in that order.
-pub fn kernel_and_config() -> MemoryDisk {
-  var disk = MemoryDisk.new(256)
-  with Device = edit disk {
-    var volume = format(4)
-    volume.apply([
-      :make_folder("/boot"),
-      :write("/boot/kernel", old_kernel()),
-      :write("/boot/config", old_config()),
-      :set_startup(["/boot/kernel", "/boot/config"]),
-    ])
-  }
-
-  disk
-}
-
-pub fn old_kernel() -> List<u8> { noise(1, 3000) }
-
-pub fn old_config() -> List<u8> { noise(2, 300) }
 
 // Changes five bytes from this offset on, in a way that the checksum can't see.
 pub fn with_same_checksum(bytes: [u8], offset: Size) -> List<u8> {
