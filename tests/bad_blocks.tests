@@ -4,27 +4,15 @@ import ../bootmap { Volume, format, mount }
 import ../device { Device }
 import ../loader
 import ../memory_disk { MemoryDisk }
+import ./support/devices { MisreadBlock, OneBadRead }
 import ./support/disks { riddled }
 import ./support/helpers { noise }
 import ./support/model { observe }
 import ./support/watchdog { WatchedDisk }
 
-// A block that can't be read until it's written again. A failed read leaves rubbish in the buffer.
-type BadBlock { block: Size, is_mended: Bool = false }
-
-BadBlock is Device {
-  forward block_count, flush
-
-  fn read(self, block: Size, edit into: [u8]) -> Device.read {
-    if @is_mended or block != @block { return Device.read(block, edit into) }
-    into.fill(0xee)
-    :failed
-  }
-
-  fn write(edit self, block: Size, data: [u8]) -> Device.write {
-    if block == @block { @is_mended = true }
-    Device.write(block, data)
-  }
+// A block that can't be read until it's written again.
+fn unreadable(block: Size) -> MisreadBlock {
+  MisreadBlock { block, fault: :unreadable_with_rubbish, is_mended_by_a_write: true }
 }
 
 fn installed() -> MemoryDisk {
@@ -42,7 +30,7 @@ fn installed() -> MemoryDisk {
 }
 
 test "either copy is enough to start and to mount" with Device = installed() {
-  with Device = BadBlock { block: each(0, 1) } {
+  with Device = unreadable(each(0, 1)) {
     expect loader.load_all() == ["quiet", noise(1, 2000)]
     expect mount().read("/kernel") == noise(1, 2000)
   }
@@ -51,7 +39,7 @@ test "either copy is enough to start and to mount" with Device = installed() {
 test "an update mends the unreadable copy before it touches the other" with Device = installed() {
   block = each(0, 1)
   writes = Device.write.calls.size
-  with Device = BadBlock { block } {
+  with Device = unreadable(block) {
     var volume = mount()
     volume.write("/config", "loud")
     expect loader.load_all() == ["loud", noise(1, 2000)]
@@ -66,7 +54,7 @@ test "one unreadable copy and one damaged copy aren't taken for a blank disk" {
   disk.damage((1 - block) * 512 + 30)
   before = disk.bytes
   with Device = edit disk {
-    with Device = BadBlock { block } {
+    with Device = unreadable(block) {
       expect loader.load_all() fails :no_map
       expect mount() fails :device_failed
       expect format(2) fails :device_failed
@@ -74,20 +62,6 @@ test "one unreadable copy and one damaged copy aren't taken for a blank disk" {
   }
 
   expect disk.bytes == before
-}
-
-// Fails one read, once this many have been made.
-type OneBadRead { reads_left: Int, failed_block: Size? = none }
-
-OneBadRead is Device {
-  forward block_count, write, flush
-
-  fn read(edit self, block: Size, edit into: [u8]) -> Device.read {
-    @reads_left -= 1
-    if @reads_left != -1 { return Device.read(block, edit into) }
-    @failed_block = block
-    :failed
-  }
 }
 
 // Each of these moves other files aside first, so it's several commits.
@@ -228,7 +202,7 @@ test "one failed read of the first copy doesn't undo an update that has taken ef
 test "if the newer copy has gone for good, mounting again carries on from the older"
     with Device = half_switched() {
   var volume = mount()
-  with Device = BadBlock { block: 0 } {
+  with Device = unreadable(0) {
     expect volume.write("/notes", "x") fails :stale
     volume = mount()
     volume.write("/notes", "x")

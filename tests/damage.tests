@@ -5,6 +5,7 @@ import ../bootmap { format, mount }
 import ../device { Device }
 import ../loader
 import ../memory_disk { MemoryDisk }
+import ./support/devices { UnreadableFiles }
 import ./support/helpers { noise }
 import ./support/model { Model, observe }
 
@@ -104,16 +105,6 @@ test "a read that fails partway through an update changes nothing"
   expect volume.free_blocks() == free and loader.load_all() == ["quiet", noise(1, 2000)]
   volume.append("/config", " splash")
   expect loader.load_all() == ["quiet splash", noise(1, 2000)]
-}
-
-type UnreadableFiles {}
-
-UnreadableFiles is Device {
-  forward block_count, write, flush
-
-  fn read(self, block: Size, edit into: [u8]) -> Device.read {
-    if block < 2 { Device.read(block, edit into) } else { :failed }
-  }
 }
 
 test "a flipped bit in any block is reported, or else changes nothing that's read" {

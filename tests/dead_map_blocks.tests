@@ -4,25 +4,12 @@ import ../bootmap { Volume, format, mount }
 import ../device { Device }
 import ../loader
 import ../memory_disk { Fate }
+import ./support/devices { MisreadBlock, ReadFault, WornBlock }
 import ./support/disks { kernel_and_config, old_config, old_kernel }
 
-type Fault = unreadable | flipped_bit
-
-type DeadBlock { block: Size, fault: Fault }
-
-DeadBlock is Device {
-  forward block_count, write, flush
-
-  fn read(self, block: Size, edit into: [u8]) -> Device.read {
-    answer = Device.read(block, edit into)
-    if block != @block { return answer }
-    match @fault {
-      :unreadable => return :failed
-      :flipped_bit => into[300] ^= 4
-    }
-
-    answer
-  }
+// The flipped bit is in a part of the map that only its checksum covers.
+fn dead_copy(block: Size, fault: ReadFault) -> MisreadBlock {
+  MisreadBlock { block, fault, flipped_byte: 300 }
 }
 
 type Work = write_config | defragment | format | keep | go_back | drop
@@ -39,11 +26,11 @@ fn Work.run(self, edit volume: Volume) {
 }
 
 test "with a dead map block, the old set starts wherever an update is cut" {
-  dead = DeadBlock { block: each(0, 1), fault: each(Fault.all) }
+  dead = dead_copy(each(0, 1), each(ReadFault.all))
   var disk = kernel_and_config()
   disk.fail_after(each(0..12))
   with Device = edit disk {
-    with Device = dead {
+    with Device = copy dead {
       var volume = mount()
       each(Work.all).run(edit volume) catch _ {}
     }
@@ -52,7 +39,7 @@ test "with a dead map block, the old set starts wherever an update is cut" {
   fate = each(Fate.all)
   disk.restart(_ => fate)
   with Device = edit disk {
-    with Device = dead { expect loader.load_all() == [old_kernel(), old_config()] }
+    with Device = copy dead { expect loader.load_all() == [old_kernel(), old_config()] }
   }
 }
 
@@ -60,7 +47,7 @@ test "a dead map block makes the disk read-only, until it works again"
     with Device = kernel_and_config() {
   block = each(0, 1)
   writes = Device.write.calls.size
-  var volume = with Device = DeadBlock { block, fault: each(Fault.all) } {
+  var volume = with Device = dead_copy(block, each(ReadFault.all)) {
     var mounted = mount()
     for work in Work.all { expect work.run(edit mounted) fails :bad_map_block(block) }
     expect mounted.read("/boot/config") == old_config()
@@ -77,20 +64,9 @@ test "a dead map block makes the disk read-only, until it works again"
   expect loader.load_all() == [old_kernel(), "loud"]
 }
 
-// Says that writes to the second copy are done, but drops them.
-type FrozenCopy {}
-
-FrozenCopy is Device {
-  forward block_count, read, flush
-
-  fn write(self, block: Size, data: [u8]) -> Device.write {
-    if block == 1 { :done } else { Device.write(block, data) }
-  }
-}
-
 test "a mended copy that reads back as an older map is bad too" with Device = kernel_and_config() {
   var volume = mount()
-  with Device = FrozenCopy {} {
+  with Device = WornBlock { block: 1, wear: :frozen } {
     volume.write("/boot/config", "loud")
     expect volume.write("/notes", "x") fails :bad_map_block(1)
   }

@@ -4,6 +4,7 @@ import ../bootmap { Run, mount }
 import ../device { Device }
 import ../loader
 import ../memory_disk { MemoryDisk }
+import ./support/devices { MisreadBlock, ReadFault }
 import ./support/disks { fill, kernel_and_config, old_config, old_kernel, old_set }
 import ./support/helpers { damage_file, damage_runs, fallback_files, noise, start_up }
 import ./support/model { observe }
@@ -20,21 +21,6 @@ fn kept() -> MemoryDisk {
   }
 
   disk
-}
-
-type Fault = flipped_bit | unreadable
-
-type BadBlock { block: Size, fault: Fault }
-
-BadBlock is Device {
-  forward block_count, write, flush
-
-  fn read(self, block: Size, edit into: [u8]) -> Device.read {
-    answer = Device.read(block, edit into)
-    if not (block <= @block < block + into.size / 512) { return answer }
-    into[(@block - block) * 512] ^= 1
-    if @fault is :unreadable { :failed } else { answer }
-  }
 }
 
 fn has_block(runs: [Run], block: Size) -> Bool { runs.any(run => run.start <= block < run.end()) }
@@ -54,9 +40,9 @@ test "whichever block is damaged or unreadable, the computer starts with one who
     volume.apply([:write("/boot/kernel", newest[0]), :write("/boot/config", newest[1])])
   }
 
-  fault = each(Fault.all)
+  fault = each(ReadFault.all)
   for block in 0..256 {
-    (set, files) = with Device = BadBlock { block, fault } { start_up() }
+    (set, files) = with Device = MisreadBlock { block, fault } { start_up() }
     if has_block(volume.startup_runs(), block) {
       expect set is :fallback and files == old_set()
       fell_back += 1
@@ -105,7 +91,10 @@ test "a damaged startup set can't be kept, but can be gone back from" with Devic
 test "a startup set with an unreadable block can't be kept, but can be gone back from"
     with Device = kept() {
   var volume = mount()
-  with Device = BadBlock { block: volume.startup_runs()[0].start, fault: :unreadable } {
+  with Device = MisreadBlock {
+    block: volume.startup_runs()[0].start,
+    fault: :unreadable_with_flipped_bit,
+  } {
     expect volume.keep_fallback() fails :device_failed
     volume.go_back()
     expect start_up() == (:startup, old_set()) and fallback_files() == old_set()
@@ -117,7 +106,7 @@ test "going back mends a file that hasn't changed but is damaged or unreadable, 
   var volume = mount()
   if each(false, true) { volume.set_startup([]) }
   (kernel, config) = (volume.pieces("/boot/kernel"), volume.pieces("/boot/config"))
-  with Device = BadBlock { block: kernel[0].start + each(0, 5), fault: each(Fault.all) } {
+  with Device = MisreadBlock { block: kernel[0].start + each(0, 5), fault: each(ReadFault.all) } {
     volume.go_back()
     expect start_up() == (:startup, old_set())
   }
@@ -129,7 +118,7 @@ test "keeping mends a kept file that's damaged or unreadable, and copies no othe
     with Device = kept() {
   var volume = mount()
   [run] = volume.fallback_runs() else panic("the disk had a large hole")
-  with Device = BadBlock { block: run.start + each(0, 5), fault: each(Fault.all) } {
+  with Device = MisreadBlock { block: run.start + each(0, 5), fault: each(ReadFault.all) } {
     volume.keep_fallback()
     expect fallback_files() == old_set()
   }
@@ -141,7 +130,7 @@ test "keeping mends a list that's damaged or unreadable, even on a full disk" wi
   var volume = mount()
   if each(false, true) { fill(edit volume) }
   runs = volume.fallback_runs()
-  with Device = BadBlock { block: list_block(), fault: each(Fault.all) } {
+  with Device = MisreadBlock { block: list_block(), fault: each(ReadFault.all) } {
     volume.keep_fallback()
     expect fallback_files() == old_set() and volume.fallback_runs() == runs
   }

@@ -5,23 +5,12 @@ import random { Rng }
 import ../bootmap { Run, Volume, format, mount }
 import ../device { Device }
 import ../memory_disk { MemoryDisk }
+import ./support/devices { Recorder }
 import ./support/model { observe }
 import ./unchanged_at_random { Call }
 
 const disk_blocks = 1000
 const paths: List<Text> = ["/a", "/b", "/c", "/d", "/e", "/f"]
-
-// Counts the blocks of files that are written. Each of those is one byte repeated.
-type Meter { copied: Size = 0 }
-
-Meter is Device {
-  forward block_count, read, flush
-
-  fn write(edit self, block: Size, data: [u8]) -> Device.write {
-    @copied += data.chunks(512).list().count(bytes => bytes.all(byte => byte == bytes[0]))
-    Device.write(block, data)
-  }
-}
 
 fn random_file(edit rng: Rng) -> List<u8> {
   List.filled(512 * rng.between(1, if rng.chance(0.5) { 2 } else { 12 }), u8(rng.below(256)))
@@ -114,13 +103,17 @@ fn copies(call: Call, edit volume: Volume, limit: Int) -> (Int, Int) {
     movable: Set.of(blocks_of(paths.flat_map(path => volume.pieces(path)))),
   }
 
-  var meter = Meter {}
-  with Device = edit meter {
+  var recorder = Recorder {}
+  with Device = edit recorder {
     if call is :keep { volume.keep_fallback() } else { volume.go_back() }
   }
 
   expect observe(mount()) == expected and mount().free_blocks() == volume.free_blocks()
-  (meter.copied, blocks.fewest_copies(parts, limit, []) else panic("the large hole takes it all"))
+
+  // A file's block is one byte repeated, and no other block is.
+  copied =
+    recorder.bytes_written.chunks(512).list().count(block => block.all(byte => byte == block[0]))
+  (copied, blocks.fewest_copies(parts, limit, []) else panic("the large hole takes it all"))
 }
 
 test "no way of moving other files would copy fewer blocks" (seed: u32) {

@@ -4,6 +4,7 @@ import ../bootmap { Change, format, mount }
 import ../device { Device }
 import ../loader
 import ../memory_disk { MemoryDisk }
+import ./support/devices { MisreadBlock, Recorder }
 import ./support/disks { kernel_and_config, old_config, old_kernel }
 import ./support/helpers { damage_file, noise }
 
@@ -25,49 +26,26 @@ test "a damaged file can't be moved onto the kernel or marked, even after an app
   expect mount().list("/") == volume.list("/")
 }
 
-// Notes the most bytes that were read at once.
-type Measured { longest_read: Size = 0 }
-
-Measured is Device {
-  forward block_count, write, flush
-
-  fn read(edit self, block: Size, edit into: [u8]) -> Device.read {
-    @longest_read = max(@longest_read, into.size)
-    Device.read(block, edit into)
-  }
-}
-
 test "a large file is checked to its last byte, a part at a time"
     with Device = MemoryDisk.new(1024) {
-  var volume = format(4), measured = Measured {}
+  var volume = format(4), recorder = Recorder {}
   kernel = noise(3, 300_000)
   volume.write("/new", kernel)
   offset = each(0, 131_071, 131_072, 299_999)
-  with Device = edit measured {
+  with Device = edit recorder {
     damage_file(volume, "/new", offset)
     expect volume.set_startup(["/new"]) fails :damaged_file("/new")
     damage_file(volume, "/new", offset)  // This flips the bit back.
     volume.set_startup(["/new"])
   }
 
-  expect measured.longest_read <= 128 * 1024 and loader.load_all() == [kernel]
-}
-
-// Fails every read that includes this block.
-type Unreadable { block: Size }
-
-Unreadable is Device {
-  forward block_count, write, flush
-
-  fn read(self, block: Size, edit into: [u8]) -> Device.read {
-    if block <= @block < block + into.size / 512 { :failed } else { Device.read(block, edit into) }
-  }
+  expect recorder.longest_read <= 128 * 1024 and loader.load_all() == [kernel]
 }
 
 test "a file that can't be read can't be moved onto the kernel" with Device = kernel_and_config() {
   var volume = mount()
   volume.write("/new", noise(3, 3000))
-  with Device = Unreadable { block: volume.pieces("/new")[0].start } {
+  with Device = MisreadBlock { block: volume.pieces("/new")[0].start, fault: :unreadable } {
     expect volume.move("/new", "/boot/kernel") fails :device_failed
     expect loader.load_all() == [old_kernel(), old_config()]
   }

@@ -3,7 +3,7 @@
 import ../bootmap { Run, Volume, format, mount }
 import ../device { Device }
 import ../memory_disk { MemoryDisk }
-import ./support/devices { UnreadableBlock }
+import ./support/devices { MisreadBlock, Recorder }
 import ./support/disks {
   fill, kept_disk, large_kernel, old_config, riddled, with_config_to_restore, with_initrd_to_keep,
 }
@@ -18,33 +18,21 @@ with Device = kept_disk(256).disk
 
 test "the disk has no room for a third kernel" { expect mount().free_blocks() < 100 }
 
-// Passes everything on, and counts the blocks that are written.
-type Meter { written: Size = 0 }
-
-Meter is Device {
-  forward block_count, read, flush
-
-  fn write(edit self, block: Size, data: [u8]) -> Device.write {
-    @written += data.size / 512
-    Device.write(block, data)
-  }
-}
-
 // Goes back, compares the disk with the model, and returns how many blocks were written.
 fn cost_of_going_back(edit volume: Volume) -> Size {
   expected = observe(volume).after_going_back()
-  var meter = Meter {}
-  with Device = edit meter { volume.go_back() }
+  var recorder = Recorder {}
+  with Device = edit recorder { volume.go_back() }
   expect observe(mount()) == expected and mount().free_blocks() == volume.free_blocks()
-  meter.written
+  recorder.written.size
 }
 
 fn cost_of_keeping(edit volume: Volume) -> Size {
   expected = observe(volume).after_keep()
-  var meter = Meter {}
-  with Device = edit meter { volume.keep_fallback() }
+  var recorder = Recorder {}
+  with Device = edit recorder { volume.keep_fallback() }
   expect observe(mount()) == expected and mount().free_blocks() == volume.free_blocks()
-  meter.written
+  recorder.written.size
 }
 
 test "with nothing to change, nothing is written, even on a full disk" {
@@ -211,7 +199,8 @@ test "a file that can't be read isn't in the way of a call that has room to copy
     with Device = MemoryDisk.new(1024) {
   var volume = with_config_to_restore(51_200, 300, 300)
   expected = observe(volume).after_going_back()
-  with Device = UnreadableBlock { block: volume.pieces("/log")[0].start } { volume.go_back() }
+  block = volume.pieces("/log")[0].start
+  with Device = MisreadBlock { block, fault: :unreadable } { volume.go_back() }
   expect observe(mount()) == expected
 }
 

@@ -4,7 +4,7 @@
 import random { Rng }
 import ../bootmap { Problem, Volume, format, mount }
 import ../device { Device }
-import ./support/devices { Wear, WornBlock }
+import ./support/devices { Recorder, Wear, WornBlock }
 import ./support/disks { riddled }
 import ./support/helpers { noise }
 import ./support/model { Model, observe }
@@ -35,18 +35,6 @@ fn crowded(edit rng: Rng) -> WatchedDisk {
   }
 
   device
-}
-
-// Passes everything on, and lists the blocks that are written, in order.
-type Recorder { written: List<Size> = [] }
-
-Recorder is Device {
-  forward block_count, read, flush
-
-  fn write(edit self, block: Size, data: [u8]) -> Device.write {
-    for index in 0..data.size / 512 { @written.push(block + index) }
-    Device.write(block, data)
-  }
 }
 
 data Outcome { problem: Problem?, written: List<Size>, found: Model }

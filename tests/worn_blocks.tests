@@ -4,7 +4,7 @@ import ../bootmap { Volume, format, mount }
 import ../device { Device }
 import ../loader
 import ../memory_disk { MemoryDisk }
-import ./support/devices { UnreadableBlock, Wear, WornBlock }
+import ./support/devices { MisreadBlock, Wear, WornBlock }
 import ./support/disks { kept_disk, large_kernel }
 import ./support/helpers { damage_file, noise }
 import ./support/model { Model, observe }
@@ -85,7 +85,7 @@ test "defragmenting stops at a worn block, and finishes once it works again"
 test "a set isn't moved onto a block that can't be read" with Device = kept_disk(1024) {
   var volume = mount()
   before = observe(volume)
-  with Device = UnreadableBlock { block: 10 } {
+  with Device = MisreadBlock { block: 10, fault: :unreadable } {
     volume.go_back()
     expect volume.defragment() fails :device_failed
     expect observe(volume) == before and observe(mount()) == before
