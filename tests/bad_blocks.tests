@@ -1,9 +1,10 @@
 // Disks on which a block can't be read at all, as opposed to reading back damaged.
 
-import ../bootmap { Volume, format, mount }
+import ../bootmap { format, mount }
 import ../device { Device }
 import ../loader
 import ../memory_disk { MemoryDisk }
+import ./support/calls { Call }
 import ./support/devices { MisreadBlock, OneBadRead }
 import ./support/disks { riddled }
 import ./support/helpers { noise }
@@ -64,18 +65,6 @@ test "one unreadable copy and one damaged copy aren't taken for a blank disk" {
   expect disk.bytes == before
 }
 
-// Each of these moves other files aside first, so it's several commits.
-type Work = append | defragment | keep | go_back
-
-fn Work.run(self, edit volume: Volume) {
-  match self {
-    :append => volume.append("/4", noise(99, 6000))
-    :defragment => volume.defragment()
-    :keep => volume.keep_fallback()
-    :go_back => volume.go_back()
-  }
-}
-
 fn crowded(has_fallback: Bool) -> WatchedDisk {
   var device = WatchedDisk.new(if has_fallback { 80 } else { 48 })
   with Device = edit device {
@@ -95,18 +84,19 @@ fn crowded(has_fallback: Bool) -> WatchedDisk {
 }
 
 test "whichever read fails in an update, no file changes before the last switch, and it can go on" {
-  work = each(Work.all)
-  has_fallback = work is (:keep | :go_back) or each(false, true)
+  // Each of these moves other files aside first, so it's several commits.
+  call = each(Call.append("/4", noise(99, 6000)), :defragment, :keep, :go_back)
+  has_fallback = call is (:keep | :go_back) or each(false, true)
   (before, after) = with Device = crowded(has_fallback) {
     var volume = mount()
     first = observe(volume)
-    work.run(edit volume)
+    call.run(edit volume)
     (first, observe(volume))
   }
 
   read_count = with Device = crowded(has_fallback) {
     var volume = mount(), counter = OneBadRead { reads_left: -1 }
-    with Device = edit counter { work.run(edit volume) }
+    with Device = edit counter { call.run(edit volume) }
     -1 - counter.reads_left
   }
 
@@ -116,7 +106,7 @@ test "whichever read fails in an update, no file changes before the last switch,
       var volume = mount(), flaky = OneBadRead { reads_left: reads }
       has_finished = with Device = edit flaky {
         {
-          work.run(edit volume)
+          call.run(edit volume)
           true
         } catch :device_failed {
           false
@@ -127,15 +117,15 @@ test "whichever read fails in an update, no file changes before the last switch,
       expect has_finished == (reads < 2)
       if not has_finished and flaky.failed_block is some(0 | 1) {
         // That was the read back of a switched copy, so the step has taken effect.
-        expect work.run(edit volume) fails :stale
+        expect call.run(edit volume) fails :stale
         volume = mount()
         if reads < read_count - 2 {
           expect observe(volume) == before
-          work.run(edit volume)
+          call.run(edit volume)
         }
       } else if not has_finished {
         expect observe(volume) == before and observe(mount()) == before
-        work.run(edit volume)
+        call.run(edit volume)
       }
 
       expect observe(mount()) == after and mount().free_blocks() == volume.free_blocks()
@@ -151,14 +141,14 @@ test "with nothing to change, a failed read ends the call or has what it couldn'
     observe(volume)
   }
 
-  work = each(Work.keep, :go_back)
+  call = each(Call.keep, :go_back)
   var reads = 2, rewrites = 0
   loop {
     with Device = copy disk {
       var volume = mount(), flaky = OneBadRead { reads_left: reads }
       old_map = map_copy()
       with Device = edit flaky {
-        work.run(edit volume) catch :device_failed {}
+        call.run(edit volume) catch :device_failed {}
       }
 
       if flaky.reads_left >= 0 { break }
@@ -169,7 +159,7 @@ test "with nothing to change, a failed read ends the call or has what it couldn'
     reads += 1
   }
 
-  expect rewrites == if work is :keep { 3 } else { 2 }
+  expect rewrites == if call is :keep { 3 } else { 2 }
 }
 
 fn map_copy() -> [u8; 512] {

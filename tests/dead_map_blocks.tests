@@ -1,9 +1,10 @@
 // Disks on which one copy of the map accepts writes, but never reads back as it was written.
 
-import ../bootmap { Volume, format, mount }
+import ../bootmap { mount }
 import ../device { Device }
 import ../loader
 import ../memory_disk { Fate }
+import ./support/calls { Call }
 import ./support/devices { MisreadBlock, ReadFault, WornBlock }
 import ./support/disks { kernel_and_config, old_config, old_kernel }
 
@@ -12,17 +13,8 @@ fn dead_copy(block: Size, fault: ReadFault) -> MisreadBlock {
   MisreadBlock { block, fault, flipped_byte: 300 }
 }
 
-type Work = write_config | defragment | format | keep | go_back | drop
-
-fn Work.run(self, edit volume: Volume) {
-  match self {
-    :write_config => volume.write("/boot/config", "loud")
-    :defragment => volume.defragment()
-    :format => volume = format(4)
-    :keep => volume.keep_fallback()
-    :go_back => volume.go_back()
-    :drop => volume.drop_fallback()
-  }
+fn calls() -> List<Call> {
+  [:write("/boot/config", "loud"), :defragment, :format(4), :keep, :go_back, :drop]
 }
 
 test "with a dead map block, the old set starts wherever an update is cut" {
@@ -32,7 +24,7 @@ test "with a dead map block, the old set starts wherever an update is cut" {
   with Device = edit disk {
     with Device = copy dead {
       var volume = mount()
-      each(Work.all).run(edit volume) catch _ {}
+      _ = each(calls()).attempt(edit volume)
     }
   }
 
@@ -49,7 +41,7 @@ test "a dead map block makes the disk read-only, until it works again"
   writes = Device.write.calls.size
   var volume = with Device = dead_copy(block, each(ReadFault.all)) {
     var mounted = mount()
-    for work in Work.all { expect work.run(edit mounted) fails :bad_map_block(block) }
+    for call in calls() { expect call.run(edit mounted) fails :bad_map_block(block) }
     expect mounted.read("/boot/config") == old_config()
     expect mount().read("/boot/kernel") == old_kernel()
     expect loader.load_all() == [old_kernel(), old_config()]

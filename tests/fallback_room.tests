@@ -4,6 +4,7 @@ import random
 import ../bootmap { Change, Run, RunLimit, Volume, format, mount }
 import ../device { Device }
 import ../storage/run_lists
+import ./support/calls { Call }
 import ./support/disks { Holding, laid_out, outgrown, riddled }
 import ./support/helpers { blocks }
 import ./support/model { observe }
@@ -225,39 +226,19 @@ fn scattered(edit rng: random.Rng, limit: RunLimit, parts: Int, times: Int) -> W
 // Each step that makes room may lengthen the catalog's chain. This is twice its one block, and 10.
 const catalog_margin = 12
 
-type Work = write | keep | go_back | defragment
-
 test "three times the larger set is enough free space, wherever the sets lie" (seed: u32) {
   var rng = random.new(seed)
   limit = rng.between(1, 4)
   start = scattered(edit rng, limit, limit, 3)
-  for work in Work.all {
+  kernel = blocks(99, with Device = copy start { mount().free_blocks() - catalog_margin })
+  batch = [Change.write("/kernel", kernel), :set_startup(["/kernel"])]
+  for call in [Call.apply(batch), :keep, :go_back, :defragment] {
     with Device = copy start {
       var volume = mount()
-      before = observe(volume)
-      expected = match work {
-        :write => {
-          kernel = blocks(99, volume.free_blocks() - catalog_margin)
-          batch = [Change.write("/kernel", kernel), :set_startup(["/kernel"])]
-          volume.apply(batch)
-          before.after(batch)
-        }
-        :keep => {
-          volume.keep_fallback()
-          before.after_keep()
-        }
-        :go_back => {
-          volume.go_back()
-          before.after_going_back()
-        }
-        :defragment => {
-          volume.defragment()
-          some(before)
-        }
-      }
-
+      expected = call.expected_after(observe(volume))
+      call.run(edit volume)
       expect observe(mount()) == expected and mount().free_blocks() == volume.free_blocks()
-      if work is :defragment { expect_tidy(edit volume) }
+      if call is :defragment { expect_tidy(edit volume) }
     }
   }
 }

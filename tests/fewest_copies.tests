@@ -5,9 +5,10 @@ import random { Rng }
 import ../bootmap { Run, Volume, format, mount }
 import ../device { Device }
 import ../memory_disk { MemoryDisk }
+import ./support/calls { Call }
 import ./support/devices { Recorder }
 import ./support/model { observe }
-import ./unchanged_at_random { Call }
+import ./support/unchanged_files { leaves_alone, target_blocks }
 
 const disk_blocks = 1000
 const paths: List<Text> = ["/a", "/b", "/c", "/d", "/e", "/f"]
@@ -86,12 +87,11 @@ fn Blocks.cost_of_run(self, parts: [Part], start: Int) -> Int? {
 // Makes the call, and returns how many blocks it copied, and the fewest that it could have.
 fn copies(call: Call, edit volume: Volume, limit: Int) -> (Int, Int) {
   before = observe(volume)
-  expected = (if call is :keep { before.after_keep() } else { before.after_going_back() })
-    else panic("there's a startup set and a fallback")
+  expected = call.expected_after(before) else panic("there's a startup set and a fallback")
   var parts = List<Part>()
   for file in expected.fallback {
-    if call.leaves_alone(before, file) {
-      runs = call.target_blocks(volume, before, file.0)
+    if leaves_alone(call, before, file) {
+      runs = target_blocks(call, volume, before, file.0)
       parts.append(runs.map(run => Part { count: run.count, start: run.start }))
     } else {
       parts.push(Part { count: file.1.size / 512, start: none })
@@ -104,10 +104,7 @@ fn copies(call: Call, edit volume: Volume, limit: Int) -> (Int, Int) {
   }
 
   var recorder = Recorder {}
-  with Device = edit recorder {
-    if call is :keep { volume.keep_fallback() } else { volume.go_back() }
-  }
-
+  with Device = edit recorder { call.run(edit volume) }
   expect observe(mount()) == expected and mount().free_blocks() == volume.free_blocks()
 
   // A file's block is one byte repeated, and no other block is.
@@ -126,7 +123,7 @@ test "no way of moving other files would copy fewer blocks" (seed: u32) {
     volume.keep_fallback()
     for _ in 0..8 {
       for _ in 0..rng.between(1, 4) { edit_at_random(edit volume, edit rng) }
-      (copied, fewest) = copies(Call.all[rng.below(2)], edit volume, limit)
+      (copied, fewest) = copies([Call.keep, :go_back][rng.below(2)], edit volume, limit)
       expect copied <= fewest
     }
   }

@@ -4,6 +4,7 @@ import ../bootmap { format, mount }
 import ../device { Device }
 import ../loader
 import ./support/helpers { fallback_files, noise }
+import ./support/unchanged_files { block_count }
 
 // Stores only the blocks that have been written.
 type SparseDisk { size: Size, written: Map<Int, List<u8>> = Map() }

@@ -1,9 +1,10 @@
 // Random updates on small, crowded disks that keep failing, compared with the model at each step.
 
 import random { Rng }
-import ../bootmap { Change, Problem, Volume, format, mount }
+import ../bootmap { Change, Volume, format, mount }
 import ../device { Device }
 import ../memory_disk { Fate }
+import ./support/calls { Call }
 import ./support/helpers { pick }
 import ./support/model { Model, observe }
 import ./support/watchdog { WatchedDisk }
@@ -36,16 +37,16 @@ fn fallback_blocks(model: Model) -> Int {
   model.fallback.sum(((_, bytes)) => bytes.size.ceil_div(512))
 }
 
-type Call = apply | defragment | keep | go_back | drop
+fn random_call(edit rng: Rng, changes: [Change], uses_fallback: Bool) -> Call {
+  from changes
 
-fn random_call(edit rng: Rng, uses_fallback: Bool) -> Call {
   if rng.chance(0.1) { return :defragment }
-  if not uses_fallback { return :apply }
+  if not uses_fallback { return :apply(changes) }
   match rng.below(30) {
     0..=3 => :keep
     4 | 5 => :go_back
     6 => :drop
-    else => :apply
+    else => :apply(changes)
   }
 }
 
@@ -78,36 +79,14 @@ fn Trial.step(edit self) {
   var changes = List<Change>()
   for bytes in contents { changes.push(random_change(edit @rng, bytes, marks)) }
 
-  call = random_call(edit @rng, @uses_fallback)
+  call = random_call(edit @rng, changes, @uses_fallback)
   defragments = call is :defragment
-  expected: Model? = match call {
-    :apply => @model.after(changes)
-    :defragment => @model
-    :keep => @model.after_keep()
-    :go_back => @model.after_going_back()
-    :drop => @model.after_drop()
-  }
-
+  expected = call.expected_after(@model)
   if @rng.chance(0.25) {
     @device.disk.fail_after(@rng.below(if defragments { 80 } else { 20 }))
   }
 
-  problem: Problem? = with Device = edit @device {
-    {
-      match call {
-        :apply => @volume.apply(changes)
-        :defragment => @volume.defragment()
-        :keep => @volume.keep_fallback()
-        :go_back => @volume.go_back()
-        :drop => @volume.drop_fallback()
-      }
-
-      none
-    } catch failure {
-      some(failure)
-    }
-  }
-
+  problem = with Device = edit @device { call.attempt(edit @volume) }
   @device.disk.reconnect()
   match problem {
     some(:device_failed) => return @recover(expected else @model)
@@ -117,7 +96,7 @@ fn Trial.step(edit self) {
     }
     some(:no_space | :list_overflow) => {
       wanted = expected else panic("a wrong batch was refused for lack of room")
-      written = if call is :apply { contents.sum(bytes => bytes.size / 512 + 2) } else { 0 }
+      written = if call is :apply(_) { contents.sum(bytes => bytes.size / 512 + 2) } else { 0 }
       larger_set = max(startup_blocks(@model), fallback_blocks(@model))
       needed = max(3 * larger_set, startup_blocks(wanted) + written)
       margin = if wanted.fallback.is_empty() { catalog_margin } else { margin_with_fallback }

@@ -4,6 +4,7 @@ import random
 import ../bootmap { Change, format, mount }
 import ../device { Device }
 import ../memory_disk { MemoryDisk }
+import ./support/calls { Call }
 import ./support/disks { with_config_to_restore, with_initrd_to_keep, with_one_run }
 import ./support/helpers { blocks, noise }
 import ./support/model { observe }
@@ -42,8 +43,6 @@ test "and so does going back" with Device = MemoryDisk.new(u32(each(230..=400)))
 // The catalog's block for each step, and the fallback's list.
 const margin = 5
 
-type Call = batch | batch_with_fallback | keep | go_back
-
 // In each call a file joins the end of a set that's in one run, where something else lies.
 test "with room for what it has to write, a call succeeds however much more there is" (seed: u32) {
   var rng = random.new(seed)
@@ -55,30 +54,32 @@ test "with room for what it has to write, a call succeeds however much more ther
     :set_startup(["/kernel", "/config", "/new"]),
   ]
 
-  call = Call.all[rng.below(Call.all.size)]
-  needed = match call {
-    :batch => added + data.size / 512
-    :batch_with_fallback => added + max(data.size / 512, kernel + 1)  // The fallback has to move.
-    :keep | :go_back => added
-  }
+  cases: List<(Call, Bool)> = [
+    (:apply(batch), false),
+    (:apply(batch), true),
+    (:keep, true),
+    (:go_back, true),
+  ]
+  (call, has_fallback) = cases[rng.below(cases.size)]
 
+  // A fallback lies where the batch's new file has to go, so it has to move.
+  fallback_size = if has_fallback { kernel + 1 } else { 0 }
+  needed = added + if call is :apply(_) { max(data.size / 512, fallback_size) } else { 0 }
   smallest = 2 * (kernel + added) + log + 12
   for block_count in smallest..=smallest + kernel + needed + margin {
     with Device = MemoryDisk.new(u32(block_count)) {
       var volume = match call {
-        :batch | :batch_with_fallback => with_one_run(kernel * 512, 300)
         :keep => with_initrd_to_keep(kernel * 512, added * 512, log * 512)
         :go_back => with_config_to_restore(kernel * 512, added * 512, log * 512)
+        else => with_one_run(kernel * 512, 300)
       }
 
-      if call is :batch_with_fallback { volume.keep_fallback() }
-      if call is (:batch | :batch_with_fallback) { volume.write("/log", blocks(4, log)) }
-      if volume.free_blocks() < needed + margin { continue }
-      match call {
-        :batch | :batch_with_fallback => expect volume.apply(batch) succeeds
-        :keep => expect volume.keep_fallback() succeeds
-        :go_back => expect volume.go_back() succeeds
+      if call is :apply(_) {
+        if has_fallback { volume.keep_fallback() }
+        volume.write("/log", blocks(4, log))
       }
+
+      if volume.free_blocks() >= needed + margin { expect call.run(edit volume) succeeds }
     }
   }
 }

@@ -1,55 +1,43 @@
 // Cuts the power at every write and flush of each kind of update.
 
-import ../bootmap { Change, Volume, format, mount }
+import ../bootmap { format, mount }
 import ../device { Device }
 import ../memory_disk { Fate }
+import ./support/calls { Call }
 import ./support/disks { outgrown, riddled, with_config_to_restore, with_initrd_to_keep }
 import ./support/helpers { blocks, noise }
 import ./support/model { observe }
 import ./support/watchdog { WatchedDisk }
-
-type Work = apply([Change]) | defragment | format | keep | go_back | drop
-
-fn Work.run(self, edit volume: Volume) {
-  match self {
-    :apply(changes) => volume.apply(changes)
-    :defragment => volume.defragment()
-    :format => volume = format(3)
-    :keep => volume.keep_fallback()
-    :go_back => volume.go_back()
-    :drop => volume.drop_fallback()
-  }
-}
 
 // The maps and the other blocks meet each pair of fates, and then neighbors meet different ones.
 fn fate_of(block: Size, pattern: Size) -> Fate {
   Fate.all[if pattern == 9 { block % 3 } else if block < 2 { pattern % 3 } else { pattern / 3 }]
 }
 
-// Does the work on a disk that fails after this many writes and flushes.
-fn finishes_within(edit device: WatchedDisk, work: Work, calls: Size) -> Bool {
-  device.disk.fail_after(calls)
+// Makes the call on a disk that fails after this many writes and flushes.
+fn finishes_within(edit device: WatchedDisk, call: Call, operations: Size) -> Bool {
+  device.disk.fail_after(operations)
   with Device = edit device {
     var volume = mount()
-    work.run(edit volume) catch :device_failed { return false }
+    call.run(edit volume) catch :device_failed { return false }
   }
 
   true
 }
 
-fn expect_old_or_new(start: WatchedDisk, work: Work) {
+fn expect_old_or_new(start: WatchedDisk, call: Call) {
   var whole = copy start
   (before, after) = with Device = edit whole {
     var volume = mount()
     first = observe(volume)
-    work.run(edit volume)
+    call.run(edit volume)
     (first, observe(mount()))
   }
 
-  var calls = 0, has_finished = false
+  var operations = 0, has_finished = false
   while not has_finished {
     var cut = copy start
-    has_finished = finishes_within(edit cut, work, calls)
+    has_finished = finishes_within(edit cut, call, operations)
     for pattern in 0..10 {
       var restarted = copy cut
       restarted.restart(block => fate_of(block, pattern))
@@ -59,13 +47,13 @@ fn expect_old_or_new(start: WatchedDisk, work: Work) {
         expect found == after or (found == before and not has_finished)
 
         // Writing to nearly every free block shows up any that's still in use.
-        volume.write("/filler", blocks(calls, volume.free_blocks() - 2))
+        volume.write("/filler", blocks(operations, volume.free_blocks() - 2))
         volume.remove("/filler")
         expect observe(mount()) == found
       }
     }
 
-    calls += 1
+    operations += 1
   }
 }
 
@@ -152,7 +140,7 @@ test "a cut while the disk is defragmented" {
   expect_old_or_new(device, :defragment)
 }
 
-test "a cut while the disk is formatted again" { expect_old_or_new(installed(), :format) }
+test "a cut while the disk is formatted again" { expect_old_or_new(installed(), :format(3)) }
 
 test "a cut while one copy of the map is damaged" {
   var device = installed()
@@ -163,19 +151,19 @@ test "a cut while one copy of the map is damaged" {
 test "a cut while a disk with one damaged copy is formatted or defragmented" {
   var device = installed()
   device.disk.damage(each(30, 512 + 30))
-  expect_old_or_new(device, each(Work.format, :defragment))
+  expect_old_or_new(device, each(Call.format(3), :defragment))
 }
 
 test "a cut in the work that follows an update that was itself cut" {
   kernel = noise(6, 600)
-  update = Work.apply([:write("/boot/kernel", kernel)])
+  update = Call.apply([:write("/boot/kernel", kernel)])
 
-  // The last four calls write and flush the maps, so the copies are left torn or different.
+  // The last four writes and flushes are for the maps, so the copies are left torn or different.
   var device = installed()
-  expect not finishes_within(edit device, update, calls_needed(device, update) - each(1..=4))
+  expect not finishes_within(edit device, update, operations_needed(device, update) - each(1..=4))
   fate = each(Fate.all)
   device.restart(_ => fate)
-  expect_old_or_new(device, each(Work.format, :apply([:write("/boot/initrd", noise(7, 600))])))
+  expect_old_or_new(device, each(Call.format(3), :apply([:write("/boot/initrd", noise(7, 600))])))
 }
 
 // The fallback has the first kernel, and lies between the front of the disk and the second.
@@ -201,19 +189,19 @@ fn with_fallback() -> WatchedDisk {
 test "a cut while the first fallback is kept" { expect_old_or_new(installed(), :keep) }
 
 test "a cut in each kind of call on a disk with a fallback" {
-  expect_old_or_new(with_fallback(), each(Work.keep, :go_back, :drop, :defragment, :format))
+  expect_old_or_new(with_fallback(), each(Call.keep, :go_back, :drop, :defragment, :format(3)))
 }
 
 test "a cut while the fallback is moved out of the way" {
   var device = with_fallback()
   kernel = blocks(5, 18)
-  work = Work.apply([:write("/system/kernel", kernel)])
-  expect_old_or_new(device, work)
+  call = Call.apply([:write("/system/kernel", kernel)])
+  expect_old_or_new(device, call)
 
   with Device = edit device {
     var volume = mount()
     kept = volume.fallback_runs()
-    work.run(edit volume)
+    call.run(edit volume)
     expect volume.fallback_runs() != kept
   }
 }
@@ -227,21 +215,21 @@ test "a cut while a keep or going back leaves the kernel alone" {
     volume.set_startup(each<List<Str>>(["/boot/initrd", "/boot/kernel"], ["/boot/kernel"]))
   }
 
-  expect_old_or_new(device, each(Work.keep, :go_back))
+  expect_old_or_new(device, each(Call.keep, :go_back))
 }
 
 test "a cut while a keep or going back moves another file to spare the kernel" {
   var device = WatchedDisk.new(64)
-  work = each(Work.keep, :go_back)
+  call = each(Call.keep, :go_back)
   with Device = edit device {
-    _ = if work is :keep {
+    _ = if call is :keep {
       with_initrd_to_keep(4000, 1000, 300)
     } else {
       with_config_to_restore(4000, 300, 300)
     }
   }
 
-  expect_old_or_new(device, work)
+  expect_old_or_new(device, call)
 }
 
 test "a cut while a keep moves the fallback that it's replacing" {
@@ -250,11 +238,11 @@ test "a cut while a keep moves the fallback that it's replacing" {
 
 test "a cut in the work that follows a keep or a drop that was itself cut" {
   var device = with_fallback()
-  first = each(Work.keep, :drop)
-  expect not finishes_within(edit device, first, calls_needed(device, first) - each(1..=4))
+  first = each(Call.keep, :drop)
+  expect not finishes_within(edit device, first, operations_needed(device, first) - each(1..=4))
   fate = each(Fate.all)
   device.restart(_ => fate)
-  expect_old_or_new(device, each(Work.keep, :apply([:write("/notes", "x")])))
+  expect_old_or_new(device, each(Call.keep, :apply([:write("/notes", "x")])))
 }
 
 // 1,024 blocks and a list of one run, with all the free space in holes of one block.
@@ -283,7 +271,7 @@ fn full_of_holes() -> WatchedDisk {
 test "a cut at each step of the whole routine, on a disk that's full of holes" {
   set_time_limit(120s)
   (kernel, config) = (blocks(-3, 50), noise(-4, 300))
-  routine: List<Work> = [
+  routine: List<Call> = [
     :keep,
     :apply([:write("/boot/kernel", kernel)]),
     :defragment,
@@ -295,19 +283,12 @@ test "a cut at each step of the whole routine, on a disk that's full of holes" {
 
   var device = full_of_holes()
   var before = with Device = edit device { observe(mount()) }
-  for work in routine {
-    after = match work {
-      :apply(changes) => before.after(changes)
-      :keep => before.after_keep()
-      :go_back => before.after_going_back()
-      :drop => some(before.after_drop())
-      else => some(before)
-    }
-
-    var calls = 0, has_finished = false
+  for call in routine {
+    after = call.expected_after(before)
+    var operations = 0, has_finished = false
     while not has_finished {
       var cut = copy device
-      has_finished = finishes_within(edit cut, work, calls)
+      has_finished = finishes_within(edit cut, call, operations)
       for fate in Fate.all {
         var restarted = copy cut
         restarted.restart(_ => fate)
@@ -321,18 +302,18 @@ test "a cut at each step of the whole routine, on a disk that's full of holes" {
       }
 
       if has_finished { device = cut }
-      calls += 1
+      operations += 1
     }
 
     before = after else panic("each step is allowed")
   }
 }
 
-fn calls_needed(start: WatchedDisk, work: Work) -> Size {
-  var calls = 0
+fn operations_needed(start: WatchedDisk, call: Call) -> Size {
+  var operations = 0
   loop {
     var device = copy start
-    if finishes_within(edit device, work, calls) { return calls }
-    calls += 1
+    if finishes_within(edit device, call, operations) { return operations }
+    operations += 1
   }
 }

@@ -3,6 +3,7 @@
 import ../bootmap { Run, Volume, format, mount }
 import ../device { Device }
 import ../memory_disk { MemoryDisk }
+import ./support/calls { Call }
 import ./support/devices { MisreadBlock, Recorder }
 import ./support/disks {
   fill, kept_disk, large_kernel, old_config, riddled, with_config_to_restore, with_initrd_to_keep,
@@ -18,19 +19,11 @@ with Device = kept_disk(256).disk
 
 test "the disk has no room for a third kernel" { expect mount().free_blocks() < 100 }
 
-// Goes back, compares the disk with the model, and returns how many blocks were written.
-fn cost_of_going_back(edit volume: Volume) -> Size {
-  expected = observe(volume).after_going_back()
+// Makes the call, compares the disk with the model, and returns how many blocks were written.
+fn cost_of(call: Call, edit volume: Volume) -> Size {
+  expected = call.expected_after(observe(volume))
   var recorder = Recorder {}
-  with Device = edit recorder { volume.go_back() }
-  expect observe(mount()) == expected and mount().free_blocks() == volume.free_blocks()
-  recorder.written.size
-}
-
-fn cost_of_keeping(edit volume: Volume) -> Size {
-  expected = observe(volume).after_keep()
-  var recorder = Recorder {}
-  with Device = edit recorder { volume.keep_fallback() }
+  with Device = edit recorder { call.run(edit volume) }
   expect observe(mount()) == expected and mount().free_blocks() == volume.free_blocks()
   recorder.written.size
 }
@@ -39,7 +32,7 @@ test "with nothing to change, nothing is written, even on a full disk" {
   var volume = mount()
   if each(false, true) { fill(edit volume) }
   before = (volume.startup_runs(), volume.fallback_runs(), volume.free_blocks())
-  expect cost_of_keeping(edit volume) == 0 and cost_of_going_back(edit volume) == 0
+  expect cost_of(:keep, edit volume) == 0 and cost_of(:go_back, edit volume) == 0
   expect (volume.startup_runs(), volume.fallback_runs(), volume.free_blocks()) == before
 }
 
@@ -48,20 +41,20 @@ test "the config is kept again only once its bytes have changed" {
   volume.set_startup([])
   volume.write("/boot/config", old_config())
   volume.set_startup(["/boot/kernel", "/boot/config"])
-  expect cost_of_keeping(edit volume) == 0 and cost_of_going_back(edit volume) == 0
+  expect cost_of(:keep, edit volume) == 0 and cost_of(:go_back, edit volume) == 0
 
   var edited = old_config()
   edited[299] ^= 1
   changed = each(edited, with_same_checksum(old_config(), 295), old_config() + [u8(0)])
   volume.write("/boot/config", changed)
-  expect 0 < cost_of_keeping(edit volume) < a_few and fallback_files() == [large_kernel(), changed]
+  expect 0 < cost_of(:keep, edit volume) < a_few and fallback_files() == [large_kernel(), changed]
 }
 
 test "a new load order is kept without copying a file" {
   var volume = mount()
   start = volume.fallback_runs()[0].start
   volume.set_startup(["/boot/config", "/boot/kernel"])
-  expect 0 < cost_of_keeping(edit volume) < a_few
+  expect 0 < cost_of(:keep, edit volume) < a_few
     and fallback_files() == [old_config(), large_kernel()]
   expect volume.fallback_paths() == ["/boot/config", "/boot/kernel"]
   expect volume.fallback_runs() == [Run { start: start + 100, count: 1 }, Run { start, count: 100 }]
@@ -72,18 +65,18 @@ test "files join the fallback and leave it, and the kernel stays" {
   start = volume.fallback_runs()[0].start
   volume.write("/boot/initrd", noise(3, 1000))
   volume.set_startup(["/boot/kernel", "/boot/config", "/boot/initrd"])
-  expect 0 < cost_of_keeping(edit volume) < a_few
+  expect 0 < cost_of(:keep, edit volume) < a_few
   expect fallback_files() == [large_kernel(), old_config(), noise(3, 1000)]
 
   volume.set_startup(["/boot/kernel"])
-  expect 0 < cost_of_keeping(edit volume) < a_few and fallback_files() == [large_kernel()]
+  expect 0 < cost_of(:keep, edit volume) < a_few and fallback_files() == [large_kernel()]
   expect volume.fallback_runs() == [Run { start, count: 100 }]
 }
 
 test "a file that's kept from another path is copied" {
   var volume = mount()
   volume.move("/boot/config", "/config")
-  expect 0 < cost_of_keeping(edit volume) < a_few and volume.fallback_runs().size == 2
+  expect 0 < cost_of(:keep, edit volume) < a_few and volume.fallback_runs().size == 2
   volume.move("/boot/kernel", "/kernel")
   expect volume.keep_fallback() fails :no_space
 }
@@ -92,7 +85,7 @@ test "going back after an edit to the config leaves the kernel alone" {
   var volume = mount()
   pieces = volume.pieces("/boot/kernel")
   volume.write("/boot/config", each(noise(3, 300), with_same_checksum(old_config(), 295), []))
-  expect 0 < cost_of_going_back(edit volume) < a_few and volume.pieces("/boot/kernel") == pieces
+  expect 0 < cost_of(:go_back, edit volume) < a_few and volume.pieces("/boot/kernel") == pieces
   expect start_up() == (:startup, [large_kernel(), old_config()])
 }
 
@@ -101,7 +94,7 @@ test "going back marks a file that's still there, and writes one that was moved 
   pieces = volume.pieces("/boot/kernel")
   volume.set_startup([])
   volume.move("/boot/config", "/config")
-  expect 0 < cost_of_going_back(edit volume) < a_few and volume.pieces("/boot/kernel") == pieces
+  expect 0 < cost_of(:go_back, edit volume) < a_few and volume.pieces("/boot/kernel") == pieces
   expect volume.startup_paths() == ["/boot/kernel", "/boot/config"]
   expect volume.read("/config") == old_config()
 }
@@ -119,7 +112,7 @@ test "going back restores the marks without copying a file" {
     )
   )
 
-  expect 0 < cost_of_going_back(edit volume) < a_few and volume.startup_runs() == runs
+  expect 0 < cost_of(:go_back, edit volume) < a_few and volume.startup_runs() == runs
 }
 
 test "a change is found wherever it lies in a large, scattered file"
@@ -128,23 +121,17 @@ test "a change is found wherever it lies in a large, scattered file"
   large = noise(1, 400 * 512 - 100)
   volume.apply([:write("/large", large), :set_startup(["/large"])])
   volume.keep_fallback()
-  expect volume.startup_runs().size > 1 and cost_of_going_back(edit volume) == 0
+  expect volume.startup_runs().size > 1 and cost_of(:go_back, edit volume) == 0
 
   offset = each(0, 20 * 512, 256 * 512 - 5, 256 * 512, 290 * 512, large.size - 5)
   volume.write("/large", with_same_checksum(large, offset))
-  cost = if each(false, true) {
-    cost_of_keeping(edit volume)
-  } else {
-    cost_of_going_back(edit volume)
-  }
-
-  expect cost > 400
+  expect cost_of(each(Call.go_back, :keep), edit volume) > 400
 }
 
 test "what lies past the end of a file, in its last block, isn't a change" {
   var volume = mount()
   damage_runs(volume.pieces("/boot/config"), 300)
-  expect cost_of_keeping(edit volume) == 0 and cost_of_going_back(edit volume) == 0
+  expect cost_of(:keep, edit volume) == 0 and cost_of(:go_back, edit volume) == 0
 }
 
 test "an unchanged file is joined if it's in too many pieces for the list"
@@ -153,7 +140,7 @@ test "an unchanged file is joined if it's in too many pieces for the list"
   volume.apply([:write("/kernel", blocks(-1, 20)), :set_startup(["/kernel"])])
   volume.keep_fallback()
   volume.apply([:set_startup([]), :move("/kernel", "/old"), :write("/kernel", blocks(-1, 20))])
-  expect volume.pieces("/kernel").size > 3 and cost_of_going_back(edit volume) > 0
+  expect volume.pieces("/kernel").size > 3 and cost_of(:go_back, edit volume) > 0
 }
 
 test "with nothing else to change, a copy of the map is still mended" {
@@ -161,7 +148,7 @@ test "with nothing else to change, a copy of the map is still mended" {
   disk.damage(each(30, 512 + 30))
   with Device = edit disk {
     var volume = mount()
-    costs = [cost_of_keeping(edit volume), cost_of_going_back(edit volume)]
+    costs = [cost_of(:keep, edit volume), cost_of(:go_back, edit volume)]
     expect costs == [1, 0]
   }
 
@@ -178,21 +165,21 @@ test "a stale volume isn't told that there's nothing to change" {
 test "a small file is moved so that the kernel needn't be, however much is free"
     with Device = MemoryDisk.new(u32(each(230..=400))) {
   var volume = with_initrd_to_keep(51_200, 1000, 300)
-  expect cost_of_keeping(edit volume) < a_few
+  expect cost_of(:keep, edit volume) < a_few
   volume = with_config_to_restore(51_200, 300, 300)
-  expect cost_of_going_back(edit volume) < a_few
+  expect cost_of(:go_back, edit volume) < a_few
 }
 
 test "a kept kernel of 2 MiB stays where it is" with Device = MemoryDisk.new(16_000) {
   var volume = with_initrd_to_keep(2 << 20, 1000, 300)
   start = volume.fallback_runs()[0].start
-  expect cost_of_keeping(edit volume) < a_few and volume.fallback_runs()[0].start == start
+  expect cost_of(:keep, edit volume) < a_few and volume.fallback_runs()[0].start == start
 }
 
 test "a large file isn't moved to spare a small kernel" with Device = MemoryDisk.new(1024) {
   var volume = with_initrd_to_keep(3000, 51_200, 51_200)
   pieces = volume.pieces("/log")
-  expect cost_of_keeping(edit volume) < 120 and volume.pieces("/log") == pieces
+  expect cost_of(:keep, edit volume) < 120 and volume.pieces("/log") == pieces
 }
 
 test "a file that can't be read isn't in the way of a call that has room to copy the kernel"
@@ -226,5 +213,5 @@ test "the kernel stays even if a file that joins it is in over 100 pieces"
 
   kernel_pieces = volume.pieces("/kernel")
   expect volume.pieces("/initrd").size > 100
-  expect cost_of_going_back(edit volume) < 400 + a_few and volume.pieces("/kernel") == kernel_pieces
+  expect cost_of(:go_back, edit volume) < 400 + a_few and volume.pieces("/kernel") == kernel_pieces
 }

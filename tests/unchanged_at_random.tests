@@ -1,19 +1,16 @@
 // Keeps and goes back after random edits, on disks whose free space is scarce and in small holes.
 
 import random { Rng }
-import ../bootmap { Run, RunLimit, Volume, format, mount }
+import ../bootmap { RunLimit, Volume, format, mount }
 import ../device { Device }
-import ../storage/run_lists
+import ./support/calls { Call }
 import ./support/disks { fill }
 import ./support/helpers { with_same_checksum }
 import ./support/model { Model, observe }
+import ./support/unchanged_files { block_count, leaves_alone, target_blocks }
 import ./support/watchdog { WatchedDisk }
 
 const paths: List<Text> = ["/a", "/b", "/c", "/d"]
-
-pub type SetFile = (Text, List<u8>)
-
-fn block_count(files: [SetFile]) -> Int { files.sum(((_, bytes)) => bytes.size.ceil_div(512)) }
 
 fn edit_at_random(edit volume: Volume, edit rng: Rng) {
   path = paths[rng.below(paths.size)]
@@ -49,36 +46,18 @@ fn ample_room(model: Model) -> Int {
   3 * max(block_count(startup), block_count(model.fallback)) + 2 * catalog_blocks(model) + 10
 }
 
-pub type Call = keep | go_back
-
-// Whether a file is already where the call would put it, in the ticket's words.
-pub fn Call.leaves_alone(self, model: Model, file: SetFile) -> Bool {
-  if self is :keep { model.fallback.has(file) } else { model.files.get(file.0) == file.1 }
-}
-
-// Returns the blocks of the file that's where the call would put the one from this path.
-pub fn Call.target_blocks(self, volume: Volume, model: Model, path: Str) -> List<Run> {
-  if self is :go_back { return volume.pieces(path) }
-  position = model.fallback.find_where(((kept, _)) => kept == path) else panic("it was kept")
-  start = block_count(model.fallback[..position])
-  run_lists.slice(volume.fallback_runs(), start, block_count(model.fallback[position..][..1]))
-}
-
-fn Call.check(self, edit device: WatchedDisk, edit volume: Volume, limit: RunLimit) {
+fn check(call: Call, edit device: WatchedDisk, edit volume: Volume, limit: RunLimit) {
   before = with Device = edit device { observe(volume) }
-  expected = (if self is :keep { before.after_keep() } else { before.after_going_back() })
-    else panic("there's a startup set and a fallback")
-  unchanged = expected.fallback.filter(file => @leaves_alone(before, file))
-  places = unchanged.map(((path, _)) => @target_blocks(volume, before, path))
+  expected = call.expected_after(before) else panic("there's a startup set and a fallback")
+  unchanged = expected.fallback.filter(file => leaves_alone(call, before, file))
+  places = unchanged.map(((path, _)) => target_blocks(call, volume, before, path))
   to_copy = block_count(expected.fallback) - block_count(unchanged)
   (free, written) = (volume.free_blocks(), device.disk.blocks_written)
 
   // Nothing has to move if the list could take each copied block as a run of its own.
   is_easy_fit = places.sum(runs => runs.size) + to_copy <= limit
   with Device = edit device {
-    {
-      if self is :keep { volume.keep_fallback() } else { volume.go_back() }
-    } catch :no_space | :list_overflow {
+    call.run(edit volume) catch :no_space | :list_overflow {
       expect expected != before and free < ample_room(before)
       expect not is_easy_fit or free < to_copy + 1 + 2 * catalog_blocks(before)
       expect observe(mount()) == before and mount().free_blocks() == volume.free_blocks()
@@ -92,7 +71,7 @@ fn Call.check(self, edit device: WatchedDisk, edit volume: Volume, limit: RunLim
   expect (cost == 0) == (expected == before)
   if is_easy_fit {
     expect cost <= to_copy + catalog_blocks(before) + 3  // The 3 are the list and the maps.
-    expect unchanged.map(((path, _)) => @target_blocks(volume, expected, path)) == places
+    expect unchanged.map(((path, _)) => target_blocks(call, volume, expected, path)) == places
   }
 }
 
@@ -119,6 +98,6 @@ test "only what has changed is written, and only that needs room" (seed: u32) {
       leave_free(edit volume, edit rng, room)
     }
 
-    Call.all[rng.below(2)].check(edit device, edit volume, limit)
+    check([Call.keep, :go_back][rng.below(2)], edit device, edit volume, limit)
   }
 }

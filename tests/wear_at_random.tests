@@ -2,26 +2,25 @@
 // as the call writes to it. The disk watches for writes to any block on either copy's lists.
 
 import random { Rng }
-import ../bootmap { Problem, Volume, format, mount }
+import ../bootmap { Problem, Volume, mount }
 import ../device { Device }
+import ./support/calls { Call }
 import ./support/devices { Recorder, Wear, WornBlock }
 import ./support/disks { riddled }
 import ./support/helpers { noise }
 import ./support/model { Model, observe }
 import ./support/watchdog { WatchedDisk }
 
-type Work = write | append | defragment | keep | go_back | drop | format
-
-fn Work.run(self, edit volume: Volume) {
-  match self {
-    :write => volume.write("/0", noise(-1, 5000))
-    :append => volume.append("/2", noise(-2, 1500))
-    :defragment => volume.defragment()
-    :keep => volume.keep_fallback()
-    :go_back => volume.go_back()
-    :drop => volume.drop_fallback()
-    :format => volume = format(4)
-  }
+fn calls() -> List<Call> {
+  [
+    :write("/0", noise(-1, 5000)),
+    :append("/2", noise(-2, 1500)),
+    :defragment,
+    :keep,
+    :go_back,
+    :drop,
+    :format(4),
+  ]
 }
 
 // The holes are small and the two sets differ, so many calls take several steps.
@@ -39,32 +38,24 @@ fn crowded(edit rng: Rng) -> WatchedDisk {
 
 data Outcome { problem: Problem?, written: List<Size>, found: Model }
 
-fn Work.outcome(self, edit volume: Volume) -> Outcome {
+fn outcome(call: Call, edit volume: Volume) -> Outcome {
   var recorder = Recorder {}
-  problem: Problem? = with Device = edit recorder {
-    {
-      @run(edit volume)
-      none
-    } catch failure {
-      some(failure)
-    }
-  }
-
+  problem = with Device = edit recorder { call.attempt(edit volume) }
   found = observe(mount())
   expect observe(volume) == found and mount().free_blocks() == volume.free_blocks()
   Outcome { problem, written: recorder.written, found }
 }
 
-fn Work.on_sound_disk(self, start: WatchedDisk) -> Outcome {
+fn on_sound_disk(call: Call, start: WatchedDisk) -> Outcome {
   with Device = copy start {
     var volume = mount()
-    @outcome(edit volume)
+    outcome(call, edit volume)
   }
 }
 
 // The block that goes bad is the last of these, at its last write.
-fn Work.on_worn_disk(
-  self,
+fn on_worn_disk(
+  call: Call,
   start: WatchedDisk,
   written: [Size],
   wear: Wear,
@@ -79,7 +70,7 @@ fn Work.on_worn_disk(
       good_writes: written.count(earlier => earlier == block) - 1,
       is_cached,
     } {
-      @outcome(edit volume)
+      outcome(call, edit volume)
     }
   }
 }
@@ -90,12 +81,12 @@ test "a call stops at a copy of the map that doesn't take, and succeeds only if 
   var rng = random.new(seed)
   start = crowded(edit rng)
   before = with Device = copy start { observe(mount()) }
-  for work in Work.all {
-    sound = work.on_sound_disk(start)
+  for call in calls() {
+    sound = on_sound_disk(call, start)
     for index, block in sound.written {
       if block >= 2 { continue }
       written = sound.written[..=index]
-      expect work.on_worn_disk(start, written, Wear.all[rng.below(2)], rng.chance(0.5))
+      expect on_worn_disk(call, start, written, Wear.all[rng.below(2)], rng.chance(0.5))
         == if written == sound.written and sound.problem is none {
           sound
         } else {
@@ -111,13 +102,13 @@ test "no step takes effect with any other block that doesn't read back" (seed: u
   var rng = random.new(seed)
   start = crowded(edit rng)
   before = with Device = copy start { observe(mount()) }
-  for work in Work.all {
-    sound = work.on_sound_disk(start)
+  for call in calls() {
+    sound = on_sound_disk(call, start)
     for index, block in sound.written {
       if block < 2 or rng.below(sound.written.size) >= 8 { continue }
       written = sound.written[..=index]
       wear = Wear.all[rng.below(2)]
-      worn = work.on_worn_disk(start, written, wear, rng.chance(0.5))
+      worn = on_worn_disk(call, start, written, wear, rng.chance(0.5))
 
       // A frozen block may already hold what's written to it, and then does no harm.
       if wear is :frozen and worn == sound { continue }

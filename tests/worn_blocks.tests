@@ -1,13 +1,14 @@
 // Disks on which one block garbles or drops what's written to it.
 
-import ../bootmap { Volume, format, mount }
+import ../bootmap { format, mount }
 import ../device { Device }
 import ../loader
 import ../memory_disk { MemoryDisk }
+import ./support/calls { Call }
 import ./support/devices { MisreadBlock, Wear, WornBlock }
 import ./support/disks { kept_disk, large_kernel }
 import ./support/helpers { damage_file, noise }
-import ./support/model { Model, observe }
+import ./support/model { observe }
 
 test "if the first copy of the map doesn't take, the call is refused and the second is left alone"
     with Device = kept_disk(1024) {
@@ -104,31 +105,9 @@ test "a file that's already damaged can still be moved" with Device = kept_disk(
   expect volume.read_unchecked("/notes", 0, edit found) == 3000 and found == damaged
 }
 
-type Step = write(Text, List<u8>) | defragment | keep | go_back
-
-fn Step.run(self, edit volume: Volume) {
-  match self {
-    :write(path, bytes) => volume.write(path, bytes)
-    :defragment => volume.defragment()
-    :keep => volume.keep_fallback()
-    :go_back => volume.go_back()
-  }
-}
-
-fn Step.result(self, before: Model) -> Model {
-  after: Model? = match self {
-    :write(path, bytes) => before.after([:write(path, bytes)])
-    :defragment => before
-    :keep => before.after_keep()
-    :go_back => before.after_going_back()
-  }
-
-  after else panic("each step is allowed")
-}
-
 test "whichever block garbles, each call takes effect or is refused with all intact" {
   set_time_limit(120s)
-  routine: List<Step> = [
+  routine: List<Call> = [
     :write("/boot/kernel", noise(3, 60_000)),
     :defragment,
     :keep,
@@ -143,10 +122,10 @@ test "whichever block garbles, each call takes effect or is refused with all int
     with Device = copy start {
       with Device = WornBlock { block, wear: :garbling } {
         var volume = mount(), expected = copy first
-        for step in routine {
+        for call in routine {
           {
-            step.run(edit volume)
-            expected = step.result(expected)
+            call.run(edit volume)
+            expected = call.expected_after(expected) else panic("each call is allowed")
           } catch :bad_block(named) {
             expect named == block
           }

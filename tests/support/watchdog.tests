@@ -5,6 +5,7 @@
 import crc
 import ../../device { Device }
 import ../../memory_disk { Fate, MemoryDisk }
+import ./unchanged_files { block_count }
 
 type Named { start: Int, end: Int }
 
