@@ -1,4 +1,5 @@
-// Decides which pieces of the startup set to join, so that the set fits the loader's list.
+// Decides which pieces of a set to join, so that it fits the loader's list. The set may be the
+// startup set or the fallback.
 //
 // The set is one stream of blocks. Each piece of it either stays where it is, at the cost of one
 // run, or is written somewhere new. Neighbors that are written anew form a gap, which takes just

@@ -1,4 +1,5 @@
-// More free space never gets a call refused.
+// A file joins the end of a set that's in one run, and the call has to succeed on each size of disk
+// that has room for it. In other layouts, more free space can still, rarely, get a call refused.
 
 import random
 import ../bootmap { Change, format, mount }

@@ -218,7 +218,7 @@ test "a cut while a keep or going back leaves the kernel alone" {
   expect_old_or_new(device, each(Call.keep, :go_back))
 }
 
-test "a cut while a keep or going back moves another file to spare the kernel" {
+test "a cut while a keep or going back moves another file so that the kernel can stay" {
   var device = WatchedDisk.new(64)
   call = each(Call.keep, :go_back)
   with Device = edit device {

@@ -176,7 +176,7 @@ test "a kept kernel of 2 MiB stays where it is" with Device = MemoryDisk.new(16_
   expect cost_of(:keep, edit volume) < a_few and volume.fallback_runs()[0].start == start
 }
 
-test "a large file isn't moved to spare a small kernel" with Device = MemoryDisk.new(1024) {
+test "a large file isn't moved so that a small kernel can stay" with Device = MemoryDisk.new(1024) {
   var volume = with_initrd_to_keep(3000, 51_200, 51_200)
   pieces = volume.pieces("/log")
   expect cost_of(:keep, edit volume) < 120 and volume.pieces("/log") == pieces

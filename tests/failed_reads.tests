@@ -1,4 +1,4 @@
-// Disks on which a block can't be read at all, as opposed to reading back damaged.
+// Reads that the device reports as failed, as opposed to ones that return damaged bytes.
 
 import ../bootmap { format, mount }
 import ../device { Device }
