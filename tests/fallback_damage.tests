@@ -5,7 +5,9 @@ import ../device { Device }
 import ../loader
 import ../memory_disk { MemoryDisk }
 import ./support/devices { MisreadBlock, ReadFault }
-import ./support/disks { fill, kernel_and_config, old_config, old_kernel, old_set }
+import ./support/disks {
+  fill, kept_disk, kernel_and_config, large_set, old_config, old_kernel, old_set,
+}
 import ./support/helpers { damage_file, damage_runs, fallback_files, noise, start_up }
 import ./support/model { observe }
 import ./support/shipped_loader { load_as_shipped }
@@ -173,6 +175,14 @@ test "with its list damaged, a fallback can still be gone back to, replaced or d
   expect start_up() == (:startup, old_set())
   if each(true, false) { volume.keep_fallback() } else { volume.drop_fallback() }
   expect observe(mount()) == observe(volume)
+}
+
+test "defragmenting mends the fallback's list" with Device = kept_disk(1024).unwatched() {
+  damage_runs([Run { start: list_block(), count: 1 }], 0)
+  expect fallback_files() fails :damaged_fallback_list
+  var volume = mount()
+  volume.defragment()
+  expect loader.load_all() == large_set() and fallback_files() == large_set()
 }
 
 test "the fallback is loaded without the catalog" with Device = kept() {

@@ -6,8 +6,8 @@ import ../loader
 import ../memory_disk { MemoryDisk }
 import ./support/calls { Call }
 import ./support/devices { MisreadBlock, Wear, WornBlock }
-import ./support/disks { kept_disk, large_kernel }
-import ./support/helpers { damage_file, noise }
+import ./support/disks { kept_disk, large_kernel, large_set }
+import ./support/helpers { damage_file, fallback_files, noise }
 import ./support/model { observe }
 
 test "if the first copy of the map doesn't take, the call is refused and the second is left alone"
@@ -81,6 +81,19 @@ test "defragmenting stops at a worn block, and finishes once it works again"
 
   volume.defragment()
   expect observe(mount()) == before
+}
+
+// The new kernel takes blocks 204 to 789. It's read back 256 at a time, and its last block is
+// written by itself.
+test "a large write is read back to the last byte of each block" with Device = kept_disk(1024) {
+  var volume = mount()
+  before = observe(volume)
+  block = each(204, 459, 460, 788, 789)
+  with Device = WornBlock { block, wear: :garbling, garbled_byte: 511 } {
+    expect volume.write("/boot/kernel", noise(3, 300_000)) fails :bad_block(block)
+    expect loader.load_all() == large_set() and fallback_files() == large_set()
+    expect observe(mount()) == before
+  }
 }
 
 test "a set isn't moved onto a block that can't be read" with Device = kept_disk(1024) {

@@ -15,7 +15,7 @@ import ./support/model { observe }
 
 const a_few = 20
 
-with Device = kept_disk(256).disk
+with Device = kept_disk(256).unwatched()
 
 test "the disk has no room for a third kernel" { expect mount().free_blocks() < 100 }
 
@@ -144,7 +144,7 @@ test "an unchanged file is joined if it's in too many pieces for the list"
 }
 
 test "with nothing else to change, a copy of the map is still mended" {
-  var disk = kept_disk(256).disk
+  var disk = kept_disk(256).unwatched()
   disk.damage(each(30, 512 + 30))
   with Device = edit disk {
     var volume = mount()
@@ -180,6 +180,17 @@ test "a large file isn't moved so that a small kernel can stay" with Device = Me
   var volume = with_initrd_to_keep(3000, 51_200, 51_200)
   pieces = volume.pieces("/log")
   expect cost_of(:keep, edit volume) < 120 and volume.pieces("/log") == pieces
+}
+
+// The kept kernel and config take 3 blocks. Either they're copied, or /log is.
+test "another file is moved if that copies fewer blocks, but not for a tie"
+    with Device = MemoryDisk.new(1024) {
+  (size, is_tie) = each((1024, false), (1536, true))
+  var volume = with_initrd_to_keep(1024, size, size)
+  (log, start) = (volume.pieces("/log"), volume.fallback_runs()[0].start)
+  volume.keep_fallback()
+  expect (volume.pieces("/log") == log) == is_tie
+  expect (volume.fallback_runs()[0].start != start) == is_tie
 }
 
 test "a file that can't be read isn't in the way of a call that has room to copy the kernel"

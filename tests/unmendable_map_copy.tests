@@ -6,7 +6,8 @@ import ../loader
 import ../memory_disk { Fate }
 import ./support/calls { Call }
 import ./support/devices { MisreadBlock, ReadFault, WornBlock }
-import ./support/disks { kernel_and_config, old_config, old_kernel }
+import ./support/disks { kept_disk, kernel_and_config, large_set, old_config, old_kernel }
+import ./support/helpers { damage_file, start_up }
 
 // The flipped bit is in a part of the map that only its checksum covers.
 fn dead_copy(block: Size, fault: ReadFault) -> MisreadBlock {
@@ -62,4 +63,17 @@ test "a mended copy that reads back as an older map is bad too" with Device = ke
     volume.write("/boot/config", "loud")
     expect volume.write("/notes", "x") fails :bad_map_block(1)
   }
+}
+
+test "a dead map block lets the fallback start, but stops going back until it works again"
+    with Device = kept_disk(1024).unwatched() {
+  var volume = mount()
+  damage_file(volume, "/boot/kernel", 0)
+  with Device = dead_copy(1, :unreadable) {
+    expect start_up() == (:fallback, large_set())
+    expect volume.go_back() fails :bad_map_block(1)
+  }
+
+  volume.go_back()
+  expect loader.load_all() == large_set()
 }

@@ -9,6 +9,7 @@ pub type Wear = frozen | garbling
 pub data WornBlock {
   block: Size,
   wear: Wear,
+  garbled_byte: Size = 100,
 
   // The block goes bad after this many more writes to it.
   good_writes: Size = 0,
@@ -32,7 +33,7 @@ pub WornBlock is Device {
     edit worn = stored[(@block - block) * 512..][..512]
     match @wear {
       :frozen => if Device.read(@block, edit worn) is not :done { return :failed }
-      :garbling => worn[100] ^= 4
+      :garbling => worn[@garbled_byte] ^= 4
     }
 
     if not @is_cached { return Device.write(block, stored) }
@@ -114,6 +115,23 @@ pub UnreadableFiles is Device {
 
   fn read(self, block: Size, edit into: [u8]) -> Device.read {
     if block < 2 { Device.read(block, edit into) } else { :failed }
+  }
+}
+
+// Fails every write and flush, and counts them.
+pub data WriteProtected { refusals: Size = 0 }
+
+pub WriteProtected is Device {
+  forward block_count, read
+
+  fn write(edit self, _block: Size, _data: [u8]) -> Device.write {
+    @refusals += 1
+    :failed
+  }
+
+  fn flush(edit self) -> Device.flush {
+    @refusals += 1
+    :failed
   }
 }
 

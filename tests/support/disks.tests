@@ -75,6 +75,8 @@ pub fn kept_disk(block_count: u32) -> WatchedDisk {
 
 pub fn large_kernel() -> List<u8> { noise(1, 51_200) }
 
+pub fn large_set() -> List<List<u8>> { [large_kernel(), old_config()] }
+
 // Formats the device with a list of one run, and marks a kernel and a config.
 pub fn with_one_run(kernel_size: Size, config_size: Size) -> Volume {
   var volume = format(1)

@@ -15,6 +15,9 @@ pub fn WatchedDisk.new(block_count: u32) -> WatchedDisk {
   WatchedDisk { disk: MemoryDisk.new(block_count) }
 }
 
+// For a test that damages a set on purpose.
+pub fn WatchedDisk.unwatched(self) -> MemoryDisk { @disk }
+
 pub fn WatchedDisk.restart(edit self, fate_of: fn(Size) -> Fate) {
   @disk.restart(fate_of)
   @forget_replaced_lists()
