@@ -8,9 +8,6 @@ import ../problem { Problem }
 import ./disk
 import ./run_lists
 
-// A copy, a comparison or a checksum goes through a buffer of up to 128 KiB.
-const buffer_blocks = 256
-
 // Fills `into` from the bytes of these runs, starting at `offset`.
 pub fn read(source: [Run], offset: Size, edit into: [u8]) {
   var buffer = [u8(0); block_size], done = 0, skip = offset % block_size
@@ -35,26 +32,56 @@ pub fn read(source: [Run], offset: Size, edit into: [u8]) {
   }
 }
 
+// A copy, a comparison or a checksum goes through a buffer of up to 128 KiB.
+const buffer_blocks = 256
+
+// Consecutive blocks that fit in that buffer. They start at block `start`, hold `size` bytes, and
+// follow `offset` bytes of earlier chunks.
+type Chunk { start: Size, size: Size, offset: Size }
+
+// Reads the chunk into the front of the buffer, which grows if it has to.
+fn Chunk.read(self, edit buffer: List<u8>) {
+  buffer.grow_to(@size, 0)
+  disk.read(@start, edit buffer[..@size])
+}
+
+// Cuts runs into chunks, in order.
+fn chunks_of(runs: [Run]) -> Chunks { Chunks { runs } }
+
+// The runs that are left, and how much of the first has been given out.
+type Chunks { runs: [Run], blocks_done: Size = 0, offset: Size = 0 }
+
+Chunks is Iterator {
+  fn next(edit self) -> Chunk? {
+    while @blocks_done == (try @runs.first()).count { (@runs, @blocks_done) = (@runs[1..], 0) }
+    run = @runs[0]
+    count = min(run.count - @blocks_done, buffer_blocks)
+    chunk = Chunk { start: run.start + @blocks_done, size: count * block_size, offset: @offset }
+    @blocks_done += count
+    @offset += chunk.size
+    chunk
+  }
+}
+
 // Returns the checksum of the bytes in runs that just hold them.
 pub fn checksum(source: [Run], size: Size) -> u32 {
   require run_lists.total(source) == blocks_for(size)
 
-  var buffer = List<u8>(), sum = u32(0), left: Int = size
-  for run in source {
-    for done in 0..run.count by buffer_blocks {
-      length = min(run.count - done, buffer_blocks) * block_size
-      buffer.grow_to(length, 0)
-      disk.read(run.start + done, edit buffer[..length])
-      sum = crc.crc32c(sum, buffer[..min(length, left)])
-      left -= length
-    }
+  var buffer = List<u8>(), sum = u32(0)
+  for chunk in chunks_of(source) {
+    chunk.read(edit buffer)
+    sum = crc.crc32c(sum, buffer[..min(chunk.size, size - chunk.offset)])
   }
 
   sum
 }
 
 pub fn is_readable(source: [Run]) -> Bool {
-  _ = checksum(source, run_lists.total(source) * block_size) catch _ { return false }
+  var buffer = List<u8>()
+  for chunk in chunks_of(source) {
+    chunk.read(edit buffer) catch _ { return false }
+  }
+
   true
 }
 
@@ -63,19 +90,13 @@ pub fn is_readable(source: [Run]) -> Bool {
 pub fn is_copy(other: [Run], source: [Run], size: Size) -> Bool {
   require run_lists.total(other) == blocks_for(size)
 
-  var found = List<u8>(), expected = List<u8>(), offset = 0
-  for run in other {
-    for done in 0..run.count by buffer_blocks {
-      length = min(run.count - done, buffer_blocks) * block_size
-      found.grow_to(length, 0)
-      disk.read(run.start + done, edit found[..length]) catch _ { return false }
-
-      used = min(length, size - offset)
-      expected.grow_to(used, 0)
-      read(source, offset, edit expected[..used])
-      if found[..used] != expected[..used] { return false }
-      offset += used
-    }
+  var found = List<u8>(), expected = List<u8>()
+  for chunk in chunks_of(other) {
+    chunk.read(edit found) catch _ { return false }
+    used = min(chunk.size, size - chunk.offset)
+    expected.grow_to(used, 0)
+    read(source, chunk.offset, edit expected[..used])
+    if found[..used] != expected[..used] { return false }
   }
 
   true
@@ -83,15 +104,13 @@ pub fn is_copy(other: [Run], source: [Run], size: Size) -> Bool {
 
 // Fails unless the disk holds these whole blocks, starting at `block`.
 pub fn read_back(block: Size, data: [u8]) {
-  var buffer = List.filled(min(data.size, buffer_blocks * block_size), u8(0))
-  for offset in 0..data.size by buffer_blocks * block_size {
-    expected = data[offset..].first_items(buffer.size)
-    start = block + offset / block_size
-    disk.read(start, edit buffer[..expected.size])
-    for index in 0..expected.size / block_size {
-      at = index * block_size
-      if buffer[at..at + block_size] != expected[at..at + block_size] {
-        fail Problem.bad_block(start + index)
+  var found = List<u8>()
+  written = [Run { start: block, count: data.size / block_size }]
+  for chunk in chunks_of(written) {
+    chunk.read(edit found)
+    for at in 0..chunk.size by block_size {
+      if found[at..][..block_size] != data[chunk.offset + at..][..block_size] {
+        fail Problem.bad_block(chunk.start + at / block_size)
       }
     }
   }
@@ -119,12 +138,10 @@ pub fn put_bytes(target: [Run], bytes: [u8], put: fn(Size, [u8]) fails Problem) 
 pub fn put_copies(moves: [run_lists.Move], put: fn(Size, [u8]) fails Problem) {
   var buffer = List<u8>()
   for move in moves {
-    source = move.source else continue
-    for done in 0..move.target.count by buffer_blocks {
-      size = min(move.target.count - done, buffer_blocks) * block_size
-      buffer.grow_to(size, 0)
-      disk.read(source + done, edit buffer[..size])
-      put(move.target.start + done, buffer[..size])
+    source = [Run { start: move.source else continue, count: move.target.count }]
+    for chunk in chunks_of(source) {
+      chunk.read(edit buffer)
+      put(move.target.start + chunk.offset / block_size, buffer[..chunk.size])
     }
   }
 }
