@@ -30,15 +30,11 @@ fn Volume.clear(edit self, targets: [Run]) {
 // Returns a file's runs, with newly taken blocks in place of those that are in the zone.
 fn Volume.runs_outside(edit self, key: Key, zone: BlockSet) -> List<Run> {
   var wanted = List<Run>()
-  for run in @catalog.file_at(key).runs {
-    var start: Int = run.start
-    for inside in zone.within(run) {
-      run_lists.extend(edit wanted, Run { start, count: inside.start - start })
-      @space.allocate(edit wanted, inside.count)
-      start = inside.end()
+  for piece in joining.pieces_leaving(@catalog.file_at(key).runs, zone) {
+    match piece {
+      :placed(run) => run_lists.extend(edit wanted, run)
+      :unplaced(count) => @space.allocate(edit wanted, count)
     }
-
-    run_lists.extend(edit wanted, Run { start, count: run.end() - start })
   }
 
   wanted

@@ -18,7 +18,7 @@ fn Volume.gather_startup(edit self) -> Bool {
   }
 
   // Blocks that are in the front, but not in their own places there, have to move out first.
-  pieces = pieces_leaving(@map.runs, unfilled(front, @map.runs))
+  pieces = joining.pieces_leaving(@map.runs, BlockSet.of(unfilled(front, @map.runs)))
   if unplaced_blocks(pieces) > 0 {
     plan = @plan_over_files(pieces, avoided: [front])
       else @plan_over_fallback(pieces, avoided: [front])
@@ -53,7 +53,7 @@ fn Volume.move_fallback_from(edit self, zone: [Run]) -> Bool {
 
 // Plans that move, to blocks other than the avoided ones.
 fn Volume.plan_fallback_from(self, zone: [Run], avoided: [Run] = []) -> Plan? {
-  pieces = pieces_leaving(@kept_runs, zone)
+  pieces = joining.pieces_leaving(@kept_runs, BlockSet.covering(zone))
   if unplaced_blocks(pieces) == 0 { return Plan { runs: @kept_runs } }
   var elsewhere = @blocks_outside(@map.runs + @kept_runs + zone + avoided)
   joining.fit(pieces, @map.run_limit, edit elsewhere)
@@ -74,32 +74,4 @@ fn Volume.move_set(edit self, set: BootSet, plan: Plan) -> Bool {
 // Returns the parts of a place that don't yet hold the block of the list that belongs there.
 fn unfilled(place: Run, list: [Run]) -> List<Run> {
   run_lists.moves(list, [place]).map(move => move.target)
-}
-
-// Returns a list's pieces, of which those in the zone have to find another place.
-fn pieces_leaving(list: [Run], zone: [Run]) -> List<Piece> {
-  var leaving = BlockSet.of([])
-  for run in zone {
-    leaving.remove(run)  // The zone's runs may overlap.
-    leaving.add(run)
-  }
-
-  var pieces = List<Piece>()
-  for run in list {
-    var start: Int = run.start
-    for inside in leaving.within(run) {
-      if start < inside.start {
-        pieces.push(:placed(Run { start, count: inside.start - start }))
-      }
-
-      pieces.push(:unplaced(inside.count))
-      start = inside.end()
-    }
-
-    if start < run.end() {
-      pieces.push(:placed(Run { start, count: run.end() - start }))
-    }
-  }
-
-  pieces
 }

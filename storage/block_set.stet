@@ -46,6 +46,15 @@ pub fn BlockSet.of(members: [Run]) -> BlockSet {
   set
 }
 
+// Unlike `of`, this takes runs that may overlap.
+pub fn BlockSet.covering(members: [Run]) -> BlockSet {
+  claim every block: Int { result.has(block) == covers(members, block) }
+
+  var set = BlockSet {}
+  for run in members { set.include(run) }
+  set
+}
+
 pub fn BlockSet.runs(self) -> List<Run> { @by_start.values() }
 
 pub fn BlockSet.last(self) -> Run? {
@@ -122,6 +131,15 @@ pub fn BlockSet.add_all(edit self, members: [Run]) {
   }
 
   for run in members { @add(run) }
+}
+
+// Adds whichever of the run's blocks aren't in the set yet.
+pub fn BlockSet.include(edit self, run: Run) {
+  claim every block: Int { @has(block) == ((old self).has(block) or run.has(block)) }
+
+  // `add` panics at a block that's there already, so that it catches one that's freed twice.
+  @remove(run)
+  @add(run)
 }
 
 // Removes whichever of the run's blocks are in the set, and returns how many that was.

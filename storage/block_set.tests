@@ -1,7 +1,7 @@
 import ./run_lists
 
 type Small = Int where 0 <= it <= 20
-type Step = add(Small, Small) | remove(Small, Small) | take_run(Small)
+type Step = add(Small, Small) | include(Small, Small) | remove(Small, Small) | take_run(Small)
 
 fn runs_of(flags: [Bool], from: Size, to: Size) -> List<Run> {
   var found = List<Run>()
@@ -18,6 +18,10 @@ test "a set agrees with a flag for each block" (steps: List<Step>, from: Small, 
     match step {
       :add(start, count) => if not flags[start..start + count].has(true) {
         set.add(Run { start, count })
+        flags[start..start + count].fill(true)
+      }
+      :include(start, count) => {
+        set.include(Run { start, count })
         flags[start..start + count].fill(true)
       }
       :remove(start, count) => {

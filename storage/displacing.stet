@@ -170,10 +170,7 @@ fn with_cleared(free: BlockSet, taken: [Run?], room: BlockSet) -> BlockSet {
 
   var holes = copy free
   for place in taken {
-    for run in room.within(place else continue) {
-      holes.remove(run)
-      holes.add(run)
-    }
+    for run in room.within(place else continue) { holes.include(run) }
   }
 
   holes

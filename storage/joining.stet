@@ -24,6 +24,29 @@ pub fn Piece.count(self) -> Size {
   }
 }
 
+// Cuts a list's runs at the edges of a zone. The pieces that are in the zone become unplaced, as
+// they have to leave it.
+pub fn pieces_leaving(list: [Run], zone: BlockSet) -> List<Piece> {
+  var pieces = List<Piece>()
+  for run in list {
+    var start: Int = run.start
+    for inside in zone.within(run) {
+      if start < inside.start {
+        pieces.push(:placed(Run { start, count: inside.start - start }))
+      }
+
+      pieces.push(:unplaced(inside.count))
+      start = inside.end()
+    }
+
+    if start < run.end() {
+      pieces.push(:placed(Run { start, count: run.end() - start }))
+    }
+  }
+
+  pieces
+}
+
 pub data Plan {
   runs: List<Run> = [],   // The new list.
   fresh: List<Run> = [],  // The parts of it that come out of the holes.

@@ -137,3 +137,18 @@ test "a plan is found that copies no more than one that's known to fit" (
   plan = fit(pieces, known.size, edit holes) else panic("no plan was found")
   expect run_lists.total(plan.fresh) <= written
 }
+
+test "the pieces that are in a zone have to leave it, and the rest stay" {
+  zone = BlockSet.covering([
+    Run { start: 12, count: 3 },
+    Run { start: 14, count: 2 },
+    Run { start: 28, count: 4 },
+  ])
+  expect pieces_leaving([Run { start: 30, count: 5 }, Run { start: 10, count: 10 }], zone) == [
+    :unplaced(2),
+    :placed(Run { start: 32, count: 3 }),
+    :placed(Run { start: 10, count: 2 }),
+    :unplaced(4),
+    :placed(Run { start: 16, count: 4 }),
+  ]
+}
