@@ -3,7 +3,7 @@
 
 pub module
 
-part updating, startup, sparing, clearing, moving_sets, defragmenting, fallback, volume_spec
+part updating, lists, startup, sparing, clearing, moving_sets, defragmenting, fallback, volume_spec
 
 import crc
 import ./device { Device, block_size }
@@ -264,7 +264,7 @@ pub fn Volume.keep_fallback(edit self) fails Problem uses Device {
     if not volume.are_sets_alike(twins) {
       volume.apply_and_fit(:keep(twins))
     } else if not volume.is_list_intact() {
-      _ = volume.commit(Draft { moves_list: true })
+      _ = volume.commit(Draft { rewrites_list: true })
     }
   })
 }

@@ -20,11 +20,11 @@ fn Volume.clear(edit self, targets: [Run]) {
   holds_list = zone.overlaps(list_blocks(@map))
   if in_the_way.is_empty() and not holds_catalog and not holds_list { return }
 
-  var draft = Draft { moves_list: holds_list }
+  var draft = Draft { rewrites_list: holds_list, rewrites_catalog: holds_catalog }
   for run in targets { @space.set_aside(run) }
   for key in in_the_way { @relocate(edit draft, key, @runs_outside(key, zone)) }
 
-  @commit_step(draft, force_snapshot: holds_catalog)
+  @commit_step(draft)
 }
 
 // Returns a file's runs, with newly taken blocks in place of those that are in the zone.

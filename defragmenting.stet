@@ -23,9 +23,13 @@ fn Volume.tidy(edit self) {
   }
 
   // This takes their blocks out of the middle of the free space.
-  switched = @commit(Draft { moves_list: @spare_blocks() > 0 }, force_snapshot: true)
-  if is_gathered { return }
-  fail if switched is :both { Problem.no_space } else { Problem.bad_map_block(1) }
+  draft = Draft { rewrites_list: @spare_blocks() > 0, rewrites_catalog: true }
+  if not is_gathered {
+    @commit_step(draft)
+    fail Problem.no_space
+  }
+
+  _ = @commit(draft)
 }
 
 // Whether the fallback is in one run that the other files can be packed around, with none split.
@@ -112,13 +116,4 @@ fn Volume.pack(edit self, slots: [Slot], area: [Run], start: Size, end: Size) {
   for index, slot in due { @relocate(edit draft, slot.key, places[index]) }
 
   @commit_step(draft)
-}
-
-fn Volume.if_there_is_room(edit self, work: fn(edit Volume) fails Problem) -> Bool fails Problem {
-  work(edit self) catch :no_space {
-    @roll_back()
-    return false
-  }
-
-  true
 }

@@ -89,47 +89,3 @@ fn Volume.blocks_to_copy(self, source: BootSet, target: BootSet) -> Map<Key, Lis
 
   copied
 }
-
-// Returns the block that holds the fallback's list, if there is one.
-fn list_blocks(map: BootMap) -> List<Run> {
-  if map.fallback_list is some(start) { [Run { start, count: 1 }] } else { [] }
-}
-
-// A list is never changed where it is, since a cut could tear it. It goes at the end of the disk
-// with the catalog, where it's least likely to split a large hole.
-fn Volume.new_list_block(edit self) -> Blocks? {
-  @space.release(list_blocks(@map))
-  if @catalog.keys_in(:fallback).is_empty() { return none }
-  @space.allocate_from_end(1)[0].start
-}
-
-fn Volume.fallback_list(self) -> Sector {
-  boot_map.encode(BootMap {
-    generation: 0,
-    block_count: @map.block_count,
-    catalog: Link {},
-    run_limit: @map.run_limit,
-    files: listed_files(@catalog, :fallback),
-    runs: listed_runs(@catalog, :fallback),
-  })
-}
-
-// Whether the fallback's list can be read from the disk, just as it should be.
-fn Volume.is_list_intact(self) -> Bool {
-  var sector = [u8(0); block_size]
-  disk.read(@map.fallback_list else return false, edit sector) catch _ { return false }
-  sector == @fallback_list()
-}
-
-fn Volume.write_fallback_list(self, block: Blocks) {
-  claim before disk.write(current, kept_runs, _, _) { current == @map and kept_runs == @kept_runs }
-  claim before disk.write(_, _, _, data) { boot_map.is_map(data) }
-  claim if fails { fails :device_failed }
-
-  sector = @fallback_list()
-  if not boot_map.is_usable(sector) {
-    panic("a list that the loader can't use was about to be written")
-  }
-
-  disk.write(@map, @kept_runs, block, sector)
-}

@@ -4,22 +4,6 @@ part of bootmap
 
 import ./storage/run_lists
 
-fn listed_files(entries: Catalog, set: BootSet) -> List<StartupFile> {
-  entries.keys_in(set).map(key => {
-    file = entries.file_at(key)
-    StartupFile { size: file.size, checksum: file.checksum }
-  })
-}
-
-fn listed_runs(entries: Catalog, set: BootSet) -> List<Run> {
-  var list = List<Run>()
-  for key in entries.keys_in(set) {
-    for run in entries.file_at(key).runs { run_lists.extend(edit list, run) }
-  }
-
-  list
-}
-
 // How to find room for a set. All but `free_space` first move something else, in steps of their
 // own.
 type Way = spare_twins | free_space | move_files | move_fallback | gather_sets

@@ -18,8 +18,9 @@ type Draft {
   // For each file that's to be copied from the other set, the blocks that it has there.
   copied: Map<Key, List<Run>> = Map(),
 
-  // Whether the fallback's list gets a new block even if the fallback hasn't changed.
-  moves_list: Bool = false,
+  // Whether these are written whole, to new blocks, even if nothing in them has changed.
+  rewrites_list: Bool = false,
+  rewrites_catalog: Bool = false,
 }
 
 fn Draft.unwritten_blocks(self) -> Int {
@@ -45,6 +46,17 @@ fn Volume.update(edit self, work: fn(edit Volume) fails Problem) fails Problem {
     @roll_back()
     fail failure
   }
+}
+
+// Runs work that stages and commits. If that runs out of room, it forgets what was staged and
+// returns false.
+fn Volume.if_there_is_room(edit self, work: fn(edit Volume) fails Problem) -> Bool fails Problem {
+  work(edit self) catch :no_space {
+    @roll_back()
+    return false
+  }
+
+  true
 }
 
 fn Volume.roll_back(edit self) {
@@ -158,18 +170,18 @@ fn Volume.relocate(edit self, edit draft: Draft, key: Key, wanted: [Run]) {
   draft.moves.append(moves)
 }
 
-// Commits a step that isn't its call's last. If the second copy of the map didn't take, it still
-// names the blocks that the step gave up, so the call can't go on.
-fn Volume.commit_step(edit self, draft: Draft, force_snapshot: Bool = false) {
+// Commits a step that doesn't complete its call. If the second copy of the map didn't take, it
+// still names the blocks that the step gave up, so the call can't go on.
+fn Volume.commit_step(edit self, draft: Draft) {
   claim has_switched_both() or fails :bad_map_block(1)
 
-  if @commit(draft, force_snapshot) is :first_only { fail Problem.bad_map_block(1) }
+  if @commit(draft) is :first_only { fail Problem.bad_map_block(1) }
 }
 
 // Both sets have to fit their lists by now. Any other file that needs blocks gets them here. If
 // only the first copy of the map is switched, the next call has to mend the second before it can
 // write.
-fn Volume.commit(edit self, draft: Draft, force_snapshot: Bool = false) -> disk.Switched {
+fn Volume.commit(edit self, draft: Draft) -> disk.Switched {
   // Everything is written before the one switch, and is checked against the old lists.
   claim before disk.write(current, kept_runs, _, _) {
     current == old @map and kept_runs == old @kept_runs and disk.switch_to never called
@@ -185,6 +197,13 @@ fn Volume.commit(edit self, draft: Draft, force_snapshot: Bool = false) -> disk.
     disk.switch_to never called
   }
 
+  // If the map comes to link to another list, one that the loader can use was written there.
+  claim if succeeds
+      and @map.fallback_list is some(link)
+      and @map.fallback_list != (old @map).fallback_list {
+    any disk.write(_, _, block, data) returned _ { block == link and boot_map.is_map(data) }
+  }
+
   // What the update gave up stays out of use until the map has switched.
   claim before Space.commit(_) { disk.switch_to returned _ }
   claim if succeeds { @is_at_rest() } else { @has_same_commit(old self) }
@@ -198,51 +217,54 @@ fn Volume.commit(edit self, draft: Draft, force_snapshot: Bool = false) -> disk.
     @catalog.set_runs(key, file_runs)
   }
 
-  has_new_list = draft.moves_list or @catalog.is_fallback_changed()
-  fallback_list = if has_new_list { @new_list_block() } else { @map.fallback_list }
-  addition = @journal.prepare(@catalog, edit @space, force_snapshot)
+  list = @prepare_list(draft.rewrites_list)
+  addition = @journal.prepare(@catalog, edit @space, draft.rewrites_catalog)
   next = BootMap {
     ..@map,
     generation: @map.generation +% 1,
     catalog: addition.head,
-    fallback_list,
+    fallback_list: list.link,
     files: listed_files(@catalog, :startup),
     runs: listed_runs(@catalog, :startup),
   }
 
   // From here on, only the device can fail.
-  @put_all(draft, addition, (block, data) => disk.write(@map, @kept_runs, block, data))
-  if has_new_list and fallback_list is some(block) { @write_fallback_list(block) }
+  @visit_writes(draft, addition, list, (block, data) => disk.write(@map, @kept_runs, block, data))
 
   // Until it's flushed, a bad block could read back from the device's cache.
   disk.flush()
-  @put_all(draft, addition, (block, data) => transfer.read_back(block, data))
-  if has_new_list and fallback_list is some(block) { transfer.read_back(block, @fallback_list()) }
+  @visit_writes(draft, addition, list, (block, data) => transfer.read_back(block, data))
   switched = disk.switch_to(boot_map.encode(next))
 
   @map = next
-  if has_new_list { @kept_runs = listed_runs(@catalog, :fallback) }
+  @kept_runs = list.runs
   @journal.commit(addition)
   @catalog.commit()
   @space.commit()
   switched
 }
 
-// Gives `put` the new contents of each block that an update's files and catalog take. A moved block
-// is read from its old place, which stays as it is until the switch.
-fn Volume.put_all(
+// Calls `visit` with the place and the bytes of all that a step has to write, apart from the map. A
+// moved block is read from its old place, which stays as it is until the switch.
+fn Volume.visit_writes(
   self,
   draft: Draft,
   addition: journal.Addition,
-  put: fn(Size, [u8]) fails Problem,
+  list: NextList,
+  visit: fn(Size, [u8]) fails Problem,
 ) {
-  transfer.put_copies(draft.moves, put)
+  transfer.visit_copies(draft.moves, visit)
   for key, tail in draft.unwritten {
     file = @catalog.file_at(key)
     bytes = tail.bytes()
     count = blocks_for(bytes.size)
-    transfer.put_bytes(run_lists.slice(file.runs, blocks_for(file.size) - count, count), bytes, put)
+    transfer.visit_bytes(
+      run_lists.slice(file.runs, blocks_for(file.size) - count, count),
+      bytes,
+      visit,
+    )
   }
 
-  transfer.put_bytes(addition.runs, addition.bytes, put)
+  transfer.visit_bytes(addition.runs, addition.bytes, visit)
+  if list.link is some(block) and list.sector is some(sector) { visit(block, sector) }
 }

@@ -116,32 +116,32 @@ pub fn read_back(block: Size, data: [u8]) {
   }
 }
 
-// Shares out bytes among runs that just hold them, and pads the last block with zeros. `put` is
+// Shares out bytes among runs that just hold them, and pads the last block with zeros. `visit` is
 // given a block's number, and the whole blocks that belong there.
-pub fn put_bytes(target: [Run], bytes: [u8], put: fn(Size, [u8]) fails Problem) {
+pub fn visit_bytes(target: [Run], bytes: [u8], visit: fn(Size, [u8]) fails Problem) {
   require run_lists.total(target) == blocks_for(bytes.size)
 
   var rest = bytes
   for run in target {
     whole = min(run.count, rest.size / block_size)
-    if whole > 0 { put(run.start, rest[..whole * block_size]) }
+    if whole > 0 { visit(run.start, rest[..whole * block_size]) }
     rest = rest[whole * block_size..]
     if whole < run.count {
       var last = [u8(0); block_size]
       last[..rest.size].copy_from(rest)
-      put(run.start + whole, last)
+      visit(run.start + whole, last)
     }
   }
 }
 
 // Does the same with blocks that it reads from the disk, for those of the moves that have a source.
-pub fn put_copies(moves: [run_lists.Move], put: fn(Size, [u8]) fails Problem) {
+pub fn visit_copies(moves: [run_lists.Move], visit: fn(Size, [u8]) fails Problem) {
   var buffer = List<u8>()
   for move in moves {
     source = [Run { start: move.source else continue, count: move.target.count }]
     for chunk in chunks_of(source) {
       chunk.read(edit buffer)
-      put(move.target.start + chunk.offset / block_size, buffer[..chunk.size])
+      visit(move.target.start + chunk.offset / block_size, buffer[..chunk.size])
     }
   }
 }
