@@ -3,7 +3,8 @@
 
 pub module
 
-part updating, lists, startup, sparing, clearing, moving_sets, defragmenting, fallback, volume_spec
+part updating, lists, damage_checks, fallback
+part finding_room, planning, clearing, moving_sets, defragmenting, volume_spec
 
 import crc
 import ./device { Device, block_size }

@@ -3,16 +3,6 @@
 
 part of bootmap
 
-// Tests the checksum of each of a set's files, which go by these paths.
-fn Volume.check_set(self, set: BootSet, paths: [Text]) {
-  for position, key in @catalog.keys_in(set) {
-    file = @catalog.file_at(key)
-    if transfer.checksum(file.runs, file.size) != file.checksum {
-      fail Problem.damaged_file(paths[position])
-    }
-  }
-}
-
 // Returns each of a set's files' twin, if it has one. That's a file that already has its contents,
 // where a copy of it would go.
 fn Volume.twins_of(self, set: BootSet, paths: [Text]) -> List<Key?> {

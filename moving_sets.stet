@@ -1,9 +1,34 @@
 // Moves the startup set or the fallback to other blocks. Unlike other files, a set has to fit its
-// list after every step. Each of these returns false if there's no room for that.
+// list after every step. Each of these returns false or none if there's no room for that.
 
 part of bootmap
 
 import ./storage/run_lists
+
+// Moves the fallback out of the way of a plan for these pieces, and returns that plan.
+fn Volume.move_fallback_for(
+  edit self,
+  pieces: [Piece],
+  write_limit: Int = runs.max_blocks,
+  avoided: [Run] = [],
+) -> Plan? {
+  claim has_switched_both() or fails :bad_map_block(1)
+  claim @catalog.only_moves_from(old @catalog)
+
+  (plan, aside) = try @plan_over_fallback(pieces, write_limit, avoided)
+  if @move_set(:fallback, aside) { plan } else { none }
+}
+
+// The last resort, for when the old sets themselves cut up the disk. They're moved to the front,
+// which leaves the rest in one stretch, and it returns a plan for the new set there.
+fn Volume.gather_sets_for(edit self, job: Job, count: Size, write_limit: Int) -> Plan? {
+  claim has_switched_both() or fails :bad_map_block(1)
+  claim @catalog.only_moves_from(old @catalog)
+
+  if unplaced_blocks(@pieces_now(job, count)) > write_limit or not @gather_startup() { return none }
+  _ = @gather_fallback()  // If it can't be moved, there may still be room around it.
+  @plan_over_files(@pieces_now(job, count), write_limit)
+}
 
 // The set goes to the front in one step, so that needs as many free blocks as there are to move.
 fn Volume.gather_startup(edit self) -> Bool {
@@ -21,7 +46,7 @@ fn Volume.gather_startup(edit self) -> Bool {
   pieces = joining.pieces_leaving(@map.runs, BlockSet.of(unfilled(front, @map.runs)))
   if unplaced_blocks(pieces) > 0 {
     plan = @plan_over_files(pieces, avoided: [front])
-      else @plan_over_fallback(pieces, avoided: [front])
+      else @move_fallback_for(pieces, avoided: [front])
       else return false
     if not @move_set(:startup, plan) { return false }
   }
@@ -51,14 +76,6 @@ fn Volume.move_fallback_from(edit self, zone: [Run]) -> Bool {
   @plan_fallback_from(zone) is some(plan) and @move_set(:fallback, plan)
 }
 
-// Plans that move, to blocks other than the avoided ones.
-fn Volume.plan_fallback_from(self, zone: [Run], avoided: [Run] = []) -> Plan? {
-  pieces = joining.pieces_leaving(@kept_runs, BlockSet.covering(zone))
-  if unplaced_blocks(pieces) == 0 { return Plan { runs: @kept_runs } }
-  var elsewhere = @blocks_outside(@map.runs + @kept_runs + zone + avoided)
-  joining.fit(pieces, @map.run_limit, edit elsewhere)
-}
-
 fn Volume.move_set(edit self, set: BootSet, plan: Plan) -> Bool {
   claim has_switched_both() or fails :bad_map_block(1)
   claim @catalog.only_moves_from(old @catalog)
@@ -69,6 +86,20 @@ fn Volume.move_set(edit self, set: BootSet, plan: Plan) -> Bool {
     volume.place_set(set, edit draft, plan)
     volume.commit_step(draft)
   })
+}
+
+// Shares out a new list among a set's files.
+fn Volume.place_set(edit self, set: BootSet, edit draft: Draft, plan: Plan) {
+  claim @catalog.only_moves_from(old @catalog)
+  claim @has_fallback_of(old self)
+
+  @take_all(plan.fresh)
+  var position = 0
+  for key in @catalog.keys_in(set) {
+    count = blocks_for(@catalog.file_at(key).size)
+    @relocate(edit draft, key, run_lists.slice(plan.runs, position, count))
+    position += count
+  }
 }
 
 // Returns the parts of a place that don't yet hold the block of the list that belongs there.

@@ -67,6 +67,9 @@ fn Volume.roll_back(edit self) {
   @space.roll_back()
 }
 
+// Returns how many blocks are free beyond those that are kept for rewriting the catalog.
+fn Volume.spare_blocks(self) -> Int { @space.free.size - @journal.reserve() }
+
 fn Volume.stage(edit self, job: Job) -> Draft {
   from job
   claim if job is not :keep(_) { @has_fallback_of(old self) }

@@ -5,7 +5,7 @@ part of joining
 
 // Where the pieces that move may go: into runs of their own, beside those that stay, or either. The
 // last can find the best plan, but it may count on a hole twice, or on one that isn't there.
-type Way = apart | beside | either
+type Placement = apart | beside | either
 
 // The pieces from `first` up to `end` could share a run with one that stays, as they'd fit in the
 // holes on each side of it. That run puts the set's block n at block `shift + n` of the disk.
@@ -44,12 +44,12 @@ type Choices {
   by_budget: List<Frontier>,
 }
 
-fn Choices.of(pieces: [Piece], limit: RunLimit, holes: BlockSet, way: Way) -> Choices {
+fn Choices.of(pieces: [Piece], limit: RunLimit, holes: BlockSet, placement: Placement) -> Choices {
   var positions: List<Size> = [0]
   for index, piece in pieces { positions.push(positions[index] + piece.count()) }
 
   // A gap takes one run, however far it reaches. At first nothing stays.
-  gap_reach = if way is :beside { 0 } else { pieces.size }
+  gap_reach = if placement is :beside { 0 } else { pieces.size }
   by_budget = List.filled_by(limit + 1, budget => Frontier {
     choices: [Choice { kept: 0, reach: if budget == 0 { 0 } else { gap_reach }, step: none }],
   })
@@ -57,7 +57,8 @@ fn Choices.of(pieces: [Piece], limit: RunLimit, holes: BlockSet, way: Way) -> Ch
   var choices = Choices { positions, by_budget }
   for index, piece in pieces {
     :placed(run) = piece else continue
-    span = choices.span_of(index, run, if way is :apart { run } else { room_around(run, holes) })
+    span =
+      choices.span_of(index, run, if placement is :apart { run } else { room_around(run, holes) })
     choices.spans[index] = span
     for budget in reverse 1..=limit {
       before = choices.by_budget[budget - 1].best_reaching(span.first) else continue

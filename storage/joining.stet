@@ -62,8 +62,8 @@ pub fn fit(pieces: [Piece], limit: RunLimit, edit holes: BlockSet) -> Plan? {
   if find_room(pieces, all_stay, limit, edit holes) is some(plan) { return plan }
 
   var best: Plan? = none
-  for way in Way.all {
-    plan = fit_by(way, pieces, limit, edit holes) else continue
+  for placement in Placement.all {
+    plan = fit_by(placement, pieces, limit, edit holes) else continue
     if best is some(rival) and rival.written() <= plan.written() { continue }
     best = plan
   }
@@ -73,13 +73,13 @@ pub fn fit(pieces: [Piece], limit: RunLimit, edit holes: BlockSet) -> Plan? {
 
 pub fn Plan.written(self) -> Size { run_lists.total(@fresh) }
 
-fn fit_by(way: Way, pieces: [Piece], limit: RunLimit, edit holes: BlockSet) -> Plan? {
+fn fit_by(placement: Placement, pieces: [Piece], limit: RunLimit, edit holes: BlockSet) -> Plan? {
   claim if result is some(plan) { plan.runs.size <= limit }
   claim if result is some(plan) { plan.holds(pieces) and plan.draws_on(old holes) }
   claim every block: Int { holes.has(block) == (old holes).has(block) }
 
   // A smaller budget copies more, but leaves runs over for gaps that no one hole can take.
-  choices = Choices.of(pieces, limit, holes, way)
+  choices = Choices.of(pieces, limit, holes, placement)
   for budget in reverse 1..=limit {
     places = try choices.best(budget)
     if find_room(pieces, places, limit, edit holes) is some(plan) { return plan }
