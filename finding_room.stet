@@ -1,29 +1,32 @@
 // Finds room for the set that a job makes, in few enough runs for its list, and commits the job.
+//
+// The job is staged at the start of each try, and a try that returns false leaves it staged for the
+// next. A step that moves something would commit the job along with it, so the job is rolled back
+// for just as long as those steps take.
 
 part of bootmap
 
 import ./storage/run_lists
 
-// How to find room for a set. All but `free_space` first move something else, in steps of their
-// own.
-type Way = spare_twins | free_space | move_files | move_fallback | gather_sets
+// What a try moves out of the way first.
+type Obstacle =
+  | files_beside_twins  // Files in neither set, if that copies less than moving the twins would.
+  | other_files         // Files in neither set.
+  | fallback            // The fallback, and then any such files.
+  | both_sets           // Both sets, to the front of the disk, and then any such files.
 
-// Gathering may put the fallback where the new set needs to go, so that way gets a second turn.
-const ways: List<Way> = [
-  :spare_twins,
-  :free_space,
-  :move_files,
-  :move_fallback,
-  :gather_sets,
-  :move_fallback,
-]
+// What's tried when the free space won't do. Gathering both sets may put the fallback where the new
+// set needs to go, so that gets a second turn.
+const obstacles: List<Obstacle> = [:other_files, :fallback, :both_sets, :fallback]
 
-// The ways after `free_space` are only taken if their plans write at most `write_limit` blocks. If
-// no way works, the job gets the `refusal`.
-type Search { write_limit: Int, refusal: Problem = :list_overflow }
+type Search {
+  draft: Draft,                       // From the latest staging of the job.
+  write_limit: Int,                   // How many blocks the call can afford for the set.
+  refusal: Problem = :list_overflow,  // What the job gets if no try works.
+}
 
 // Stages the job, joins pieces if the list would overflow, and commits it all at once. It's refused
-// only if none of the ways both fits the list and leaves room for the rest.
+// only if no try both fits the list and leaves room for the rest.
 fn Volume.apply_and_fit(edit self, job: Job) {
   claim if succeeds { @is_at_rest() }
   claim if succeeds and job is not :keep(_) and (old self).is_at_rest() {
@@ -35,43 +38,98 @@ fn Volume.apply_and_fit(edit self, job: Job) {
   // With a rule of its own about writes, its callers' proofs needn't read it.
   claim before Device.write(_, _) { disk.settle never called }
 
-  set = if job is :keep(_) { BootSet.fallback } else { :startup }
-  var draft = @stage(job)
+  draft = @stage(job)
   if job is :batch(changes) { @check_newcomers(changes, draft) }
   if draft.unwritten_blocks() > @space.free.size { fail Problem.no_space }
 
-  for_other_files = draft.unwritten_blocks() - unplaced_blocks(@pieces_of(set))
-  var search = Search { write_limit: @spare_blocks() - for_other_files }
-  for way in ways {
+  for_set = unplaced_blocks(@pieces_of(job.set()))
+  for_other_files = draft.unwritten_blocks() - for_set
+  var search = Search { draft, write_limit: @spare_blocks() - for_other_files }
+  if job is not :batch(_) and @try_moving(:files_beside_twins, job, edit search) { return }
+  if @try_free_space(job, edit search) { return }
+  for obstacle in obstacles {
     invariant is_latest(@map, old @map) and has_switched_both()
     invariant disk.switch_to returned _ or @has_same_commit(old self)
     invariant @has_committed_files_of(old self)
     invariant if job is not :keep(_) and (old self).is_at_rest() { @has_committed_fallback() }
 
-    if way is :spare_twins and job is :batch(_) { continue }
-    pieces = @pieces_of(set)
-    var found: Plan? = none
-    if way is :free_space {
-      found = @space.plan_joins(pieces, @map.run_limit)
-    } else if way is :spare_twins or unplaced_blocks(pieces) <= search.write_limit {
-      found = @try_to_make_room(way, job, pieces, edit search)
-      draft = @stage(job)
-    }
-
-    plan = found else continue
-    if @try_to_commit(set, draft, plan) { return }
-
-    // Only a plan that writes less could leave enough for the rest of the call.
-    search = Search { write_limit: min(search.write_limit, plan.written() - 1), refusal: :no_space }
-    draft = @stage(job)
+    if for_set > search.write_limit { break }
+    if @try_moving(obstacle, job, edit search) { return }
   }
 
   fail search.refusal
 }
 
-// Ends a job, whose set goes where the plan says. If that leaves too little room for the rest, it
-// forgets what was staged and returns false.
-fn Volume.try_to_commit(edit self, set: BootSet, take draft: Draft, plan: Plan) -> Bool {
+// Tries to commit the job without moving anything else.
+fn Volume.try_free_space(edit self, job: Job, edit search: Search) -> Bool {
+  from job
+
+  plan = @space.plan_joins(@pieces_of(job.set()), @map.run_limit) else return false
+  @try_to_commit(job, plan, edit search)
+}
+
+// Tries to move an obstacle out of the way, and then to commit the job.
+fn Volume.try_moving(edit self, obstacle: Obstacle, job: Job, edit search: Search) -> Bool {
+  from job
+  claim if succeeds and result { @is_at_rest() } else { @has_committed_files_of(old self) }
+  claim if succeeds and not result { has_switched_both() }
+  claim if succeeds and job is not :keep(_) and (old self).has_committed_fallback() {
+    @has_fallback_of(old self) and @has_committed_fallback()
+  }
+
+  pieces = @pieces_of(job.set())
+  @roll_back()
+  found = @make_room(obstacle, job, pieces, edit search)
+  search.draft = @stage(job)
+  found is some(plan) and @try_to_commit(job, plan, edit search)
+}
+
+// Returns a plan for these pieces, once all that was in its way has been moved. Nothing may be
+// staged.
+fn Volume.make_room(
+  edit self,
+  obstacle: Obstacle,
+  job: Job,
+  pieces: [Piece],
+  edit search: Search,
+) -> Plan? {
+  claim has_switched_both() or fails :bad_map_block(1)
+  claim @catalog.only_moves_from(old @catalog)
+
+  limit = search.write_limit
+  plan = try match obstacle {
+    :files_beside_twins => @plan_around_twins(pieces, limit)
+    :other_files => @plan_over_files(pieces, limit)
+    :fallback => @move_fallback_for(pieces, limit)
+    :both_sets => @gather_sets_for(job, pieces.sum(piece => piece.count()), limit)
+  }
+
+  if @if_there_is_room((edit volume) => volume.clear(plan.fresh)) { return plan }
+  search.refusal = :no_space
+  none
+}
+
+// Commits the job with its set where the plan says, unless that leaves too little room for the
+// rest.
+fn Volume.try_to_commit(edit self, job: Job, plan: Plan, edit search: Search) -> Bool {
+  from job
+  claim if succeeds and result { @is_at_rest() } else { @has_committed_files_of(old self) }
+  claim if succeeds and not result { has_switched_both() }
+  claim if succeeds and job is not :keep(_) and (old self).has_committed_fallback() {
+    @has_fallback_of(old self) and @has_committed_fallback()
+  }
+
+  if @commit_if_there_is_room(job.set(), edit search.draft, plan) { return true }
+
+  // Only a plan that writes less could leave enough.
+  search.write_limit = min(search.write_limit, plan.written() - 1)
+  search.refusal = :no_space
+  search.draft = @stage(job)
+  false
+}
+
+// If this returns false, the job has been rolled back, and the draft is no more use.
+fn Volume.commit_if_there_is_room(edit self, set: BootSet, edit draft: Draft, plan: Plan) -> Bool {
   claim if succeeds { @is_at_rest() }
   claim if succeeds and result { @has_fallback_of(old self) } else { @has_same_commit(old self) }
   claim if succeeds and not result { disk.switch_to never called }
@@ -84,29 +142,4 @@ fn Volume.try_to_commit(edit self, set: BootSet, take draft: Draft, plan: Plan) 
 
     _ = volume.commit(draft)
   })
-}
-
-// Forgets what was staged, and moves whatever is in the way of a plan, if this way gives one.
-fn Volume.try_to_make_room(
-  edit self,
-  way: Way,
-  job: Job,
-  pieces: [Piece],
-  edit search: Search,
-) -> Plan? {
-  claim has_switched_both() or fails :bad_map_block(1)
-  claim @catalog.only_moved_since(old @catalog)
-
-  @roll_back()
-  plan = try match way {
-    :spare_twins => @plan_around_twins(pieces, search.write_limit)
-    :free_space => panic("that way moves nothing")
-    :move_files => @plan_over_files(pieces, search.write_limit)
-    :move_fallback => @move_fallback_for(pieces, search.write_limit)
-    :gather_sets => @gather_sets_for(job, pieces.sum(piece => piece.count()), search.write_limit)
-  }
-
-  if @if_there_is_room((edit volume) => volume.clear(plan.fresh)) { return plan }
-  search.refusal = :no_space
-  none
 }

@@ -5,9 +5,14 @@ part of bootmap
 
 import ./storage/run_lists
 
-// An update that has to find room for a set. One that copies a set has each file's twin, if any.
-// Those are found just once, so that a job comes out the same each time that it's staged.
+// An update that has to find room for a set. One that copies a set has each file's twin, if any,
+// which is an unchanged copy that's already in place. Those are found just once, so that a job
+// comes out the same each time that it's staged.
 type Job = batch([Change]) | keep([Key?]) | go_back([Key?])
+
+fn Job.set(self) -> BootSet {
+  if self is :keep(_) { :fallback } else { :startup }
+}
 
 // The writing that an update has put off.
 type Draft {
