@@ -73,6 +73,26 @@ pub unique type Volume {
     before disk.switch_to(_) { has_switched_both() }
   }
 
+  // So if the second copy doesn't take, the call is refused as that block, unless that was its last
+  // step. Left out are the commits themselves, the two that run their callers' work, and the
+  // methods that can neither switch nor fail.
+  claim every method except [
+    commit,
+    commit_last_step,
+    update,
+    if_there_is_room,
+    roll_back,
+    take_all,
+    relocate,
+    place_set,
+    plan_around_twins,
+    stage_keep,
+  ] {
+    has_switched_both()
+      or fails :bad_map_block(1)
+      or (succeeds and Volume.commit_last_step returned _)
+  }
+
   // Until it has found its own map on the disk, it writes no other, so it can't bring back an older
   // one.
   claim every pub method {
@@ -265,7 +285,7 @@ pub fn Volume.keep_fallback(edit self) fails Problem uses Device {
     if not volume.are_sets_alike(twins) {
       volume.apply_and_fit(:keep(twins))
     } else if not volume.is_list_intact() {
-      _ = volume.commit(Draft { rewrites_list: true })
+      volume.commit_last_step(Draft { rewrites_list: true })
     }
   })
 }
@@ -288,7 +308,7 @@ pub fn Volume.go_back(edit self) fails Problem uses Device {
 pub fn Volume.drop_fallback(edit self) fails Problem uses Device {
   @update((edit volume) => {
     volume.space.release(volume.catalog.set_fallback([]))
-    _ = volume.commit(Draft {})
+    volume.commit_last_step(Draft {})
   })
 }
 

@@ -7,7 +7,6 @@ import ./storage/run_lists
 
 // None of the targets may be on either list.
 fn Volume.clear(edit self, targets: [Run]) {
-  claim has_switched_both() or fails :bad_map_block(1)
   claim if fails :no_space { disk.switch_to never failed }
   claim @catalog.only_moves_from(old @catalog)
 

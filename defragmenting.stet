@@ -29,7 +29,7 @@ fn Volume.tidy(edit self) {
     fail Problem.no_space
   }
 
-  _ = @commit(draft)
+  @commit_last_step(draft)
 }
 
 // Whether the fallback is in one run that the other files can be packed around, with none split.
@@ -44,7 +44,6 @@ fn Volume.is_fallback_between_slots(self) -> Bool {
 type Slot { key: Key, start: Size, end: Size }
 
 fn Volume.pack_other_files(edit self) {
-  claim has_switched_both() or fails :bad_map_block(1)
   claim @catalog.only_moves_from(old @catalog)
 
   slots = @slots()
@@ -92,7 +91,6 @@ fn Volume.slots(self) -> List<Slot> {
 
 // Fills one stretch of the area with the blocks that belong there. All before it is already done.
 fn Volume.pack(edit self, slots: [Slot], area: [Run], start: Size, end: Size) {
-  claim has_switched_both() or fails :bad_map_block(1)
   claim if fails :no_space { disk.switch_to never failed }
   claim @catalog.only_moves_from(old @catalog)
 

@@ -93,7 +93,6 @@ fn Volume.make_room(
   pieces: [Piece],
   edit search: Search,
 ) -> Plan? {
-  claim has_switched_both() or fails :bad_map_block(1)
   claim @catalog.only_moves_from(old @catalog)
 
   limit = search.write_limit
@@ -140,6 +139,6 @@ fn Volume.commit_if_there_is_room(edit self, set: BootSet, edit draft: Draft, pl
       draft.moves.append(run_lists.moves(source, volume.catalog.file_at(key).runs))
     }
 
-    _ = volume.commit(draft)
+    volume.commit_last_step(draft)
   })
 }

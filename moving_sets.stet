@@ -12,7 +12,6 @@ fn Volume.move_fallback_for(
   write_limit: Int = runs.max_blocks,
   avoided: [Run] = [],
 ) -> Plan? {
-  claim has_switched_both() or fails :bad_map_block(1)
   claim @catalog.only_moves_from(old @catalog)
 
   (plan, aside) = try @plan_over_fallback(pieces, write_limit, avoided)
@@ -22,7 +21,6 @@ fn Volume.move_fallback_for(
 // The last resort, for when the old sets themselves cut up the disk. They're moved to the front,
 // which leaves the rest in one stretch, and it returns a plan for the new set there.
 fn Volume.gather_sets_for(edit self, job: Job, count: Size, write_limit: Int) -> Plan? {
-  claim has_switched_both() or fails :bad_map_block(1)
   claim @catalog.only_moves_from(old @catalog)
 
   if unplaced_blocks(@pieces_now(job, count)) > write_limit or not @gather_startup() { return none }
@@ -32,7 +30,6 @@ fn Volume.gather_sets_for(edit self, job: Job, count: Size, write_limit: Int) ->
 
 // The set goes to the front in one step, so that needs as many free blocks as there are to move.
 fn Volume.gather_startup(edit self) -> Bool {
-  claim has_switched_both() or fails :bad_map_block(1)
   claim @catalog.only_moves_from(old @catalog)
 
   front = Run { start: boot_map.copies, count: run_lists.total(@map.runs) }
@@ -56,7 +53,6 @@ fn Volume.gather_startup(edit self) -> Bool {
 
 // Puts the fallback right behind the startup set, which has to be in the front.
 fn Volume.gather_fallback(edit self) -> Bool {
-  claim has_switched_both() or fails :bad_map_block(1)
   claim @catalog.only_moves_from(old @catalog)
 
   place = Run {
@@ -70,14 +66,12 @@ fn Volume.gather_fallback(edit self) -> Bool {
 
 // Moves any of the fallback's blocks that are in the zone out of it.
 fn Volume.move_fallback_from(edit self, zone: [Run]) -> Bool {
-  claim has_switched_both() or fails :bad_map_block(1)
   claim @catalog.only_moves_from(old @catalog)
 
   @plan_fallback_from(zone) is some(plan) and @move_set(:fallback, plan)
 }
 
 fn Volume.move_set(edit self, set: BootSet, plan: Plan) -> Bool {
-  claim has_switched_both() or fails :bad_map_block(1)
   claim @catalog.only_moves_from(old @catalog)
 
   plan.fresh.is_empty() or @if_there_is_room((edit volume) => {

@@ -181,14 +181,22 @@ fn Volume.relocate(edit self, edit draft: Draft, key: Key, wanted: [Run]) {
 // Commits a step that doesn't complete its call. If the second copy of the map didn't take, it
 // still names the blocks that the step gave up, so the call can't go on.
 fn Volume.commit_step(edit self, draft: Draft) {
-  claim has_switched_both() or fails :bad_map_block(1)
-
   if @commit(draft) is :first_only { fail Problem.bad_map_block(1) }
 }
 
-// Both sets have to fit their lists by now. Any other file that needs blocks gets them here. If
-// only the first copy of the map is switched, the next call has to mend the second before it can
-// write.
+// Commits the step that completes its call. The first copy of the map is enough for that to have
+// taken effect, and the next call has to mend the second before it can write.
+fn Volume.commit_last_step(edit self, draft: Draft) {
+  claim if succeeds { @is_at_rest() } else { @has_same_commit(old self) }
+  claim if fails { has_switched_both() }
+  claim if fails :no_space { disk.switch_to never called }
+  claim @catalog.only_moves_from(old @catalog)
+  claim @has_fallback_of(old self)
+
+  _ = @commit(draft)
+}
+
+// Both sets have to fit their lists by now. Any other file that needs blocks gets them here.
 fn Volume.commit(edit self, draft: Draft) -> disk.Switched {
   // Everything is written before the one switch, and is checked against the old lists.
   claim before disk.write(current, kept_runs, _, _) {
