@@ -95,6 +95,10 @@ pub unique type Volume {
 
   // Until it has found its own map on the disk, it writes no other, so it can't bring back an older
   // one.
+  //
+  // To check a rule about `Device.write`, the prover reads through every function that a call runs,
+  // except one that has such a rule of its own. `apply_and_fit` and `tidy` have one for that
+  // reason, as they take too many steps to be read through in good time.
   claim every pub method {
     before Device.write(_, data) { disk.settle returned _ or boot_map.spells(data, old @map) }
   }
@@ -318,6 +322,7 @@ pub fn Volume.drop_fallback(edit self) fails Problem uses Device {
 pub fn Volume.defragment(edit self) fails Problem uses Device {
   claim if (old self).is_at_rest() { @has_files_of(old self) }
 
-  prove if @is_at_rest() { @catalog.only_moved_since(@catalog) }
+  // Each step only passes on that the files are those of some commit, so this starts the chain.
+  prove if @is_at_rest() { @catalog.has_files_committed_in(@catalog) }
   @update((edit volume) => volume.tidy())
 }

@@ -8,7 +8,7 @@ import ./storage/run_lists
 // None of the targets may be on either list.
 fn Volume.clear(edit self, targets: [Run]) {
   claim if fails :no_space { disk.switch_to never failed }
-  claim @catalog.only_moves_from(old @catalog)
+  claim @catalog.is_rearrangement_of(old @catalog)
 
   zone = BlockSet.of(targets)
   in_the_way = @catalog.entries.iter().filter_map((key, node) => {

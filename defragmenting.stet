@@ -8,7 +8,10 @@ import ./storage/run_lists
 
 fn Volume.tidy(edit self) {
   claim if succeeds { @is_at_rest() }
-  claim @catalog.only_moves_from(old @catalog)
+  claim @catalog.is_rearrangement_of(old @catalog)
+
+  // It never mends a copy of the map, as `update` has done that. Saying so keeps the proof of
+  // Volume's rule about `Device.write` short, as bootmap.stet explains.
   claim before Device.write(_, _) { disk.settle never called }
 
   is_gathered = @gather_startup() and (@is_fallback_between_slots() or @gather_fallback())
@@ -44,7 +47,7 @@ fn Volume.is_fallback_between_slots(self) -> Bool {
 type Slot { key: Key, start: Size, end: Size }
 
 fn Volume.pack_other_files(edit self) {
-  claim @catalog.only_moves_from(old @catalog)
+  claim @catalog.is_rearrangement_of(old @catalog)
 
   slots = @slots()
   area = @blocks_outside(@map.runs + @kept_runs).runs()
@@ -92,7 +95,7 @@ fn Volume.slots(self) -> List<Slot> {
 // Fills one stretch of the area with the blocks that belong there. All before it is already done.
 fn Volume.pack(edit self, slots: [Slot], area: [Run], start: Size, end: Size) {
   claim if fails :no_space { disk.switch_to never failed }
-  claim @catalog.only_moves_from(old @catalog)
+  claim @catalog.is_rearrangement_of(old @catalog)
 
   due = slots[
     slots.partition_point(slot => slot.end <= start)..slots.partition_point(

@@ -35,7 +35,8 @@ fn Volume.apply_and_fit(edit self, job: Job) {
 
   claim if fails { @has_committed_files_of(old self) }
 
-  // With a rule of its own about writes, its callers' proofs needn't read it.
+  // It never mends a copy of the map, as `update` has done that. Saying so keeps the proof of
+  // Volume's rule about `Device.write` short, as bootmap.stet explains.
   claim before Device.write(_, _) { disk.settle never called }
 
   draft = @stage(job)
@@ -71,6 +72,8 @@ fn Volume.try_free_space(edit self, job: Job, edit search: Search) -> Bool {
 // Tries to move an obstacle out of the way, and then to commit the job.
 fn Volume.try_moving(edit self, obstacle: Obstacle, job: Job, edit search: Search) -> Bool {
   from job
+
+  // Unless it commits the job, no file has changed, and it's safe to go on writing.
   claim if succeeds and result { @is_at_rest() } else { @has_committed_files_of(old self) }
   claim if succeeds and not result { has_switched_both() }
   claim if succeeds and job is not :keep(_) and (old self).has_committed_fallback() {
@@ -93,7 +96,7 @@ fn Volume.make_room(
   pieces: [Piece],
   edit search: Search,
 ) -> Plan? {
-  claim @catalog.only_moves_from(old @catalog)
+  claim @catalog.is_rearrangement_of(old @catalog)
 
   limit = search.write_limit
   plan = try match obstacle {
@@ -112,6 +115,8 @@ fn Volume.make_room(
 // rest.
 fn Volume.try_to_commit(edit self, job: Job, plan: Plan, edit search: Search) -> Bool {
   from job
+
+  // Unless it commits the job, no file has changed, and it's safe to go on writing.
   claim if succeeds and result { @is_at_rest() } else { @has_committed_files_of(old self) }
   claim if succeeds and not result { has_switched_both() }
   claim if succeeds and job is not :keep(_) and (old self).has_committed_fallback() {

@@ -12,7 +12,7 @@ fn Volume.move_fallback_for(
   write_limit: Int = runs.max_blocks,
   avoided: [Run] = [],
 ) -> Plan? {
-  claim @catalog.only_moves_from(old @catalog)
+  claim @catalog.is_rearrangement_of(old @catalog)
 
   (plan, aside) = try @plan_over_fallback(pieces, write_limit, avoided)
   if @move_set(:fallback, aside) { plan } else { none }
@@ -21,7 +21,7 @@ fn Volume.move_fallback_for(
 // The last resort, for when the old sets themselves cut up the disk. They're moved to the front,
 // which leaves the rest in one stretch, and it returns a plan for the new set there.
 fn Volume.gather_sets_for(edit self, job: Job, count: Size, write_limit: Int) -> Plan? {
-  claim @catalog.only_moves_from(old @catalog)
+  claim @catalog.is_rearrangement_of(old @catalog)
 
   if unplaced_blocks(@pieces_now(job, count)) > write_limit or not @gather_startup() { return none }
   _ = @gather_fallback()  // If it can't be moved, there may still be room around it.
@@ -30,7 +30,7 @@ fn Volume.gather_sets_for(edit self, job: Job, count: Size, write_limit: Int) ->
 
 // The set goes to the front in one step, so that needs as many free blocks as there are to move.
 fn Volume.gather_startup(edit self) -> Bool {
-  claim @catalog.only_moves_from(old @catalog)
+  claim @catalog.is_rearrangement_of(old @catalog)
 
   front = Run { start: boot_map.copies, count: run_lists.total(@map.runs) }
   if BlockSet.of([front]).overlaps(@kept_runs) {
@@ -53,7 +53,7 @@ fn Volume.gather_startup(edit self) -> Bool {
 
 // Puts the fallback right behind the startup set, which has to be in the front.
 fn Volume.gather_fallback(edit self) -> Bool {
-  claim @catalog.only_moves_from(old @catalog)
+  claim @catalog.is_rearrangement_of(old @catalog)
 
   place = Run {
     start: boot_map.copies + run_lists.total(@map.runs),
@@ -66,13 +66,13 @@ fn Volume.gather_fallback(edit self) -> Bool {
 
 // Moves any of the fallback's blocks that are in the zone out of it.
 fn Volume.move_fallback_from(edit self, zone: [Run]) -> Bool {
-  claim @catalog.only_moves_from(old @catalog)
+  claim @catalog.is_rearrangement_of(old @catalog)
 
   @plan_fallback_from(zone) is some(plan) and @move_set(:fallback, plan)
 }
 
 fn Volume.move_set(edit self, set: BootSet, plan: Plan) -> Bool {
-  claim @catalog.only_moves_from(old @catalog)
+  claim @catalog.is_rearrangement_of(old @catalog)
 
   plan.fresh.is_empty() or @if_there_is_room((edit volume) => {
     var draft = Draft {}
@@ -84,7 +84,7 @@ fn Volume.move_set(edit self, set: BootSet, plan: Plan) -> Bool {
 
 // Shares out a new list among a set's files.
 fn Volume.place_set(edit self, set: BootSet, edit draft: Draft, plan: Plan) {
-  claim @catalog.only_moves_from(old @catalog)
+  claim @catalog.is_rearrangement_of(old @catalog)
   claim @has_fallback_of(old self)
 
   @take_all(plan.fresh)

@@ -66,7 +66,7 @@ fn Volume.if_there_is_room(edit self, work: fn(edit Volume) fails Problem) -> Bo
 
 fn Volume.roll_back(edit self) {
   claim @is_at_rest()
-  claim @catalog.only_moves_from(old @catalog) and @catalog.only_moved_since(old @catalog)
+  claim @catalog.is_rearrangement_of(old @catalog) and @catalog.has_files_committed_in(old @catalog)
 
   @catalog.roll_back()
   @space.roll_back()
@@ -158,7 +158,7 @@ fn Volume.take_all(edit self, targets: [Run]) {
 
 // Puts the first blocks of a file in these runs. Those that are new to it have to have been taken.
 fn Volume.relocate(edit self, edit draft: Draft, key: Key, wanted: [Run]) {
-  claim @catalog.only_moves_from(old @catalog)
+  claim @catalog.is_rearrangement_of(old @catalog)
   claim @has_fallback_of(old self)
 
   current = @catalog.file_at(key).runs
@@ -187,10 +187,11 @@ fn Volume.commit_step(edit self, draft: Draft) {
 // Commits the step that completes its call. The first copy of the map is enough for that to have
 // taken effect, and the next call has to mend the second before it can write.
 fn Volume.commit_last_step(edit self, draft: Draft) {
+  // These pass on what its callers need to know of `commit`.
   claim if succeeds { @is_at_rest() } else { @has_same_commit(old self) }
   claim if fails { has_switched_both() }
   claim if fails :no_space { disk.switch_to never called }
-  claim @catalog.only_moves_from(old @catalog)
+  claim @catalog.is_rearrangement_of(old @catalog)
   claim @has_fallback_of(old self)
 
   _ = @commit(draft)
@@ -223,7 +224,7 @@ fn Volume.commit(edit self, draft: Draft) -> disk.Switched {
   // What the update gave up stays out of use until the map has switched.
   claim before Space.commit(_) { disk.switch_to returned _ }
   claim if succeeds { @is_at_rest() } else { @has_same_commit(old self) }
-  claim @catalog.only_moves_from(old @catalog)
+  claim @catalog.is_rearrangement_of(old @catalog)
   claim @has_fallback_of(old self)
 
   for key, _ in draft.unwritten {
@@ -274,11 +275,8 @@ fn Volume.visit_writes(
     file = @catalog.file_at(key)
     bytes = tail.bytes()
     count = blocks_for(bytes.size)
-    transfer.visit_bytes(
-      run_lists.slice(file.runs, blocks_for(file.size) - count, count),
-      bytes,
-      visit,
-    )
+    last_blocks = run_lists.slice(file.runs, blocks_for(file.size) - count, count)
+    transfer.visit_bytes(last_blocks, bytes, visit)
   }
 
   transfer.visit_bytes(addition.runs, addition.bytes, visit)

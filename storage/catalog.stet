@@ -66,8 +66,9 @@ spec fn is_alike(one: Node?, other: Node?) -> Bool {
   }
 }
 
-// Whether nothing but the moving of blocks has been staged or committed since `was` last committed.
-pub spec fn Catalog.only_moved_since(self, was: Catalog) -> Bool {
+// Whether both what's staged and what's committed here are the files and marks that `was` had
+// committed, wherever their blocks now lie.
+pub spec fn Catalog.has_files_committed_in(self, was: Catalog) -> Bool {
   opaque
   has_same_files(@entries, was.committed)
     and has_same_files(@committed, was.committed)
@@ -75,10 +76,13 @@ pub spec fn Catalog.only_moved_since(self, was: Catalog) -> Bool {
     and @committed_startup == was.committed_startup
 }
 
-// Whether a step from `earlier` to this did no more than move blocks, commit or roll back.
-pub spec fn Catalog.only_moves_from(self, earlier: Catalog) -> Bool {
+// Whether getting here from `earlier` did no more than move blocks, commit or roll back. It's
+// worded so that steps chain: if `earlier` had the files of some commit, so has this. It says
+// nothing of an `earlier` that had other changes staged, since committing those would change its
+// files.
+pub spec fn Catalog.is_rearrangement_of(self, earlier: Catalog) -> Bool {
   every was: Catalog {
-    if earlier.only_moved_since(was) { @only_moved_since(was) }
+    if earlier.has_files_committed_in(was) { @has_files_committed_in(was) }
   }
 }
 
@@ -163,7 +167,7 @@ pub fn Catalog.make_missing_folders(edit self, path: Str) {
 }
 
 pub fn Catalog.set_runs(edit self, key: Key, take runs: List<Run>) {
-  claim @only_moves_from(old self)
+  claim @is_rearrangement_of(old self)
 
   file = @file_at(key)
   _ = @set(key, :file(File { size: file.size, checksum: file.checksum, runs }))
@@ -290,7 +294,7 @@ fn store(edit entries: Entries, key: Key, take node: Node?) -> Node? {
 
 pub fn Catalog.commit(edit self) {
   claim @is_at_rest() and identical(@committed, @entries)
-  claim @only_moves_from(old self)
+  claim @is_rearrangement_of(old self)
 
   @changed = Map()
   @committed = proof_only(@entries)
@@ -299,7 +303,7 @@ pub fn Catalog.commit(edit self) {
 
 pub fn Catalog.roll_back(edit self) {
   claim @is_at_rest()
-  claim @only_moves_from(old self) and @only_moved_since(old self)
+  claim @is_rearrangement_of(old self) and @has_files_committed_in(old self)
 
   @startup = @committed_startup
   changed = replace(edit @changed, Map())
