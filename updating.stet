@@ -205,7 +205,7 @@ fn Volume.commit(edit self, draft: Draft) -> disk.Switched {
   }
 
   claim before disk.switch_to(_) { disk.switch_to never called and has_flushed_all() }
-  claim before transfer.read_back(_, _) { has_flushed_all() }
+  claim before transfer.read_back(_, _, _) { has_flushed_all() }
 
   // A block that doesn't read back stops the switch.
   claim before disk.switch_to(_) { transfer.read_back never failed }
@@ -250,7 +250,11 @@ fn Volume.commit(edit self, draft: Draft) -> disk.Switched {
 
   // Until it's flushed, a bad block could read back from the device's cache.
   disk.flush()
-  @visit_writes(draft, addition, list, (block, data) => transfer.read_back(block, data))
+  var buffer = List<u8>()
+  @visit_writes(draft, addition, list, (block, data) => {
+    transfer.read_back(block, data, edit buffer)
+  })
+
   switched = disk.switch_to(boot_map.encode(next))
 
   @map = next

@@ -102,14 +102,16 @@ pub fn is_copy(other: [Run], source: [Run], size: Size) -> Bool {
   true
 }
 
-// Fails unless the disk holds these whole blocks, starting at `block`.
-pub fn read_back(block: Size, data: [u8]) {
-  var found = List<u8>()
+// Fails unless the disk holds these whole blocks, starting at `block`. A step may read back
+// thousands of small writes, so they all share one buffer, `found`.
+pub fn read_back(block: Size, data: [u8], edit found: List<u8>) {
   written = [Run { start: block, count: data.size / block_size }]
   for chunk in chunks_of(written) {
     chunk.read(edit found)
+    expected = data[chunk.offset..][..chunk.size]
+    if found[..chunk.size] == expected { continue }
     for at in 0..chunk.size by block_size {
-      if found[at..][..block_size] != data[chunk.offset + at..][..block_size] {
+      if found[at..][..block_size] != expected[at..][..block_size] {
         fail Problem.bad_block(chunk.start + at / block_size)
       }
     }
