@@ -54,12 +54,12 @@ fn Volume.pack_other_files(edit self) {
   size = slots.last()?.end else 0
   var packed = 0
   while packed < size {
-    invariant is_latest(@map, old @map)
+    invariant is_latest(@map, old @map) and has_switched_both()
 
     // The other half is for the catalog, which grows while files are being moved aside.
     var step = max(@spare_blocks() / 2, 1)
     while not @if_there_is_room((edit volume) => volume.pack(slots, area, packed, packed + step)) {
-      invariant is_latest(@map, old @map)
+      invariant is_latest(@map, old @map) and has_switched_both()
       invariant disk.switch_to returned _ or @has_same_commit(old self)
 
       if step == 1 { fail Problem.no_space }
