@@ -49,9 +49,16 @@ fn Volume.apply_and_fit(edit self, job: Job) {
   if job is not :batch(_) and @try_moving(:files_beside_twins, job, edit search) { return }
   if @try_free_space(job, edit search) { return }
   for obstacle in obstacles {
+    // The volume has the disk's map, and both copies hold it.
     invariant is_latest(@map, old @map) and has_switched_both()
+
+    // Only a switch changes what a roll back returns to.
     invariant disk.switch_to returned _ or @has_same_commit(old self)
+
+    // The tries so far have only moved blocks.
     invariant @has_committed_files_of(old self)
+
+    // Only a keep stages a change to the fallback.
     invariant if job is not :keep(_) and (old self).is_at_rest() { @has_committed_fallback() }
 
     if for_set > search.write_limit { break }
